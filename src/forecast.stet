@@ -58,15 +58,22 @@ data Peak { time: Int, bytes: Int }
 
 pub type Forecast { pub readonly holds: List<Hold>, peaks: List<Peak> }
   claim every peak in @peaks { peak.bytes == used(@holds, peak.time) }
-
-pub fn Forecast.new(take holds: List<Hold>) -> Forecast {
-  var peaks = List<Peak>()
-  peaks.push(Peak { time: long_run, bytes: use_at(holds, long_run) })
-  for hold in holds {
-    expires = hold.expires else continue
-    peaks.push(Peak { time: expires - 1, bytes: use_at(holds, expires - 1) })
+  claim every peak in @peaks { peak.time == long_run or peak.time < last_second }
+  claim has_time(@peaks, long_run)
+  claim every hold in @holds {
+    if hold.expires is some(expires) { has_time(@peaks, expires - 1) }
   }
 
+spec fn has_time(peaks: [Peak], time: Int) -> Bool {
+  any peak in peaks { peak.time == time }
+}
+
+pub fn Forecast.new(take holds: List<Hold>) -> Forecast {
+  claim result.holds == old holds
+
+  var times = holds.filter_map(hold => (try hold.expires) - 1)
+  times.push(long_run)
+  peaks = times.map(time => Peak { time, bytes: use_at(holds, time) })
   Forecast { holds, peaks }
 }
 
@@ -78,23 +85,120 @@ fn use_at(holds: [Hold], time: Int) -> Int {
 
 // The most that's ever in use.
 pub fn Forecast.peak(self) -> Int {
-  var most = 0
-  for peak in @peaks { most = max(most, peak.bytes) }
-  most
+  claim every time: Int { used(@holds, time) <= result }
+  claim any time: Int { used(@holds, time) == result }
+
+  highest = @peaks.max_by(peak => peak.bytes) else panic("the long run is always a peak")
+  prove every time: Int { used(@holds, time) <= highest.bytes } by { peak_follows(self, time) }
+  highest.bytes
 }
 
 // Returns the earliest start, from the plan's own on, at which it never runs out of space. Returns
 // none if no scheduled expiry makes enough room.
 pub fn Forecast.earliest_start(self, capacity: Bytes, plan: Plan) -> Second? {
-  var start = plan.start
-  for peak in @peaks {
-    spare = capacity - peak.bytes
-    if spare >= plan.bytes() { continue }
-    if spare < 0 or peak.time == long_run { return none }
+  claim if result is some(start) {
+    start >= plan.start and every time: Int { not overflows(@holds, capacity, plan, start, time) }
+  }
 
-    // The scan may only have run for as long as the spare bytes last.
-    start = max(start, peak.time + 1 - spare / plan.rate)
+  claim every start: Second {
+    if start >= plan.start and (result is none or start < (result else 0)) {
+      any time: Int { overflows(@holds, capacity, plan, start, time) }
+    }
+  }
+
+  var start = plan.start
+  spec var tightest = 0
+  for done, peak in @peaks {
+    invariant start >= plan.start
+    invariant every earlier in @peaks[..done] {
+      not overflows(@holds, capacity, plan, start, earlier.time)
+    }
+
+    invariant every sooner: Second {
+      if plan.start <= sooner < start { overflows(@holds, capacity, plan, sooner, tightest) }
+    }
+
+    first = first_start(peak, capacity, plan) else {
+      prove every other: Second { overflows(@holds, capacity, plan, other, peak.time) }
+      return none
+    }
+
+    if first > start {
+      start = first
+      spec tightest = peak.time
+    }
+  }
+
+  prove every time: Int { not overflows(@holds, capacity, plan, start, time) } by {
+    fits_at_peaks(self, capacity, plan, start, time)
   }
 
   start
+}
+
+// The first start at which the scan gets past this one peak.
+fn first_start(peak: Peak, capacity: Bytes, plan: Plan) -> Second? {
+  require peak.time == long_run or peak.time < last_second
+  claim every start: Second {
+    (result is some(first) and start >= first)
+      == (peak.bytes + produced(plan.rate, plan.duration, start, peak.time) <= capacity)
+  }
+
+  spare = capacity - peak.bytes
+  if spare >= plan.bytes() { return 0 }
+  if spare < 0 or peak.time == long_run { return none }
+
+  // By then, the scan may only have run for as long as the spare bytes last.
+  max(0, peak.time + 1 - spare / plan.rate)
+}
+
+// ## Why the peaks are enough
+
+// The first peak at or after this time.
+spec fn next_peak(peaks: [Peak], time: Int) -> Int {
+  claim result == long_run or (result >= time and has_time(peaks, result))
+  claim every peak in peaks {
+    if peak.time >= time { result <= peak.time }
+  }
+
+  last = peaks.last() else return long_run
+  others = next_peak(peaks[..peaks.size - 1], time)
+  if last.time >= time { min(last.time, others) } else { others }
+}
+
+proof fn production_grows(plan: Plan, start: Second, time: Int, later: Int) {
+  require later >= time or later == long_run
+  claim produced(plan.rate, plan.duration, start, time)
+    <= produced(plan.rate, plan.duration, start, later)
+}
+
+proof fn hold_grows(hold: Hold, time: Int, later: Int) {
+  require later >= time or later == long_run
+  require if hold.expires is some(expires) { expires <= time or later < expires }
+  claim held(hold, time) <= held(hold, later)
+
+  if hold.promised is some(plan) { production_grows(plan, plan.start, time, later) }
+}
+
+proof fn peak_follows(forecast: Forecast, time: Int) {
+  claim has_time(forecast.peaks, next_peak(forecast.peaks, time))
+  claim used(forecast.holds, time) <= used(forecast.holds, next_peak(forecast.peaks, time))
+
+  later = next_peak(forecast.peaks, time)
+  prove every hold in forecast.holds { held(hold, time) <= held(hold, later) } by {
+    hold_grows(hold, time, later)
+  }
+
+  sum_le(forecast.holds, hold => held(hold, time), hold => held(hold, later))
+}
+
+proof fn fits_at_peaks(forecast: Forecast, capacity: Int, plan: Plan, start: Second, time: Int) {
+  require every peak in forecast.peaks {
+    not overflows(forecast.holds, capacity, plan, start, peak.time)
+  }
+
+  claim not overflows(forecast.holds, capacity, plan, start, time)
+
+  peak_follows(forecast, time)
+  production_grows(plan, start, time, next_peak(forecast.peaks, time))
 }
