@@ -1,24 +1,36 @@
 // These tests run the real server on a simulated network, disk and clock.
-import server/scenarios { TestClient, anonymous, as_user }
+import server/scenarios { anonymous }
+import ./scenes { admin, scientist, set_role, sign_up, with_server }
 
-fn with_server(scene: fn()) { scenarios.run(main, scene) }
+test "only an operator can let someone declare scans" with scenarios {
+  with_server(() => {
+    body = `{"label":"bone","bytes_per_second":1,"seconds":1}`
+    (ann, bo) = (sign_up("ann"), scientist("bo"))
+    expect ann.post("/scans", body).status() == 403
+    expect set_role(ann, "ann", "scientist") == 403 and set_role(bo, "ann", "scientist") == 403
 
-fn sign_up(name: Str) -> TestClient {
-  as_user(name).with_login(anonymous().post("/join", "name={name}&password={name}+password", :form))
+    expect set_role(admin(), "bo", "operator") == 204
+    expect set_role(bo, "nobody", "scientist") == 404 and set_role(bo, "admin", "guest") == 403
+    expect set_role(bo, "ann", "scientist") == 204
+    expect ann.post("/scans", body).status() == 202
+
+    expect set_role(admin(), "bo", "guest") == 204
+    expect bo.post("/scans", body).status() == 403
+  })
 }
 
 test "a scan's size is its rate times its duration" with scenarios {
   with_server(() => {
     body = `{"label":"bone","bytes_per_second":10,"seconds":6,"start":"2027-03-02T08:00:00Z"}`
     expect anonymous().post("/scans", body).status() == 401
-    scan = sign_up("ann").post("/scans", body)
+    scan = scientist("ann").post("/scans", body)
     expect scan.int_at("bytes") == 60 and scan.text_at("start") == "2027-03-02T08:00:00Z"
   })
 }
 
 test "a declaration that's out of range is refused" with scenarios {
   with_server(() => {
-    ann = sign_up("ann")
+    ann = scientist("ann")
     for body in [
       `{"label":"","bytes_per_second":1,"seconds":1}`,
       `{"label":"a","bytes_per_second":0,"seconds":1}`,

@@ -3,6 +3,7 @@ import json { Json }
 import time { Timestamp }
 import server/http { Request, Response, SignedIn }
 import server/verbs { Verbs }
+import ./access { Scientist }
 import ./state { Label, Scan, database }
 import ./units { Rate, Seconds }
 
@@ -21,8 +22,8 @@ fn view(id: Str, scan: Scan) -> ScanView {
 
 data NewScan is Json { label: Label, bytes_per_second: Rate, seconds: Seconds, start: Timestamp? }
 
-fn declare(caller: SignedIn<Text>, request: Request, new: NewScan) -> Response {
-  database.write(request, caller, (state, tx) => {
+fn declare(scientist: Scientist, request: Request, new: NewScan) -> Response {
+  database.write(request, scientist.caller, (state, tx) => {
     id = tx.new_id()
     scan = Scan {
       owner: tx.user_id,
