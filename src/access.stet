@@ -1,8 +1,11 @@
 // Who may do what. Anyone can sign up, but a reservation can't be taken back, so an operator has to
 // let them in before they can make one.
+import error
 import json { Json }
 import server/http
 import server/verbs
+import ./scan { Scan }
+import ./state { State }
 
 pub const scientist_rank = 1
 pub const operator_rank = 2
@@ -18,3 +21,12 @@ pub Role is Json
 
 pub type Scientist = verbs.HasRole<Text, scientist_rank>
 pub type Operator = http.Staff<Text>
+
+// Someone else's scan gets 404, as if it didn't exist.
+pub fn own_scan(state: State, user_id: Str, id: Str) -> Scan {
+  claim if succeeds { state.scans.row(id) == result and result.owner == user_id }
+
+  scan = error.found(state.scans.get(id))
+  if scan.owner != user_id { fail error.not_found() }
+  scan
+}

@@ -9,10 +9,10 @@ const long_run = last_second + max_duration
 
 pub data Plan { rate: Rate, duration: Seconds, start: Second }
 
-pub fn Plan.bytes(self) -> Size { @rate * @duration }
+pub fn Plan.bytes(self) -> Int { @rate * @duration }
 
 // What the scan will have produced by the end of this second.
-pub fn Plan.bytes_by(self, time: Int) -> Size {
+pub fn Plan.bytes_by(self, time: Int) -> Int {
   claim result == produced(@rate, @duration, @start, time)
 
   if time < @start { return 0 }
@@ -23,7 +23,7 @@ pub fn Plan.bytes_by(self, time: Int) -> Size {
 // them all back at `expires`.
 pub data Hold { taken: Bytes = 0, promised: Plan? = none, expires: Second? = none }
 
-pub fn Hold.bytes_at(self, time: Int) -> Size {
+pub fn Hold.bytes_at(self, time: Int) -> Int {
   claim result == held(self, time)
 
   if @expires is some(expires) and time >= expires { return 0 }
@@ -31,7 +31,7 @@ pub fn Hold.bytes_at(self, time: Int) -> Size {
 }
 
 // The most that this hold ever needs.
-pub fn Hold.most(self) -> Size { max(@taken, @promised?.bytes() else 0) }
+pub fn Hold.most(self) -> Int { max(@taken, @promised?.bytes() else 0) }
 
 // ## What the claims mean by storage use
 

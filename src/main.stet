@@ -7,15 +7,17 @@ import server/auth
 import server/config
 import server/http
 import server/members
+import server/rules
 import server/saved_state
 import ./access
 import ./accounts
-import ./scans
+import ./scan_routes
 import ./state { database }
+import ./units { Bytes }
 
 fn add_routes(edit router: http.Router<Text>) {
   accounts.add_routes(edit router)
-  scans.add_routes(edit router)
+  scan_routes.add_routes(edit router)
   router.health("/healthz", () => true)
 }
 
@@ -23,10 +25,27 @@ fn sign_in(request: http.SignInRequest) -> auth.SignIn<Text> {
   members.identify_caller(request, database.members())
 }
 
+fn read_capacity() -> Bytes {
+  settings.size("CAPACITY", kilo: :decimal, min: 1, max: units.max_bytes, unit: 1)
+    else fail settings.invalid("CAPACITY", "is required, as in CAPACITY=20TB")
+}
+
+fn save_settings(capacity: Bytes) {
+  database.change(rules.no_caller(), (state, _) => {
+    needed = state.forecast().peak()
+    if capacity < needed {
+      fail settings.invalid("CAPACITY", "{needed} bytes are already stored or promised")
+    }
+
+    state.capacity = capacity
+  })
+}
+
 fn main() {
   system.private_file_modes()  // so that this machine's other users can't read what it saves
   host = settings.host("HOST") else "127.0.0.1"
   port = settings.port("PORT") else 8080
+  capacity = read_capacity()
   http_config = http.Config {
     max_body: 65_536,
     logged_params: ["id"],
@@ -36,6 +55,7 @@ fn main() {
   // Check the settings first, since opening the data may upgrade it, and that can't be undone.
   http_config.validate(host)
   with saved_state.Store = database.open() {
+    save_settings(capacity)
     members.add_admin_from_env("ADMIN_NAME", "ADMIN_PASSWORD", database, role: access.admin_rank)
     cores.each(config.core_count(port), _ => {
       http.serve(

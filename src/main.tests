@@ -1,6 +1,7 @@
 // These tests run the real server on a simulated network, disk and clock.
-import server/scenarios { anonymous }
-import ./scenes { admin, scientist, set_role, sign_up, with_server }
+import tasks
+import server/scenarios { anonymous, kill, start, checkpoint }
+import ./scenes { admin, admitted, declare, path_of, scientist, set_role, sign_up, with_server }
 
 test "only an operator can let someone declare scans" with scenarios {
   with_server(() => {
@@ -12,7 +13,7 @@ test "only an operator can let someone declare scans" with scenarios {
     expect set_role(admin(), "bo", "operator") == 204
     expect set_role(bo, "nobody", "scientist") == 404 and set_role(bo, "admin", "guest") == 403
     expect set_role(bo, "ann", "scientist") == 204
-    expect ann.post("/scans", body).status() == 202
+    expect ann.post("/scans", body).status() == 201
 
     expect set_role(admin(), "bo", "guest") == 204
     expect bo.post("/scans", body).status() == 403
@@ -42,5 +43,68 @@ test "a declaration that's out of range is refused" with scenarios {
     ] {
       expect ann.post("/scans", body).status() == 400
     }
+  })
+}
+
+test "a scan that doesn't fit waits, and is admitted once there's room" with scenarios {
+  with_server(() => {
+    (ann, bo) = (scientist("ann"), scientist("bo"))
+    first = admitted(ann, 60)
+    waiting = declare(bo, 1, 41)
+    second = path_of(waiting)
+    expect waiting.status() == 202 and waiting.text_at("status") == "waiting"
+    expect waiting.json_at("earliest_start") == "null"
+    expect bo.post("{second}/admit", `{}`).status() == 202
+
+    // A waiting scan holds nothing.
+    _ = admitted(ann, 40)
+
+    expect bo.delete(first).status() == 404 and bo.get(first).status() == 404
+    expect ann.delete(first).status() == 204
+    expect bo.get(second).text_at("earliest_start").starts_with("2027-03-01T09:")
+    expect bo.post("{second}/admit", `{}`).status() == 200
+    expect bo.post("{second}/admit", `{}`).text_at("error") == "not_waiting"
+    expect bo.get("/scans").int_at("scans.size") == 1
+    expect bo.get("/scans").text_at("scans.0.status") == "admitted"
+  })
+}
+
+test "a scan that's larger than the storage is refused" with scenarios {
+  with_server(() => {
+    ann = scientist("ann")
+    expect declare(ann, 101, 1).status() == 422
+    expect declare(ann, 1_000_000_000_000, 2_592_000).status() == 422
+  })
+}
+
+test "a start in the past means now, and one in the far future is kept" with scenarios {
+  with_server(() => {
+    ann = scientist("ann")
+    expect declare(ann, 1, 1, "1901-01-01T00:00:00Z").text_at("start").starts_with("2027-03-01T09:")
+    expect declare(ann, 1, 9, "9999-12-31T23:59:59.9Z").text_at("start") == "9999-12-31T23:59:59Z"
+  })
+}
+
+test "scans that are declared together don't get the same space" with scenarios {
+  with_server(() => {
+    clients = [scientist("ann"), scientist("bo"), scientist("cy")]
+    statuses =
+      simulate(only: [], () => tasks.map(clients, client => declare(client, 5, 8).status()))
+    expect statuses.sorted() == [201, 201, 202]
+  })
+}
+
+test "the capacity can't be lowered below what's promised" with scenarios {
+  with_server(() => {
+    ann = scientist("ann")
+    _ = admitted(ann, 60)
+    kill()
+    since = checkpoint()
+    start(["CAPACITY=59"])
+    expect since.exit_codes() == [2]
+    expect since.was_logged("60 bytes are already stored or promised")
+
+    start(["CAPACITY=60"])
+    expect declare(ann, 1, 1).status() == 202
   })
 }

@@ -1,10 +1,12 @@
 // Steps that the scenario tests share.
 import json
-import server/scenarios { TestClient, anonymous, as_user }
+import server/scenarios { Reply, TestClient, anonymous, as_user }
 import ./main
 
+// The server has room for 100 bytes.
 pub fn with_server(scene: fn()) {
-  scenarios.run(main.main, settings: ["ADMIN_NAME=admin", "ADMIN_PASSWORD=admin password"], scene)
+  settings = ["CAPACITY=100", "ADMIN_NAME=admin", "ADMIN_PASSWORD=admin password"]
+  scenarios.run(main.main, settings: settings, scene)
 }
 
 fn enter(path: Str, name: Str) -> TestClient {
@@ -24,3 +26,18 @@ pub fn scientist(name: Str) -> TestClient {
   expect set_role(admin(), name, "scientist") == 204
   client
 }
+
+pub fn declare(client: TestClient, rate: Int, seconds: Int, start: Str? = none) -> Reply {
+  var body = json.object().put("label", "{client.name}'s sample").put("bytes_per_second", rate)
+  if start is some(time) { body = body.put("start", time) }
+  client.post("/scans", body.put("seconds", seconds).finish())
+}
+
+// Returns the path of a scan that's admitted now, and may upload all of its bytes at once.
+pub fn admitted(client: TestClient, bytes: Int) -> Text {
+  reply = declare(client, bytes, 1)
+  expect reply.status() == 201
+  path_of(reply)
+}
+
+pub fn path_of(scan: Reply) -> Text { "/scans/{scan.text_at("id")}" }

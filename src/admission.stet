@@ -1,0 +1,56 @@
+// Declaring scans, and promising them space.
+import error
+import server/saved_state { Tx }
+import ./access
+import ./forecast { Plan }
+import ./scan { Label, Scan }
+import ./state { State }
+import ./units
+
+// A forecast reads every scan that hasn't been released, so these bound its cost.
+pub const max_scans = 5_000
+pub const max_scans_each = 1_000
+
+// Saves a new scan, which is admitted if it fits and otherwise waits. Returns its id.
+pub fn declare(edit state: State, edit tx: Tx, label: Label, plan: Plan) -> Text {
+  check_size(state, plan)
+  if state.scans.count_by(it => it.owner, tx.user_id) >= max_scans_each {
+    fail error.conflict("You may have {max_scans_each} scans at once.", code: "too_many_scans")
+  }
+
+  if state.scans.size() >= max_scans {
+    fail error.conflict("The service holds {max_scans} scans at once.", code: "too_many_scans")
+  }
+
+  id = tx.new_id()
+  state.scans.insert(id, decide(state, Scan { owner: tx.user_id, label, plan }))
+  id
+}
+
+// No amount of waiting would help a scan that's larger than the storage.
+fn check_size(state: State, plan: Plan) {
+  if plan.bytes() > state.capacity {
+    fail error.new(422, "The whole storage is only {state.capacity} bytes.", code: "too_large")
+  }
+}
+
+fn decide(state: State, take scan: Scan) -> Scan {
+  fits = state.forecast().earliest_start(state.capacity, scan.plan) == scan.plan.start
+  Scan { ..scan, stage: if fits { :admitted } else { :waiting } }
+}
+
+// Tries a waiting scan again, with a new start.
+pub fn admit(edit state: State, tx: Tx, id: Str, start: units.Second) {
+  var scan = access.own_scan(state, tx.user_id, id)
+  if scan.stage is not :waiting {
+    fail error.conflict("This scan has been admitted already.", code: "not_waiting")
+  }
+
+  scan.plan.start = start
+  state.scans.put(id, decide(state, scan))
+}
+
+pub fn cancel(edit state: State, tx: Tx, id: Str) {
+  _ = access.own_scan(state, tx.user_id, id)
+  state.scans.remove(id)
+}
