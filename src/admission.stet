@@ -28,7 +28,7 @@ pub fn declare(edit state: State, edit tx: Tx, label: Label, plan: Plan) -> Text
 }
 
 // No amount of waiting would help a scan that's larger than the storage.
-fn check_size(state: State, plan: Plan) {
+pub fn check_size(state: State, plan: Plan) {
   if plan.bytes() > state.capacity {
     fail error.new(422, "The whole storage is only {state.capacity} bytes.", code: "too_large")
   }

@@ -13,11 +13,13 @@ import ./access
 import ./accounts
 import ./scan_routes
 import ./state { database }
+import ./storage_routes
 import ./units { Bytes }
 
 fn add_routes(edit router: http.Router<Text>) {
   accounts.add_routes(edit router)
   scan_routes.add_routes(edit router)
+  storage_routes.add_routes(edit router)
   router.health("/healthz", () => true)
 }
 

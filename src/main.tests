@@ -1,7 +1,9 @@
 // These tests run the real server on a simulated network, disk and clock.
 import tasks
 import server/scenarios { anonymous, kill, start, checkpoint }
-import ./scenes { admin, admitted, declare, path_of, scientist, set_role, sign_up, with_server }
+import ./scenes {
+  admin, admitted, declare, ledger, path_of, scientist, set_role, sign_up, with_server,
+}
 
 test "only an operator can let someone declare scans" with scenarios {
   with_server(() => {
@@ -106,5 +108,22 @@ test "the capacity can't be lowered below what's promised" with scenarios {
 
     start(["CAPACITY=60"])
     expect declare(ann, 1, 1).status() == 202
+  })
+}
+
+test "only an admitted scan reserves space" with scenarios {
+  with_server(() => {
+    ann = scientist("ann")
+    expect ledger(ann) == (0, 0, 100)
+    first = admitted(ann, 60)
+    expect declare(ann, 41, 1).status() == 202
+    expect ann.get("/forecast?bytes_per_second=4&seconds=10").json_at("fits") == "true"
+    expect ann.get("/forecast?bytes_per_second=41&seconds=1").body
+      == `{"bytes":41,"fits":false,"earliest_start":null}`
+    expect ledger(ann) == (0, 60, 40)
+
+    expect ann.delete(first).status() == 204
+    expect ledger(ann) == (0, 0, 100)
+    expect sign_up("bo").get("/storage").status() == 403
   })
 }

@@ -1,6 +1,6 @@
 // One scan and its dataset, from its declaration until its space is released.
 import ./forecast { Hold, Plan }
-import ./units { Second }
+import ./units { Bytes, Second }
 
 pub type Label = Text where 1 <= it.char_count() <= 200
 
@@ -8,7 +8,7 @@ pub type Stage =
   | waiting   // It didn't fit, and holds no space.
   | admitted  // Its space is promised.
 
-pub data Scan { owner: Text, label: Label, plan: Plan, stage: Stage = :waiting }
+pub data Scan { owner: Text, label: Label, plan: Plan, stage: Stage = :waiting, stored: Bytes = 0 }
 
 // What forecasts allow for this scan.
 pub fn Scan.hold(self) -> Hold {
@@ -16,7 +16,7 @@ pub fn Scan.hold(self) -> Hold {
 
   match @stage {
     :waiting => Hold {}
-    :admitted => Hold { promised: @plan }
+    :admitted => Hold { taken: @stored, promised: @plan }
   }
 }
 

@@ -41,3 +41,9 @@ pub fn admitted(client: TestClient, bytes: Int) -> Text {
 }
 
 pub fn path_of(scan: Reply) -> Text { "/scans/{scan.text_at("id")}" }
+
+// The stored, reserved and free bytes.
+pub fn ledger(client: TestClient) -> (Int, Int, Int) {
+  storage = client.get("/storage")
+  (storage.int_at("stored"), storage.int_at("reserved"), storage.int_at("free"))
+}
