@@ -2,10 +2,11 @@
 // let them in before they can make one.
 import error
 import json { Json }
+import server/attachments
 import server/http
 import server/verbs
 import ./scan { Scan }
-import ./state { State }
+import ./state { FileKey, State }
 
 pub const scientist_rank = 1
 pub const operator_rank = 2
@@ -29,4 +30,12 @@ pub fn own_scan(state: State, user_id: Str, id: Str) -> Scan {
   scan = error.found(state.scans.get(id))
   if scan.owner != user_id { fail error.not_found() }
   scan
+}
+
+// Returns none if the scan has no such file.
+pub fn own_file(state: State, user_id: Str, key: FileKey) -> attachments.File? {
+  claim if succeeds { state.scans.row(key.0)?.owner == user_id }
+
+  _ = own_scan(state, user_id, key.0)
+  state.files.get(key)?.file
 }

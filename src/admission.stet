@@ -52,5 +52,9 @@ pub fn admit(edit state: State, tx: Tx, id: Str, start: units.Second) {
 
 pub fn cancel(edit state: State, tx: Tx, id: Str) {
   _ = access.own_scan(state, tx.user_id, id)
+  if state.files.count_under(id) + state.uploads.count_under(id) > 0 {
+    fail error.conflict("Its data has to be collected.", code: "has_files")
+  }
+
   state.scans.remove(id)
 }

@@ -3,6 +3,7 @@
 import cores
 import settings
 import system
+import server/attachments
 import server/auth
 import server/config
 import server/http
@@ -11,6 +12,8 @@ import server/rules
 import server/saved_state
 import ./access
 import ./accounts
+import ./file_routes
+import ./landing
 import ./scan_routes
 import ./state { database }
 import ./storage_routes
@@ -19,12 +22,26 @@ import ./units { Bytes }
 fn add_routes(edit router: http.Router<Text>) {
   accounts.add_routes(edit router)
   scan_routes.add_routes(edit router)
+  file_routes.add_routes(edit router)
   storage_routes.add_routes(edit router)
   router.health("/healthz", () => true)
 }
 
 fn sign_in(request: http.SignInRequest) -> auth.SignIn<Text> {
   members.identify_caller(request, database.members())
+}
+
+// The capacity is the only quota on files.
+const store_options: saved_state.Options = saved_state.Options {
+  files: attachments.Options { max_bytes_per_owner: system.no_limit },
+}
+
+// No upload outlives the process that was receiving it.
+fn abandon_old_uploads() {
+  database.change(rules.no_caller(), (state, tx) => {
+    tx.allow_when_full()
+    for key in state.uploads.all().keys() { landing.abandon(edit state, key) }
+  })
 }
 
 fn read_capacity() -> Bytes {
@@ -56,7 +73,8 @@ fn main() {
 
   // Check the settings first, since opening the data may upgrade it, and that can't be undone.
   http_config.validate(host)
-  with saved_state.Store = database.open() {
+  with saved_state.Store = database.open(store_options) {
+    abandon_old_uploads()
     save_settings(capacity)
     members.add_admin_from_env("ADMIN_NAME", "ADMIN_PASSWORD", database, role: access.admin_rank)
     cores.each(config.core_count(port), _ => {

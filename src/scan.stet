@@ -1,14 +1,30 @@
 // One scan and its dataset, from its declaration until its space is released.
 import ./forecast { Hold, Plan }
-import ./units { Bytes, Second }
+import ./units { Bytes, Second, max_bytes }
 
 pub type Label = Text where 1 <= it.char_count() <= 200
+
+// A name is safe to save a download under, on its own or in a shell.
+pub type FileName = Text where 1 <= it.size <= 200 and is_plain_name(it)
+
+fn is_plain_name(name: Str) -> Bool {
+  not name.starts_with(".")
+    and not name.starts_with("-")
+    and name.bytes.all(byte => byte.is_letter() or byte.is_digit() or byte is '.' | '_' | '-' | '+')
+}
 
 pub type Stage =
   | waiting   // It didn't fit, and holds no space.
   | admitted  // Its space is promised.
 
-pub data Scan { owner: Text, label: Label, plan: Plan, stage: Stage = :waiting, stored: Bytes = 0 }
+pub data Scan {
+  owner: Text,
+  label: Label,
+  plan: Plan,
+  stage: Stage = :waiting,
+  stored: Bytes = 0,    // in its files
+  incoming: Bytes = 0,  // set aside for uploads that are under way
+} where stored + incoming <= max_bytes and (stage is not :waiting or stored + incoming == 0)
 
 // What forecasts allow for this scan.
 pub fn Scan.hold(self) -> Hold {
@@ -16,7 +32,7 @@ pub fn Scan.hold(self) -> Hold {
 
   match @stage {
     :waiting => Hold {}
-    :admitted => Hold { taken: @stored, promised: @plan }
+    :admitted => Hold { taken: @stored + @incoming, promised: @plan }
   }
 }
 

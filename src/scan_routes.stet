@@ -26,6 +26,8 @@ data ScanView {
   bytes_per_second: Int,
   seconds: Int,
   bytes: Int,
+  stored: Int,
+  files: Int,
   start: Timestamp,
   earliest_start: Timestamp?? = none,  // only while it waits, and null if no start fits yet
 }
@@ -40,6 +42,8 @@ fn view(state: State, forecast: Forecast, now: Moment, id: Str, scan: Scan) -> S
     bytes_per_second: scan.plan.rate,
     seconds: scan.plan.duration,
     bytes: scan.plan.bytes(),
+    stored: scan.stored,
+    files: state.files.count_under(id),
     start: units.timestamp(scan.plan.start),
   }
 

@@ -47,3 +47,9 @@ pub fn ledger(client: TestClient) -> (Int, Int, Int) {
   storage = client.get("/storage")
   (storage.int_at("stored"), storage.int_at("reserved"), storage.int_at("free"))
 }
+
+pub fn contents(bytes: Int) -> Text { "x".repeat(bytes) }
+
+pub fn upload(client: TestClient, scan: Str, name: Str, bytes: Int) -> Reply {
+  client.call_with_bytes("PUT", "{scan}/files/{name}", contents(bytes))
+}

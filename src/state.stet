@@ -1,4 +1,5 @@
 // The stored data, and the rules that every change to it has to follow.
+import server/attachments
 import server/saved_state { Tx }
 import server/store
 import ./forecast { Forecast }
@@ -11,10 +12,25 @@ pub ScanIndexes is store.Indexes<Text, Scan> {
   fn add_keys(edit self, _id: Text, scan: Scan) { @owner.add(scan.owner) }
 }
 
+pub type FileKey = (Text, Text)  // a scan's id and a file's name
+
+// These rows repeat their scan's id, since the rules add them up by it.
+pub data StoredFile { scan: Text, file: attachments.File }
+
+// The ticket tells one attempt at a file from the next.
+pub data Upload { scan: Text, ticket: Text, bytes: Bytes, deadline: Moment }
+pub data UploadIndexes { deadline: store.Due }
+
+pub UploadIndexes is store.Indexes<FileKey, Upload> {
+  fn add_keys(edit self, _key: FileKey, upload: Upload) { @deadline.add(upload.deadline) }
+}
+
 // The capacity is a setting. It's saved so that the rules can see it.
 pub type State {
   pub capacity: Bytes = 0,
   pub scans: store.Table<Text, Scan, store.InMemory, ScanIndexes> = store.Table(),
+  pub uploads: store.Table<FileKey, Upload, store.InMemory, UploadIndexes> = store.Table(),
+  pub files: store.Table<FileKey, StoredFile> = store.Table(),
 }
 
 pub State is store.Tables
@@ -28,14 +44,47 @@ pub fn State.fits(self) -> Bool { @forecast().peak() <= @capacity }
 
 pub State is saved_state.Stored {
   keeps_members = true
+  keeps_files = true
 
   fn rules(before: State, after: State, edit tx: Tx) {
-    State { capacity: _, scans } = after
+    State { capacity: _, scans, uploads, files } = after
 
     tx.guard_rule("no space is promised twice", after.fits())
 
-    only_own_scans = scans.all_old_rows(before.scans, scan => scan.owner == tx.user_id)
-      and scans.all_new_values(before.scans, scan => scan.owner, owner => owner == tx.user_id)
+    only_own_scans = scans.all_changes(before.scans, (_, was, now) => may_change(tx, was, now))
     tx.guard_rule("only its owner can change a scan", only_own_scans)
+
+    stored_adds_up = files.totals_match(
+      before.files,
+      key: row => row.scan,
+      amount: row => row.file.blob.size,
+      totals: scans,
+      totals_before: before.scans,
+      total: scan => scan.stored,
+    )
+    tx.guard_rule("a scan's stored bytes are the sum of its files", stored_adds_up)
+
+    incoming_adds_up = uploads.totals_match(
+      before.uploads,
+      key: upload => upload.scan,
+      amount: upload => upload.bytes,
+      totals: scans,
+      totals_before: before.scans,
+      total: scan => scan.incoming,
+    )
+    tx.guard_rule("a scan's incoming bytes are the sum of its uploads", incoming_adds_up)
+
+    tx.guard_rule("a file is kept", files.all_old_rows(before.files, _ => false))
+  }
+}
+
+// The server itself may give back the bytes of an upload that failed.
+fn may_change(tx: Tx, before: Scan?, after: Scan?) -> Bool {
+  match (before, after) {
+    (some(was), some(now)) => now.owner == was.owner
+      and (was.owner == tx.user_id
+        or (now.incoming <= was.incoming and now == Scan { ..was, incoming: now.incoming }))
+    (some(scan), none) | (none, some(scan)) => scan.owner == tx.user_id
+    (none, none) => true
   }
 }

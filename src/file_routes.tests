@@ -1,0 +1,98 @@
+import tasks
+import server/scenarios { kill, start, wait }
+import ./scenes { admitted, declare, ledger, path_of, scientist, upload, with_server }
+
+with scenarios
+
+test "an upload turns reserved bytes into stored ones" {
+  with_server(() => {
+    (ann, bo) = (scientist("ann"), scientist("bo"))
+    scan = admitted(ann, 60)
+    expect upload(ann, scan, "a.h5", 25).int_at("bytes") == 25
+    expect upload(ann, scan, "empty", 0).status() == 201
+    expect ledger(ann) == (25, 35, 40) and ann.get(scan).int_at("files") == 2
+
+    expect upload(bo, scan, "b.h5", 1).status() == 404
+    expect upload(bo, scan, "a.h5", 25).status() == 404
+    expect upload(ann, scan, each(".hidden", "-rf", "a%20b"), 1).status() == 400
+    expect upload(bo, path_of(declare(bo, 41, 1)), "a.h5", 1).text_at("error") == "not_admitted"
+    expect ann.delete(scan).text_at("error") == "has_files"
+  })
+}
+
+test "a file can be sent again, but not replaced" {
+  with_server(() => {
+    ann = scientist("ann")
+    scan = admitted(ann, 100)
+    first = upload(ann, scan, "a", 100)
+    again = upload(ann, scan, "a", 100)
+    expect first.status() == 201 and again.status() == 200 and again.body == first.body
+
+    for other in ["y", "y".repeat(100)] {
+      expect ann.put("{scan}/files/a", other, :text).text_at("error") == "name_taken"
+    }
+
+    expect ledger(ann) == (100, 0, 0)
+  })
+}
+
+test "a scan that overruns gets only space that nobody was promised" {
+  with_server(() => {
+    (ann, bo) = (scientist("ann"), scientist("bo"))
+    (small, large) = (admitted(ann, 10), admitted(bo, 60))
+    expect upload(ann, small, "a", 41).text_at("error") == "no_room"
+    expect upload(ann, small, "a", 40).status() == 201
+    expect upload(bo, large, "a", 60).status() == 201
+  })
+}
+
+test "uploads that are under way count against the space" {
+  with_server(() => {
+    ann = scientist("ann")
+    scan = admitted(ann, 100)
+    _ = tasks.all(
+      () => {
+        expect upload(ann.with_slow_body(10s), scan, "a", 70).status() == 201
+      },
+      () => {
+        wait(5s)
+        expect upload(ann, scan, "a", 1).text_at("error") == "upload_in_progress"
+        expect upload(ann, scan, "b", 31).text_at("error") == "no_room"
+        expect upload(ann, scan, "b", 30).status() == 201
+        expect ledger(ann) == (30, 70, 0)
+      },
+    )
+  })
+}
+
+type Ending = hang_up | crash | log_out
+
+test "an upload that's cut off can be sent again" {
+  with_server(() => {
+    ending = each(Ending.all)
+    ann = scientist("ann")
+    scan = admitted(ann, 100)
+    session = scenes.log_in("ann")
+    detector = session.with_slow_body(10s).with_timeout(if ending is :hang_up { 5s } else { 20s })
+    _ = tasks.all(
+      () => {
+        expect upload(detector, scan, "a", 100).end is not :status(201)
+      },
+      () => {
+        wait(5s)
+        match ending {
+          :hang_up => {}
+          :crash => {
+            kill()
+            start([])
+          }
+          :log_out => { expect session.post("/logout", "").status() == 204 }
+        }
+      },
+    )
+
+    wait(1s)
+    expect ledger(ann) == (0, 100, 0)
+    expect upload(ann, scan, "a", 100).status() == 201
+  })
+}

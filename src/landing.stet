@@ -1,0 +1,78 @@
+// Landing a file takes two changes. The first sets its bytes aside before any are read, so that
+// uploads that are under way can't fill the disk together. The second saves the file.
+import error
+import server/attachments
+import server/saved_state { Tx }
+import ./access
+import ./state { FileKey, State, StoredFile, Upload }
+import ./units { Bytes }
+
+// A dataset is released in one change, so this bounds how long that takes.
+pub const max_files_each = 10_000
+
+pub const upload_time_limit = 12h
+
+// Bytes that the scan was promised by now always fit. Others fit if nobody was promised them.
+pub fn begin(edit state: State, tx: Tx, key: FileKey, ticket: Str, bytes: Bytes) {
+  (id, _) = key
+  var scan = access.own_scan(state, tx.user_id, id)
+  if scan.stage is not :admitted {
+    fail error.conflict("This scan is {scan.stage}.", code: "not_admitted")
+  }
+
+  if state.uploads.has(key) or state.files.has(key) {
+    fail error.conflict("Another upload has this name. Try again.", code: "upload_in_progress")
+  }
+
+  if state.files.count_under(id) + state.uploads.count_under(id) >= max_files_each {
+    fail error.conflict("A scan may have {max_files_each} files.", code: "too_many_files")
+  }
+
+  if scan.stored + scan.incoming + bytes > state.capacity { fail no_room() }
+  scan.incoming += bytes
+  state.scans.put(id, scan)
+  state.uploads.insert(key, Upload {
+    scan: id,
+    ticket,
+    bytes,
+    deadline: tx.now + upload_time_limit,
+  })
+
+  if not state.fits() { fail no_room() }
+}
+
+fn no_room() -> error.Error {
+  error.conflict(
+    "This is more than the scan was promised by now, and the rest of the space is taken.",
+    code: "no_room",
+  )
+}
+
+pub fn is_under_way(state: State, key: FileKey, ticket: Str) -> Bool {
+  state.uploads.get(key) is some(upload) and upload.ticket == ticket
+}
+
+pub fn complete(edit state: State, tx: Tx, key: FileKey, ticket: Str, file: attachments.File) {
+  (id, _) = key
+  var scan = access.own_scan(state, tx.user_id, id)
+  if not is_under_way(state, key, ticket) {
+    fail error.new(408, "The upload took too long.", code: "upload_timed_out")
+  }
+
+  upload = state.uploads.get(key) else panic("it's under way")
+  if file.blob.size != upload.bytes { panic("a body is as long as its Content-Length") }
+  scan.incoming -= upload.bytes
+  scan.stored += upload.bytes
+  state.scans.put(id, scan)
+  state.uploads.remove(key)
+  state.files.insert(key, StoredFile { scan: id, file })
+}
+
+// Gives an unfinished upload's bytes back to its scan.
+pub fn abandon(edit state: State, key: FileKey) {
+  upload = state.uploads.get(key) else return
+  var scan = state.scans.get(upload.scan) else panic("a scan outlasts its uploads")
+  scan.incoming -= upload.bytes
+  state.scans.put(upload.scan, scan)
+  state.uploads.remove(key)
+}
