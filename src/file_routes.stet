@@ -22,6 +22,8 @@ pub fn add_routes(edit router: http.Router<Text>) {
   }
 
   router.with(large, group => group.write_stream("PUT /scans/:id/files/:name", put_file))
+  router.read("GET /scans/:id/files", list_files)
+  router.stream("GET /scans/:id/files/:name", get_file)
 
   // An upload gives its bytes back when it fails. This is for one that couldn't.
   router.background(() => {
@@ -105,4 +107,24 @@ fn check_same_body(request: Request, edit out: http.Stream, file: File) {
   var hash = Sha256()
   out.each_chunk(request, chunk => hash.add(chunk))
   if codec.hex(hash.digest()) != file.sha256 { fail differs }
+}
+
+fn get_file(caller: SignedIn<Text>, edit out: http.Stream, id: Str, name: Str, request: Request) {
+  file = error.found(database.read(request, state => access.own_file(state, caller.id, (id, name))))
+  folder = database.upload_folder()
+  attachments.send(request, folder, file, "application/octet-stream", name, edit out)
+}
+
+// This leaves out the checksums, so that a confirmation isn't made from the list by mistake.
+data Listed is Json { name: Text, bytes: Int }
+data Listing is Json { files: List<Listed> }
+
+fn list_files(caller: SignedIn<Text>, request: Request, id: Str) -> Listing {
+  database.read(request, state => {
+    _ = access.own_scan(state, caller.id, id)
+    rows = state.files.all().under(id)
+    Listing {
+      files: rows.map(row => Listed { name: row.key().1, bytes: row.value().file.blob.size }),
+    }
+  })
 }

@@ -17,7 +17,7 @@ pub fn begin(edit state: State, tx: Tx, key: FileKey, ticket: Str, bytes: Bytes)
   (id, _) = key
   var scan = access.own_scan(state, tx.user_id, id)
   if scan.stage is not :admitted {
-    fail error.conflict("This scan is {scan.stage}.", code: "not_admitted")
+    fail error.conflict("This scan is waiting, or has finished.", code: "not_admitted")
   }
 
   if state.uploads.has(key) or state.files.has(key) {

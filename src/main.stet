@@ -17,7 +17,7 @@ import ./landing
 import ./scan_routes
 import ./state { database }
 import ./storage_routes
-import ./units { Bytes }
+import ./units { Bytes, Retention }
 
 fn add_routes(edit router: http.Router<Text>) {
   accounts.add_routes(edit router)
@@ -49,7 +49,7 @@ fn read_capacity() -> Bytes {
     else fail settings.invalid("CAPACITY", "is required, as in CAPACITY=20TB")
 }
 
-fn save_settings(capacity: Bytes) {
+fn save_settings(capacity: Bytes, retention: Retention) {
   database.change(rules.no_caller(), (state, _) => {
     needed = state.forecast().peak()
     if capacity < needed {
@@ -57,6 +57,7 @@ fn save_settings(capacity: Bytes) {
     }
 
     state.capacity = capacity
+    state.retention = retention
   })
 }
 
@@ -65,6 +66,7 @@ fn main() {
   host = settings.host("HOST") else "127.0.0.1"
   port = settings.port("PORT") else 8080
   capacity = read_capacity()
+  retention = settings.int("RETENTION_SECONDS", min: 1, max: units.max_retention) else 86_400
   http_config = http.Config {
     max_body: 65_536,
     logged_params: ["id"],
@@ -75,7 +77,7 @@ fn main() {
   http_config.validate(host)
   with saved_state.Store = database.open(store_options) {
     abandon_old_uploads()
-    save_settings(capacity)
+    save_settings(capacity, retention)
     members.add_admin_from_env("ADMIN_NAME", "ADMIN_PASSWORD", database, role: access.admin_rank)
     cores.each(config.core_count(port), _ => {
       http.serve(

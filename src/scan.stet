@@ -14,8 +14,17 @@ fn is_plain_name(name: Str) -> Bool {
 }
 
 pub type Stage =
-  | waiting   // It didn't fit, and holds no space.
-  | admitted  // Its space is promised.
+  | waiting                     // It didn't fit, and holds no space.
+  | admitted                    // Its space is promised, and it may upload.
+  | finished(at: Second)        // It has all of its files.
+  | collected(expires: Second)  // Its owner has confirmed a complete download.
+
+pub table status(stage: Stage) -> Str {
+  :waiting      => "waiting"
+  :admitted     => "admitted"
+  :finished(_)  => "finished"
+  :collected(_) => "collected"
+}
 
 pub data Scan {
   owner: Text,
@@ -29,10 +38,13 @@ pub data Scan {
 // What forecasts allow for this scan.
 pub fn Scan.hold(self) -> Hold {
   claim if @stage is :admitted { result.promised == @plan }
+  claim (result.expires is not none) == (@stage is :collected(_))
 
   match @stage {
     :waiting => Hold {}
     :admitted => Hold { taken: @stored + @incoming, promised: @plan }
+    :finished(_) => Hold { taken: @stored + @incoming }
+    :collected(expires) => Hold { taken: @stored + @incoming, expires }
   }
 }
 

@@ -1,4 +1,4 @@
-// The routes by which scientists plan their scans.
+// The routes by which scientists take a scan from its declaration to its collection.
 import json { Json }
 import time { Timestamp }
 import server/http { Request, Response, SignedIn }
@@ -6,8 +6,9 @@ import server/saved_state
 import server/verbs { Verbs }
 import ./access { Scientist }
 import ./admission
+import ./collection
 import ./forecast { Forecast, Plan }
-import ./scan { Label, Scan }
+import ./scan { Label, Scan, status }
 import ./state { State, database }
 import ./units { Rate, Seconds }
 
@@ -17,6 +18,12 @@ pub fn add_routes(edit router: http.Router<Text>) {
   router.read("GET /scans/:id", show)
   router.write("POST /scans/:id/admit", admit)
   router.write("DELETE /scans/:id", cancel)
+  router.write("POST /scans/:id/finish", finish)
+
+  // This has room for a checksum of every file.
+  router.with(http.Options { max_body: 4_000_000 }, group => {
+    group.write("POST /scans/:id/confirm", confirm)
+  })
 }
 
 data ScanView {
@@ -30,6 +37,7 @@ data ScanView {
   files: Int,
   start: Timestamp,
   earliest_start: Timestamp?? = none,  // only while it waits, and null if no start fits yet
+  expires_at: Timestamp? = none,
 }
 
 ScanView is Json
@@ -38,7 +46,7 @@ fn view(state: State, forecast: Forecast, now: Moment, id: Str, scan: Scan) -> S
   var shown = ScanView {
     id,
     label: scan.label,
-    status: scan.stage.name,
+    status: status(scan.stage),
     bytes_per_second: scan.plan.rate,
     seconds: scan.plan.duration,
     bytes: scan.plan.bytes(),
@@ -52,6 +60,7 @@ fn view(state: State, forecast: Forecast, now: Moment, id: Str, scan: Scan) -> S
     shown.earliest_start = some(earliest.map(units.timestamp))
   }
 
+  if scan.stage is :collected(expires) { shown.expires_at = units.timestamp(expires) }
   shown
 }
 
@@ -89,6 +98,22 @@ fn cancel(caller: SignedIn<Text>, request: Request, id: Str) -> Response {
   database.write(request, caller, (state, tx) => {
     admission.cancel(edit state, tx, id)
     http.empty(204)
+  })
+}
+
+fn finish(caller: SignedIn<Text>, request: Request, id: Str) -> Response {
+  database.write(request, caller, (state, tx) => {
+    collection.finish(edit state, tx, id)
+    http.json_of(200, own_view(state, tx.user_id, tx.now, id))
+  })
+}
+
+data Checksums is Json { sha256: Map<Text, Text> }
+
+fn confirm(caller: SignedIn<Text>, request: Request, id: Str, sent: Checksums) -> Response {
+  database.write(request, caller, (state, tx) => {
+    collection.confirm(edit state, tx, id, sent.sha256)
+    http.json_of(200, own_view(state, tx.user_id, tx.now, id))
   })
 }
 

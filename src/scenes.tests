@@ -1,11 +1,18 @@
 // Steps that the scenario tests share.
+import codec
 import json
+import sha256
 import server/scenarios { Reply, TestClient, anonymous, as_user }
 import ./main
 
-// The server has room for 100 bytes.
+// The server has room for 100 bytes, and keeps collected data for an hour.
 pub fn with_server(scene: fn()) {
-  settings = ["CAPACITY=100", "ADMIN_NAME=admin", "ADMIN_PASSWORD=admin password"]
+  settings = [
+    "CAPACITY=100",
+    "RETENTION_SECONDS=3600",
+    "ADMIN_NAME=admin",
+    "ADMIN_PASSWORD=admin password",
+  ]
   scenarios.run(main.main, settings: settings, scene)
 }
 
@@ -52,4 +59,29 @@ pub fn contents(bytes: Int) -> Text { "x".repeat(bytes) }
 
 pub fn upload(client: TestClient, scan: Str, name: Str, bytes: Int) -> Reply {
   client.call_with_bytes("PUT", "{scan}/files/{name}", contents(bytes))
+}
+
+// Returns the path of a finished scan that has one file, of this size.
+pub fn finished(client: TestClient, bytes: Int) -> Text {
+  scan = admitted(client, bytes)
+  expect upload(client, scan, "frames.h5", bytes).status() == 201
+  expect client.post("{scan}/finish", "").status() == 200
+  scan
+}
+
+// Confirms a copy that has these names and contents.
+pub fn confirm(client: TestClient, scan: Str, files: [(Text, Text)]) -> Reply {
+  checksums = Map.of(files, ((name, body)) => (name, codec.hex(sha256.sha256(body))))
+  client.post("{scan}/confirm", json.object().put("sha256", checksums).finish())
+}
+
+// Downloads every file, and confirms what came.
+pub fn collect(client: TestClient, scan: Str) -> Reply {
+  listing = client.get("{scan}/files")
+  names = List.filled_by(listing.int_at("files.size"), i => listing.text_at("files.{i}.name"))
+  confirm(client, scan, names.map(name => (name, client.get("{scan}/files/{name}").body)))
+}
+
+pub fn admit(client: TestClient, scan: Str, start: Str) -> Reply {
+  client.post("{scan}/admit", json.object().put("start", start).finish())
 }

@@ -4,7 +4,7 @@ import server/saved_state { Tx }
 import server/store
 import ./forecast { Forecast }
 import ./scan { Scan }
-import ./units { Bytes }
+import ./units { Bytes, Retention }
 
 pub data ScanIndexes { owner: store.Index<Text> }
 
@@ -25,9 +25,10 @@ pub UploadIndexes is store.Indexes<FileKey, Upload> {
   fn add_keys(edit self, _key: FileKey, upload: Upload) { @deadline.add(upload.deadline) }
 }
 
-// The capacity is a setting. It's saved so that the rules can see it.
+// The capacity and the retention are settings. They're saved so that the rules can see them.
 pub type State {
   pub capacity: Bytes = 0,
+  pub retention: Retention = 86_400,
   pub scans: store.Table<Text, Scan, store.InMemory, ScanIndexes> = store.Table(),
   pub uploads: store.Table<FileKey, Upload, store.InMemory, UploadIndexes> = store.Table(),
   pub files: store.Table<FileKey, StoredFile> = store.Table(),
@@ -47,7 +48,7 @@ pub State is saved_state.Stored {
   keeps_files = true
 
   fn rules(before: State, after: State, edit tx: Tx) {
-    State { capacity: _, scans, uploads, files } = after
+    State { capacity: _, retention: _, scans, uploads, files } = after
 
     tx.guard_rule("no space is promised twice", after.fits())
 

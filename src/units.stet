@@ -5,12 +5,14 @@ import time { Timestamp }
 pub const max_bytes = 1_000_000_000_000_000
 pub const max_rate = 1_000_000_000_000
 pub const max_duration = 30 * 86_400
+pub const max_retention = 365 * 86_400
 pub const last_second = 253_402_300_799  // the end of the year 9999
 
 pub type Bytes = Int where 0 <= it <= max_bytes
 pub type Rate = Int where 1 <= it <= max_rate  // in bytes a second
 pub type Seconds = Int where 1 <= it <= max_duration
-pub type Second = Int where 0 <= it <= last_second  // since the start of 1970
+pub type Retention = Int where 1 <= it <= max_retention  // in seconds
+pub type Second = Int where 0 <= it <= last_second       // since the start of 1970
 
 // The second that this moment falls in.
 pub fn second_of(moment: Moment) -> Second {

@@ -1,0 +1,83 @@
+import tasks
+import server/scenarios { wait }
+import ./scenes {
+  admitted, collect, contents, declare, finished, ledger, path_of, scientist, upload, with_server,
+}
+
+with scenarios
+
+test "finishing gives up the rest of the promise, and ends the uploads" {
+  with_server(() => {
+    (ann, bo) = (scientist("ann"), scientist("bo"))
+    scan = admitted(ann, 60)
+    expect bo.post("{scan}/finish", "").status() == 404
+    expect bo.post("{path_of(declare(bo, 41, 1))}/finish", "").text_at("error") == "not_admitted"
+
+    _ = tasks.all(
+      () => upload(ann.with_slow_body(10s), scan, "a", 25),
+      () => {
+        wait(5s)
+        expect ann.post("{scan}/finish", "").text_at("error") == "upload_in_progress"
+      },
+    )
+
+    for _ in 0..2 {
+      expect ann.post("{scan}/finish", "").text_at("status") == "finished"
+    }
+
+    expect ledger(ann) == (25, 0, 75)
+    expect upload(ann, scan, "b", 1).text_at("error") == "not_admitted"
+  })
+}
+
+test "only its owner can download a file" {
+  with_server(() => {
+    (ann, bo) = (scientist("ann"), scientist("bo"))
+    scan = finished(ann, 30)
+    expect ann.get("{scan}/files").body == `{"files":[{"name":"frames.h5","bytes":30}]}`
+    expect ann.get("{scan}/files/frames.h5").body == contents(30)
+    expect ann.get("{scan}/files/other").status() == 404
+    for stranger in [bo, scenes.admin()] {
+      expect stranger.get("{scan}/files").status() == 404
+      expect stranger.get("{scan}/files/frames.h5").status() == 404
+      expect scenes.confirm(stranger, scan, [("frames.h5", contents(30))]).status() == 404
+    }
+  })
+}
+
+test "a confirmation needs a finished scan, and a good copy of every file" {
+  with_server(() => {
+    ann = scientist("ann")
+    scan = admitted(ann, 10)
+    for name in ["a", "b"] { expect upload(ann, scan, name, 2).status() == 201 }
+    expect collect(ann, scan).text_at("error") == "not_finished"
+    expect ann.post("{scan}/finish", "").status() == 200
+
+    expect scenes.confirm(ann, scan, []).text_at("error") == "incomplete_download"
+    expect scenes.confirm(ann, scan, [("a", "xx")]).text_at("field") == "b"
+    expect scenes.confirm(ann, scan, [("a", "xx"), ("b", "x")]).text_at("field") == "b"
+    expect scenes.confirm(ann, scan, [("a", "xx"), ("c", "xx")]).text_at("field") == "b"
+    expect ann.get(scan).text_at("status") == "finished"
+
+    expires_at = collect(ann, scan).text_at("expires_at")
+    expect expires_at.starts_with("2027-03-01T10:00")
+    wait(1m)
+    expect collect(ann, scan).text_at("expires_at") == expires_at
+  })
+}
+
+test "a forecast counts on a dataset's space only once its download is confirmed" {
+  with_server(() => {
+    (ann, bo) = (scientist("ann"), scientist("bo"))
+    dataset = finished(ann, 60)
+    scan = path_of(declare(bo, 80, 1))
+    expect ann.get("{dataset}/files/frames.h5").status() == 200
+    expect bo.get(scan).json_at("earliest_start") == "null"
+
+    expires_at = collect(ann, dataset).text_at("expires_at")
+    expect bo.get(scan).text_at("earliest_start") == expires_at
+    expect bo.post("{scan}/admit", `{}`).status() == 202
+    expect scenes.admit(bo, scan, expires_at).status() == 200
+    expect ledger(bo) == (60, 20, 20) and bo.get("/storage").int_at("promised") == 80
+  })
+}
