@@ -44,3 +44,17 @@ fn check_complete(state: State, id: Str, checksums: Map<Text, Text>) {
     }
   }
 }
+
+// Removes a scan that's due, along with its files.
+pub fn release(edit state: State, now: Moment, id: Str) {
+  scan = state.scans.get(id) else panic("a scan that's due is there")
+  if not scan.is_due(now) { panic("only a scan that's due is released") }
+  for key in state.files.keys_in(:under(id)) { state.files.remove(key) }
+  state.scans.remove(id)
+}
+
+pub fn release_all_due(edit state: State, now: Moment) {
+  for id in state.scans.all_by(it => it.removal.index).through(now).keys() {
+    release(edit state, now, id)
+  }
+}

@@ -1,5 +1,6 @@
 import tasks
-import server/scenarios { wait }
+import time
+import server/scenarios { count_files_containing, day, kill, move_clock, start, wait }
 import ./scenes {
   admitted, collect, contents, declare, finished, ledger, path_of, scientist, upload, with_server,
 }
@@ -79,5 +80,61 @@ test "a forecast counts on a dataset's space only once its download is confirmed
     expect bo.post("{scan}/admit", `{}`).status() == 202
     expect scenes.admit(bo, scan, expires_at).status() == 200
     expect ledger(bo) == (60, 20, 20) and bo.get("/storage").int_at("promised") == 80
+  })
+}
+
+test "a collected dataset is deleted at its expiry, and an uncollected one never is" {
+  with_server(() => {
+    ann = scientist("ann")
+    (collected, uncollected) = (finished(ann, 60), finished(ann, 30))
+    expect collect(ann, collected).status() == 200
+
+    wait(59m)
+    expect ann.get("{collected}/files/frames.h5").body == contents(60)
+    expect count_files_containing(contents(60)) == 1
+    wait(2m)
+    expect ann.get(collected).status() == 404 and ledger(ann) == (30, 0, 70)
+    expect count_files_containing(contents(60)) == 0
+
+    move_clock(day * 400)
+    wait(1m)
+    expect scenes.log_in("ann").get("{uncollected}/files/frames.h5").body == contents(30)
+  })
+}
+
+test "a scan can start on space that expires while it runs, even if the server is down then" {
+  with_server(() => {
+    (ann, bo) = (scientist("ann"), scientist("bo"))
+    expires_at = collect(ann, finished(ann, 60)).text_at("expires_at")
+
+    // There are 40 bytes to spare, which last this scan 40 seconds.
+    offer = declare(bo, 1, 100)
+    (scan, earliest) = (path_of(offer), offer.text_at("earliest_start"))
+    expect (moment(expires_at) - moment(earliest)) == 40s
+    expect scenes.admit(bo, scan, time.format(moment(earliest) - 1s)).status() == 202
+    expect scenes.admit(bo, scan, earliest).status() == 200
+    expect declare(ann, 1, 1).json_at("earliest_start") == "null"
+
+    expect upload(bo, scan, "a", 40).status() == 201
+    expect upload(bo, scan, "b", 1).text_at("error") == "no_room"
+    kill()
+    move_clock(1h)
+    start([])
+    expect upload(bo, scan, "b", 60).status() == 201
+    expect ledger(bo) == (100, 0, 0)
+  })
+}
+
+fn moment(text: Str) -> Moment { time.parse(text) else panic("it's a time") }
+
+test "a waiting scan lapses a week after its start, and an admitted one doesn't" {
+  with_server(() => {
+    ann = scientist("ann")
+    (running, waiting) = (admitted(ann, 60), path_of(declare(ann, 60, 1)))
+    move_clock(day * 7 - 2m)
+    wait(1m)
+    expect ann.get(waiting).status() == 200
+    wait(2m)
+    expect ann.get(waiting).status() == 404 and ann.get(running).text_at("status") == "admitted"
   })
 }

@@ -4,6 +4,7 @@ import error
 import server/attachments
 import server/saved_state { Tx }
 import ./access
+import ./collection
 import ./state { FileKey, State, StoredFile, Upload }
 import ./units { Bytes }
 
@@ -14,6 +15,9 @@ pub const upload_time_limit = 12h
 
 // Bytes that the scan was promised by now always fit. Others fit if nobody was promised them.
 pub fn begin(edit state: State, tx: Tx, key: FileKey, ticket: Str, bytes: Bytes) {
+  // This space may have been promised from this very second, and the job that frees it can be late.
+  collection.release_all_due(edit state, tx.now)
+
   (id, _) = key
   var scan = access.own_scan(state, tx.user_id, id)
   if scan.stage is not :admitted {

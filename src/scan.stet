@@ -52,3 +52,16 @@ pub fn Scan.hold(self) -> Hold {
 pub fn Scan.wanted_plan(self, now: Second) -> Plan {
   Plan { ..@plan, start: max(@plan.start, now) }
 }
+
+const max_wait = 7 * 24h
+
+// When the server removes this scan by itself, if it ever does.
+pub fn Scan.removal_time(self) -> Moment? {
+  match @stage {
+    :waiting => Moment.from_seconds(@plan.start) + max_wait
+    :admitted | :finished(_) => none
+    :collected(expires) => Moment.from_seconds(expires)
+  }
+}
+
+pub fn Scan.is_due(self, now: Moment) -> Bool { @removal_time() is some(time) and time <= now }

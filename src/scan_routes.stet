@@ -2,6 +2,7 @@
 import json { Json }
 import time { Timestamp }
 import server/http { Request, Response, SignedIn }
+import server/jobs
 import server/saved_state
 import server/verbs { Verbs }
 import ./access { Scientist }
@@ -23,6 +24,14 @@ pub fn add_routes(edit router: http.Router<Text>) {
   // This has room for a checksum of every file.
   router.with(http.Options { max_body: 4_000_000 }, group => {
     group.write("POST /scans/:id/confirm", confirm)
+  })
+
+  router.background(() => {
+    jobs.when_due(
+      database,
+      state => state.scans.times(it => it.removal),
+      (state, tx, id) => collection.release(edit state, tx.now, id),
+    )
   })
 }
 

@@ -6,10 +6,13 @@ import ./forecast { Forecast }
 import ./scan { Scan }
 import ./units { Bytes, Retention }
 
-pub data ScanIndexes { owner: store.Index<Text> }
+pub data ScanIndexes { owner: store.Index<Text>, removal: store.Due }
 
 pub ScanIndexes is store.Indexes<Text, Scan> {
-  fn add_keys(edit self, _id: Text, scan: Scan) { @owner.add(scan.owner) }
+  fn add_keys(edit self, _id: Text, scan: Scan) {
+    @owner.add(scan.owner)
+    @removal.add(scan.removal_time())
+  }
 }
 
 pub type FileKey = (Text, Text)  // a scan's id and a file's name
@@ -75,17 +78,24 @@ pub State is saved_state.Stored {
     )
     tx.guard_rule("a scan's incoming bytes are the sum of its uploads", incoming_adds_up)
 
-    tx.guard_rule("a file is kept", files.all_old_rows(before.files, _ => false))
+    files_are_kept = files.all_old_rows(before.files, row => {
+      before.scans.get(row.scan)?.stage is some(:collected(expires))
+        and Moment.from_seconds(expires) <= tx.now
+    })
+
+    tx.guard_rule("a file is kept until it has been collected and has expired", files_are_kept)
   }
 }
 
-// The server itself may give back the bytes of an upload that failed.
+// The server itself may give back the bytes of an upload that failed, and remove a scan that's
+// due.
 fn may_change(tx: Tx, before: Scan?, after: Scan?) -> Bool {
   match (before, after) {
     (some(was), some(now)) => now.owner == was.owner
       and (was.owner == tx.user_id
         or (now.incoming <= was.incoming and now == Scan { ..was, incoming: now.incoming }))
-    (some(scan), none) | (none, some(scan)) => scan.owner == tx.user_id
+    (some(was), none) => was.owner == tx.user_id or was.is_due(tx.now)
+    (none, some(now)) => now.owner == tx.user_id
     (none, none) => true
   }
 }
