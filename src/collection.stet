@@ -31,7 +31,7 @@ pub fn confirm(edit state: State, tx: Tx, id: Str, checksums: Map<Text, Text>) {
 
   check_complete(state, id, checksums)
   if scan.stage is :collected(_) { return }  // A repeat doesn't move the expiry.
-  scan.stage = :collected(units.second_of(tx.now + Duration.from_seconds(state.retention)))
+  scan.stage = :collected(state.expiry_if_collected(tx.now))
   state.scans.put(id, scan)
 }
 

@@ -93,6 +93,12 @@ pub fn Forecast.peak(self) -> Int {
   highest.bytes
 }
 
+// How many more bytes the storage would need for this plan to fit. It's 0 or less if it fits.
+pub fn Forecast.shortfall(self, capacity: Bytes, plan: Plan) -> Int {
+  needs = @peaks.map(peak => peak.bytes + plan.bytes_by(peak.time))
+  (needs.max() else panic("the long run is always a peak")) - capacity
+}
+
 // Returns the earliest start, from the plan's own on, at which it never runs out of space. Returns
 // none if no scheduled expiry makes enough room.
 pub fn Forecast.earliest_start(self, capacity: Bytes, plan: Plan) -> Second? {

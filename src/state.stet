@@ -4,7 +4,7 @@ import server/saved_state { Tx }
 import server/store
 import ./forecast { Forecast }
 import ./scan { Scan }
-import ./units { Bytes, Retention }
+import ./units { Bytes, Retention, Second }
 
 pub data ScanIndexes { owner: store.Index<Text>, removal: store.Due }
 
@@ -42,6 +42,10 @@ pub State is store.Tables
 pub const database = saved_state.Database<State>.new()
 
 pub fn State.forecast(self) -> Forecast { Forecast(@scans.all().map(row => row.value().hold())) }
+
+pub fn State.expiry_if_collected(self, now: Moment) -> Second {
+  units.second_of(now + Duration.from_seconds(@retention))
+}
 
 // Whether every stored and promised byte has room, at every time.
 pub fn State.fits(self) -> Bool { @forecast().peak() <= @capacity }

@@ -2,9 +2,12 @@
 import json { Json }
 import time { Timestamp }
 import server/http { Request }
+import server/members
 import server/verbs { Verbs }
-import ./access { Scientist }
+import ./access { Operator, Scientist }
+import ./delays
 import ./forecast { Plan }
+import ./scan { Scan, status }
 import ./state { database }
 import ./units { Rate, Seconds }
 import ./ledger
@@ -13,6 +16,7 @@ import ./admission
 pub fn add_routes(edit router: http.Router<Text>) {
   router.read("GET /storage", storage)
   router.read("GET /forecast", try_plan)
+  router.read("GET /delays", show_delays)
 }
 
 fn storage(_: Scientist, request: Request) -> ledger.Ledger {
@@ -37,4 +41,73 @@ fn try_plan(_: Scientist, request: Request, asked: Question) -> Answer {
       earliest_start: earliest.map(units.timestamp),
     }
   })
+}
+
+data DatasetView {
+  id: Text,
+  owner: Text,
+  label: Text,
+  status: Text,
+  bytes: Int,
+  ended_at: Timestamp,
+  scans_delayed: Int,
+}
+
+data DelayView {
+  id: Text,
+  owner: Text,
+  label: Text,
+  bytes: Int,
+  start: Timestamp,
+  earliest_start: Timestamp?,
+  earliest_start_if_collected: Timestamp?,
+  bytes_to_collect: Int,
+  delayed_by: List<Text>,
+}
+
+DelayView is Json { writes_null = true }
+
+data DelaysView is Json { datasets: List<DatasetView>, scans: List<DelayView> }
+
+// Thousands of scans could each be delayed by thousands of datasets.
+const max_named_blockers = 20
+
+fn show_delays(_: Operator, request: Request) -> DelaysView {
+  (now, everyone) = (Clock.now(), database.members())
+  database.read(request, state => {
+    report = delays.report(state, now)
+    var datasets = List<DatasetView>()
+    for rank, dataset in report.uncollected {
+      scans_delayed = report.delays.count(delay => rank < delay.blockers)
+      if scans_delayed == 0 { break }
+      datasets.push(DatasetView {
+        id: dataset.id,
+        owner: owner_name(everyone, dataset.scan),
+        label: dataset.scan.label,
+        status: status(dataset.scan.stage),
+        bytes: dataset.bytes,
+        ended_at: units.timestamp(dataset.ended),
+        scans_delayed,
+      })
+    }
+
+    scans = report.delays.map(delay => DelayView {
+      id: delay.id,
+      owner: owner_name(everyone, delay.scan),
+      label: delay.scan.label,
+      bytes: delay.scan.plan.bytes(),
+      start: units.timestamp(delay.scan.plan.start),
+      earliest_start: delay.earliest.map(units.timestamp),
+      earliest_start_if_collected: delay.if_collected.map(units.timestamp),
+      bytes_to_collect: delay.bytes_to_collect,
+      delayed_by: datasets[..min(delay.blockers, max_named_blockers)].map(dataset => dataset.id),
+    })
+
+    DelaysView { datasets, scans }
+  })
+}
+
+// A member who joined after the request began has no name in `everyone` yet, and is shown by id.
+fn owner_name(everyone: members.Members, scan: Scan) -> Text {
+  everyone.get(scan.owner)?.name else scan.owner
 }
