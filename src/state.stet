@@ -62,6 +62,9 @@ pub State is saved_state.Stored {
     only_own_scans = scans.all_changes(before.scans, (_, was, now) => may_change(tx, was, now))
     tx.guard_rule("only its owner can change a scan", only_own_scans)
 
+    in_order = scans.all_changes(before.scans, (_, was, now) => is_next_step(before, tx, was, now))
+    tx.guard_rule("a promise lasts until its scan finishes, and an expiry never moves", in_order)
+
     stored_adds_up = files.totals_match(
       before.files,
       key: row => row.scan,
@@ -82,6 +85,12 @@ pub State is saved_state.Stored {
     )
     tx.guard_rule("a scan's incoming bytes are the sum of its uploads", incoming_adds_up)
 
+    only_while_admitted = files.all_changes(before.files, ((id, _), _, now) => {
+      now is none or (now?.scan == id and before.scans.get(id)?.stage == :admitted)
+    })
+
+    tx.guard_rule("only an admitted scan gains files", only_while_admitted)
+
     files_are_kept = files.all_old_rows(before.files, row => {
       before.scans.get(row.scan)?.stage is some(:collected(expires))
         and Moment.from_seconds(expires) <= tx.now
@@ -101,5 +110,17 @@ fn may_change(tx: Tx, before: Scan?, after: Scan?) -> Bool {
     (some(was), none) => was.owner == tx.user_id or was.is_due(tx.now)
     (none, some(now)) => now.owner == tx.user_id
     (none, none) => true
+  }
+}
+
+// Whether a scan may be removed is up to the other rules.
+fn is_next_step(state: State, tx: Tx, before: Scan?, after: Scan?) -> Bool {
+  now = after else return true
+  was = before else return now.stage is :waiting | :admitted
+  if was.stage is not :waiting and now.plan != was.plan { return false }
+  match (was.stage, now.stage) {
+    (:waiting, :admitted) | (:admitted, :finished(_)) => true
+    (:finished(_), :collected(expires)) => expires >= tx.now.seconds() + state.retention
+    (old_stage, new_stage) => old_stage == new_stage
   }
 }

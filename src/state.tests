@@ -1,0 +1,83 @@
+// These tests break each rule on purpose. The routes never do, so nothing else would notice if one
+// were weakened.
+import ./forecast { Plan }
+import ./scan { Stage }
+
+const plan = Plan { rate: 10, duration: 6, start: 0 }
+const file_key: FileKey = ("scan", "a")
+
+// Ann has one scan of 60 bytes at this stage, with one file of 2. Returns the rule that the edit
+// breaks, if `user_id` makes it at second 1,000.
+fn broken_rule(stage: Stage, user_id: Str, make_edit: fn(edit State)) -> Text {
+  var before = State { capacity: 100, retention: 50 }
+  before.scans.put("scan", Scan { owner: "ann", label: "bone", plan, stage, stored: 2 })
+  before.files.put(file_key, StoredFile { scan: "scan", file: attachments.fake_file("xx") })
+  var after = copy before, tx = saved_state.fake_tx(user_id, Moment.from_seconds(1_000))
+  make_edit(edit after)
+  saved_state.run_rules(before, after, edit tx)
+  if tx.broken_rule is some(rule) { "{rule.text()}" } else { "" }
+}
+
+fn State.change(edit self, f: fn(edit Scan)) { expect @scans.update("scan", f) }
+
+fn State.add_scan(edit self, bytes: Int) {
+  other = Plan { rate: bytes, duration: 1, start: 9_999 }
+  @scans.put("other", Scan { owner: "bo", label: "shell", plan: other, stage: :admitted })
+}
+
+fn State.remove_dataset(edit self) {
+  @scans.remove("scan")
+  @files.remove(file_key)
+}
+
+test "no space is promised twice" {
+  expect broken_rule(:admitted, "bo", state => state.add_scan(40)) == ""
+  expect broken_rule(:admitted, "bo", state => state.add_scan(41)).contains("twice")
+  expect broken_rule(:finished(0), "bo", state => state.add_scan(99)).contains("twice")
+  expect broken_rule(:collected(2_000), "bo", state => state.add_scan(100)) == ""
+  expect broken_rule(:admitted, "", state => state.capacity = 59).contains("twice")
+}
+
+test "only its owner can change a scan" {
+  user_id = each("bo", "")
+  expect broken_rule(:admitted, user_id, state => state.change(scan => scan.stage = :finished(0)))
+    .contains("owner")
+  expect broken_rule(:admitted, user_id, state => state.remove_dataset()).contains("owner")
+  expect broken_rule(:admitted, "ann", state => state.change(scan => scan.owner = user_id))
+    .contains("owner")
+  expect broken_rule(:admitted, "ann", state => state.add_scan(1)).contains("owner")
+}
+
+fn may_move(from: Stage, to: Stage) -> Bool {
+  broken_rule(from, "ann", state => state.change(scan => scan.stage = to)) == ""
+}
+
+test "a scan takes its steps in order" {
+  expect may_move(:admitted, :finished(1_000)) and may_move(:finished(0), :collected(1_050))
+  expect not may_move(:finished(0), :collected(1_049))
+  expect not may_move(:admitted, :collected(1_050))
+  expect not may_move(:finished(0), :admitted)
+  expect not may_move(:collected(2_000), :collected(each(1_999, 2_001)))
+  expect broken_rule(:admitted, "ann", state => state.change(scan => scan.plan.rate = 9))
+    .contains("promise lasts")
+}
+
+test "a scan's totals follow its files and uploads" {
+  expect broken_rule(:admitted, "ann", state => state.change(scan => scan.stored = 1))
+    .contains("sum of its files")
+  expect broken_rule(:admitted, "ann", state => state.change(scan => scan.incoming = 1))
+    .contains("sum of its uploads")
+}
+
+test "only an admitted scan gains files" {
+  file = StoredFile { scan: "scan", file: attachments.fake_file() }
+  expect broken_rule(:admitted, "ann", state => state.files.put(("scan", "b"), file)) == ""
+  expect broken_rule(:finished(0), "ann", state => state.files.put(("scan", "b"), file))
+    .contains("gains files")
+}
+
+test "a file is kept until it has been collected and has expired" {
+  expect broken_rule(:collected(1_000), "", state => state.remove_dataset()) == ""
+  stage = each(Stage.admitted, Stage.finished(0), Stage.collected(1_001))
+  expect broken_rule(stage, "ann", state => state.remove_dataset()).contains("is kept")
+}
