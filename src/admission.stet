@@ -11,8 +11,8 @@ import ./units
 pub const max_scans = 5_000
 pub const max_scans_each = 1_000
 
-// Saves a new scan, which is admitted if it fits and otherwise waits. Returns its id.
-pub fn declare(edit state: State, edit tx: Tx, label: Label, plan: Plan) -> Text {
+// Saves a new scan, which is admitted if it fits and otherwise waits.
+pub fn declare(edit state: State, tx: Tx, id: Str, label: Label, plan: Plan) {
   check_size(state, plan)
   if state.scans.count_by(it => it.owner, tx.user_id) >= max_scans_each {
     fail error.conflict("You may have {max_scans_each} scans at once.", code: "too_many_scans")
@@ -22,9 +22,7 @@ pub fn declare(edit state: State, edit tx: Tx, label: Label, plan: Plan) -> Text
     fail error.conflict("The service holds {max_scans} scans at once.", code: "too_many_scans")
   }
 
-  id = tx.new_id()
   state.scans.insert(id, decide(state, Scan { owner: tx.user_id, label, plan }))
-  id
 }
 
 // No amount of waiting would help a scan that's larger than the storage.

@@ -5,34 +5,20 @@ import json { Json }
 import sha256 { Sha256 }
 import server/attachments { File }
 import server/http { Request, Response, SignedIn }
-import server/jobs
-import server/rules
 import server/verbs { Verbs }
 import ./access
+import ./attempts
 import ./landing
 import ./scan { FileName }
 import ./state { FileKey, database }
 import ./units { Bytes }
 
 pub fn add_routes(edit router: http.Router<Text>) {
-  large = http.Options {
-    max_body: units.max_bytes,
-    stream_body: true,
-    time_limit: landing.upload_time_limit,
-  }
-
+  large = http.Options { max_body: units.max_bytes, stream_body: true, time_limit: 24h }
   router.with(large, group => group.write_stream("PUT /scans/:id/files/:name", put_file))
   router.read("GET /scans/:id/files", list_files)
   router.stream("GET /scans/:id/files/:name", get_file)
-
-  // An upload gives its bytes back when it fails. This is for one that couldn't.
-  router.background(() => {
-    jobs.when_due(
-      database,
-      state => state.uploads.times(it => it.deadline),
-      (state, _, key) => landing.abandon(edit state, key),
-    )
-  })
+  router.background(() => attempts.keep_abandoning_ended())
 }
 
 data Receipt is Json { name: Text, bytes: Int, sha256: Text }
@@ -51,53 +37,29 @@ fn put_file(caller: SignedIn<Text>, edit out: http.Stream, id: Str, name: Str, r
   }
 
   bytes = body_size(request)
-  ticket = codec.hex(Random.bytes(16))
-  receive(caller, edit out, request, key, ticket, bytes) catch e {
-    give_back(key, ticket)
-    fail e
-  }
-
-  // A repeated idempotency key is answered without saving anything.
-  if landing.is_under_way(database.state(), key, ticket) { give_back(key, ticket) }
+  attempts.abandon_ended()  // This may be the retry of one.
+  attempts.run(ticket => {
+    database.change(caller, (state, tx) => landing.begin(edit state, tx, key, ticket, bytes))
+    attachments.receive(
+      request,
+      caller,
+      database.upload_folder(),
+      bytes,
+      edit out,
+      database,
+      (_, _) => id,  // `begin` and `complete` check the caller.
+      (state, tx, file) => {
+        landing.complete(edit state, tx, key, ticket, file)
+        receipt(201, name, file)
+      },
+    )
+  })
 }
 
 fn body_size(request: Request) -> Bytes {
   length = request.header("content-length")?.to_int()
     else fail error.new(411, "Send a Content-Length.", code: "length_required")
   error.check_field("content-length", Bytes.of(length), "is out of range")
-}
-
-fn receive(
-  caller: SignedIn<Text>,
-  edit out: http.Stream,
-  request: Request,
-  key: FileKey,
-  ticket: Str,
-  bytes: Bytes,
-) {
-  (id, name) = key
-  database.change(caller, (state, tx) => landing.begin(edit state, tx, key, ticket, bytes))
-  attachments.receive(
-    request,
-    caller,
-    database.upload_folder(),
-    bytes,
-    edit out,
-    database,
-    (_, _) => id,  // `begin` and `complete` check the caller.
-    (state, tx, file) => {
-      landing.complete(edit state, tx, key, ticket, file)
-      receipt(201, name, file)
-    },
-  )
-}
-
-// This has no caller, since the upload may have failed because its session ended.
-fn give_back(key: FileKey, ticket: Str) {
-  as_cleanup(() => database.change(rules.no_caller(), (state, tx) => {
-    tx.allow_when_full()
-    if landing.is_under_way(state, key, ticket) { landing.abandon(edit state, key) }
-  }))
 }
 
 // A detector that missed a reply sends the file again. That takes no space, and replaces nothing.

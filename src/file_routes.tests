@@ -91,8 +91,54 @@ test "an upload that's cut off can be sent again" {
       },
     )
 
-    wait(1s)
     expect ledger(ann) == (0, 100, 0)
     expect upload(ann, scan, "a", 100).status() == 201
+  })
+}
+
+// This runs many times, with a crash, a power loss, a full disk or a failed sync at each write.
+test "whatever fails, an acknowledged file is kept and the promise still holds" {
+  set_time_limit(5m)
+  with_server(() => {
+    ann = scientist("ann")
+    scan = admitted(ann, 100)
+    replies = simulate(() => tasks.map_index(2, i => upload(ann, scan, "f{i}", 50)))
+    for i, reply in replies {
+      if reply.end is :status(201) {
+        expect ann.get("{scan}/files/f{i}").body == scenes.contents(50)
+      }
+    }
+
+    // An attempt whose connection was reset may still be writing to a slow disk.
+    wait(2s)
+    for i in 0..2 {
+      was_saved = ann.get("{scan}/files/f{i}").status() == 200
+      expect upload(ann, scan, "f{i}", 50).status() == if was_saved { 200 } else { 201 }
+    }
+
+    expect ledger(ann) == (100, 0, 0)
+  })
+}
+
+test "of two uploads with one name, one is saved" {
+  with_server(() => {
+    ann = scientist("ann")
+    scan = admitted(ann, 100)
+    sizes = [10, 20]
+    statuses = simulate(only: [], () => tasks.map(sizes, n => upload(ann, scan, "a", n).status()))
+    expect statuses.sorted() == [201, 409]
+    saved = if statuses[0] == 201 { 10 } else { 20 }
+    expect ann.get("{scan}/files/a").body.size == saved and ledger(ann) == (saved, 100 - saved, 0)
+  })
+}
+
+test "an upload that's cut off and never retried gives its bytes back" {
+  with_server(() => {
+    ann = scientist("ann")
+    scan = admitted(ann, 10)
+    expect upload(ann.with_slow_body(10s).with_timeout(5s), scan, "a", 90).end is :gave_up
+    wait(2s)
+    expect ledger(ann) == (0, 10, 90)
+    expect ann.post("{scan}/finish", "").status() == 200
   })
 }

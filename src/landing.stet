@@ -11,8 +11,6 @@ import ./units { Bytes }
 // A dataset is released in one change, so this bounds how long that takes.
 pub const max_files_each = 10_000
 
-pub const upload_time_limit = 12h
-
 // Bytes that the scan was promised by now always fit. Others fit if nobody was promised them.
 pub fn begin(edit state: State, tx: Tx, key: FileKey, ticket: Str, bytes: Bytes) {
   // This space may have been promised from this very second, and the job that frees it can be late.
@@ -35,13 +33,7 @@ pub fn begin(edit state: State, tx: Tx, key: FileKey, ticket: Str, bytes: Bytes)
   if scan.stored + scan.incoming + bytes > state.capacity { fail no_room() }
   scan.incoming += bytes
   state.scans.put(id, scan)
-  state.uploads.insert(key, Upload {
-    scan: id,
-    ticket,
-    bytes,
-    deadline: tx.now + upload_time_limit,
-  })
-
+  state.uploads.insert(key, Upload { scan: id, ticket, bytes })
   if not state.fits() { fail no_room() }
 }
 
@@ -60,7 +52,7 @@ pub fn complete(edit state: State, tx: Tx, key: FileKey, ticket: Str, file: atta
   (id, _) = key
   var scan = access.own_scan(state, tx.user_id, id)
   if not is_under_way(state, key, ticket) {
-    fail error.new(408, "The upload took too long.", code: "upload_timed_out")
+    fail error.conflict("This upload was cut off. Try again.", code: "upload_abandoned")
   }
 
   upload = state.uploads.get(key) else panic("it's under way")

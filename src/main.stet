@@ -12,8 +12,8 @@ import server/rules
 import server/saved_state
 import ./access
 import ./accounts
+import ./attempts { Attempts, Tickets }
 import ./file_routes
-import ./landing
 import ./scan_routes
 import ./state { database }
 import ./storage_routes
@@ -34,14 +34,6 @@ fn sign_in(request: http.SignInRequest) -> auth.SignIn<Text> {
 // The capacity is the only quota on files.
 const store_options: saved_state.Options = saved_state.Options {
   files: attachments.Options { max_bytes_per_owner: system.no_limit },
-}
-
-// No upload outlives the process that was receiving it.
-fn abandon_old_uploads() {
-  database.change(rules.no_caller(), (state, tx) => {
-    tx.allow_when_full()
-    for key in state.uploads.all().keys() { landing.abandon(edit state, key) }
-  })
 }
 
 fn read_capacity() -> Bytes {
@@ -75,8 +67,7 @@ fn main() {
 
   // Check the settings first, since opening the data may upgrade it, and that can't be undone.
   http_config.validate(host)
-  with saved_state.Store = database.open(store_options) {
-    abandon_old_uploads()
+  with saved_state.Store = database.open(store_options), Attempts = Tickets() {
     save_settings(capacity, retention)
     members.add_admin_from_env("ADMIN_NAME", "ADMIN_PASSWORD", database, role: access.admin_rank)
     cores.each(config.core_count(port), _ => {

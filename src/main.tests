@@ -1,5 +1,7 @@
 // These tests run the real server on a simulated network, disk and clock.
 import tasks
+import server/access_test { Customer }
+import server/request_search
 import server/scenarios { anonymous, kill, start, checkpoint }
 import ./scenes {
   admin, admitted, declare, ledger, path_of, scientist, set_role, sign_up, with_server,
@@ -126,4 +128,32 @@ test "only an admitted scan reserves space" with scenarios {
     expect ledger(ann) == (0, 0, 100)
     expect sign_up("bo").get("/storage").status() == 403
   })
+}
+
+// Each customer has a scan at every stage that a request can move on from.
+fn set_up_customer(name: Str) -> Customer {
+  (owner, spare, operator) = (scientist(name), scenes.log_in(name), admin())
+  expect scenes.collect(owner, scenes.finished(owner, 5)).status() == 200
+  _ = scenes.finished(owner, 4)
+  expect scenes.upload(owner, admitted(owner, 3), "{name}.h5", 1).status() == 201
+  _ = admitted(owner, 1)
+  expect owner.post("{path_of(declare(owner, 100, 1))}/admit", `{}`).status() == 202
+  expect owner.get("/forecast?bytes_per_second=1&seconds=1").status() == 200
+  Customer {
+    people: [owner],
+    staff: [operator],
+    staff_only: ["/delays", "/members/*"],
+    leavers: [(spare, spare.new_request("POST", "/logout", ""))],
+  }
+}
+
+test "each route keeps scientists apart" with scenarios {
+  set_time_limit(5m)
+
+  // Everyone shares the storage, and so its totals.
+  access_test.run(with_server, set_up_customer, [:shared_reply("GET /storage")])
+}
+
+test "no sequence of requests breaks a rule" (seed: request_search.Seed) with scenarios {
+  request_search.run(with_server, seed, set_up_customer)
 }

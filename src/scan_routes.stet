@@ -89,7 +89,8 @@ fn declare(scientist: Scientist, request: Request, new: NewScan) -> Response {
   database.write(request, scientist.caller, (state, tx) => {
     start = units.start_from(new.start, tx.now)
     plan = Plan { rate: new.bytes_per_second, duration: new.seconds, start }
-    id = admission.declare(edit state, edit tx, new.label, plan)
+    id = tx.new_id()
+    admission.declare(edit state, tx, id, new.label, plan)
     decision(state, tx, id, if_admitted: 201)
   })
 }

@@ -21,19 +21,14 @@ pub type FileKey = (Text, Text)  // a scan's id and a file's name
 pub data StoredFile { scan: Text, file: attachments.File }
 
 // The ticket tells one attempt at a file from the next.
-pub data Upload { scan: Text, ticket: Text, bytes: Bytes, deadline: Moment }
-pub data UploadIndexes { deadline: store.Due }
-
-pub UploadIndexes is store.Indexes<FileKey, Upload> {
-  fn add_keys(edit self, _key: FileKey, upload: Upload) { @deadline.add(upload.deadline) }
-}
+pub data Upload { scan: Text, ticket: Text, bytes: Bytes }
 
 // The capacity and the retention are settings. They're saved so that the rules can see them.
 pub type State {
   pub capacity: Bytes = 0,
   pub retention: Retention = 86_400,
   pub scans: store.Table<Text, Scan, store.InMemory, ScanIndexes> = store.Table(),
-  pub uploads: store.Table<FileKey, Upload, store.InMemory, UploadIndexes> = store.Table(),
+  pub uploads: store.Table<FileKey, Upload> = store.Table(),
   pub files: store.Table<FileKey, StoredFile> = store.Table(),
 }
 

@@ -1,0 +1,44 @@
+// Knows which uploads this process is still receiving, and gives back the bytes of all the others.
+// That's kept in memory so that it's right after a crash, a panic, or a save that failed.
+import codec
+import tasks
+import server/rules
+import ./landing
+import ./state { database }
+
+pub type Tickets { live: Set<Text> = Set() }
+
+pub fn Tickets.new() -> Tickets { Tickets {} }
+
+fn Tickets.add(edit self, ticket: Str) { @live.add(ticket) }
+fn Tickets.remove(edit self, ticket: Str) { @live.swap_remove(ticket) }
+fn Tickets.has(self, ticket: Str) -> Bool { @live.has(ticket) }
+
+pub locked port Attempts = Tickets { add, remove, has }
+
+unique type Attempt { ticket: Text } cleanup Attempts.remove(ticket)
+
+// Runs an upload with a new ticket, which is live until `receive` ends in any way.
+pub fn run<E>(receive: fn(Str) fails E) fails E {
+  attempt = Attempt { ticket: codec.hex(Random.bytes(16)) }
+  Attempts.add(attempt.ticket)
+  receive(attempt.ticket)
+}
+
+// A ticket is live before its upload is saved, and never again once it has ended.
+pub fn abandon_ended() {
+  ended = database.state().uploads.all().to_list().filter(((_, it)) => not Attempts.has(it.ticket))
+  if ended.is_empty() { return }
+  database.change(rules.no_caller(), (state, tx) => {
+    tx.allow_when_full()
+    for (key, upload) in ended {
+      if landing.is_under_way(state, key, upload.ticket) { landing.abandon(edit state, key) }
+    }
+  })
+}
+
+pub fn keep_abandoning_ended() {
+  while tasks.sleep(1s) is :woke {
+    abandon_ended() catch e { Log.line("couldn't give back a failed upload's bytes: {e}") }
+  }
+}

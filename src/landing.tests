@@ -1,0 +1,165 @@
+// Random histories of the whole service, without HTTP. The job that releases expired data only runs
+// when a step says so, which tries it at every degree of lateness.
+import codec
+import ./admission
+import ./delays
+import ./forecast { Plan }
+import ./ledger
+
+type Few = Int where 0 <= it <= 5
+
+type Step =
+  | declare(rate: Few, seconds: Few, delay: Few)
+  | take_offer(Few)
+  | begin_promised(Few)
+  | begin_extra(Few, bytes: Few)
+  | complete(Few)
+  | abandon(Few)
+  | finish(Few)
+  | confirm(Few)
+  | cancel(Few)
+  | wait(Few)
+  | run_job
+
+const capacity = 24
+
+// Takes one step, or fails if it's refused.
+fn take_step(edit state: State, tx: Tx, step: Step) {
+  now = tx.now.seconds()
+  scan_ids = state.scans.all().keys().sorted_by(id => state.scans.get(id)?.plan.start else 0)
+  upload_keys = state.uploads.all().keys()
+  match step {
+    :declare(rate, seconds, delay) => {
+      plan = Plan { rate: rate + 1, duration: seconds + 1, start: now + delay }
+      admission.declare(edit state, tx, new_name(), "sample", plan)
+    }
+    :take_offer(n) => take_offer(edit state, tx, pick(scan_ids, n))
+    :begin_promised(n) => begin_promised(edit state, tx, pick(scan_ids, n))
+    :begin_extra(n, bytes) => begin(edit state, tx, (pick(scan_ids, n), new_name()), "", bytes)
+    :complete(n) => {
+      key = pick(upload_keys, n)
+      bytes = error.found(state.uploads.get(key)).bytes
+      complete(edit state, tx, key, "", attachments.fake_file("x".repeat(bytes)))
+    }
+    :abandon(n) => abandon(edit state, pick(upload_keys, n))
+    :finish(n) => collection.finish(edit state, tx, pick(scan_ids, n))
+    :confirm(n) => confirm(edit state, tx, pick(scan_ids, n))
+    :cancel(n) => admission.cancel(edit state, tx, pick(scan_ids, n))
+    :wait(_) => {}
+    :run_job => collection.release_all_due(edit state, tx.now)
+  }
+}
+
+fn pick<T: Copy + Owned>(items: [T], n: Few) -> T {
+  if items.is_empty() { fail error.not_found() }
+  items[n % items.size]
+}
+
+fn new_name() -> Text { codec.hex(Random.bytes(16)) }
+
+fn confirm(edit state: State, tx: Tx, id: Str) {
+  files = state.files.all().under(id).to_list()
+  collection.confirm(edit state, tx, id, Map.of(files, ((key, row)) => (key.1, row.file.sha256)))
+}
+
+// The start that a waiting scan is offered is admitted, and the second before it isn't.
+fn take_offer(edit state: State, tx: Tx, id: Str) {
+  plan = error.found(state.scans.get(id)).wanted_plan(tx.now.seconds())
+  start = error.found(state.forecast().earliest_start(capacity, plan))
+  if start > plan.start {
+    admission.admit(edit state, tx, id, start - 1)
+    expect state.scans.get(id)?.stage == :waiting
+  }
+
+  admission.admit(edit state, tx, id, start)
+  expect state.scans.get(id)?.stage == :admitted
+}
+
+// An admitted scan can always upload all that it has produced so far.
+fn begin_promised(edit state: State, tx: Tx, id: Str) {
+  scan = error.found(state.scans.get(id))
+  seconds_run = (tx.now.seconds() - scan.plan.start + 1).clamp(0, scan.plan.duration)
+  owed = seconds_run * scan.plan.rate - scan.stored - scan.incoming
+  if scan.stage is not :admitted or owed < 0 { return }
+  begin(edit state, tx, (id, new_name()), "", owed) catch e { panic("it was refused: {e}") }
+}
+
+fn check_ledger(state: State) {
+  totals = ledger.of(state.scans.all().values(), capacity)
+  on_disk = state.files.all().values().sum(row => row.file.blob.size)
+  arriving = state.uploads.all().values().sum(upload => upload.bytes)
+  expect totals.stored == on_disk and totals.reserved >= arriving and totals.free >= 0
+  expect totals.stored + totals.reserved + totals.free == capacity
+  expect totals.promised >= totals.reserved
+}
+
+// Collecting the datasets that are blamed gives each delayed scan the start that the report says.
+fn check_delays(state: State, tx: Tx) {
+  report = delays.report(state, tx.now)
+  for delay in report.delays {
+    expect (delay.blockers == 0) == (delay.if_collected == delay.earliest)
+
+    // An overdue scan uploads the rest first, which releases what's due, as any upload does.
+    var hoped = copy state
+    collection.release_all_due(edit hoped, tx.now)
+    for dataset in report.uncollected[..delay.blockers] {
+      expect hoped.scans.update(dataset.id, scan => {
+        scan.incoming = 0
+        scan.stored = dataset.bytes
+        scan.stage = :collected(tx.now.seconds() + state.retention)
+      })
+    }
+
+    plan = delay.scan.wanted_plan(tx.now.seconds())
+    expect hoped.forecast().earliest_start(capacity, plan) == delay.if_collected
+  }
+}
+
+// Random steps seldom get a dataset as far as its expiry, so each history begins with one that has.
+const opening: List<Step> = [
+  :declare(5, 1, 0),
+  :wait(1),
+  :begin_promised(0),
+  :complete(0),
+  :finish(0),
+  :confirm(0),
+]
+
+test "whatever happens, promises are kept and the ledger is true" (steps: List<Step>) {
+  var state = State { capacity, retention: 6 }, now = 1_000
+  for step in opening + steps {
+    if step is :wait(seconds) { now += seconds }
+    var after = copy state, tx = saved_state.fake_tx("ann", Moment.from_seconds(now))
+    take_step(edit after, tx, step) catch e {
+      expect 400 <= e.status < 500
+      continue
+    }
+
+    saved_state.run_rules(state, after, edit tx)
+    expect tx.broken_rule is none
+    state = after
+    check_ledger(state)
+    check_delays(state, tx)
+  }
+}
+
+fn run(edit state: State, now: Int, steps: [Step]) {
+  tx = saved_state.fake_tx("ann", Moment.from_seconds(now))
+  for step in steps { take_step(edit state, tx, step) }
+}
+
+test "a promise on expired space is kept before the job has freed it" {
+  var state = State { capacity, retention: 6 }
+  run(edit state, 1_000, [:declare(5, 3, 0)])
+  run(edit state, 1_003, [:begin_promised(0), :complete(0), :finish(0), :confirm(0)])
+  run(edit state, 1_004, [:declare(5, 3, 5)])
+  run(edit state, 1_009, [:begin_promised(1)])
+  expect state.files.size() == 0 and state.uploads.all().values().map(it => it.bytes) == [6]
+}
+
+test "a scan may have 10,000 files" {
+  var state = State { capacity }
+  run(edit state, 1_000, [:declare(0, 0, 0)])
+  for _ in 0..10_000 { run(edit state, 1_000, [:begin_extra(0, 0), :complete(0)]) }
+  expect run(edit state, 1_000, [:begin_extra(0, 0)]) fails e and "{e}".contains("10000 files")
+}
