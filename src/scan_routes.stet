@@ -113,6 +113,7 @@ fn cancel(caller: SignedIn<Text>, request: Request, id: Str) -> Response {
 
 fn finish(caller: SignedIn<Text>, request: Request, id: Str) -> Response {
   database.write(request, caller, (state, tx) => {
+    tx.allow_when_full()  // This and `confirm` are how space gets freed.
     collection.finish(edit state, tx, id)
     http.json_of(200, own_view(state, tx.user_id, tx.now, id))
   })
@@ -122,6 +123,7 @@ data Checksums is Json { sha256: Map<Text, Text> }
 
 fn confirm(caller: SignedIn<Text>, request: Request, id: Str, sent: Checksums) -> Response {
   database.write(request, caller, (state, tx) => {
+    tx.allow_when_full()
     collection.confirm(edit state, tx, id, sent.sha256)
     http.json_of(200, own_view(state, tx.user_id, tx.now, id))
   })
