@@ -71,10 +71,72 @@ spec fn has_time(peaks: [Peak], time: Int) -> Bool {
 pub fn Forecast.new(take holds: List<Hold>) -> Forecast {
   claim result.holds == old holds
 
+  times = peak_times(holds)
+
+  // Most holds have stopped growing, so they needn't be visited at each peak.
+  growing = holds.filter(hold => hold.promised is not none)
+  settled = settled_use(holds.filter(hold => hold.promised is none), times)
+  peaks = List.filled_by(times.size, i => {
+    Peak { time: times[i], bytes: settled[i] + use_at(growing, times[i]) }
+  })
+
+  prove every time: Int {
+    used(holds, time)
+      == used(growing, time) + used(holds.filter(hold => hold.promised is none), time)
+  } by {
+    growing_split(holds, time)
+  }
+
+  prove every i in 0..times.size { peaks[i].time == times[i] }
+  prove every time in times { has_time(peaks, time) }
+  Forecast { holds, peaks }
+}
+
+fn peak_times(holds: [Hold]) -> List<Int> {
+  claim result.is_sorted() and result.has(long_run)
+  claim every time in result { time == long_run or time < last_second }
+  claim every hold in holds {
+    if hold.expires is some(expires) { result.has(expires - 1) }
+  }
+
   var times = holds.filter_map(hold => (try hold.expires) - 1)
   times.push(long_run)
-  peaks = times.map(time => Peak { time, bytes: use_at(holds, time) })
-  Forecast { holds, peaks }
+  times.sort()
+  times
+}
+
+// The use at each of these rising times, by holds that don't grow.
+fn settled_use(holds: [Hold], times: [Int]) -> List<Int> {
+  proved require times.is_sorted() and every time in times { time <= long_run }
+  proved require every hold in holds { hold.promised is none }
+  claim result.size == times.size
+  claim every i in 0..times.size { result[i] == used(holds, times[i]) }
+
+  by_expiry = holds.sorted_by(hold => hold.end())
+  var totals = List<Int>(), expired = 0, left = by_expiry.sum(hold => hold.taken)
+  for done, time in times {
+    invariant totals.size == done and every i in 0..done { totals[i] == used(holds, times[i]) }
+    invariant 0 <= expired <= by_expiry.size and left == by_expiry[expired..].sum(it => it.taken)
+    invariant every i in 0..expired { done > 0 and by_expiry[i].end() <= times[done - 1] }
+
+    while expired < by_expiry.size and by_expiry[expired].end() <= time {
+      invariant 0 <= expired <= by_expiry.size and left == by_expiry[expired..].sum(it => it.taken)
+      invariant every i in 0..expired { by_expiry[i].end() <= time }
+
+      left -= by_expiry[expired].taken
+      expired += 1
+    }
+
+    proof settled_split(by_expiry, expired, time)
+    proof permutation_sum(holds, by_expiry, hold => held(hold, time))
+    totals.push(left)
+  }
+
+  totals
+}
+
+fn Hold.end(self) -> Int {
+  if @expires is some(expires) { expires } else { long_run + 1 }
 }
 
 fn use_at(holds: [Hold], time: Int) -> Int {
@@ -207,4 +269,22 @@ proof fn fits_at_peaks(forecast: Forecast, capacity: Int, plan: Plan, start: Sec
 
   peak_follows(forecast, time)
   production_grows(plan, start, time, next_peak(forecast.peaks, time))
+}
+
+// ## Why `Forecast.new` may add up the holds in parts
+
+proof fn growing_split(holds: [Hold], time: Int) {
+  claim used(holds, time)
+    == used(holds.filter(hold => hold.promised is not none), time)
+      + used(holds.filter(hold => hold.promised is none), time)
+}
+
+proof fn settled_split(holds: [Hold], expired: Int, time: Int) {
+  require 0 <= expired <= holds.size
+  require every hold in holds[..expired] { held(hold, time) == 0 }
+  require every hold in holds[expired..] { held(hold, time) == hold.taken }
+  claim used(holds, time) == holds[expired..].sum(hold => hold.taken)
+
+  sum_join(holds[..expired], holds[expired..], hold => held(hold, time))
+  sum_same(holds[expired..], hold => held(hold, time), hold => hold.taken)
 }
