@@ -1,0 +1,141 @@
+#!/usr/bin/env python3
+"""Runs the built server at its limits: a large file, 10,000 files in a scan, and 5,000 scans."""
+import hashlib, http.client, json, os, subprocess, threading, time
+from concurrent.futures import ThreadPoolExecutor
+
+CAPACITY = 1 << 30
+local = threading.local()
+
+
+def start(retention):
+    env = dict(os.environ, CAPACITY=str(CAPACITY), RETENTION_SECONDS=str(retention),
+               ADMIN_NAME="admin", ADMIN_PASSWORD="admin password")
+    server = subprocess.Popen([os.environ["PROGRAM"]], env=env, stdout=subprocess.PIPE,
+                              stderr=open("server.log", "a"))
+    assert server.stdout.readline(), open("server.log").read()
+    local.__dict__.clear()
+    return server
+
+
+def send(token, method, path, body=None, headers={}):
+    if not hasattr(local, "connection"):
+        local.connection = http.client.HTTPConnection("127.0.0.1", int(os.environ["PORT"]))
+    headers = dict(headers, **({"authorization": "Bearer " + token} if token else {}))
+    if isinstance(body, dict):
+        body, headers["content-type"] = json.dumps(body), "application/json"
+    local.connection.request(method, path, body, headers)
+    return local.connection.getresponse()
+
+
+def call(status, *request):
+    response = send(*request)
+    body = response.read()
+    assert response.status == status, (request[1:3], response.status, body[:300])
+    return json.loads(body) if body else None
+
+
+def scientist(name):
+    token = call(200, None, "POST", "/join", {"name": name, "password": "a long password"})["token"]
+    call(204, admin, "PUT", f"/members/{name}/role", {"role": "scientist"})
+    return token
+
+
+def declare(status, token, size):
+    plan = {"label": "x" * 200, "bytes_per_second": size, "seconds": 1}
+    return "/scans/" + call(status, token, "POST", "/scans", plan)["id"]
+
+
+def each(items, work):
+    with ThreadPoolExecutor(16) as pool:
+        return list(pool.map(work, items))
+
+
+def timed(what, work):
+    began = time.monotonic()
+    result = work()
+    print(f"{time.monotonic() - began:7.3f} s  {what}", flush=True)
+    return result
+
+
+def wait_until_empty():
+    for _ in range(600):
+        on_disk = sum(len(files) for _, _, files in os.walk("data/blobs"))
+        if call(200, admin, "GET", "/storage")["free"] == CAPACITY and on_disk < 10:
+            return
+        time.sleep(0.1)
+    raise AssertionError("the expired files weren't deleted")
+
+
+def large_file():
+    global server
+    chunk, count = os.urandom(1 << 20), 256
+    scan = declare(201, ann, count << 20)
+    path, length = scan + "/files/volume.h5", {"content-length": str(count << 20)}
+    receipt = call(201, ann, "PUT", path, (chunk for _ in range(count)), length)
+    server.kill()
+    server.wait()
+    server = start(retention=1)
+
+    download, checksum = send(ann, "GET", path), hashlib.sha256()
+    while part := download.read(1 << 20):
+        checksum.update(part)
+    assert checksum.hexdigest() == receipt["sha256"]
+    call(200, ann, "POST", scan + "/finish")
+    call(200, ann, "POST", scan + "/confirm", {"sha256": {"volume.h5": checksum.hexdigest()}})
+    wait_until_empty()
+
+
+def many_files():
+    names = [f"{n:0200}" for n in range(10_000)]
+    scan = declare(201, ann, 200 * len(names))
+    each(names, lambda name: call(201, ann, "PUT", f"{scan}/files/{name}", name.encode()))
+    assert call(409, ann, "PUT", scan + "/files/extra", b"")["error"] == "too_many_files"
+    assert len(call(200, ann, "GET", scan + "/files")["files"]) == len(names)
+    call(200, ann, "POST", scan + "/finish")
+    checksums = {name: hashlib.sha256(name.encode()).hexdigest() for name in names}
+    timed("confirm them", lambda: call(200, ann, "POST", scan + "/confirm", {"sha256": checksums}))
+    timed("release them", wait_until_empty)
+
+
+def many_scans():
+    """There are 2,000 collected datasets, 1,000 uncollected, 1,000 running and 1,000 waiting."""
+    global server
+    server.terminate()
+    assert server.wait() == 0
+    server = start(retention=3600)
+    owners = [scientist(f"owner{n}") for n in range(5)]
+
+    def land(n):
+        token = owners[n % 3]
+        scan = declare(201, token, 1)
+        receipt = call(201, token, "PUT", scan + "/files/a", b"x")
+        call(200, token, "POST", scan + "/finish")
+        if n < 2000:
+            call(200, token, "POST", scan + "/confirm", {"sha256": {"a": receipt["sha256"]}})
+
+    each(range(3000), land)
+    running = each(range(1000), lambda _: declare(201, owners[3], 1))
+    assert call(409, owners[3], "POST", "/scans", small_plan)["error"] == "too_many_scans"
+    each(range(1000), lambda _: declare(202, owners[4], CAPACITY))
+    assert call(409, ann, "POST", "/scans", small_plan)["error"] == "too_many_scans"
+
+    timed("upload", lambda: call(201, owners[3], "PUT", running[0] + "/files/a", b"x"))
+    assert len(timed("list", lambda: call(200, owners[4], "GET", "/scans"))["scans"]) == 1000
+    storage = timed("storage", lambda: call(200, ann, "GET", "/storage"))
+    assert (storage["stored"], storage["reserved"]) == (3001, 999)
+    time.sleep(2)  # The running scans are then overdue.
+    delays = timed("delays", lambda: call(200, admin, "GET", "/delays"))
+    assert (len(delays["datasets"]), len(delays["scans"])) == (2000, 1000)
+
+
+small_plan = {"label": "x", "bytes_per_second": 1, "seconds": 1}
+server = start(retention=1)
+try:
+    admin = call(200, None, "POST", "/login", {"name": "admin", "password": "admin password"})["token"]
+    ann = scientist("ann")
+    timed("a file of 256 MiB", large_file)
+    timed("10,000 files", many_files)
+    timed("5,000 scans", many_scans)
+finally:
+    server.kill()
+    server.wait()
