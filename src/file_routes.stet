@@ -14,7 +14,8 @@ import ./state { FileKey, database }
 import ./units { Bytes }
 
 pub fn add_routes(edit router: http.Router<Text>) {
-  large = http.Options { max_body: units.max_bytes, stream_body: true, time_limit: 24h }
+  // The CPU time is for an upload that has to release several large datasets first.
+  large = http.Options { max_body: units.max_bytes, stream_body: true, time_limit: 24h, cpu: 10s }
   router.with(large, group => group.write_stream("PUT /scans/:id/files/:name", put_file))
   router.read("GET /scans/:id/files", list_files)
   router.stream("GET /scans/:id/files/:name", get_file)

@@ -13,9 +13,6 @@ pub const max_files_each = 10_000
 
 // Bytes that the scan was promised by now always fit. Others fit if nobody was promised them.
 pub fn begin(edit state: State, tx: Tx, key: FileKey, ticket: Str, bytes: Bytes) {
-  // This space may have been promised from this very second, and the job that frees it can be late.
-  collection.release_all_due(edit state, tx.now)
-
   (id, _) = key
   var scan = access.own_scan(state, tx.user_id, id)
   if scan.stage is not :admitted {
@@ -34,6 +31,10 @@ pub fn begin(edit state: State, tx: Tx, key: FileKey, ticket: Str, bytes: Bytes)
   scan.incoming += bytes
   state.scans.put(id, scan)
   state.uploads.insert(key, Upload { scan: id, ticket, bytes })
+  if state.fits() { return }
+
+  // The space may have been promised from this very second, and the job that frees it can be late.
+  collection.release_all_due(edit state, tx.now)
   if not state.fits() { fail no_room() }
 }
 
