@@ -2,7 +2,7 @@
 import error
 import server/saved_state { Tx }
 import ./access
-import ./forecast { Plan }
+import ./forecast { Plan, produced }
 import ./scan { Label, Scan }
 import ./state { State }
 import ./units
@@ -33,6 +33,12 @@ pub fn check_size(state: State, plan: Plan) {
 }
 
 fn decide(state: State, take scan: Scan) -> Scan {
+  claim result.plan == (old scan).plan
+  claim (result.stage is :admitted) == every time: Int {
+    state.used_at(time) + produced(result.plan.rate, result.plan.duration, result.plan.start, time)
+      <= state.capacity
+  }
+
   fits = state.forecast().earliest_start(state.capacity, scan.plan) == scan.plan.start
   Scan { ..scan, stage: if fits { :admitted } else { :waiting } }
 }

@@ -24,6 +24,12 @@ pub fn finish(edit state: State, tx: Tx, id: Str) {
 
 // Schedules the dataset's expiry, if `checksums` has the SHA-256 of each of its files, by name.
 pub fn confirm(edit state: State, tx: Tx, id: Str, checksums: Map<Text, Text>) {
+  claim if succeeds {
+    every name: Text {
+      if state.files.row((id, name)) is some(stored) { checksums.get(name) == stored.file.sha256 }
+    }
+  }
+
   var scan = access.own_scan(state, tx.user_id, id)
   if scan.stage is :waiting | :admitted {
     fail error.conflict("Finish the scan first.", code: "not_finished")
@@ -36,6 +42,10 @@ pub fn confirm(edit state: State, tx: Tx, id: Str, checksums: Map<Text, Text>) {
 }
 
 fn check_complete(state: State, id: Str, checksums: Map<Text, Text>) {
+  claim succeeds == every name: Text {
+    if state.files.row((id, name)) is some(stored) { checksums.get(name) == stored.file.sha256 }
+  }
+
   for row in state.files.all().under(id) {
     (_, name) = row.key()
     if checksums.get(name) != row.value().file.sha256 {
@@ -47,14 +57,55 @@ fn check_complete(state: State, id: Str, checksums: Map<Text, Text>) {
 
 // Removes a scan that's due, along with its files.
 pub fn release(edit state: State, now: Moment, id: Str) {
+  claim only_due_removed(old state, state, now) and state.scans.row(id) is none
+  claim every time: Int { state.used_at(time) <= (old state).used_at(time) }
+
   scan = state.scans.get(id) else panic("a scan that's due is there")
   if not scan.is_due(now) { panic("only a scan that's due is released") }
-  for key in state.files.keys_in(:under(id)) { state.files.remove(key) }
+  if scan.stage is :collected(_) {
+    for key in state.files.keys_in(:under(id)) { state.files.remove(key) }
+  }
+
   state.scans.remove(id)
 }
 
 pub fn release_all_due(edit state: State, now: Moment) {
-  for id in state.scans.all_by(it => it.removal.index).through(now).keys() {
-    release(edit state, now, id)
+  claim only_due_removed(old state, state, now)
+  claim every id: Text {
+    if state.scans.row(id) is some(scan) { not scan.is_due(now) }
   }
+
+  claim every time: Int { state.used_at(time) <= (old state).used_at(time) }
+
+  spec before = state
+  due = state.scans.all().to_list().filter(((_, scan)) => scan.is_due(now))
+  for done, (id, _) in due {
+    invariant only_due_removed(before, state, now)
+    invariant every i in 0..done { state.scans.row(due[i].0) is none }
+    invariant every time: Int { state.used_at(time) <= before.used_at(time) }
+
+    spec previous = state
+    release(edit state, now, id)
+    proof removals_add_up(before, previous, state, now)
+  }
+}
+
+spec fn only_due_removed(before: State, after: State, now: Moment) -> Bool {
+  after.capacity == before.capacity
+    and every id: Text {
+      after.scans.row(id) == before.scans.row(id)
+        or (after.scans.row(id) is none and before.scans.row(id) is some(scan) and scan.is_due(now))
+    }
+    and every id: Text, name: Text {
+      identical(after.files.row((id, name)), before.files.row((id, name)))
+        or (after.files.row((id, name)) is none
+          and before.scans.row(id) is some(scan)
+          and scan.is_due(now)
+          and scan.stage is :collected(_))
+    }
+}
+
+proof fn removals_add_up(first: State, second: State, third: State, now: Moment) {
+  require only_due_removed(first, second, now), only_due_removed(second, third, now)
+  claim only_due_removed(first, third, now)
 }

@@ -5,16 +5,16 @@ import server/attachments
 import server/saved_state { Tx }
 import ./access
 import ./collection
+import ./forecast { held, produced }
 import ./state { FileKey, State, StoredFile, Upload }
 import ./units { Bytes }
 
 // A dataset is released in one change, so this bounds how long that takes.
 pub const max_files_each = 10_000
 
-// Bytes that the scan was promised by now always fit. Others fit if nobody was promised them.
 pub fn begin(edit state: State, tx: Tx, key: FileKey, ticket: Str, bytes: Bytes) {
   (id, _) = key
-  var scan = access.own_scan(state, tx.user_id, id)
+  scan = access.own_scan(state, tx.user_id, id)
   if scan.stage is not :admitted {
     fail error.conflict("This scan is waiting, or has finished.", code: "not_admitted")
   }
@@ -27,22 +27,68 @@ pub fn begin(edit state: State, tx: Tx, key: FileKey, ticket: Str, bytes: Bytes)
     fail error.conflict("A scan may have {max_files_each} files.", code: "too_many_files")
   }
 
-  if scan.stored + scan.incoming + bytes > state.capacity { fail no_room() }
-  scan.incoming += bytes
-  state.scans.put(id, scan)
-  state.uploads.insert(key, Upload { scan: id, ticket, bytes })
-  if state.fits() { return }
+  if not set_aside(edit state, tx.now, id, bytes) {
+    fail error.conflict(
+      "This is more than the scan was promised by now, and the rest of the space is taken.",
+      code: "no_room",
+    )
+  }
 
-  // The space may have been promised from this very second, and the job that frees it can be late.
-  collection.release_all_due(edit state, tx.now)
-  if not state.fits() { fail no_room() }
+  state.uploads.insert(key, Upload { scan: id, ticket, bytes })
 }
 
-fn no_room() -> error.Error {
-  error.conflict(
-    "This is more than the scan was promised by now, and the rest of the space is taken.",
-    code: "no_room",
-  )
+// If this returns false, the change has to fail, which undoes its edits.
+fn set_aside(edit state: State, now: Moment, id: Str, bytes: Bytes) -> Bool {
+  // Bytes that the scan was promised by now always fit. Others fit if nobody was promised them.
+  claim if (old state).never_overflows() and is_promised(old state, now, id, bytes) { result }
+  claim if result { state.never_overflows() }
+
+  spec before = state
+  var scan = state.scans.get(id) else panic("`begin` has found it")
+  prove if is_promised(before, now, id, bytes) {
+    scan.stored + scan.incoming + bytes <= before.used_at(now.seconds())
+  }
+
+  if scan.stored + scan.incoming + bytes > state.capacity { return false }
+  scan.incoming += bytes
+  state.scans.put(id, scan)
+  prove every time: Int {
+    if is_promised(before, now, id, bytes) and time >= now.seconds() {
+      state.used_at(time) <= before.used_at(time)
+    }
+  }
+
+  if state.fits() { return true }
+
+  // The space may have been promised from this very second, and the job that frees it can be late.
+  collection.release_all_due(edit state, now)
+  prove every time: Int {
+    state.used_at(time) <= state.used_at(max(time, now.seconds()))
+  } by {
+    past_is_smaller(state, now, time)
+  }
+
+  state.fits()
+}
+
+spec fn is_promised(state: State, now: Moment, id: Str, bytes: Int) -> Bool {
+  state.scans.row(id) is some(scan)
+    and scan.stage is :admitted
+    and scan.stored + scan.incoming + bytes
+      <= produced(scan.plan.rate, scan.plan.duration, scan.plan.start, now.seconds())
+}
+
+// Once all that has expired is gone, use has only been rising until now.
+proof fn past_is_smaller(state: State, now: Moment, time: Int) {
+  require every id: Text {
+    if state.scans.row(id) is some(scan) { not scan.is_due(now) }
+  }
+
+  claim state.used_at(time) <= state.used_at(max(time, now.seconds()))
+
+  later = max(time, now.seconds())
+  entries = state.scans.entries()
+  sum_le(entries, entry => held(entry.1.hold(), time), entry => held(entry.1.hold(), later))
 }
 
 pub fn is_under_way(state: State, key: FileKey, ticket: Str) -> Bool {
@@ -57,6 +103,7 @@ pub fn complete(edit state: State, tx: Tx, key: FileKey, ticket: Str, file: atta
   }
 
   upload = state.uploads.get(key) else panic("it's under way")
+  if scan.stage is not :admitted { panic("a scan can't finish during an upload") }
   if file.blob.size != upload.bytes { panic("a body is as long as its Content-Length") }
   scan.incoming -= upload.bytes
   scan.stored += upload.bytes

@@ -85,7 +85,7 @@ fn begin_promised(edit state: State, tx: Tx, id: Str) {
 }
 
 fn check_ledger(state: State) {
-  totals = ledger.of(state.scans.all().values(), capacity)
+  totals = ledger.of(state)
   on_disk = state.files.all().values().sum(row => row.file.blob.size)
   arriving = state.uploads.all().values().sum(upload => upload.bytes)
   expect totals.stored == on_disk and totals.reserved >= arriving and totals.free >= 0

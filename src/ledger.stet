@@ -1,19 +1,26 @@
 // Divides the capacity into stored, reserved and free bytes.
 import json { Json }
-import ./forecast { Forecast, used }
-import ./scan { Scan }
-import ./units { Bytes }
+import ./state { State }
 
 // `promised` is what admitted scans have still to upload. It's more than `reserved` when some of it
 // will go where collected data is stored today.
 pub data Ledger is Json { capacity: Int, stored: Int, reserved: Int, free: Int, promised: Int }
 
-pub fn of(scans: [Scan], capacity: Bytes) -> Ledger {
-  claim result.capacity == capacity
-  claim result.stored + result.reserved + result.free == capacity
+pub fn of(state: State) -> Ledger {
+  claim result.capacity == state.capacity
+  claim result.stored + result.reserved + result.free == state.capacity
+  claim result.stored == state.scans.entries().sum(entry => entry.1.stored)
+  claim result.stored >= 0 and result.reserved >= 0
+  claim if state.never_overflows() { result.free >= 0 }
 
-  peak = Forecast(scans.map(scan => scan.hold())).peak()
+  // The free bytes are exactly those that nobody has or was promised at any time.
+  claim every time: Int { state.used_at(time) + result.free <= state.capacity }
+  claim any time: Int { state.used_at(time) + result.free == state.capacity }
+
+  (scans, capacity) = (state.scans.all().values(), state.capacity)
+  peak = state.forecast().peak()
   stored = scans.sum(scan => scan.stored)
   promised = scans.sum(scan => scan.hold().most() - scan.stored)
+  prove stored <= state.used_at(-1)
   Ledger { capacity, stored, reserved: peak - stored, free: capacity - peak, promised }
 }

@@ -2,7 +2,7 @@
 import server/attachments
 import server/saved_state { Tx }
 import server/store
-import ./forecast { Forecast }
+import ./forecast { Forecast, held, used }
 import ./scan { Scan }
 import ./units { Bytes, Retention, Second }
 
@@ -36,14 +36,31 @@ pub State is store.Tables
 
 pub const database = saved_state.Database<State>.new()
 
-pub fn State.forecast(self) -> Forecast { Forecast(@scans.all().map(row => row.value().hold())) }
+// The bytes that all scans have or were promised at this time.
+pub spec fn State.used_at(self, time: Int) -> Int {
+  @scans.entries().sum(entry => held(entry.1.hold(), time))
+}
+
+pub spec fn State.never_overflows(self) -> Bool {
+  every time: Int { @used_at(time) <= @capacity }
+}
+
+pub fn State.forecast(self) -> Forecast {
+  claim every time: Int { used(result.holds, time) == @used_at(time) }
+
+  Forecast(@scans.all().values().map(scan => scan.hold()))
+}
 
 pub fn State.expiry_if_collected(self, now: Moment) -> Second {
   units.second_of(now + Duration.from_seconds(@retention))
 }
 
 // Whether every stored and promised byte has room, at every time.
-pub fn State.fits(self) -> Bool { @forecast().peak() <= @capacity }
+pub fn State.fits(self) -> Bool {
+  claim result == @never_overflows()
+
+  @forecast().peak() <= @capacity
+}
 
 pub State is saved_state.Stored {
   keeps_members = true
@@ -55,10 +72,13 @@ pub State is saved_state.Stored {
     tx.guard_rule("no space is promised twice", after.fits())
 
     only_own_scans = scans.all_changes(before.scans, (_, was, now) => may_change(tx, was, now))
-    tx.guard_rule("only its owner can change a scan", only_own_scans)
+    kept_only_own_scans = tx.keeps_rule("only its owner can change a scan", only_own_scans)
+    proved require kept_only_own_scans
 
     in_order = scans.all_changes(before.scans, (_, was, now) => is_next_step(before, tx, was, now))
-    tx.guard_rule("a promise lasts until its scan finishes, and an expiry never moves", in_order)
+    kept_in_order =
+      tx.keeps_rule("a promise lasts until its scan finishes, and an expiry never moves", in_order)
+    proved require kept_in_order
 
     stored_adds_up = files.totals_match(
       before.files,
@@ -84,14 +104,19 @@ pub State is saved_state.Stored {
       now is none or (now?.scan == id and before.scans.get(id)?.stage == :admitted)
     })
 
-    tx.guard_rule("only an admitted scan gains files", only_while_admitted)
+    kept_only_while_admitted =
+      tx.keeps_rule("only an admitted scan gains files", only_while_admitted)
+    proved require kept_only_while_admitted
 
-    files_are_kept = files.all_old_rows(before.files, row => {
-      before.scans.get(row.scan)?.stage is some(:collected(expires))
-        and Moment.from_seconds(expires) <= tx.now
+    files_are_kept = files.all_changes(before.files, ((id, _), was, _) => {
+      was is none
+        or (before.scans.get(id)?.stage is some(:collected(expires))
+          and Moment.from_seconds(expires) <= tx.now)
     })
 
-    tx.guard_rule("a file is kept until it has been collected and has expired", files_are_kept)
+    kept_files_are_kept =
+      tx.keeps_rule("a file is kept until it has been collected and has expired", files_are_kept)
+    proved require kept_files_are_kept
   }
 }
 

@@ -20,7 +20,7 @@ pub fn add_routes(edit router: http.Router<Text>) {
 }
 
 fn storage(_: Scientist, request: Request) -> ledger.Ledger {
-  database.read(request, state => ledger.of(state.scans.all().values(), state.capacity))
+  database.read(request, state => ledger.of(state))
 }
 
 data Question is http.Query { bytes_per_second: Rate, seconds: Seconds, start: Timestamp? }
