@@ -62,6 +62,8 @@ pub fn State.fits(self) -> Bool {
   @forecast().peak() <= @capacity
 }
 
+pub proof fn new_state_never_overflows() { claim State {}.never_overflows() }
+
 pub State is saved_state.Stored {
   keeps_members = true
   keeps_files = true
@@ -70,6 +72,9 @@ pub State is saved_state.Stored {
     State { capacity: _, retention: _, scans, uploads, files } = after
 
     tx.guard_rule("no space is promised twice", after.fits())
+    if not tx.skips_proof {
+      proved require if before.never_overflows() { after.never_overflows() }
+    }
 
     only_own_scans = scans.all_changes(before.scans, (_, was, now) => may_change(tx, was, now))
     kept_only_own_scans = tx.keeps_rule("only its owner can change a scan", only_own_scans)
