@@ -1,4 +1,5 @@
 // Receives a beamline's files into limited storage, and forecasts whether each planned scan fits.
+// NOTES.md lists what must never happen, and `State.rules` in state.stet enforces it.
 
 import cores
 import settings
@@ -8,7 +9,6 @@ import server/auth
 import server/config
 import server/http
 import server/members
-import server/rules
 import server/saved_state
 import ./access
 import ./accounts
@@ -17,7 +17,7 @@ import ./file_routes
 import ./scan_routes
 import ./state { database }
 import ./storage_routes
-import ./units { Bytes, Retention }
+import ./storage_settings
 
 fn add_routes(edit router: http.Router<Text>) {
   accounts.add_routes(edit router)
@@ -36,29 +36,11 @@ const store_options: saved_state.Options = saved_state.Options {
   files: attachments.Options { max_bytes_per_owner: system.no_limit },
 }
 
-fn read_capacity() -> Bytes {
-  settings.size("CAPACITY", kilo: :decimal, min: 1, max: units.max_bytes, unit: 1)
-    else fail settings.invalid("CAPACITY", "is required, as in CAPACITY=20TB")
-}
-
-fn save_settings(capacity: Bytes, retention: Retention) {
-  database.change(rules.no_caller(), (state, _) => {
-    needed = state.forecast().peak()
-    if capacity < needed {
-      fail settings.invalid("CAPACITY", "{needed} bytes are already stored or promised")
-    }
-
-    state.capacity = capacity
-    state.retention = retention
-  })
-}
-
 fn main() {
   system.private_file_modes()  // so that this machine's other users can't read what it saves
   host = settings.host("HOST") else "127.0.0.1"
   port = settings.port("PORT") else 8080
-  capacity = read_capacity()
-  retention = settings.int("RETENTION_SECONDS", min: 1, max: units.max_retention) else 86_400
+  storage = storage_settings.read()
   http_config = http.Config {
     max_body: 65_536,
     logged_params: ["id"],
@@ -68,7 +50,7 @@ fn main() {
   // Check the settings first, since opening the data may upgrade it, and that can't be undone.
   http_config.validate(host)
   with saved_state.Store = database.open(store_options), Attempts = Tickets() {
-    save_settings(capacity, retention)
+    storage_settings.apply(storage)
     members.add_admin_from_env("ADMIN_NAME", "ADMIN_PASSWORD", database, role: access.admin_rank)
     cores.each(config.core_count(port), _ => {
       http.serve(

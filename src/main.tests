@@ -2,7 +2,7 @@
 import tasks
 import server/access_test { Customer }
 import server/request_search
-import server/scenarios { anonymous, kill, start, checkpoint }
+import server/scenarios { anonymous, kill, set_disk_fault, start, checkpoint }
 import ./scenes {
   admin, admitted, declare, ledger, path_of, scientist, set_role, sign_up, with_server,
 }
@@ -156,4 +156,24 @@ test "each route keeps scientists apart" with scenarios {
 
 test "no sequence of requests breaks a rule" (seed: request_search.Seed) with scenarios {
   request_search.run(with_server, seed, set_up_customer)
+}
+
+test "the capacity can't be raised beyond the disk" with scenarios {
+  with_server(() => {
+    kill()
+    since = checkpoint()
+    start(["CAPACITY=1PB"])
+    expect since.exit_codes() == [2] and since.was_logged("the disk only has room for")
+  })
+}
+
+test "with a full disk, the server still starts and data can be collected" with scenarios {
+  with_server(() => {
+    ann = scientist("ann")
+    scan = scenes.finished(ann, 60)
+    kill()
+    set_disk_fault(:full)
+    start([])
+    expect ann.get("{scan}/files/frames.h5").body == scenes.contents(60)
+  })
 }

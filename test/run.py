@@ -3,7 +3,7 @@
 import hashlib, http.client, json, os, subprocess, threading, time
 from concurrent.futures import ThreadPoolExecutor
 
-CAPACITY = 1 << 30
+CAPACITY = 1 << 27
 local = threading.local()
 
 
@@ -68,7 +68,7 @@ def wait_until_empty():
 
 def large_file():
     global server
-    chunk, count = os.urandom(1 << 20), 256
+    chunk, count = os.urandom(1 << 20), 128
     scan = declare(201, ann, count << 20)
     path, length = scan + "/files/volume.h5", {"content-length": str(count << 20)}
     receipt = call(201, ann, "PUT", path, (chunk for _ in range(count)), length)
@@ -133,7 +133,7 @@ server = start(retention=1)
 try:
     admin = call(200, None, "POST", "/login", {"name": "admin", "password": "admin password"})["token"]
     ann = scientist("ann")
-    timed("a file of 256 MiB", large_file)
+    timed("a file of 128 MiB", large_file)
     timed("10,000 files", many_files)
     timed("5,000 scans", many_scans)
 finally:
