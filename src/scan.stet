@@ -38,7 +38,9 @@ pub data Scan {
 // What forecasts allow for this scan.
 pub fn Scan.hold(self) -> Hold {
   claim if @stage is :admitted { result.promised == @plan }
-  claim (result.expires is not none) == (@stage is :collected(_))
+  claim if @stage is not :admitted { result.promised is none }
+  claim result.taken == @stored + @incoming
+  claim if @stage is :collected(time) { result.expires == time } else { result.expires is none }
 
   match @stage {
     :waiting => Hold {}
@@ -64,4 +66,9 @@ pub fn Scan.removal_time(self) -> Moment? {
   }
 }
 
-pub fn Scan.is_due(self, now: Moment) -> Bool { @removal_time() is some(time) and time <= now }
+pub fn Scan.is_due(self, now: Moment) -> Bool {
+  claim if @stage is :admitted | :finished(_) { not result }
+  claim if @stage is :collected(expires) { result == (expires <= now.seconds()) }
+
+  @removal_time() is some(time) and time <= now
+}
