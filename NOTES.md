@@ -18,3 +18,28 @@
 4. If my scan fits, it's admitted. If not, the start that I'm offered is the earliest that fits.
 5. A file that was acknowledged is kept, and comes back as I sent it.
 6. Nobody else can read my files, or change my scan.
+
+## Other rules
+- A start that's left out or in the past means now. Times are rounded down to a whole second.
+- An admitted scan holds its whole size until its owner finishes it, however late that is.
+- An upload that's early, ahead of the declared rate or beyond the declared size is accepted if
+  nobody was promised the space. Otherwise it gets 409 `no_room`, and may be tried again later.
+- A waiting scan has no place in a queue, so a later one can take the start that it was offered. It's
+  never admitted by itself, and is removed a week after its start.
+- A scan that's larger than the whole capacity gets 422, and doesn't wait.
+- A scan's rate is at most 1 TB a second, and its duration 30 days. It may have 10,000 files, and one
+  upload may take 24 hours. A scientist may have 1,000 scans at once, and the service 5,000.
+- A file's name has up to 200 letters, digits and `._-+`, and doesn't begin with a dot or a hyphen.
+- A file can't be replaced. Sending the same bytes again gets 200, and other bytes 409 `name_taken`.
+  While an earlier try is still under way, it gets 409 `upload_in_progress`, and so does finishing.
+- Checksums are in lower-case hex. Those of files that the scan doesn't have are ignored. Confirming
+  again doesn't move the expiry, and nor does a new `RETENTION_SECONDS`.
+- A dataset is uncollected if its scan has finished, or has run its time without being finished. It
+  delays a waiting scan if collecting it alone would bring that scan's start forward, or if it's
+  among the largest that together give the best start. `delayed_by` names at most 20 of them.
+- Only waiting scans count as delayed. One that has accepted a later start doesn't.
+- Operators can't read others' files. They can only change the role of someone below them, and the
+  first operator is above the rest. A scientist who's made a guest keeps the scans that they have,
+  but can't get another admitted. Accounts can't be deleted.
+- The server won't start with a `CAPACITY` below what's stored and promised, or with one that has
+  been raised beyond the disk. If the disk has filled since, it starts and logs a warning.

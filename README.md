@@ -1,3 +1,88 @@
 # Beamline Landing Space
 
-An HTTP service that receives experiment files into limited storage. SPEC.md describes it.
+An HTTP service that receives experiment files into limited storage. A scientist declares a scan's
+data rate and duration. The service projects storage use from the admitted scans and the scheduled
+expiry of collected data, and then admits the scan or gives the earliest start that fits. Operators
+see which uncollected datasets are delaying others.
+
+## Running it
+
+    stet build
+    CAPACITY=1GB ADMIN_NAME=admin ADMIN_PASSWORD='a long password' tmp/main
+
+| Setting | Meaning |
+|-|-|
+| `CAPACITY` | The bytes to hand out, such as `20TB`. Leave some of the disk over, for the service's own records and for expired files that are still being deleted |
+| `RETENTION_SECONDS` | How long a dataset stays after its download is confirmed. The default is a day |
+| `ADMIN_NAME`, `ADMIN_PASSWORD` | The first operator |
+| `DATA`, `HOST`, `PORT` | The defaults are `data`, `127.0.0.1` and `8080` |
+
+In another shell, this takes one scan from its declaration to its collection:
+
+```sh
+url=http://127.0.0.1:8080
+field() { python3 -c "import json, sys; print(json.load(sys.stdin)['$1'])"; }
+as() { token=$1; shift; curl -sS -H "Authorization: Bearer $token" "$@"; }
+
+admin=$(curl -s $url/login --json '{"name": "admin", "password": "a long password"}' | field token)
+ann=$(curl -s $url/join --json '{"name": "ann", "password": "another password"}' | field token)
+as $admin -X PUT $url/members/ann/role --json '{"role": "scientist"}'
+
+id=$(as $ann $url/scans --json '{"label": "bone", "bytes_per_second": 1000000, "seconds": 600}' | field id)
+head -c 1000000 /dev/urandom > frame1.h5
+as $ann -T frame1.h5 $url/scans/$id/files/frame1.h5
+as $ann $url/storage
+as $ann -X POST $url/scans/$id/finish
+
+as $ann -o copy.h5 $url/scans/$id/files/frame1.h5
+sum=$(sha256sum copy.h5 | cut -c1-64)
+as $ann $url/scans/$id/confirm --json "{\"sha256\": {\"frame1.h5\": \"$sum\"}}"
+as $admin $url/delays
+```
+
+## Routes
+
+A scan is `waiting`, `admitted`, `finished` and then `collected`, and is deleted at its
+`expires_at`. Times are RFC 3339. A refusal has an `error` code and a `message`.
+
+| Route | Who | What it does |
+|-|-|-|
+| `POST /join`, `/login`, `/logout` | Anyone | Accounts. A new member is a guest |
+| `PUT /members/:name/role` | Operator | Sets `role` to `guest`, `scientist` or `operator` |
+| `GET /forecast?bytes_per_second=&seconds=&start=` | Scientist | Gives `fits` and `earliest_start`, and reserves nothing |
+| `POST /scans` | Scientist | Takes `label`, `bytes_per_second`, `seconds` and an optional `start`. **201 means admitted. 202 means waiting, with no space promised,** and has the `earliest_start`, or null if nothing that's scheduled makes room |
+| `POST /scans/:id/admit` | Owner | Tries a waiting scan at a new `start`. 200 means admitted, and 202 still waiting |
+| `GET /scans`, `/scans/:id` | Owner | Shows scans, with a fresh `earliest_start` for those that wait |
+| `DELETE /scans/:id` | Owner | Cancels a scan that has no files |
+| `PUT /scans/:id/files/:name` | Owner | Uploads a file, which needs a Content-Length. It's safe to send again |
+| `POST /scans/:id/finish` | Owner | Ends the uploads, and gives up the rest of the promise |
+| `GET /scans/:id/files`, `/scans/:id/files/:name` | Owner | Lists and downloads files |
+| `POST /scans/:id/confirm` | Owner | Takes the `sha256` of each downloaded file, by name, and schedules the expiry |
+| `GET /storage` | Scientist | Gives `capacity`, `stored`, `reserved`, `free` and `promised` |
+| `GET /delays` | Operator | Lists the `datasets` that are in the way, and the `scans` that can't start on time, with what collecting would gain each |
+
+`free` is what nobody has or was promised at any time. `promised` is all that admitted scans have
+still to upload, and `reserved` is the room that this needs beyond what's `stored` today. They
+differ when a scan will use space that an expiry frees.
+
+## What's proved, and what's tested
+
+Proved, taking the store and sign-in on trust:
+- No route or job can make the stored and promised bytes exceed the capacity at any time.
+- Within the limits on scans, one is admitted exactly when it fits at every time. The forecast's
+  earliest start fits, and no start between the one asked for and that one does.
+- An admitted scan's upload passes the test for room if it's within what its declared rate has
+  produced so far, even when the job that frees expired data is late. The real disk is outside this.
+- Only its owner can change a scan or end its promise. The server itself only gives back a failed
+  upload's bytes, and removes scans that have expired or waited too long.
+- Forecasts give a dataset an expiry only once it's collected. A confirmation needs the right
+  checksum for every file, and no file's record is removed before its dataset has expired.
+- Stored, reserved and free bytes add up to the capacity, none is negative, and the free bytes are
+  exactly those that nobody needs at any time.
+
+Checked at every change: those rules on stored data, and that a scan's byte counts match its files
+and its uploads.
+
+Only tested: the delay report, that nobody else can read a file, that a file comes back intact after
+crashes, power loss and a full disk, that expired files leave the disk, and the HTTP replies.
+test/run.py runs the built server at its limits on files and scans.
