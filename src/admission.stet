@@ -2,7 +2,7 @@
 import error
 import server/saved_state { Tx }
 import ./access
-import ./forecast { Plan, produced }
+import ./forecast { Plan, held, produced }
 import ./scan { Label, Scan }
 import ./state { State }
 import ./units
@@ -13,6 +13,8 @@ pub const max_scans_each = 1_000
 
 // Saves a new scan, which is admitted if it fits and otherwise waits.
 pub fn declare(edit state: State, tx: Tx, id: Str, label: Label, plan: Plan) {
+  claim if (old state).never_overflows() { state.never_overflows() }
+
   check_size(state, plan)
   if state.scans.count_by(it => it.owner, tx.user_id) >= max_scans_each {
     fail error.conflict("You may have {max_scans_each} scans at once.", code: "too_many_scans")
@@ -22,7 +24,19 @@ pub fn declare(edit state: State, tx: Tx, id: Str, label: Label, plan: Plan) {
     fail error.conflict("The service holds {max_scans} scans at once.", code: "too_many_scans")
   }
 
-  state.scans.insert(id, decide(state, Scan { owner: tx.user_id, label, plan }))
+  scan = decide(state, Scan { owner: tx.user_id, label, plan })
+  spec before = state
+  spec hold = scan.hold()
+  spec is_admitted = scan.stage is :admitted
+  state.scans.insert(id, scan)
+  prove every time: Int {
+    state.used_at(time) == before.used_at(time) + held(hold, time)
+  }
+
+  prove every time: Int {
+    held(hold, time)
+      == if is_admitted { produced(plan.rate, plan.duration, plan.start, time) } else { 0 }
+  }
 }
 
 // No amount of waiting would help a scan that's larger than the storage.
