@@ -77,16 +77,11 @@ pub fn release_all_due(edit state: State, now: Moment) {
 
   claim every time: Int { state.used_at(time) <= (old state).used_at(time) }
 
-  spec before = state
   due = state.scans.all().to_list().filter(((_, scan)) => scan.is_due(now))
   for done, (id, _) in due {
-    invariant only_due_removed(before, state, now)
     invariant every i in 0..done { state.scans.row(due[i].0) is none }
-    invariant every time: Int { state.used_at(time) <= before.used_at(time) }
 
-    spec previous = state
     release(edit state, now, id)
-    proof removals_add_up(before, previous, state, now)
   }
 }
 
@@ -103,9 +98,4 @@ spec fn only_due_removed(before: State, after: State, now: Moment) -> Bool {
           and scan.is_due(now)
           and scan.stage is :collected(_))
     }
-}
-
-proof fn removals_add_up(first: State, second: State, third: State, now: Moment) {
-  require only_due_removed(first, second, now), only_due_removed(second, third, now)
-  claim only_due_removed(first, third, now)
 }

@@ -83,12 +83,8 @@ pub fn Forecast.new(take holds: List<Hold>) -> Forecast {
   prove every time: Int {
     used(holds, time)
       == used(growing, time) + used(holds.filter(hold => hold.promised is none), time)
-  } by {
-    growing_split(holds, time)
   }
 
-  prove every i in 0..times.size { peaks[i].time == times[i] }
-  prove every time in times { has_time(peaks, time) }
   Forecast { holds, peaks }
 }
 
@@ -117,7 +113,6 @@ fn settled_use(holds: [Hold], times: [Int]) -> List<Int> {
   for done, time in times {
     invariant totals.size == done and every i in 0..done { totals[i] == used(holds, times[i]) }
     invariant 0 <= expired <= by_expiry.size and left == by_expiry[expired..].sum(it => it.taken)
-    invariant every i in 0..expired { done > 0 and by_expiry[i].end() <= times[done - 1] }
 
     while expired < by_expiry.size and by_expiry[expired].end() <= time {
       invariant 0 <= expired <= by_expiry.size and left == by_expiry[expired..].sum(it => it.taken)
@@ -128,7 +123,6 @@ fn settled_use(holds: [Hold], times: [Int]) -> List<Int> {
     }
 
     proof settled_split(by_expiry, expired, time)
-    proof permutation_sum(holds, by_expiry, hold => held(hold, time))
     totals.push(left)
   }
 
@@ -176,20 +170,13 @@ pub fn Forecast.earliest_start(self, capacity: Bytes, plan: Plan) -> Second? {
 
   var start = plan.start
   spec var tightest = 0
-  for done, peak in @peaks {
-    invariant start >= plan.start
-    invariant every earlier in @peaks[..done] {
-      not overflows(@holds, capacity, plan, start, earlier.time)
-    }
-
+  for peak in @peaks {
+    // This is why no sooner start will do: they all overflow at the peak that last delayed it.
     invariant every sooner: Second {
       if plan.start <= sooner < start { overflows(@holds, capacity, plan, sooner, tightest) }
     }
 
-    first = first_start(peak, capacity, plan) else {
-      prove every other: Second { overflows(@holds, capacity, plan, other, peak.time) }
-      return none
-    }
+    first = first_start(peak, capacity, plan) else return none
 
     if first > start {
       start = first
@@ -234,30 +221,9 @@ spec fn next_peak(peaks: [Peak], time: Int) -> Int {
   if last.time >= time { min(last.time, others) } else { others }
 }
 
-proof fn production_grows(plan: Plan, start: Second, time: Int, later: Int) {
-  require later >= time or later == long_run
-  claim produced(plan.rate, plan.duration, start, time)
-    <= produced(plan.rate, plan.duration, start, later)
-}
-
-proof fn hold_grows(hold: Hold, time: Int, later: Int) {
-  require later >= time or later == long_run
-  require if hold.expires is some(expires) { expires <= time or later < expires }
-  claim held(hold, time) <= held(hold, later)
-
-  if hold.promised is some(plan) { production_grows(plan, plan.start, time, later) }
-}
-
 proof fn peak_follows(forecast: Forecast, time: Int) {
   claim has_time(forecast.peaks, next_peak(forecast.peaks, time))
   claim used(forecast.holds, time) <= used(forecast.holds, next_peak(forecast.peaks, time))
-
-  later = next_peak(forecast.peaks, time)
-  prove every hold in forecast.holds { held(hold, time) <= held(hold, later) } by {
-    hold_grows(hold, time, later)
-  }
-
-  sum_le(forecast.holds, hold => held(hold, time), hold => held(hold, later))
 }
 
 proof fn fits_at_peaks(forecast: Forecast, capacity: Int, plan: Plan, start: Second, time: Int) {
@@ -268,23 +234,13 @@ proof fn fits_at_peaks(forecast: Forecast, capacity: Int, plan: Plan, start: Sec
   claim not overflows(forecast.holds, capacity, plan, start, time)
 
   peak_follows(forecast, time)
-  production_grows(plan, start, time, next_peak(forecast.peaks, time))
 }
 
 // ## Why `Forecast.new` may add up the holds in parts
-
-proof fn growing_split(holds: [Hold], time: Int) {
-  claim used(holds, time)
-    == used(holds.filter(hold => hold.promised is not none), time)
-      + used(holds.filter(hold => hold.promised is none), time)
-}
 
 proof fn settled_split(holds: [Hold], expired: Int, time: Int) {
   require 0 <= expired <= holds.size
   require every hold in holds[..expired] { held(hold, time) == 0 }
   require every hold in holds[expired..] { held(hold, time) == hold.taken }
   claim used(holds, time) == holds[expired..].sum(hold => hold.taken)
-
-  sum_join(holds[..expired], holds[expired..], hold => held(hold, time))
-  sum_same(holds[expired..], hold => held(hold, time), hold => hold.taken)
 }

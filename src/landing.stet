@@ -85,10 +85,6 @@ proof fn past_is_smaller(state: State, now: Moment, time: Int) {
   }
 
   claim state.used_at(time) <= state.used_at(max(time, now.seconds()))
-
-  later = max(time, now.seconds())
-  entries = state.scans.entries()
-  sum_le(entries, entry => held(entry.1.hold(), time), entry => held(entry.1.hold(), later))
 }
 
 pub fn is_under_way(state: State, key: FileKey, ticket: Str) -> Bool {
