@@ -98,6 +98,7 @@ fn peak_times(holds: [Hold]) -> List<Int> {
   var times = holds.filter_map(hold => (try hold.expires) - 1)
   times.push(long_run)
   times.sort()
+  times.dedup()
   times
 }
 
