@@ -3,7 +3,7 @@ import error
 import server/saved_state { Tx }
 import ./access
 import ./forecast { Plan, held, produced }
-import ./scan { Label, Scan }
+import ./scan { Label, Scan, Stage }
 import ./state { State }
 import ./units
 
@@ -14,6 +14,17 @@ pub const max_scans_each = 1_000
 // Saves a new scan, which is admitted if it fits and otherwise waits.
 pub fn declare(edit state: State, tx: Tx, id: Str, label: Label, plan: Plan) {
   claim if (old state).never_overflows() { state.never_overflows() }
+
+  // It's only refused for its size, or at a limit on scans.
+  claim succeeds
+    == (plan.rate * plan.duration <= (old state).capacity
+      and (old state).scans.rows_with(it => it.owner, tx.user_id).size() < 1_000
+      and (old state).scans.size() < 5_000)
+
+  // What's saved is the caller's scan as they planned it, and no other scan changes.
+  claim if succeeds {
+    saves_decision(old state, state, id, Scan { owner: tx.user_id, label, plan })
+  }
 
   check_size(state, plan)
   if state.scans.count_by(it => it.owner, tx.user_id) >= max_scans_each {
@@ -39,6 +50,12 @@ pub fn declare(edit state: State, tx: Tx, id: Str, label: Label, plan: Plan) {
   }
 }
 
+// This scan is saved under `id`, as admitted if there was room for it and as waiting if not.
+spec fn saves_decision(before: State, after: State, id: Str, scan: Scan) -> Bool {
+  stage = if before.has_room(scan.plan, scan.plan.start) { Stage.admitted } else { Stage.waiting }
+  after.scans.row(id) == Scan { ..scan, stage } and after.scans.differs_only_at(before.scans, id)
+}
+
 // No amount of waiting would help a scan that's larger than the storage.
 pub fn check_size(state: State, plan: Plan) {
   if plan.bytes() > state.capacity {
@@ -48,10 +65,7 @@ pub fn check_size(state: State, plan: Plan) {
 
 fn decide(state: State, take scan: Scan) -> Scan {
   claim result.plan == (old scan).plan
-  claim (result.stage is :admitted) == every time: Int {
-    state.used_at(time) + produced(result.plan.rate, result.plan.duration, result.plan.start, time)
-      <= state.capacity
-  }
+  claim (result.stage is :admitted) == state.has_room(result.plan, result.plan.start)
 
   fits = state.forecast().earliest_start(state.capacity, scan.plan) == scan.plan.start
   Scan { ..scan, stage: if fits { :admitted } else { :waiting } }
@@ -59,6 +73,15 @@ fn decide(state: State, take scan: Scan) -> Scan {
 
 // Tries a waiting scan again, with a new start.
 pub fn admit(edit state: State, tx: Tx, id: Str, start: units.Second) {
+  // Its owner can always try, and only the start and the stage change.
+  claim succeeds
+    == ((old state).scans.row(id) is some(was)
+      and was.owner == tx.user_id
+      and was.stage is :waiting)
+  claim if succeeds and (old state).scans.row(id) is some(was) {
+    saves_decision(old state, state, id, Scan { ..was, plan: Plan { ..was.plan, start } })
+  }
+
   var scan = access.own_scan(state, tx.user_id, id)
   if scan.stage is not :waiting {
     fail error.conflict("This scan has been admitted already.", code: "not_waiting")

@@ -2,7 +2,7 @@
 import server/attachments
 import server/saved_state { Tx }
 import server/store
-import ./forecast { Forecast, held, used }
+import ./forecast { Forecast, Plan, held, produced, used }
 import ./scan { Scan }
 import ./units { Bytes, Retention, Second }
 
@@ -43,6 +43,14 @@ pub spec fn State.used_at(self, time: Int) -> Int {
 
 pub spec fn State.never_overflows(self) -> Bool {
   every time: Int { @used_at(time) <= @capacity }
+}
+
+// Whether a scan with this plan's rate and duration would fit at every time, if it began at
+// `start`.
+pub spec fn State.has_room(self, plan: Plan, start: Int) -> Bool {
+  every time: Int {
+    @used_at(time) + produced(plan.rate, plan.duration, start, time) <= @capacity
+  }
 }
 
 pub fn State.forecast(self) -> Forecast {
