@@ -15,11 +15,7 @@ pub const max_scans_each = 1_000
 pub fn declare(edit state: State, tx: Tx, id: Str, label: Label, plan: Plan) {
   claim if (old state).never_overflows() { state.never_overflows() }
 
-  // It's only refused for its size, or at a limit on scans.
-  claim succeeds
-    == (plan.rate * plan.duration <= (old state).capacity
-      and (old state).scans.rows_with(it => it.owner, tx.user_id).size() < 1_000
-      and (old state).scans.size() < 5_000)
+  claim succeeds == is_within_limits(old state, tx.user_id, plan.rate * plan.duration)
 
   // What's saved is the caller's scan as they planned it, and no other scan changes.
   claim if succeeds {
@@ -50,6 +46,13 @@ pub fn declare(edit state: State, tx: Tx, id: Str, label: Label, plan: Plan) {
   }
 }
 
+// These are the only reasons to refuse a declaration. The numbers are those in NOTES.md.
+pub spec fn is_within_limits(state: State, user_id: Str, bytes: Int) -> Bool {
+  bytes <= state.capacity
+    and state.scans.rows_with(it => it.owner, user_id).size() < 1_000
+    and state.scans.size() < 5_000
+}
+
 // This scan is saved under `id`, as admitted if there was room for it and as waiting if not.
 spec fn saves_decision(before: State, after: State, id: Str, scan: Scan) -> Bool {
   stage = if before.has_room(scan.plan, scan.plan.start) { Stage.admitted } else { Stage.waiting }
@@ -74,10 +77,7 @@ fn decide(state: State, take scan: Scan) -> Scan {
 // Tries a waiting scan again, with a new start.
 pub fn admit(edit state: State, tx: Tx, id: Str, start: units.Second) {
   // Its owner can always try, and only the start and the stage change.
-  claim succeeds
-    == ((old state).scans.row(id) is some(was)
-      and was.owner == tx.user_id
-      and was.stage is :waiting)
+  claim succeeds == is_own_waiting_scan(old state, tx.user_id, id)
   claim if succeeds and (old state).scans.row(id) is some(was) {
     saves_decision(old state, state, id, Scan { ..was, plan: Plan { ..was.plan, start } })
   }
@@ -89,6 +89,10 @@ pub fn admit(edit state: State, tx: Tx, id: Str, start: units.Second) {
 
   scan.plan.start = start
   state.scans.put(id, decide(state, scan))
+}
+
+pub spec fn is_own_waiting_scan(state: State, user_id: Str, id: Str) -> Bool {
+  state.scans.row(id) is some(scan) and scan.owner == user_id and scan.stage is :waiting
 }
 
 pub fn cancel(edit state: State, tx: Tx, id: Str) {

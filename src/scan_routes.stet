@@ -3,13 +3,14 @@ import json { Json }
 import time { Timestamp }
 import server/http { Request, Response, SignedIn }
 import server/jobs
-import server/saved_state
+import server/saved_state { Tx }
 import server/verbs { Verbs }
 import ./access { Scientist }
 import ./admission
 import ./collection
-import ./forecast { Forecast, Plan }
-import ./scan { Label, Scan, status }
+import ./forecast { Plan }
+import ./replies
+import ./scan { Label, Scan }
 import ./state { State, database }
 import ./units { Rate, Seconds }
 
@@ -35,51 +36,9 @@ pub fn add_routes(edit router: http.Router<Text>) {
   })
 }
 
-data ScanView {
-  id: Text,
-  label: Text,
-  status: Text,
-  bytes_per_second: Int,
-  seconds: Int,
-  bytes: Int,
-  stored: Int,
-  files: Int,
-  start: Timestamp,
-  earliest_start: Timestamp?? = none,  // only while it waits, and null if no start fits yet
-  expires_at: Timestamp? = none,
-}
-
-ScanView is Json
-
-fn view(state: State, forecast: Forecast, now: Moment, id: Str, scan: Scan) -> ScanView {
-  var shown = ScanView {
-    id,
-    label: scan.label,
-    status: status(scan.stage),
-    bytes_per_second: scan.plan.rate,
-    seconds: scan.plan.duration,
-    bytes: scan.plan.bytes(),
-    stored: scan.stored,
-    files: state.files.count_under(id),
-    start: units.timestamp(scan.plan.start),
-  }
-
-  if scan.stage is :waiting {
-    earliest = forecast.earliest_start(state.capacity, scan.wanted_plan(units.second_of(now)))
-    shown.earliest_start = some(earliest.map(units.timestamp))
-  }
-
-  if scan.stage is :collected(expires) { shown.expires_at = units.timestamp(expires) }
-  shown
-}
-
-fn own_view(state: State, user_id: Str, now: Moment, id: Str) -> ScanView {
-  view(state, state.forecast(), now, id, access.own_scan(state, user_id, id))
-}
-
 // A scan that wasn't admitted gets 202, so that a script can tell by the status alone.
-fn decision(state: State, tx: saved_state.Tx, id: Str, if_admitted: u16) -> Response {
-  shown = own_view(state, tx.user_id, tx.now, id)
+fn decision(state: State, tx: Tx, id: Str, if_admitted: u16) -> Response {
+  shown = replies.own_scan(state, tx.user_id, tx.now, id)
   http.json_of(if shown.earliest_start is none { if_admitted } else { 202 }, shown)
 }
 
@@ -87,21 +46,54 @@ data NewScan is Json { label: Label, bytes_per_second: Rate, seconds: Seconds, s
 
 fn declare(scientist: Scientist, request: Request, new: NewScan) -> Response {
   database.write(request, scientist.caller, (state, tx) => {
-    start = units.start_from(new.start, tx.now)
-    plan = Plan { rate: new.bytes_per_second, duration: new.seconds, start }
     id = tx.new_id()
-    admission.declare(edit state, tx, id, new.label, plan)
-    decision(state, tx, id, if_admitted: 201)
+    save_new_scan(edit state, tx, id, new)
   })
+}
+
+fn save_new_scan(edit state: State, tx: Tx, id: Str, new: NewScan) -> Response {
+  claim succeeds
+    == admission.is_within_limits(old state, tx.user_id, new.bytes_per_second * new.seconds)
+
+  // The plan is the one in the request, and the status says truly whether it was admitted.
+  claim if succeeds {
+    state.scans.row(id) is some(scan)
+      and scan.plan.rate == new.bytes_per_second
+      and scan.plan.duration == new.seconds
+      and scan.plan.start == units.start_from(new.start, tx.now)
+      and is_decided(old state, scan, result, if_admitted: 201)
+  }
+
+  start = units.start_from(new.start, tx.now)
+  plan = Plan { rate: new.bytes_per_second, duration: new.seconds, start }
+  admission.declare(edit state, tx, id, new.label, plan)
+  decision(state, tx, id, if_admitted: 201)
+}
+
+spec fn is_decided(before: State, saved: Scan, reply: Response, if_admitted: Int) -> Bool {
+  if before.has_room(saved.plan, saved.plan.start) {
+    saved.stage is :admitted and reply.status == if_admitted
+  } else {
+    saved.stage is :waiting and reply.status == 202
+  }
 }
 
 data NewStart is Json { start: Timestamp? }
 
 fn admit(scientist: Scientist, request: Request, id: Str, new: NewStart) -> Response {
-  database.write(request, scientist.caller, (state, tx) => {
-    admission.admit(edit state, tx, id, units.start_from(new.start, tx.now))
-    decision(state, tx, id, if_admitted: 200)
-  })
+  database.write(request, scientist.caller, (state, tx) => save_new_start(edit state, tx, id, new))
+}
+
+fn save_new_start(edit state: State, tx: Tx, id: Str, new: NewStart) -> Response {
+  claim succeeds == admission.is_own_waiting_scan(old state, tx.user_id, id)
+  claim if succeeds and (old state).scans.row(id) is some(was) {
+    state.scans.row(id) is some(scan)
+      and scan.plan == Plan { ..was.plan, start: units.start_from(new.start, tx.now) }
+      and is_decided(old state, scan, result, if_admitted: 200)
+  }
+
+  admission.admit(edit state, tx, id, units.start_from(new.start, tx.now))
+  decision(state, tx, id, if_admitted: 200)
 }
 
 fn cancel(caller: SignedIn<Text>, request: Request, id: Str) -> Response {
@@ -115,7 +107,7 @@ fn finish(caller: SignedIn<Text>, request: Request, id: Str) -> Response {
   database.write(request, caller, (state, tx) => {
     tx.allow_when_full()  // This and `confirm` are how space gets freed.
     collection.finish(edit state, tx, id)
-    http.json_of(200, own_view(state, tx.user_id, tx.now, id))
+    http.json_of(200, replies.own_scan(state, tx.user_id, tx.now, id))
   })
 }
 
@@ -125,22 +117,16 @@ fn confirm(caller: SignedIn<Text>, request: Request, id: Str, sent: Checksums) -
   database.write(request, caller, (state, tx) => {
     tx.allow_when_full()
     collection.confirm(edit state, tx, id, sent.sha256)
-    http.json_of(200, own_view(state, tx.user_id, tx.now, id))
+    http.json_of(200, replies.own_scan(state, tx.user_id, tx.now, id))
   })
 }
 
-fn show(caller: SignedIn<Text>, request: Request, id: Str) -> ScanView {
+fn show(caller: SignedIn<Text>, request: Request, id: Str) -> replies.ScanView {
   now = Clock.now()
-  database.read(request, state => own_view(state, caller.id, now, id))
+  database.read(request, state => replies.own_scan(state, caller.id, now, id))
 }
 
-data ScanList is Json { scans: List<ScanView> }
-
-fn list(caller: SignedIn<Text>, request: Request) -> ScanList {
+fn list(caller: SignedIn<Text>, request: Request) -> replies.ScanList {
   now = Clock.now()
-  database.read(request, state => {
-    forecast = state.forecast()
-    rows = state.scans.all_with_key(it => it.owner, caller.id)
-    ScanList { scans: rows.map(row => view(state, forecast, now, row.key(), row.value())) }
-  })
+  database.read(request, state => replies.own_scans(state, caller.id, now))
 }

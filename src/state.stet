@@ -53,6 +53,20 @@ pub spec fn State.has_room(self, plan: Plan, start: Int) -> Bool {
   }
 }
 
+// Whether `offer` is the first start with room, of those from `first` on, or none if none has room.
+pub spec fn State.is_earliest(self, plan: Plan, first: Int, offer: Int?) -> Bool {
+  (offer is none or (offer is some(start) and start >= first and @has_room(plan, start)))
+    and every other: Second {
+      if other >= first and is_sooner(other, offer) { not @has_room(plan, other) }
+    }
+}
+
+// Any start is sooner than none at all.
+pub spec fn is_sooner(start: Int, than: Int?) -> Bool {
+  other = than else return true
+  start < other
+}
+
 pub fn State.forecast(self) -> Forecast {
   claim every time: Int { used(result.holds, time) == @used_at(time) }
 

@@ -19,9 +19,15 @@ pub fn second_of(moment: Moment) -> Second {
   Second.of(moment.seconds()) else panic("the time is between the years 1970 and 9999")
 }
 
-pub fn timestamp(second: Second) -> Timestamp { Timestamp.of(Moment.from_seconds(second)) }
+pub fn timestamp(second: Second) -> Timestamp {
+  claim result.moment().seconds() == second
+
+  Timestamp.of(Moment.from_seconds(second))
+}
 
 // A start that's left out, or that has already passed, means now.
 pub fn start_from(wanted: Timestamp?, now: Moment) -> Second {
+  claim result == max(wanted?.moment().seconds() else now.seconds(), now.seconds())
+
   second_of(max(wanted?.moment() else now, now))
 }

@@ -1,0 +1,104 @@
+// What scientists are shown, as functions of the stored data. A claim can't see through a handler's
+// `database.read`, so keep the handlers bare and put their logic here.
+import json { Json }
+import time { Timestamp }
+import ./access
+import ./admission
+import ./forecast { Forecast, Plan, used }
+import ./scan { Scan, status }
+import ./state { State }
+import ./units { Second }
+
+pub data ScanView {
+  id: Text,
+  label: Text,
+  status: Text,
+  bytes_per_second: Int,
+  seconds: Int,
+  bytes: Int,
+  stored: Int,
+  files: Int,
+  start: Timestamp,
+  earliest_start: Timestamp?? = none,  // only while it waits, and null if no start fits yet
+  expires_at: Timestamp? = none,
+}
+
+pub ScanView is Json
+
+// Whether this is the earliest start that fits, from the plan's own and from now on. It's none if
+// no such start does.
+spec fn is_offer(state: State, plan: Plan, now: Moment, shown: Timestamp?) -> Bool {
+  state.is_earliest(plan, max(plan.start, now.seconds()), shown?.moment().seconds())
+}
+
+// A scan is shown an earliest start exactly while it waits.
+spec fn shows_offer(state: State, now: Moment, shown: ScanView) -> Bool {
+  scan = state.scans.row(shown.id) else return false
+  offer = shown.earliest_start else return scan.stage is not :waiting
+  scan.stage is :waiting and is_offer(state, scan.plan, now, offer)
+}
+
+fn view(state: State, forecast: Forecast, now: Moment, id: Str, scan: Scan) -> ScanView {
+  proved require state.scans.row(id) == scan
+  proved require every time: Int { used(forecast.holds, time) == state.used_at(time) }
+  claim result.id == id and shows_offer(state, now, result)
+
+  var shown = ScanView {
+    id,
+    label: scan.label,
+    status: status(scan.stage),
+    bytes_per_second: scan.plan.rate,
+    seconds: scan.plan.duration,
+    bytes: scan.plan.bytes(),
+    stored: scan.stored,
+    files: state.files.count_under(id),
+    start: units.timestamp(scan.plan.start),
+  }
+
+  if scan.stage is :waiting {
+    earliest = forecast.earliest_start(state.capacity, scan.wanted_plan(units.second_of(now)))
+    shown.earliest_start = some(earliest.map(units.timestamp))
+  }
+
+  if scan.stage is :collected(expires) { shown.expires_at = units.timestamp(expires) }
+  shown
+}
+
+pub fn own_scan(state: State, user_id: Str, now: Moment, id: Str) -> ScanView {
+  claim succeeds == (state.scans.row(id)?.owner == user_id)
+  claim if succeeds { result.id == id and shows_offer(state, now, result) }
+
+  view(state, state.forecast(), now, id, access.own_scan(state, user_id, id))
+}
+
+pub data ScanList is Json { scans: List<ScanView> }
+
+pub fn own_scans(state: State, user_id: Str, now: Moment) -> ScanList {
+  claim every shown in result.scans {
+    state.scans.row(shown.id)?.owner == user_id and shows_offer(state, now, shown)
+  }
+
+  forecast = state.forecast()
+  rows = state.scans.all_with_key(it => it.owner, user_id).to_list()
+  ScanList { scans: rows.map(((id, scan)) => view(state, forecast, now, id, scan)) }
+}
+
+pub data Answer { bytes: Int, fits: Bool, earliest_start: Timestamp? }
+pub Answer is Json { writes_null = true }
+
+// Says what declaring this scan would, and reserves nothing.
+pub fn try_plan(state: State, plan: Plan) -> Answer {
+  claim succeeds == (plan.rate * plan.duration <= state.capacity)
+  claim if succeeds {
+    result.fits == state.has_room(plan, plan.start)
+      and state.is_earliest(plan, plan.start, result.earliest_start?.moment().seconds())
+  }
+
+  admission.check_size(state, plan)
+  earliest = state.forecast().earliest_start(state.capacity, plan)
+  Answer {
+    bytes: plan.bytes(),
+    fits: earliest == plan.start,
+    earliest_start: earliest.map(units.timestamp),
+  }
+}
