@@ -13,6 +13,20 @@ import ./units { Bytes }
 pub const max_files_each = 10_000
 
 pub fn begin(edit state: State, tx: Tx, key: FileKey, ticket: Str, bytes: Bytes) {
+  // An upload of promised bytes is never turned away.
+  claim if (old state).never_overflows()
+      and may_add_file(old state, tx.user_id, key)
+      and is_promised(old state, tx.now, key.0, bytes) {
+    succeeds
+  }
+
+  // One that's accepted is recorded, and `complete` would take it.
+  claim if succeeds {
+    may_add_file(old state, tx.user_id, key)
+      and state.uploads.row(key) == Upload { scan: key.0, ticket, bytes }
+      and is_own_upload(state, tx.user_id, key, ticket)
+  }
+
   (id, _) = key
   scan = access.own_scan(state, tx.user_id, id)
   if scan.stage is not :admitted {
@@ -35,6 +49,16 @@ pub fn begin(edit state: State, tx: Tx, key: FileKey, ticket: Str, bytes: Bytes)
   }
 
   state.uploads.insert(key, Upload { scan: id, ticket, bytes })
+}
+
+// It's their own admitted scan, the name is new, and the scan is within the limit in NOTES.md.
+spec fn may_add_file(state: State, user_id: Str, key: FileKey) -> Bool {
+  state.scans.row(key.0) is some(scan)
+    and scan.owner == user_id
+    and scan.stage is :admitted
+    and state.files.row(key) is none
+    and state.uploads.row(key) is none
+    and state.files.count_in(:under(key.0)) + state.uploads.count_in(:under(key.0)) < 10_000
 }
 
 // If this returns false, the change has to fail, which undoes its edits.
@@ -91,7 +115,19 @@ pub fn is_under_way(state: State, key: FileKey, ticket: Str) -> Bool {
   state.uploads.get(key) is some(upload) and upload.ticket == ticket
 }
 
+spec fn is_own_upload(state: State, user_id: Str, key: FileKey, ticket: Str) -> Bool {
+  state.scans.row(key.0)?.owner == user_id and state.uploads.row(key)?.ticket == ticket
+}
+
 pub fn complete(edit state: State, tx: Tx, key: FileKey, ticket: Str, file: attachments.File) {
+  // An upload that has begun isn't refused for room. Its file is saved, and no other one changes.
+  claim succeeds == is_own_upload(old state, tx.user_id, key, ticket)
+  claim if succeeds {
+    state.files.row(key) is some(stored)
+      and identical(stored.file, file)
+      and state.files.differs_only_at((old state).files, key)
+  }
+
   (id, _) = key
   var scan = access.own_scan(state, tx.user_id, id)
   if not is_under_way(state, key, ticket) {
