@@ -4,9 +4,19 @@ import server/saved_state { Tx }
 import ./access
 import ./state { State }
 import ./units
+import ./scan { Scan }
 
 // Ends the scan's uploads, and gives up the rest of its promise.
 pub fn finish(edit state: State, tx: Tx, id: Str) {
+  // Its owner can always finish an admitted scan that has no upload under way.
+  claim if (old state).scans.row(id) is some(was)
+      and was.owner == tx.user_id
+      and was.stage is :admitted
+      and was.incoming == 0
+      and (old state).uploads.count_in(:under(id)) == 0 {
+    succeeds and state.scans.row(id) == Scan { ..was, stage: :finished(units.second_of(tx.now)) }
+  }
+
   var scan = access.own_scan(state, tx.user_id, id)
   match scan.stage {
     :waiting => fail error.conflict("This scan hasn't been admitted.", code: "not_admitted")
@@ -24,10 +34,17 @@ pub fn finish(edit state: State, tx: Tx, id: Str) {
 
 // Schedules the dataset's expiry, if `checksums` has the SHA-256 of each of its files, by name.
 pub fn confirm(edit state: State, tx: Tx, id: Str, checksums: Map<Text, Text>) {
-  claim if succeeds {
-    every name: Text {
-      if state.files.row((id, name)) is some(stored) { checksums.get(name) == stored.file.sha256 }
-    }
+  claim succeeds
+    == ((old state).scans.row(id) is some(was)
+      and was.owner == tx.user_id
+      and was.stage is :finished(_) | :collected(_)
+      and has_every_checksum(old state, id, checksums))
+  claim if succeeds { has_every_checksum(state, id, checksums) }
+
+  // The dataset expires after exactly the retention time, which the delay report counts on.
+  claim if succeeds and (old state).scans.row(id) is some(was) and was.stage is :finished(_) {
+    state.scans.row(id)
+      == Scan { ..was, stage: :collected((old state).expiry_if_collected(tx.now)) }
   }
 
   var scan = access.own_scan(state, tx.user_id, id)
@@ -41,10 +58,14 @@ pub fn confirm(edit state: State, tx: Tx, id: Str, checksums: Map<Text, Text>) {
   state.scans.put(id, scan)
 }
 
-fn check_complete(state: State, id: Str, checksums: Map<Text, Text>) {
-  claim succeeds == every name: Text {
+spec fn has_every_checksum(state: State, id: Str, checksums: Map<Text, Text>) -> Bool {
+  every name: Text {
     if state.files.row((id, name)) is some(stored) { checksums.get(name) == stored.file.sha256 }
   }
+}
+
+fn check_complete(state: State, id: Str, checksums: Map<Text, Text>) {
+  claim succeeds == has_every_checksum(state, id, checksums)
 
   for row in state.files.all().under(id) {
     (_, name) = row.key()

@@ -74,6 +74,8 @@ pub fn State.forecast(self) -> Forecast {
 }
 
 pub fn State.expiry_if_collected(self, now: Moment) -> Second {
+  claim result == now.seconds() + @retention
+
   units.second_of(now + Duration.from_seconds(@retention))
 }
 
