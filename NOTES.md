@@ -34,9 +34,13 @@
   While an earlier try is still under way, it gets 409 `upload_in_progress`, and so does finishing.
 - Checksums are in lower-case hex. Those of files that the scan doesn't have are ignored. Confirming
   again doesn't move the expiry, and nor does a new `RETENTION_SECONDS`.
-- A dataset is uncollected if its scan has finished, or has run its time without being finished. It
-  delays a waiting scan if collecting it alone would bring that scan's start forward, or if it's
-  among the largest that together give the best start. `delayed_by` names at most 20 of them.
+- A dataset is uncollected if its scan has finished, or has run its time without being finished.
+  The report supposes that it's collected now, with what it has stored or is uploading. That frees
+  the rest of its promise at once, and its files after the retention time.
+- A dataset delays a waiting scan if collecting it alone would bring that scan's start forward, or if
+  it's in the group that together gives the best start. That group is what's left of them all after
+  each that isn't needed is left out, smallest first, and of equals the one declared last.
+  `delayed_by` names the 20 largest at most, and `datasets` has them all.
 - Only waiting scans count as delayed. One that has accepted a later start doesn't.
 - Operators can't read others' files. They can only change the role of someone below them, and the
   first operator is above the rest. A scientist who's made a guest keeps the scans that they have,

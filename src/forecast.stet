@@ -156,6 +156,13 @@ pub fn Forecast.shortfall(self, capacity: Bytes, plan: Plan) -> Int {
   (needs.max() else panic("the long run is always a peak")) - capacity
 }
 
+// The same, for just the times before one of the holds' expiries.
+pub fn Forecast.shortfall_before(self, expiry: Second, capacity: Bytes, plan: Plan) -> Int {
+  earlier = @peaks.filter(peak => peak.time < expiry)
+  needs = earlier.map(peak => peak.bytes + plan.bytes_by(peak.time))
+  (needs.max() else panic("there's a peak before each expiry")) - capacity
+}
+
 // Returns the earliest start, from the plan's own on, at which it never runs out of space. Returns
 // none if no scheduled expiry makes enough room.
 pub fn Forecast.earliest_start(self, capacity: Bytes, plan: Plan) -> Second? {

@@ -36,11 +36,7 @@ fn take_step(edit state: State, tx: Tx, step: Step) {
     :take_offer(n) => take_offer(edit state, tx, pick(scan_ids, n))
     :begin_promised(n) => begin_promised(edit state, tx, pick(scan_ids, n))
     :begin_extra(n, bytes) => begin(edit state, tx, (pick(scan_ids, n), new_name()), "", bytes)
-    :complete(n) => {
-      key = pick(upload_keys, n)
-      bytes = error.found(state.uploads.get(key)).bytes
-      complete(edit state, tx, key, "", attachments.fake_file("x".repeat(bytes)))
-    }
+    :complete(n) => land(edit state, tx, pick(upload_keys, n))
     :abandon(n) => abandon(edit state, pick(upload_keys, n))
     :finish(n) => collection.finish(edit state, tx, pick(scan_ids, n))
     :confirm(n) => confirm(edit state, tx, pick(scan_ids, n))
@@ -56,6 +52,18 @@ fn pick<T: Copy + Owned>(items: [T], n: Few) -> T {
 }
 
 fn new_name() -> Text { codec.hex(Random.bytes(16)) }
+
+fn land(edit state: State, tx: Tx, key: FileKey) {
+  bytes = error.found(state.uploads.get(key)).bytes
+  complete(edit state, tx, key, "", attachments.fake_file("x".repeat(bytes)))
+}
+
+// What an owner does when an operator chases them.
+fn collect(edit state: State, tx: Tx, id: Str) {
+  for key in state.uploads.keys_in(:under(id)) { land(edit state, tx, key) }
+  collection.finish(edit state, tx, id)
+  confirm(edit state, tx, id)
+}
 
 fn confirm(edit state: State, tx: Tx, id: Str) {
   files = state.files.all().under(id).to_list()
@@ -97,19 +105,11 @@ fn check_ledger(state: State) {
 fn check_delays(state: State, tx: Tx) {
   report = delays.report(state, tx.now)
   for delay in report.delays {
-    expect (delay.blockers == 0) == (delay.if_collected == delay.earliest)
+    blockers = delay.blockers(report.uncollected.size).map(rank => report.uncollected[rank].id)
+    expect blockers.is_empty() == (delay.if_collected == delay.earliest)
 
-    // An overdue scan uploads the rest first, which releases what's due, as any upload does.
     var hoped = copy state
-    collection.release_all_due(edit hoped, tx.now)
-    for dataset in report.uncollected[..delay.blockers] {
-      expect hoped.scans.update(dataset.id, scan => {
-        scan.incoming = 0
-        scan.stored = dataset.bytes
-        scan.stage = :collected(tx.now.seconds() + state.retention)
-      })
-    }
-
+    for id in blockers { collect(edit hoped, tx, id) }
     plan = delay.scan.wanted_plan(tx.now.seconds())
     expect hoped.forecast().earliest_start(capacity, plan) == delay.if_collected
   }

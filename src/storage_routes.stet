@@ -66,14 +66,14 @@ fn show_delays(_: Operator, request: Request) -> DelaysView {
     report = delays.report(state, now)
     var datasets = List<DatasetView>()
     for rank, dataset in report.uncollected {
-      scans_delayed = report.delays.count(delay => rank < delay.blockers)
-      if scans_delayed == 0 { break }
+      scans_delayed = report.delays.count(delay => delay.reasons[rank] is not :not_named)
+      if scans_delayed == 0 { continue }
       datasets.push(DatasetView {
         id: dataset.id,
         owner: owner_name(everyone, dataset.scan),
         label: dataset.scan.label,
         status: status(dataset.scan.stage),
-        bytes: dataset.bytes,
+        bytes: dataset.frees.in_all,
         ended_at: units.timestamp(dataset.ended),
         scans_delayed,
       })
@@ -88,7 +88,7 @@ fn show_delays(_: Operator, request: Request) -> DelaysView {
       earliest_start: delay.earliest.map(units.timestamp),
       earliest_start_if_collected: delay.if_collected.map(units.timestamp),
       bytes_to_collect: delay.bytes_to_collect,
-      delayed_by: datasets[..min(delay.blockers, max_named_blockers)].map(dataset => dataset.id),
+      delayed_by: delay.blockers(max_named_blockers).map(rank => report.uncollected[rank].id),
     })
 
     DelaysView { datasets, scans }
