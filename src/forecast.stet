@@ -52,6 +52,11 @@ pub spec fn overflows(holds: [Hold], capacity: Int, plan: Plan, start: Int, time
   used(holds, time) + produced(plan.rate, plan.duration, start, time) > capacity
 }
 
+// The bytes that have no room at `time` if this plan is added to the holds.
+pub spec fn excess(holds: [Hold], capacity: Int, plan: Plan, time: Int) -> Int {
+  used(holds, time) + produced(plan.rate, plan.duration, plan.start, time) - capacity
+}
+
 // ## The forecast
 
 data Peak { time: Int, bytes: Int }
@@ -152,15 +157,43 @@ pub fn Forecast.peak(self) -> Int {
 
 // How many more bytes the storage would need for this plan to fit. It's 0 or less if it fits.
 pub fn Forecast.shortfall(self, capacity: Bytes, plan: Plan) -> Int {
-  needs = @peaks.map(peak => peak.bytes + plan.bytes_by(peak.time))
-  (needs.max() else panic("the long run is always a peak")) - capacity
+  claim every time: Int { excess(@holds, capacity, plan, time) <= result }
+  claim any time: Int { excess(@holds, capacity, plan, time) == result }
+
+  worst = @peaks.max_by(peak => peak.bytes + plan.bytes_by(peak.time))
+    else panic("the long run is always a peak")
+  prove every time: Int {
+    excess(@holds, capacity, plan, time) <= excess(@holds, capacity, plan, worst.time)
+  } by {
+    peak_follows(self, time)
+  }
+
+  worst.bytes + plan.bytes_by(worst.time) - capacity
 }
 
 // The same, for just the times before one of the holds' expiries.
 pub fn Forecast.shortfall_before(self, expiry: Second, capacity: Bytes, plan: Plan) -> Int {
+  proved require any hold in @holds { hold.expires == expiry }
+  claim every time: Int {
+    if time < expiry { excess(@holds, capacity, plan, time) <= result }
+  }
+
+  claim any time: Int {
+    time < expiry and excess(@holds, capacity, plan, time) == result
+  }
+
   earlier = @peaks.filter(peak => peak.time < expiry)
-  needs = earlier.map(peak => peak.bytes + plan.bytes_by(peak.time))
-  (needs.max() else panic("there's a peak before each expiry")) - capacity
+  worst = earlier.max_by(peak => peak.bytes + plan.bytes_by(peak.time))
+    else panic("there's a peak before each expiry")
+  prove every time: Int {
+    if time < expiry {
+      excess(@holds, capacity, plan, time) <= excess(@holds, capacity, plan, worst.time)
+    }
+  } by {
+    peak_follows(self, time)
+  }
+
+  worst.bytes + plan.bytes_by(worst.time) - capacity
 }
 
 // Returns the earliest start, from the plan's own on, at which it never runs out of space. Returns
