@@ -44,11 +44,23 @@ pub fn report(state: State, now: Moment) -> Report {
   Report { uncollected, delays }
 }
 
-// The positions in the report of the largest datasets that delay this scan.
+// Whether the dataset at this position in the report delays the scan.
+pub fn Delay.names(self, rank: Int) -> Bool { @reasons.get(rank) is some(:in_group | :alone) }
+
+// The positions of the largest datasets that delay this scan.
 pub fn Delay.blockers(self, limit: Size) -> List<Int> {
+  spec all = range_list(0, @reasons.size).filter(rank => @reasons.get(rank) != Reason.not_named)
+  claim result.is_prefix_of(all) and result.size == min(limit, all.size)
+
   var ranks = List<Int>()
-  for rank, reason in @reasons {
-    if reason is not :not_named and ranks.size < limit { ranks.push(rank) }
+  for rank in 0..@reasons.size {
+    invariant ranks.is_prefix_of(
+      range_list(0, rank).filter(it => @reasons.get(it) != Reason.not_named)
+    )
+    invariant ranks.size
+      == min(limit, range_list(0, rank).filter(it => @reasons.get(it) != Reason.not_named).size)
+
+    if ranks.size < limit and @names(rank) { ranks.push(rank) }
   }
 
   ranks

@@ -95,6 +95,22 @@ test "a small overdue scan is named, and a larger dataset that would expire too 
   })
 }
 
+test "a scan names its 20 largest blockers, and the report lists them all" with scenarios {
+  with_server(() => {
+    ann = scientist("ann")
+    for _ in 0..21 { _ = admitted(ann, 4) }
+    largest = admitted(ann, 16)
+    wait(1s)
+    for bytes in [4, 5] { expect declare(ann, bytes, 1).status() == 202 }
+
+    seen = admin().get("/delays")
+    expect seen.int_at("datasets.size") == 22 and seen.int_at("scans.0.delayed_by.size") == 20
+    expect "/scans/{seen.text_at("scans.0.delayed_by.0")}" == largest
+    expect seen.int_at("datasets.0.scans_delayed") == 2
+    expect seen.int_at("datasets.21.scans_delayed") == 1
+  })
+}
+
 // ## A model that collects datasets, and then tries every start at every second
 
 type Few = Int where 0 <= it <= 5

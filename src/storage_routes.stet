@@ -5,7 +5,7 @@ import server/http { Request }
 import server/members
 import server/verbs { Verbs }
 import ./access { Operator, Scientist }
-import ./delays
+import ./delays { Dataset, Delay, Report }
 import ./forecast { Plan }
 import ./scan { Scan, status }
 import ./state { database }
@@ -64,35 +64,57 @@ fn show_delays(_: Operator, request: Request) -> DelaysView {
   (now, everyone) = (Clock.now(), database.members())
   database.read(request, state => {
     report = delays.report(state, now)
-    var datasets = List<DatasetView>()
-    for rank, dataset in report.uncollected {
-      scans_delayed = report.delays.count(delay => delay.reasons[rank] is not :not_named)
-      if scans_delayed == 0 { continue }
-      datasets.push(DatasetView {
-        id: dataset.id,
-        owner: owner_name(everyone, dataset.scan),
-        label: dataset.scan.label,
-        status: status(dataset.scan.stage),
-        bytes: dataset.frees.in_all,
-        ended_at: units.timestamp(dataset.ended),
-        scans_delayed,
-      })
+    DelaysView {
+      datasets: datasets_in_the_way(report, everyone),
+      scans: report.delays.map(delay => delay_view(report.uncollected, delay, everyone)),
     }
-
-    scans = report.delays.map(delay => DelayView {
-      id: delay.id,
-      owner: owner_name(everyone, delay.scan),
-      label: delay.scan.label,
-      bytes: delay.scan.plan.bytes(),
-      start: units.timestamp(delay.scan.plan.start),
-      earliest_start: delay.earliest.map(units.timestamp),
-      earliest_start_if_collected: delay.if_collected.map(units.timestamp),
-      bytes_to_collect: delay.bytes_to_collect,
-      delayed_by: delay.blockers(max_named_blockers).map(rank => report.uncollected[rank].id),
-    })
-
-    DelaysView { datasets, scans }
   })
+}
+
+fn datasets_in_the_way(report: Report, everyone: members.Members) -> List<DatasetView> {
+  // A dataset is listed if it delays some scan, and only then.
+  claim every rank, dataset in report.uncollected {
+    if report.delays.any(delay => delay.names(rank)) {
+      any shown in result { shown.id == dataset.id }
+    }
+  }
+
+  claim every shown in result {
+    any rank, dataset in report.uncollected {
+      shown.id == dataset.id and report.delays.any(delay => delay.names(rank))
+    }
+  }
+
+  var datasets = List<DatasetView>()
+  for rank, dataset in report.uncollected {
+    scans_delayed = report.delays.count(delay => delay.names(rank))
+    if scans_delayed == 0 { continue }
+    datasets.push(DatasetView {
+      id: dataset.id,
+      owner: owner_name(everyone, dataset.scan),
+      label: dataset.scan.label,
+      status: status(dataset.scan.stage),
+      bytes: dataset.frees.in_all,
+      ended_at: units.timestamp(dataset.ended),
+      scans_delayed,
+    })
+  }
+
+  datasets
+}
+
+fn delay_view(uncollected: [Dataset], delay: Delay, everyone: members.Members) -> DelayView {
+  DelayView {
+    id: delay.id,
+    owner: owner_name(everyone, delay.scan),
+    label: delay.scan.label,
+    bytes: delay.scan.plan.bytes(),
+    start: units.timestamp(delay.scan.plan.start),
+    earliest_start: delay.earliest.map(units.timestamp),
+    earliest_start_if_collected: delay.if_collected.map(units.timestamp),
+    bytes_to_collect: delay.bytes_to_collect,
+    delayed_by: delay.blockers(max_named_blockers).map(rank => uncollected[rank].id),
+  }
 }
 
 // A member who joined after the request began has no name in `everyone` yet, and is shown by id.
