@@ -34,7 +34,8 @@ pub fn own_scan(state: State, user_id: Str, id: Str) -> Scan {
 
 // Returns none if the scan has no such file.
 pub fn own_file(state: State, user_id: Str, key: FileKey) -> attachments.File? {
-  claim if succeeds { state.scans.row(key.0)?.owner == user_id }
+  claim succeeds == (state.scans.row(key.0)?.owner == user_id)
+  claim if succeeds { identical(result, state.files.row(key)?.file) }
 
   _ = own_scan(state, user_id, key.0)
   state.files.get(key)?.file

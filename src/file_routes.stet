@@ -5,15 +5,21 @@ import json { Json }
 import sha256 { Sha256 }
 import server/attachments { File }
 import server/http { Request, Response, SignedIn }
+import server/saved_state
 import server/verbs { Verbs }
 import ./access
 import ./attempts
 import ./landing
+import ./replies
 import ./scan { FileName }
 import ./state { FileKey, database }
 import ./units { Bytes }
 
 pub fn add_routes(edit router: http.Router<Text>) {
+  // There's no other way to a stored file. package.stet keeps the other routes off the disk.
+  claim never uses attachments.send except [get_file]
+  claim never uses files except [attachments.send, attachments.receive, saved_state.Store]
+
   // The CPU time is for an upload that has to release several large datasets first.
   large = http.Options { max_body: units.max_bytes, stream_body: true, time_limit: 24h, cpu: 10s }
   router.with(large, group => group.write_stream("PUT /scans/:id/files/:name", put_file))
@@ -31,7 +37,7 @@ fn receipt(status: u16, name: Str, file: File) -> Response {
 fn put_file(caller: SignedIn<Text>, edit out: http.Stream, id: Str, name: Str, request: Request) {
   _ = error.check_field("name", FileName.of(name), "isn't a plain file name")
   key: FileKey = (id, name)
-  earlier = database.read(request, state => access.own_file(state, caller.id, key))
+  earlier = find_own_file(request, caller.id, key)
   if earlier is some(file) {
     check_same_body(request, edit out, file)
     return out.send(receipt(200, name, file))
@@ -57,6 +63,10 @@ fn put_file(caller: SignedIn<Text>, edit out: http.Stream, id: Str, name: Str, r
   })
 }
 
+fn find_own_file(request: Request, user_id: Str, key: FileKey) -> File? {
+  database.read(request, state => access.own_file(state, user_id, key))
+}
+
 fn body_size(request: Request) -> Bytes {
   length = request.header("content-length")?.to_int()
     else fail error.new(411, "Send a Content-Length.", code: "length_required")
@@ -73,21 +83,19 @@ fn check_same_body(request: Request, edit out: http.Stream, file: File) {
 }
 
 fn get_file(caller: SignedIn<Text>, edit out: http.Stream, id: Str, name: Str, request: Request) {
-  file = error.found(database.read(request, state => access.own_file(state, caller.id, (id, name))))
+  // It only sends the file that it has just looked up for this caller.
+  claim before attachments.send(_, _, sent, _, _, _) {
+    last find_own_file(_, user_id, key) returned found
+      and user_id == caller.id
+      and key == (id, name)
+      and identical(found, some(sent))
+  }
+
+  file = error.found(find_own_file(request, caller.id, (id, name)))
   folder = database.upload_folder()
   attachments.send(request, folder, file, "application/octet-stream", name, edit out)
 }
 
-// This leaves out the checksums, so that a confirmation isn't made from the list by mistake.
-data Listed is Json { name: Text, bytes: Int }
-data Listing is Json { files: List<Listed> }
-
-fn list_files(caller: SignedIn<Text>, request: Request, id: Str) -> Listing {
-  database.read(request, state => {
-    _ = access.own_scan(state, caller.id, id)
-    rows = state.files.all().under(id)
-    Listing {
-      files: rows.map(row => Listed { name: row.key().1, bytes: row.value().file.blob.size }),
-    }
-  })
+fn list_files(caller: SignedIn<Text>, request: Request, id: Str) -> replies.Listing {
+  database.read(request, state => replies.own_files(state, caller.id, id))
 }

@@ -14,6 +14,7 @@ import ./access
 import ./accounts
 import ./attempts { Attempts, Tickets }
 import ./file_routes
+import ./privacy
 import ./scan_routes
 import ./state { database }
 import ./storage_routes

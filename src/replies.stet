@@ -83,6 +83,32 @@ pub fn own_scans(state: State, user_id: Str, now: Moment) -> ScanList {
   ScanList { scans: rows.map(((id, scan)) => view(state, forecast, now, id, scan)) }
 }
 
+// This leaves out the checksums, so that a confirmation isn't made from the list by mistake.
+pub data Listed is Json { name: Text, bytes: Int }
+pub data Listing is Json { files: List<Listed> }
+
+pub fn own_files(state: State, user_id: Str, id: Str) -> Listing {
+  // Only its owner gets the list, which has all of this scan's files and none of another's.
+  claim succeeds == (state.scans.row(id)?.owner == user_id)
+  claim if succeeds {
+    every listed in result.files {
+      state.files.row((id, listed.name))?.file.blob.size == listed.bytes
+    }
+  }
+
+  claim if succeeds {
+    every name: Text {
+      if state.files.row((id, name)) is not none {
+        any listed in result.files { listed.name == name }
+      }
+    }
+  }
+
+  _ = access.own_scan(state, user_id, id)
+  rows = state.files.all().under(id).to_list()
+  Listing { files: rows.map(((key, row)) => Listed { name: key.1, bytes: row.file.blob.size }) }
+}
+
 pub data Answer { bytes: Int, fits: Bool, earliest_start: Timestamp? }
 pub Answer is Json { writes_null = true }
 

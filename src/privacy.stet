@@ -1,0 +1,79 @@
+// Proves that only its owner can reach a scan or its files. Nothing calls this code. It trusts each
+// handler to pass the real caller, and privacy.tests checks the whole server.
+import error
+import server/attachments
+import server/saved_state { Tx }
+import ./access
+import ./admission
+import ./collection
+import ./landing
+import ./replies
+import ./state { FileKey, State, StoredFile }
+import ./units { Bytes, Second }
+
+type Outcome = answered(attachments.File?) | refused(error.Error)
+
+fn look_up(state: State, user_id: Str, key: FileKey) -> Outcome {
+  :answered(access.own_file(state, user_id, key) catch refusal { return :refused(refusal) })
+}
+
+// Adding, replacing or removing someone else's file makes no difference to which file a download
+// finds, or to its refusal.
+pub fn file_is_hidden(
+  edit state: State,
+  user_id: Str,
+  asked: FileKey,
+  secret: FileKey,
+  other: StoredFile?,
+) -> ProofOnly<Bool> fails nothing {
+  claim result
+
+  // This doesn't ask access.stet, or a mistake there would change the rule along with the code.
+  if state.scans.get(secret.0)?.owner == user_id { return proof_only(true) }
+
+  before = look_up(state, user_id, asked)
+  if other is some(file) { state.files.put(secret, file) } else { state.files.remove(secret) }
+  after = look_up(state, user_id, asked)
+  proof_only(identical(before, after))
+}
+
+// Everything that can be asked of one scan. Add a case for each new route.
+pub type Asked =
+  | show
+  | list_files
+  | download(name: Text)
+  | admit(start: Second)
+  | cancel
+  | begin_upload(name: Text, ticket: Text, bytes: Bytes)
+  | complete_upload(name: Text, ticket: Text, file: attachments.File)
+  | finish
+  | confirm(checksums: Map<Text, Text>)
+
+fn carry_out(edit state: State, tx: Tx, id: Str, asked: Asked) {
+  match asked {
+    :show => _ = replies.own_scan(state, tx.user_id, tx.now, id)
+    :list_files => _ = replies.own_files(state, tx.user_id, id)
+    :download(name) => _ = access.own_file(state, tx.user_id, (id, name))
+    :admit(start) => admission.admit(edit state, tx, id, start)
+    :cancel => admission.cancel(edit state, tx, id)
+    :begin_upload(name, ticket, bytes) => landing.begin(edit state, tx, (id, name), ticket, bytes)
+    :complete_upload(name, ticket, file) =>
+      landing.complete(edit state, tx, (id, name), ticket, file)
+    :finish => collection.finish(edit state, tx, id)
+    :confirm(checksums) => collection.confirm(edit state, tx, id, checksums)
+  }
+}
+
+// Anyone but its owner gets the same bare 404, so they can't test a guess at a name or a checksum.
+pub fn stranger_finds_nothing(edit state: State, tx: Tx, id: Str, asked: Asked) -> ProofOnly<Bool>
+    fails nothing {
+  claim result
+
+  if state.scans.get(id)?.owner == tx.user_id { return proof_only(true) }
+  not_found = error.not_found()
+  carry_out(edit state, tx, id, asked) catch refusal {
+    return proof_only(identical(refusal, not_found))
+  }
+
+  proof_only(false)
+}

@@ -1,0 +1,44 @@
+// Each scene is played twice, with different files of Ann's, and nobody else may see a difference.
+// Both have the same total size, since everyone shares the storage and sees its totals.
+import server/scenarios { Reply, TestClient, anonymous }
+import server/two_worlds
+import ./scenes { admin, admitted, declare, scientist, with_server }
+
+with scenarios
+
+fn land(owner: TestClient, scan: Str, files: [(Text, Text)]) -> Reply {
+  for (name, body) in files {
+    expect owner.call_with_bytes("PUT", "{scan}/files/{name}", body).status() == 201
+  }
+
+  owner.post("{scan}/finish", "")
+}
+
+test "nobody else can tell what a scan's files hold, what they're called or how many there are" {
+  set_time_limit(5m)
+  two_worlds.run(with_server, worlds => {
+    (ann, bo, operator) = (scientist("ann"), scientist("bo"), admin())
+    (hers, his) = (admitted(ann, 6), admitted(bo, 12))
+    _ = worlds.secretly_either(
+      owner: ann,
+      outsiders: [bo, operator, anonymous()],
+      () => land(ann, hers, [("fossil.h5", "secret")]),
+      () => land(ann, hers, [("dark.h5", "abc"), ("flat.h5", "def")]),
+    )
+
+    // Bo's guess is right in the first world. He tries it on her scan, and then on his own, where
+    // the store may notice that it has those bytes already.
+    guess: List<(Text, Text)> = [("fossil.h5", "secret")]
+    for (scan, status) in [(hers, 404), (his, 200)] {
+      _ = bo.call_with_bytes("PUT", "{scan}/files/fossil.h5", "secret")
+      expect bo.get("{scan}/files/fossil.h5").status() == status
+      expect bo.post("{scan}/finish", "").status() == status
+      expect scenes.confirm(bo, scan, guess).status() == status
+    }
+
+    // Her dataset is in the operator's report.
+    expect declare(bo, 100, 1).status() == 202
+    expect operator.get("/delays").text_at("datasets.0.owner") == "ann"
+    worlds.also_get(["/forecast?bytes_per_second=95&seconds=1", "{hers}/files/fossil.h5"])
+  })
+}
