@@ -4,7 +4,7 @@ import server/saved_state { Tx }
 import ./access
 import ./forecast { Plan, held, produced }
 import ./scan { Label, Scan, Stage }
-import ./state { State }
+import ./state { State, no_rows_no_bytes }
 import ./units
 
 // A forecast reads every scan that hasn't been released, so these bound its cost.
@@ -96,10 +96,15 @@ pub spec fn is_own_waiting_scan(state: State, user_id: Str, id: Str) -> Bool {
 }
 
 pub fn cancel(edit state: State, tx: Tx, id: Str) {
+  claim if (old state).counts_its_files() { state.counts_its_files() }
+  claim if (old state).counts_its_uploads() { state.counts_its_uploads() }
+
   _ = access.own_scan(state, tx.user_id, id)
   if state.files.count_under(id) + state.uploads.count_under(id) > 0 {
     fail error.conflict("Its data has to be collected.", code: "has_files")
   }
 
+  proof no_rows_no_bytes(state, id)
+  prove state.file_bytes(id) == 0 and state.upload_bytes(id) == 0
   state.scans.remove(id)
 }

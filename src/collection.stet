@@ -2,7 +2,7 @@
 import error
 import server/saved_state { Tx }
 import ./access
-import ./state { State }
+import ./state { State, no_rows_no_bytes }
 import ./units
 import ./scan { Scan }
 
@@ -80,14 +80,44 @@ fn check_complete(state: State, id: Str, checksums: Map<Text, Text>) {
 pub fn release(edit state: State, now: Moment, id: Str) {
   claim only_due_removed(old state, state, now) and state.scans.row(id) is none
   claim every time: Int { state.used_at(time) <= (old state).used_at(time) }
+  claim if (old state).counts_its_files() { state.counts_its_files() }
+  claim if (old state).counts_its_uploads() { state.counts_its_uploads() }
 
   scan = state.scans.get(id) else panic("a scan that's due is there")
   if not scan.is_due(now) { panic("only a scan that's due is released") }
-  if scan.stage is :collected(_) {
-    for key in state.files.keys_in(:under(id)) { state.files.remove(key) }
+  if scan.stage is :collected(_) { remove_files(edit state, id) }
+  state.scans.remove(id)
+}
+
+fn remove_files(edit state: State, id: Str) {
+  claim state.file_bytes(id) == 0
+  claim every other: Text {
+    other == id or state.file_bytes(other) == (old state).file_bytes(other)
   }
 
-  state.scans.remove(id)
+  claim every other: Text, name: Text {
+    if other == id {
+      state.files.row((other, name)) is none
+    } else {
+      identical(state.files.row((other, name)), (old state).files.row((other, name)))
+    }
+  }
+
+  keys = state.files.keys_in(:under(id))
+  for done, key in keys {
+    invariant every i in 0..done { state.files.row(keys[i]) is none }
+    invariant every other: Text {
+      other == id or state.file_bytes(other) == (old state).file_bytes(other)
+    }
+
+    invariant every other: Text, name: Text {
+      other == id or identical(state.files.row((other, name)), (old state).files.row((other, name)))
+    }
+
+    state.files.remove(key)
+  }
+
+  proof no_rows_no_bytes(state, id)
 }
 
 pub fn release_all_due(edit state: State, now: Moment) {
@@ -97,6 +127,8 @@ pub fn release_all_due(edit state: State, now: Moment) {
   }
 
   claim every time: Int { state.used_at(time) <= (old state).used_at(time) }
+  claim if (old state).counts_its_files() { state.counts_its_files() }
+  claim if (old state).counts_its_uploads() { state.counts_its_uploads() }
 
   due = state.scans.all().to_list().filter(((_, scan)) => scan.is_due(now))
   for done, (id, _) in due {

@@ -27,6 +27,8 @@ pub fn begin(edit state: State, tx: Tx, key: FileKey, ticket: Str, bytes: Bytes)
       and is_own_upload(state, tx.user_id, key, ticket)
   }
 
+  claim if succeeds and (old state).counts_its_uploads() { state.counts_its_uploads() }
+
   (id, _) = key
   scan = access.own_scan(state, tx.user_id, id)
   if scan.stage is not :admitted {
@@ -66,6 +68,7 @@ fn set_aside(edit state: State, now: Moment, id: Str, bytes: Bytes) -> Bool {
   // Bytes that the scan was promised by now always fit. Others fit if nobody was promised them.
   claim if (old state).never_overflows() and is_promised(old state, now, id, bytes) { result }
   claim if result { state.never_overflows() }
+  claim if (old state).counts_its_files() { state.counts_its_files() }
 
   spec before = state
   var scan = state.scans.get(id) else panic("`begin` has found it")

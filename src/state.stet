@@ -86,6 +86,43 @@ pub fn State.fits(self) -> Bool {
   @forecast().peak() <= @capacity
 }
 
+// Each scan's stored bytes are the sum of its files' sizes, and no file's bytes go uncounted.
+pub spec fn State.counts_its_files(self) -> Bool {
+  every id: Text { @file_bytes(id) == (@scans.row(id)?.stored else 0) }
+}
+
+pub spec fn State.file_bytes(self, id: Str) -> Int {
+  @files.entries().sum(entry => if entry.0.0 == id { entry.1.file.blob.size } else { 0 })
+}
+
+// Likewise for incoming bytes, and only an admitted scan has uploads under way.
+pub spec fn State.counts_its_uploads(self) -> Bool {
+  (every id: Text { @upload_bytes(id) == (@scans.row(id)?.incoming else 0) })
+    and (every id: Text {
+      if @scans.row(id) is some(scan) { scan.stage is :admitted or scan.incoming == 0 }
+    })
+    and every id: Text, name: Text {
+      if @uploads.row((id, name)) is some(upload) {
+        upload.scan == id and @scans.row(id)?.stage == :admitted
+      }
+    }
+}
+
+pub spec fn State.upload_bytes(self, id: Str) -> Int {
+  @uploads.entries().sum(entry => if entry.0.0 == id { entry.1.bytes } else { 0 })
+}
+
+pub proof fn no_rows_no_bytes(state: State, id: Str) {
+  claim if every name: Text { state.files.row((id, name)) is none } { state.file_bytes(id) == 0 }
+  claim if every name: Text { state.uploads.row((id, name)) is none } {
+    state.upload_bytes(id) == 0
+  }
+}
+
+pub proof fn new_state_counts_its_bytes() {
+  claim State {}.counts_its_files() and State {}.counts_its_uploads()
+}
+
 pub proof fn new_state_never_overflows() { claim State {}.never_overflows() }
 
 pub State is saved_state.Stored {
@@ -128,6 +165,10 @@ pub State is saved_state.Stored {
       total: scan => scan.incoming,
     )
     tx.guard_rule("a scan's incoming bytes are the sum of its uploads", incoming_adds_up)
+    if not tx.skips_proof {
+      proved require if before.counts_its_files() { after.counts_its_files() }
+      proved require if before.counts_its_uploads() { after.counts_its_uploads() }
+    }
 
     only_while_admitted = files.all_changes(before.files, ((id, _), _, now) => {
       now is none or (now?.scan == id and before.scans.get(id)?.stage == :admitted)
