@@ -9,6 +9,9 @@
   detector that runs ahead of its declared rate is only served from space that nobody was promised.
 - **What counts as confirming a complete download?** The owner sends the SHA-256 of every file. That
   catches a missing or damaged copy, but not an owner who sends checksums without keeping the files.
+- **If several groups of datasets would do, should the delay report name them all?** It names every
+  dataset that would help by itself, but only one group, so that operators chase few people. Of
+  three equal datasets, where it takes two to make room, the one declared last isn't named.
 
 ## Rules that must always hold
 1. Space that was promised to my scan is never given to another.
@@ -18,6 +21,8 @@
 4. If my scan fits, it's admitted. If not, the start that I'm offered is the earliest that fits.
 5. A file that was acknowledged is kept, and comes back as I sent it.
 6. Nobody else can read my files, or change my scan.
+7. Operators are told of my uncollected dataset if collecting it would let a waiting scan start
+   sooner, and never if it would help neither alone nor with the others that are named.
 
 ## Other rules
 - A start that's left out or in the past means now. Times are rounded down to a whole second.

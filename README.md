@@ -67,22 +67,46 @@ differ when a scan will use space that an expiry frees.
 
 ## What's proved, and what's tested
 
-Proved, taking the store and sign-in on trust:
-- No route or job can make the stored and promised bytes exceed the capacity at any time.
-- Within the limits on scans, one is admitted exactly when it fits at every time. The forecast's
-  earliest start fits, and no start between the one asked for and that one does.
-- An admitted scan's upload passes the test for room if it's within what its declared rate has
-  produced so far, even when the job that frees expired data is late. The real disk is outside this.
+The proofs take the store, the file library and sign-in on trust. They say nothing of a request that
+panics or is stopped at a limit, or of the real disk.
+
+**Proved for every route and job,** and also checked at every change:
+- The stored and promised bytes never exceed the capacity at any time.
 - Only its owner can change a scan or end its promise. The server itself only gives back a failed
   upload's bytes, and removes scans that have expired or waited too long.
-- Forecasts give a dataset an expiry only once it's collected. A confirmation needs the right
-  checksum for every file, and no file's record is removed before its dataset has expired.
-- Stored, reserved and free bytes add up to the capacity, none is negative, and the free bytes are
-  exactly those that nobody needs at any time.
+- No file's record is changed or removed before its dataset has been collected and has expired.
+- A scan's byte counts are the sums of its files and of its uploads under way.
 
-Checked at every change: those rules on stored data, and that a scan's byte counts match its files
-and its uploads.
+**Proved of the functions that the handlers call.** That each handler passes on the real caller, the
+request and the time, and sends the answer as JSON, is only tested.
+- *Admission.* A declaration is refused only for its size or the limits on scans. Otherwise the plan
+  that was asked for is saved, and it's admitted, with 201, exactly when it fits at every time. The
+  same goes for a waiting scan's new start, with 200. No other scan changes.
+- *Offers.* The start that's shown for a waiting scan fits, and is the earliest that does from now
+  on, or from its own start if that's later. It's null only if none fits. A forecast's start is
+  likewise the earliest from the one that it's given.
+- *Uploads.* An admitted scan's owner can begin an upload that's within what its declared rate has
+  produced so far, if the name is new and the scan is under 10,000 files. That holds even when the
+  job that frees expired data is late. An upload that has begun isn't refused for room later.
+- *Collection.* An owner can finish a scan that has no upload under way, and can then confirm it
+  exactly when they send the right checksum for every file. It expires after just the retention
+  time, and forecasts give it no expiry before that confirmation.
+- *The ledger.* Stored, reserved and free bytes add up to the capacity, none is negative, and the
+  free bytes are exactly those that nobody needs at any time.
+- *Delays.* The report has just the waiting scans that can't start on time. For each, it names every
+  uncollected dataset that would bring the start forward if it alone were collected now. Any other
+  that it names is in a group that gives the best start, and wouldn't without it. Collecting
+  everything gives no sooner start than that. The operator's `datasets` are just those that are
+  named. That the group favors the largest datasets is only tested, as are `bytes_to_collect`,
+  `scans_delayed`, owners' names and the copying of each delay into the reply.
+- *Privacy.* Anyone but its owner gets the same bare 404 from every request about a scan or its
+  files. Nobody else's file makes a difference to what a download finds, and a download sends only
+  the file that it found. A list of files has that scan's files and no others. The compiler checks
+  that no other route sends a stored file. That the remaining replies give away nothing of a file's
+  name or contents is only tested, by comparing two servers that hold different files. Timing isn't
+  covered, and a scan's size is no secret, since it shows in the storage's totals.
 
-Only tested: the delay report, that nobody else can read a file, that a file comes back intact after
-crashes, power loss and a full disk, that expired files leave the disk, and the HTTP replies.
-test/run.py runs the built server at its limits on files and scans.
+**Only tested:** roles, that a file comes back intact after crashes, power loss and a full disk, that
+only an upload that has ended is given up, and that expired files leave the disk. The forecast and
+the delay report are also compared with models that step through every second. test/run.py runs the
+built server at its limits on files and scans.
