@@ -102,9 +102,9 @@ request and the time, and sends the answer as JSON, is only tested.
 - *Privacy.* Anyone but its owner gets the same bare 404 from every request about a scan or its
   files. Nobody else's file makes a difference to what a download finds, and a download sends only
   the file that it found. A list of files has that scan's files and no others. The compiler checks
-  that no other route sends a stored file. That the remaining replies give away nothing of a file's
-  name or contents is only tested, by comparing two servers that hold different files. Timing isn't
-  covered, and a scan's size is no secret, since it shows in the storage's totals.
+  that no other route calls the library to send a file. That the remaining replies give away nothing
+  of a file's name or contents is only tested, by comparing two servers that hold different files.
+  Timing isn't covered, and a scan's size is no secret, since it shows in the storage's totals.
 
 **Only tested:** roles, that a file comes back intact after crashes, power loss and a full disk, that
 only an upload that has ended is given up, and that expired files leave the disk. The forecast and
