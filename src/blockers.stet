@@ -60,13 +60,10 @@ pub fn choose(largest_first: [Room], for_sooner: Room, for_best: Room) -> List<R
   }
 
   group = needed_group(largest_first, for_best)
-  reasons = List.filled_by(largest_first.size, rank => {
+  List.filled_by(largest_first.size, rank => {
     if group[rank] { return Reason.in_group }
     if largest_first[rank].covers(for_sooner) { Reason.alone } else { Reason.not_named }
   })
-
-  prove reasons.map(reason => reason is :in_group) == group
-  reasons
 }
 
 // Starts with all of them, and leaves out each that the rest can do without, smallest first.

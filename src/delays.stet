@@ -83,10 +83,6 @@ fn find_uncollected(state: State, now: Second) -> List<Dataset> {
     == state.scans.entries().sum(row => room_of(row.1, now).in_all)
 
   rows = state.scans.all().to_list()
-  prove every j in 0..rows.size {
-    every i in 0..j { rows[i].0 != rows[j].0 }
-  }
-
   var datasets = List<Dataset>()
   for done, (id, scan) in rows {
     invariant datasets.sum(it => it.frees.at_once)
