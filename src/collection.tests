@@ -102,6 +102,22 @@ test "a collected dataset is deleted at its expiry, and an uncollected one never
   })
 }
 
+test "a slow download doesn't keep an expired file on the disk" {
+  with_server(() => {
+    kill()
+    start(["CAPACITY=1MB"])
+    (ann, at_first) = (scientist("ann"), scenes.free_on_disk())
+    scan = finished(ann, 1_000_000)
+    scenes.begin_download(ann, "{scan}/files/frames.h5")
+    expect collect(ann, scan).status() == 200
+
+    move_clock(1h)
+    wait(5s)
+    expect ledger(ann) == (0, 0, 1_000_000)
+    expect at_first - scenes.free_on_disk() < 20_000  // The store's own records take a little.
+  })
+}
+
 test "a scan can start on space that expires while it runs, even if the server is down then" {
   with_server(() => {
     (ann, bo) = (scientist("ann"), scientist("bo"))

@@ -2,7 +2,7 @@
 import codec
 import json
 import sha256
-import server/scenarios { Reply, TestClient, anonymous, as_user }
+import server/scenarios { Reply, TestClient, anonymous, as_user, main_host }
 import ./main
 
 // The server has room for 100 bytes, and keeps collected data for an hour.
@@ -84,4 +84,13 @@ pub fn collect(client: TestClient, scan: Str) -> Reply {
 
 pub fn admit(client: TestClient, scan: Str, start: Str) -> Reply {
   client.post("{scan}/admit", json.object().put("start", start).finish())
+}
+
+pub fn free_on_disk() -> Int { main_host().edit_disk(disk => disk.free_bytes) }
+
+// Asks for a file on the connection "download", and reads none of the reply yet.
+pub fn begin_download(client: TestClient, path: Str) {
+  headers = client.headers.map(((name, value)) => "{name}: {value}\r\n").join("")
+  request = "GET {path} HTTP/1.1\r\nhost: localhost\r\n{headers}\r\n"
+  _ = scenarios.write_bytes_until("download", request, 0s, _ => true)
 }
