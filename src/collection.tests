@@ -1,6 +1,6 @@
 import tasks
 import time
-import server/scenarios { count_files_containing, day, kill, move_clock, start, wait }
+import server/scenarios { TestClient, count_files_containing, day, kill, move_clock, start, wait }
 import ./scenes {
   admitted, collect, contents, declare, finished, ledger, path_of, scientist, upload, with_server,
 }
@@ -102,19 +102,45 @@ test "a collected dataset is deleted at its expiry, and an uncollected one never
   })
 }
 
-test "a slow download doesn't keep an expired file on the disk" {
+type Step = finish | confirm | expire
+type Transfer = download | resend | upload
+
+// Leaves a transfer of `frames.h5`, or of another file, under way for half a minute.
+fn hold_open(client: TestClient, scan: Str, transfer: Transfer) {
+  match transfer {
+    :download => scenes.begin_download(client, "{scan}/files/frames.h5")
+    :resend => _ = upload(client.with_slow_body(30s), scan, "frames.h5", 500_000)
+    :upload => _ = upload(client.with_slow_body(30s).with_timeout(3s), scan, "more", 500_000)
+  }
+}
+
+test "bytes that the ledger calls free are free on the disk, whatever is still under way" {
   with_server(() => {
+    (transfer, before) = (each(Transfer.all), each(Step.all))
     kill()
     start(["CAPACITY=1MB"])
     (ann, at_first) = (scientist("ann"), scenes.free_on_disk())
-    scan = finished(ann, 1_000_000)
-    scenes.begin_download(ann, "{scan}/files/frames.h5")
-    expect collect(ann, scan).status() == 200
+    scan = admitted(ann, 1_000_000)
+    expect upload(ann, scan, "frames.h5", 500_000).status() == 201
 
-    move_clock(1h)
-    wait(5s)
-    expect ledger(ann) == (0, 0, 1_000_000)
-    expect at_first - scenes.free_on_disk() < 20_000  // The store's own records take a little.
+    for step in Step.all {
+      _ = tasks.all(
+        () => if step == before { hold_open(ann, scan, transfer) },
+        () => {
+          wait(6s)
+          match step {
+            :finish => { expect ann.post("{scan}/finish", "").status() == 200 }
+            :confirm => { expect collect(ann, scan).status() == 200 }
+            :expire => move_clock(1h)
+          }
+
+          wait(5s)
+          stored = if step is :expire { 0 } else { 500_000 }
+          expect ledger(ann) == (stored, 0, 1_000_000 - stored)
+          expect at_first - scenes.free_on_disk() < stored + 20_000  // The rest is the store's own.
+        },
+      )
+    }
   })
 }
 
