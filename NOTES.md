@@ -39,6 +39,7 @@
   While an earlier try is still under way, it gets 409 `upload_in_progress`, and so does finishing.
 - Checksums are in lower-case hex. Those of files that the scan doesn't have are ignored. Confirming
   again doesn't move the expiry, and nor does a new `RETENTION_SECONDS`.
+- A download that's still running when its dataset expires is cut off, within about a second.
 - A dataset is uncollected if its scan has finished, or has run its time without being finished.
   The report supposes that it's collected now, with what it has stored or is uploading. That frees
   the rest of its promise at once, and its files after the retention time.

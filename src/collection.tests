@@ -144,6 +144,24 @@ test "bytes that the ledger calls free are free on the disk, whatever is still u
   })
 }
 
+test "a slow download is only cut off by its file's expiry" {
+  with_server(() => {
+    (later, has_expired) = each((59m, false), (1h, true))
+    kill()
+    start(["CAPACITY=1MB"])
+    ann = scientist("ann")
+    scan = finished(ann, 1_000_000)
+    scenes.begin_download(ann, "{scan}/files/frames.h5")
+    expect collect(ann, scan).status() == 200
+    move_clock(later)
+    wait(5s)
+
+    reply = scenarios.write_bytes("download", "", 5s)
+    expect reply.is_closed() == has_expired
+    expect reply.bytes().ends_with(contents(1_000_000)) == not has_expired
+  })
+}
+
 test "a scan can start on space that expires while it runs, even if the server is down then" {
   with_server(() => {
     (ann, bo) = (scientist("ann"), scientist("bo"))

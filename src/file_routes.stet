@@ -93,7 +93,17 @@ fn get_file(caller: SignedIn<Text>, edit out: http.Stream, id: Str, name: Str, r
 
   file = error.found(find_own_file(request, caller.id, (id, name)))
   folder = database.upload_folder()
-  attachments.send(request, folder, file, "application/octet-stream", name, edit out)
+
+  // A deleted file keeps its place on the disk while it's open, so a download has to end with it.
+  out.abort_unless(
+    1s,
+    () => database.state().files.has((id, name)),
+    stream => {
+      attachments.send(request, folder, file, "application/octet-stream", name, edit stream)
+    },
+  ) catch e {
+    fail if e.log_tag() == "lapsed" { error.not_found() } else { e }
+  }
 }
 
 fn list_files(caller: SignedIn<Text>, request: Request, id: Str) -> replies.Listing {
