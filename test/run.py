@@ -1,66 +1,15 @@
 #!/usr/bin/env python3
 """Runs the built server at its limits: a large file, 10,000 files in a scan, and 5,000 scans."""
-import hashlib, http.client, json, os, subprocess, threading, time
-from concurrent.futures import ThreadPoolExecutor
+import hashlib, os, time
+from harness import admin, call, declare, each, scientist, send, start, timed
 
 CAPACITY = 1 << 27
-local = threading.local()
-
-
-def start(retention):
-    env = dict(os.environ, CAPACITY=str(CAPACITY), RETENTION_SECONDS=str(retention),
-               ADMIN_NAME="admin", ADMIN_PASSWORD="admin password")
-    server = subprocess.Popen([os.environ["PROGRAM"]], env=env, stdout=subprocess.PIPE,
-                              stderr=open("server.log", "a"))
-    assert server.stdout.readline(), open("server.log").read()
-    local.__dict__.clear()
-    return server
-
-
-def send(token, method, path, body=None, headers={}):
-    if not hasattr(local, "connection"):
-        local.connection = http.client.HTTPConnection("127.0.0.1", int(os.environ["PORT"]))
-    headers = dict(headers, **({"authorization": "Bearer " + token} if token else {}))
-    if isinstance(body, dict):
-        body, headers["content-type"] = json.dumps(body), "application/json"
-    local.connection.request(method, path, body, headers)
-    return local.connection.getresponse()
-
-
-def call(status, *request):
-    response = send(*request)
-    body = response.read()
-    assert response.status == status, (request[1:3], response.status, body[:300])
-    return json.loads(body) if body else None
-
-
-def scientist(name):
-    token = call(200, None, "POST", "/join", {"name": name, "password": "a long password"})["token"]
-    call(204, admin, "PUT", f"/members/{name}/role", {"role": "scientist"})
-    return token
-
-
-def declare(status, token, size):
-    plan = {"label": "x" * 200, "bytes_per_second": size, "seconds": 1}
-    return "/scans/" + call(status, token, "POST", "/scans", plan)["id"]
-
-
-def each(items, work):
-    with ThreadPoolExecutor(16) as pool:
-        return list(pool.map(work, items))
-
-
-def timed(what, work):
-    began = time.monotonic()
-    result = work()
-    print(f"{time.monotonic() - began:7.3f} s  {what}", flush=True)
-    return result
 
 
 def wait_until_empty():
     for _ in range(600):
         on_disk = sum(len(files) for _, _, files in os.walk("data/blobs"))
-        if call(200, admin, "GET", "/storage")["free"] == CAPACITY and on_disk < 10:
+        if call(200, ann, "GET", "/storage")["free"] == CAPACITY and on_disk < 10:
             return
         time.sleep(0.1)
     raise AssertionError("the expired files weren't deleted")
@@ -74,7 +23,7 @@ def large_file():
     receipt = call(201, ann, "PUT", path, (chunk for _ in range(count)), length)
     server.kill()
     server.wait()
-    server = start(retention=1)
+    server = start(CAPACITY, retention=1)
 
     download, checksum = send(ann, "GET", path), hashlib.sha256()
     while part := download.read(1 << 20):
@@ -102,7 +51,7 @@ def many_scans():
     global server
     server.terminate()
     assert server.wait() == 0
-    server = start(retention=3600)
+    server = start(CAPACITY, retention=3600)
     owners = [scientist(f"owner{n}") for n in range(5)]
 
     def land(n):
@@ -124,14 +73,14 @@ def many_scans():
     storage = timed("storage", lambda: call(200, ann, "GET", "/storage"))
     assert (storage["stored"], storage["reserved"]) == (3001, 999)
     time.sleep(2)  # The running scans are then overdue.
-    delays = timed("delays", lambda: call(200, admin, "GET", "/delays"))
+    operator = admin()
+    delays = timed("delays", lambda: call(200, operator, "GET", "/delays"))
     assert (len(delays["datasets"]), len(delays["scans"])) == (2000, 1000)
 
 
 small_plan = {"label": "x", "bytes_per_second": 1, "seconds": 1}
-server = start(retention=1)
+server = start(CAPACITY, retention=1)
 try:
-    admin = call(200, None, "POST", "/login", {"name": "admin", "password": "admin password"})["token"]
     ann = scientist("ann")
     timed("a file of 128 MiB", large_file)
     timed("10,000 files", many_files)
