@@ -146,6 +146,11 @@ pub State is saved_state.Stored {
       tx.keeps_rule("a promise lasts until its scan finishes, and an expiry never moves", in_order)
     proved require kept_in_order
 
+    // Every other writer waits for a change, and a dataset may have 10,000 files to remove.
+    one_at_a_time = scans.size() >= before.scans.size() - 1
+    kept_one_at_a_time = tx.keeps_rule("a change removes one scan at most", one_at_a_time)
+    proved require kept_one_at_a_time
+
     stored_adds_up = files.totals_match(
       before.files,
       key: row => row.scan,

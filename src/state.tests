@@ -81,3 +81,16 @@ test "a file is kept until it has been collected and has expired" {
   stage = each(Stage.admitted, Stage.finished(0), Stage.collected(1_001))
   expect broken_rule(stage, "ann", state => state.remove_dataset()).contains("is kept")
 }
+
+test "a change removes one scan at most" {
+  ids = List.filled_by(each(1, 2), n => "scan {n}")
+  var before = State {}, tx = saved_state.fake_tx("", Moment.from_seconds(1_000))
+  for id in ids {
+    before.scans.put(id, Scan { owner: "ann", label: "bone", plan, stage: :collected(0) })
+  }
+
+  var after = copy before
+  for id in ids { after.scans.remove(id) }
+  saved_state.run_rules(before, after, edit tx)
+  expect (tx.broken_rule is none) == (ids.size == 1)
+}
