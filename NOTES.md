@@ -29,6 +29,7 @@
 - An admitted scan holds its whole size until its owner finishes it, however late that is.
 - An upload that's early, ahead of the declared rate or beyond the declared size is accepted if
   nobody was promised the space. Otherwise it gets 409 `no_room`, and may be tried again later.
+- An upload that finds no room while expired data is still being removed waits until that's done.
 - A waiting scan has no place in a queue, so a later one can take the start that it was offered. It's
   never admitted by itself, and is removed a week after its start.
 - A scan that's larger than the whole capacity gets 422, and doesn't wait.

@@ -75,6 +75,7 @@ panics or is stopped at a limit, or of the real disk.
 - Only its owner can change a scan or end its promise. The server itself only gives back a failed
   upload's bytes, and removes scans that have expired or waited too long.
 - No file's record is changed or removed before its dataset has been collected and has expired.
+- A change removes one scan at most, however many have expired together.
 - A scan's byte counts are the sums of its files and of its uploads under way.
 
 **Proved of the functions that the handlers call.** That each handler passes on the real caller, the
@@ -85,9 +86,10 @@ request and the time, and sends the answer as JSON, is only tested.
 - *Offers.* The start that's shown for a waiting scan fits, and is the earliest that does from now
   on, or from its own start if that's later. It's null only if none fits. A forecast's start is
   likewise the earliest from the one that it's given.
-- *Uploads.* An admitted scan's owner can begin an upload that's within what its declared rate has
-  produced so far, if the name is new and the scan is under 10,000 files. That holds even when the
-  job that frees expired data is late. An upload that has begun isn't refused for room later.
+- *Uploads.* An admitted scan's owner is never refused an upload that's within what its declared
+  rate has produced so far, if the name is new and the scan is under 10,000 files. It begins at
+  once, unless the job that removes expired scans is late. That it then waits for the job and goes
+  on is only tested. An upload that has begun isn't refused for room later.
 - *Collection.* An owner can finish a scan that has no upload under way, and can then confirm it
   exactly when they send the right checksum for every file. It expires after just the retention
   time, and forecasts give it no expiry before that confirmation.
@@ -109,4 +111,5 @@ request and the time, and sends the answer as JSON, is only tested.
 **Only tested:** roles, that a file comes back intact after crashes, power loss and a full disk, that
 only an upload that has ended is given up, and that expired files leave the disk. The forecast and
 the delay report are also compared with models that step through every second. test/run.py runs the
-built server at its limits on files and scans.
+built server at its limits on files and scans, and slow/many_expiries.py, which takes minutes, with
+many large datasets expiring together.

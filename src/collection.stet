@@ -120,22 +120,15 @@ fn remove_files(edit state: State, id: Str) {
   proof no_rows_no_bytes(state, id)
 }
 
-pub fn release_all_due(edit state: State, now: Moment) {
-  claim only_due_removed(old state, state, now)
-  claim every id: Text {
-    if state.scans.row(id) is some(scan) { not scan.is_due(now) }
-  }
+// Whether the job has a scan to release.
+pub fn has_due(state: State, now: Moment) -> Bool {
+  claim result == is_any_due(state, now)
 
-  claim every time: Int { state.used_at(time) <= (old state).used_at(time) }
-  claim if (old state).counts_its_files() { state.counts_its_files() }
-  claim if (old state).counts_its_uploads() { state.counts_its_uploads() }
+  state.scans.all().to_list().any(((_, scan)) => scan.is_due(now))
+}
 
-  due = state.scans.all().to_list().filter(((_, scan)) => scan.is_due(now))
-  for done, (id, _) in due {
-    invariant every i in 0..done { state.scans.row(due[i].0) is none }
-
-    release(edit state, now, id)
-  }
+pub spec fn is_any_due(state: State, now: Moment) -> Bool {
+  any id: Text { state.scans.row(id) is some(scan) and scan.is_due(now) }
 }
 
 spec fn only_due_removed(before: State, after: State, now: Moment) -> Bool {

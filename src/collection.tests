@@ -185,6 +185,19 @@ test "a scan can start on space that expires while it runs, even if the server i
   })
 }
 
+test "an upload waits while a late job frees the space that it was promised" {
+  with_server(() => {
+    (ann, bo) = (scientist("ann"), scientist("bo"))
+    expiries = List.filled_by(5, _ => collect(ann, finished(ann, 20)).text_at("expires_at"))
+    scan = path_of(declare(bo, 100, 1, expiries[4]))
+    scenarios.set_disk_fault(:slow(1s))
+    move_clock(61m)
+
+    statuses = tasks.map_index(3, i => upload(bo, scan, "f{i}", 40).status())
+    expect statuses.sorted() == [201, 201, 409] and ledger(bo) == (80, 20, 0)
+  })
+}
+
 fn moment(text: Str) -> Moment { time.parse(text) else panic("it's a time") }
 
 test "a waiting scan lapses a week after its start, and an admitted one doesn't" {

@@ -3,12 +3,14 @@ import codec
 import error
 import json { Json }
 import sha256 { Sha256 }
+import tasks
 import server/attachments { File }
 import server/http { Request, Response, SignedIn }
 import server/saved_state
 import server/verbs { Verbs }
 import ./access
 import ./attempts
+import ./collection
 import ./landing
 import ./replies
 import ./scan { FileName }
@@ -20,7 +22,7 @@ pub fn add_routes(edit router: http.Router<Text>) {
   claim never uses attachments.send except [get_file]
   claim never uses files except [attachments.send, attachments.receive, saved_state.Store]
 
-  // The CPU time is for an upload that has to release several large datasets first.
+  // The CPU time is for an upload that has a long wait for expired data to be released.
   large = http.Options { max_body: units.max_bytes, stream_body: true, time_limit: 24h, cpu: 10s }
   router.with(large, group => group.write_stream("PUT /scans/:id/files/:name", put_file))
   router.read("GET /scans/:id/files", list_files)
@@ -46,7 +48,7 @@ fn put_file(caller: SignedIn<Text>, edit out: http.Stream, id: Str, name: Str, r
   bytes = body_size(request)
   attempts.abandon_ended()  // This may be the retry of one.
   attempts.run(ticket => {
-    database.change(caller, (state, tx) => landing.begin(edit state, tx, key, ticket, bytes))
+    begin_upload(caller, key, ticket, bytes)
     attachments.receive(
       request,
       caller,
@@ -61,6 +63,30 @@ fn put_file(caller: SignedIn<Text>, edit out: http.Stream, id: Str, name: Str, r
       },
     )
   })
+}
+
+fn begin_upload(caller: SignedIn<Text>, key: FileKey, ticket: Str, bytes: Bytes) {
+  loop {
+    database.change(
+      caller,
+      (state, tx) => landing.begin(edit state, tx, key, ticket, bytes),
+    ) catch landing.NotReleasedYet {} {
+      wait_for_releases()
+      continue
+    }
+
+    return
+  }
+}
+
+fn wait_for_releases() {
+  loop {
+    if tasks.sleep(100ms) is not :woke {
+      fail error.new(503, "Expired data is still being removed.", code: "not_released_yet")
+    }
+
+    if not collection.has_due(database.state(), Clock.now()) { return }
+  }
 }
 
 fn find_own_file(request: Request, user_id: Str, key: FileKey) -> File? {

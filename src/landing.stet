@@ -12,13 +12,18 @@ import ./units { Bytes }
 // A dataset is released in one change, so this bounds how long that takes.
 pub const max_files_each = 10_000
 
+// There may be room once the job has released the scans that are due.
+pub data NotReleasedYet {}
+
 pub fn begin(edit state: State, tx: Tx, key: FileKey, ticket: Str, bytes: Bytes) {
-  // An upload of promised bytes is never turned away.
+  // An upload of promised bytes is never turned away. At worst it waits for the job.
   claim if (old state).never_overflows()
       and may_add_file(old state, tx.user_id, key)
       and is_promised(old state, tx.now, key.0, bytes) {
-    succeeds
+    succeeds or fails NotReleasedYet(_)
   }
+
+  claim if fails NotReleasedYet(_) { collection.is_any_due(old state, tx.now) }
 
   // One that's accepted is recorded, and `complete` would take it.
   claim if succeeds {
@@ -44,6 +49,8 @@ pub fn begin(edit state: State, tx: Tx, key: FileKey, ticket: Str, bytes: Bytes)
   }
 
   if not set_aside(edit state, tx.now, id, bytes) {
+    // The space may be promised from this very second, and the job that frees it can be late.
+    if collection.has_due(state, tx.now) { fail NotReleasedYet {} }
     fail error.conflict(
       "This is more than the scan was promised by now, and the rest of the space is taken.",
       code: "no_room",
@@ -65,8 +72,12 @@ spec fn may_add_file(state: State, user_id: Str, key: FileKey) -> Bool {
 
 // If this returns false, the change has to fail, which undoes its edits.
 fn set_aside(edit state: State, now: Moment, id: Str, bytes: Bytes) -> Bool {
-  // Bytes that the scan was promised by now always fit. Others fit if nobody was promised them.
-  claim if (old state).never_overflows() and is_promised(old state, now, id, bytes) { result }
+  // Bytes that the scan was promised by now always fit, once all that has expired is gone.
+  claim if (old state).never_overflows() and is_promised(old state, now, id, bytes) {
+    result or collection.is_any_due(state, now)
+  }
+
+  claim collection.is_any_due(state, now) == collection.is_any_due(old state, now)
   claim if result { state.never_overflows() }
   claim if (old state).counts_its_files() { state.counts_its_files() }
 
@@ -85,12 +96,10 @@ fn set_aside(edit state: State, now: Moment, id: Str, bytes: Bytes) -> Bool {
     }
   }
 
-  if state.fits() { return true }
-
-  // The space may have been promised from this very second, and the job that frees it can be late.
-  collection.release_all_due(edit state, now)
   prove every time: Int {
-    state.used_at(time) <= state.used_at(max(time, now.seconds()))
+    if not collection.is_any_due(state, now) {
+      state.used_at(time) <= state.used_at(max(time, now.seconds()))
+    }
   } by {
     past_is_smaller(state, now, time)
   }
@@ -107,11 +116,9 @@ spec fn is_promised(state: State, now: Moment, id: Str, bytes: Int) -> Bool {
 
 // Once all that has expired is gone, use has only been rising until now.
 proof fn past_is_smaller(state: State, now: Moment, time: Int) {
-  require every id: Text {
-    if state.scans.row(id) is some(scan) { not scan.is_due(now) }
+  claim if not collection.is_any_due(state, now) {
+    state.used_at(time) <= state.used_at(max(time, now.seconds()))
   }
-
-  claim state.used_at(time) <= state.used_at(max(time, now.seconds()))
 }
 
 pub fn is_under_way(state: State, key: FileKey, ticket: Str) -> Bool {

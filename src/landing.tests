@@ -42,13 +42,17 @@ fn take_step(edit state: State, tx: Tx, step: Step) {
     :confirm(n) => confirm(edit state, tx, pick(scan_ids, n))
     :cancel(n) => admission.cancel(edit state, tx, pick(scan_ids, n))
     :wait(_) => {}
-    :run_job => collection.release_all_due(edit state, tx.now)
+    :run_job => collection.release(edit state, tx.now, pick(due_ids(state, tx.now), 0))
   }
 }
 
 fn pick<T: Copy + Owned>(items: [T], n: Few) -> T {
   if items.is_empty() { fail error.not_found() }
   items[n % items.size]
+}
+
+fn due_ids(state: State, now: Moment) -> List<Text> {
+  state.scans.all().keys().filter(id => state.scans.get(id)?.is_due(now) == true)
 }
 
 fn new_name() -> Text { codec.hex(Random.bytes(16)) }
@@ -83,13 +87,15 @@ fn take_offer(edit state: State, tx: Tx, id: Str) {
   expect state.scans.get(id)?.stage == :admitted
 }
 
-// An admitted scan can always upload all that it has produced so far.
+// An admitted scan can always upload all that it has produced so far, though it may have to wait.
 fn begin_promised(edit state: State, tx: Tx, id: Str) {
   scan = error.found(state.scans.get(id))
   seconds_run = (tx.now.seconds() - scan.plan.start + 1).clamp(0, scan.plan.duration)
   owed = seconds_run * scan.plan.rate - scan.stored - scan.incoming
   if scan.stage is not :admitted or owed < 0 { return }
-  begin(edit state, tx, (id, new_name()), "", owed) catch e { panic("it was refused: {e}") }
+  begin(edit state, tx, (id, new_name()), "", owed) catch error.Error(e) {
+    panic("it was refused: {e}")
+  }
 }
 
 fn check_ledger(state: State) {
@@ -131,7 +137,11 @@ test "whatever happens, promises are kept and the ledger is true" (steps: List<S
     if step is :wait(seconds) { now += seconds }
     var after = copy state, tx = saved_state.fake_tx("ann", Moment.from_seconds(now))
     take_step(edit after, tx, step) catch e {
-      expect 400 <= e.status < 500
+      match e {
+        error.Error(refusal) => { expect 400 <= refusal.status < 500 }
+        NotReleasedYet(_) => { expect not due_ids(state, tx.now).is_empty() }
+      }
+
       continue
     }
 
@@ -148,12 +158,15 @@ fn run(edit state: State, now: Int, steps: [Step]) {
   for step in steps { take_step(edit state, tx, step) }
 }
 
-test "a promise on expired space is kept before the job has freed it" {
+test "a promise on expired space waits for the job to free it, and is then kept" {
   var state = State { capacity, retention: 6 }
   run(edit state, 1_000, [:declare(5, 3, 0)])
   run(edit state, 1_003, [:begin_promised(0), :complete(0), :finish(0), :confirm(0)])
   run(edit state, 1_004, [:declare(5, 3, 5)])
-  run(edit state, 1_009, [:begin_promised(1)])
+
+  var too_soon = copy state
+  expect run(edit too_soon, 1_009, [:begin_promised(1)]) fails NotReleasedYet {}
+  run(edit state, 1_009, [:run_job, :begin_promised(0)])
   expect state.files.size() == 0 and state.uploads.all().values().map(it => it.bytes) == [6]
 }
 
@@ -161,5 +174,6 @@ test "a scan may have 10,000 files" {
   var state = State { capacity }
   run(edit state, 1_000, [:declare(0, 0, 0)])
   for _ in 0..10_000 { run(edit state, 1_000, [:begin_extra(0, 0), :complete(0)]) }
-  expect run(edit state, 1_000, [:begin_extra(0, 0)]) fails e and "{e}".contains("10000 files")
+  expect run(edit state, 1_000, [:begin_extra(0, 0)]) fails error.Error(e)
+    and "{e}".contains("10000 files")
 }

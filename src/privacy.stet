@@ -71,8 +71,8 @@ pub fn stranger_finds_nothing(edit state: State, tx: Tx, id: Str, asked: Asked) 
 
   if state.scans.get(id)?.owner == tx.user_id { return proof_only(true) }
   not_found = error.not_found()
-  carry_out(edit state, tx, id, asked) catch refusal {
-    return proof_only(identical(refusal, not_found))
+  carry_out(edit state, tx, id, asked) catch e {
+    return proof_only(e is error.Error(refusal) and identical(refusal, not_found))
   }
 
   proof_only(false)
