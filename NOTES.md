@@ -35,6 +35,7 @@
 - A scan that's larger than the whole capacity gets 422, and doesn't wait.
 - A scan's rate is at most 1 TB a second, and its duration 30 days. It may have 10,000 files, and one
   upload may take 24 hours. A scientist may have 1,000 scans at once, and the service 5,000.
+- An account may have 100 requests open at once, counting uploads and downloads. Any more get 429.
 - A file's name has up to 200 letters, digits and `._-+`, and doesn't begin with a dot or a hyphen.
 - A file can't be replaced. Sending the same bytes again gets 200, and other bytes 409 `name_taken`.
   While an earlier try is still under way, it gets 409 `upload_in_progress`, and so does finishing.

@@ -65,6 +65,29 @@ test "uploads that are under way count against the space" {
   })
 }
 
+test "an account may have 100 requests open at once, whatever the others have" {
+  with_server(() => {
+    kill()
+    start(["CAPACITY=1000"])
+    (ann, bo) = (scientist("ann"), scientist("bo"))
+    (hers, his) = (admitted(ann, 201), admitted(bo, 1))
+    _ = tasks.all(
+      () => {
+        statuses =
+          tasks.map_index(100, i => upload(ann.with_slow_body(10s), hers, "f{i}", 2).status())
+        expect statuses.all(status => status == 201)
+      },
+      () => {
+        wait(5s)
+        expect upload(ann, hers, "extra", 1).status() == 429
+        expect upload(bo, his, "a", 1).status() == 201
+      },
+    )
+
+    expect upload(ann, hers, "extra", 1).status() == 201
+  })
+}
+
 type Ending = hang_up | crash | log_out
 
 test "an upload that's cut off can be sent again" {

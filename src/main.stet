@@ -44,6 +44,7 @@ fn main() {
   storage = storage_settings.read()
   http_config = http.Config {
     max_body: 65_536,
+    calls_per_tenant: 100,  // Each transfer keeps a file open, so one account could use them up.
     logged_params: ["id"],
     staff_role: access.operator_rank,
   }
