@@ -167,7 +167,7 @@ test "the capacity can't be raised beyond the disk" with scenarios {
   })
 }
 
-test "with a full disk, the server still starts and data can be collected" with scenarios {
+test "when no write succeeds, the server still starts and data can be downloaded" with scenarios {
   with_server(() => {
     ann = scientist("ann")
     scan = scenes.finished(ann, 60)
@@ -175,5 +175,31 @@ test "with a full disk, the server still starts and data can be collected" with 
     set_disk_fault(:full)
     start([])
     expect ann.get("{scan}/files/frames.h5").body == scenes.contents(60)
+  })
+}
+
+// Unlike `set_disk_fault`, this leaves the store the room that it has set aside for itself.
+fn fill_disk() {
+  scenarios.main_host().edit_disk(disk => { disk.free_bytes = 0 })
+}
+
+test "with a full disk, the server takes new settings, and each way to free space works"
+    with scenarios {
+  with_server(() => {
+    ann = scientist("ann")
+    (scan, unused) = (admitted(ann, 60), admitted(ann, 10))
+    expect scenes.upload(ann, scan, "a", 50).status() == 201
+    kill()
+    fill_disk()
+    (setting, capacity) =
+      each(("CAPACITY=100", 100), ("CAPACITY=70", 70), ("RETENTION_SECONDS=1", 100))
+    start([setting])
+
+    expect scenes.log_in("ann").delete(unused).status() == 204
+    expect ann.post("{scan}/finish", "").status() == 200
+    expect scenes.collect(ann, scan).status() == 200
+    scenarios.move_clock(1h)
+    scenarios.wait(5s)
+    expect ledger(ann) == (0, 0, capacity)
   })
 }
