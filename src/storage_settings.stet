@@ -17,7 +17,8 @@ pub fn read() -> Storage {
 
 pub fn apply(storage: Storage) {
   check_disk(storage.capacity)
-  database.change(rules.no_caller(), (state, _) => {
+  database.change(rules.no_caller(), (state, tx) => {
+    tx.allow_when_full()
     needed = state.forecast().peak()
     if storage.capacity < needed {
       fail settings.invalid("CAPACITY", "{needed} bytes are already stored or promised")
