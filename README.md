@@ -93,6 +93,9 @@ request and the time, and sends the answer as JSON, is only tested.
 - *Collection.* An owner can finish a scan that has no upload under way, and can then confirm it
   exactly when they send the right checksum for every file. It expires after just the retention
   time, and forecasts give it no expiry before that confirmation.
+- *One scan at a time.* Uploading, finishing, confirming and canceling change no scan but the one
+  that's named, even among the same owner's. An owner can cancel a scan exactly while it has no files
+  or uploads, and it's then gone.
 - *The ledger.* Stored, reserved and free bytes add up to the capacity, none is negative, and the
   free bytes are exactly those that nobody needs at any time.
 - *Delays.* The report has just the waiting scans that can't start on time. For each, it names every

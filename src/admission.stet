@@ -4,7 +4,7 @@ import server/saved_state { Tx }
 import ./access
 import ./forecast { Plan, held, produced }
 import ./scan { Label, Scan, Stage }
-import ./state { State, no_rows_no_bytes }
+import ./state { State, no_rows_no_bytes, others_are_kept }
 import ./units
 
 // A forecast reads every scan that hasn't been released, so these bound its cost.
@@ -96,6 +96,13 @@ pub spec fn is_own_waiting_scan(state: State, user_id: Str, id: Str) -> Bool {
 }
 
 pub fn cancel(edit state: State, tx: Tx, id: Str) {
+  // Its owner can cancel a scan exactly while it has no files, saved or arriving.
+  claim succeeds
+    == ((old state).scans.row(id)?.owner == tx.user_id
+      and (old state).files.count_in(:under(id)) + (old state).uploads.count_in(:under(id)) == 0)
+  claim if succeeds { state.scans.row(id) is none }
+  claim others_are_kept(old state, state, id)
+
   claim if (old state).counts_its_files() { state.counts_its_files() }
   claim if (old state).counts_its_uploads() { state.counts_its_uploads() }
 

@@ -2,7 +2,7 @@
 import error
 import server/saved_state { Tx }
 import ./access
-import ./state { State, no_rows_no_bytes }
+import ./state { State, no_rows_no_bytes, others_are_kept }
 import ./units
 import ./scan { Scan }
 
@@ -16,6 +16,8 @@ pub fn finish(edit state: State, tx: Tx, id: Str) {
       and (old state).uploads.count_in(:under(id)) == 0 {
     succeeds and state.scans.row(id) == Scan { ..was, stage: :finished(units.second_of(tx.now)) }
   }
+
+  claim others_are_kept(old state, state, id)
 
   var scan = access.own_scan(state, tx.user_id, id)
   match scan.stage {
@@ -46,6 +48,8 @@ pub fn confirm(edit state: State, tx: Tx, id: Str, checksums: Map<Text, Text>) {
     state.scans.row(id)
       == Scan { ..was, stage: :collected((old state).expiry_if_collected(tx.now)) }
   }
+
+  claim others_are_kept(old state, state, id)
 
   var scan = access.own_scan(state, tx.user_id, id)
   if scan.stage is :waiting | :admitted {

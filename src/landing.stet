@@ -6,7 +6,7 @@ import server/saved_state { Tx }
 import ./access
 import ./collection
 import ./forecast { held, produced }
-import ./state { FileKey, State, StoredFile, Upload }
+import ./state { FileKey, State, StoredFile, Upload, others_are_kept }
 import ./units { Bytes }
 
 // A dataset is released in one change, so this bounds how long that takes.
@@ -33,6 +33,7 @@ pub fn begin(edit state: State, tx: Tx, key: FileKey, ticket: Str, bytes: Bytes)
   }
 
   claim if succeeds and (old state).counts_its_uploads() { state.counts_its_uploads() }
+  claim is_promise_kept(old state, state, key.0)
 
   (id, _) = key
   scan = access.own_scan(state, tx.user_id, id)
@@ -68,6 +69,11 @@ spec fn may_add_file(state: State, user_id: Str, key: FileKey) -> Bool {
     and state.files.row(key) is none
     and state.uploads.row(key) is none
     and state.files.count_in(:under(key.0)) + state.uploads.count_in(:under(key.0)) < 10_000
+}
+
+// An upload doesn't end its scan's promise, or touch another scan.
+spec fn is_promise_kept(before: State, after: State, id: Str) -> Bool {
+  after.scans.row(id)?.stage == before.scans.row(id)?.stage and others_are_kept(before, after, id)
 }
 
 // If this returns false, the change has to fail, which undoes its edits.
@@ -137,6 +143,8 @@ pub fn complete(edit state: State, tx: Tx, key: FileKey, ticket: Str, file: atta
       and identical(stored.file, file)
       and state.files.differs_only_at((old state).files, key)
   }
+
+  claim is_promise_kept(old state, state, key.0)
 
   (id, _) = key
   var scan = access.own_scan(state, tx.user_id, id)

@@ -67,6 +67,13 @@ pub spec fn is_sooner(start: Int, than: Int?) -> Bool {
   start < other
 }
 
+// The rules let an owner change any of their scans, so each request has to claim this.
+pub spec fn others_are_kept(before: State, after: State, id: Str) -> Bool {
+  every other: Text {
+    other == id or after.scans.row(other) == before.scans.row(other)
+  }
+}
+
 pub fn State.forecast(self) -> Forecast {
   claim every time: Int { used(result.holds, time) == @used_at(time) }
 
