@@ -71,9 +71,10 @@ The proofs take the store, the file library and sign-in on trust. They say nothi
 panics or is stopped at a limit, or of the real disk.
 
 **Proved for every route and job,** and also checked at every change:
-- The stored and promised bytes never exceed the capacity at any time.
-- Only its owner can change a scan or end its promise. The server itself only gives back a failed
-  upload's bytes, and removes scans that have expired or waited too long.
+- The stored and promised bytes never exceed the capacity at any time. No change that's made for a
+  member alters the capacity or the retention time.
+- Only its owner can change a scan or end its promise. The server itself only gives back an upload's
+  bytes, and removes scans that have expired or waited too long.
 - No file's record is changed or removed before its dataset has been collected and has expired.
 - A change removes one scan at most, however many have expired together.
 - A scan's byte counts are the sums of its files and of its uploads under way.

@@ -137,7 +137,13 @@ pub State is saved_state.Stored {
   keeps_files = true
 
   fn rules(before: State, after: State, edit tx: Tx) {
-    State { capacity: _, retention: _, scans, uploads, files } = after
+    State { capacity, retention, scans, uploads, files } = after
+
+    // The other rules take these as given, so a request could get round them by changing one.
+    same_settings = capacity == before.capacity and retention == before.retention
+    kept_settings =
+      tx.keeps_rule("only the server changes settings", same_settings or is_server(tx))
+    proved require kept_settings
 
     tx.guard_rule("no space is promised twice", after.fits())
     if not tx.skips_proof {
@@ -202,14 +208,18 @@ pub State is saved_state.Stored {
   }
 }
 
+fn is_server(tx: Tx) -> Bool { tx.user_id == "" }
+
 // The server itself may give back the bytes of an upload that failed, and remove a scan that's
 // due.
 fn may_change(tx: Tx, before: Scan?, after: Scan?) -> Bool {
   match (before, after) {
     (some(was), some(now)) => now.owner == was.owner
       and (was.owner == tx.user_id
-        or (now.incoming <= was.incoming and now == Scan { ..was, incoming: now.incoming }))
-    (some(was), none) => was.owner == tx.user_id or was.is_due(tx.now)
+        or (is_server(tx)
+          and now.incoming <= was.incoming
+          and now == Scan { ..was, incoming: now.incoming }))
+    (some(was), none) => was.owner == tx.user_id or (is_server(tx) and was.is_due(tx.now))
     (none, some(now)) => now.owner == tx.user_id
     (none, none) => true
   }

@@ -48,6 +48,32 @@ test "only its owner can change a scan" {
   expect broken_rule(:admitted, "ann", state => state.add_scan(1)).contains("owner")
 }
 
+test "only the server changes settings" {
+  expect broken_rule(:admitted, "", state => state.capacity = 101) == ""
+  expect broken_rule(:admitted, "ann", state => state.capacity = 101).contains("settings")
+  expect broken_rule(:admitted, "ann", state => state.retention = 1).contains("settings")
+}
+
+test "only the server tidies up after someone else" {
+  var before = State { capacity: 100 }
+  before.scans.put("scan", Scan {
+    owner: "ann",
+    label: "bone",
+    plan,
+    stage: :admitted,
+    incoming: 2,
+  })
+
+  before.uploads.put(file_key, Upload { scan: "scan", ticket: "", bytes: 2 })
+  user_id = each("", "bo")
+  var after = copy before, tx = saved_state.fake_tx(user_id, Moment.from_seconds(1_000))
+  after.change(scan => scan.incoming = 0)
+  after.uploads.remove(file_key)
+  saved_state.run_rules(before, after, edit tx)
+  expect (tx.broken_rule is none) == (user_id == "")
+  expect broken_rule(:collected(1_000), "bo", state => state.remove_dataset()).contains("owner")
+}
+
 fn may_move(from: Stage, to: Stage) -> Bool {
   broken_rule(from, "ann", state => state.change(scan => scan.stage = to)) == ""
 }
