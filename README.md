@@ -93,7 +93,8 @@ request and the time, and sends the answer as JSON, is only tested.
   on is only tested. An upload that has begun isn't refused for room later.
 - *Collection.* An owner can finish a scan that has no upload under way, and can then confirm it
   exactly when they send the right checksum for every file. It expires after just the retention
-  time, and forecasts give it no expiry before that confirmation.
+  time, and forecasts give it no expiry before that confirmation. Its owner is shown that expiry,
+  and their list has all of their scans.
 - *One scan at a time.* Uploading, finishing, confirming and canceling change no scan but the one
   that's named, even among the same owner's. An owner can cancel a scan exactly while it has no files
   or uploads, and it's then gone.

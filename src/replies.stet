@@ -31,6 +31,13 @@ spec fn is_offer(state: State, plan: Plan, now: Moment, shown: Timestamp?) -> Bo
   state.is_earliest(plan, max(plan.start, now.seconds()), shown?.moment().seconds())
 }
 
+// A scan is shown its expiry exactly once it's collected.
+spec fn shows_expiry(state: State, shown: ScanView) -> Bool {
+  scan = state.scans.row(shown.id) else return false
+  time = shown.expires_at else return scan.stage is not :collected(_)
+  scan.stage is :collected(expires) and time.moment().seconds() == expires
+}
+
 // A scan is shown an earliest start exactly while it waits.
 spec fn shows_offer(state: State, now: Moment, shown: ScanView) -> Bool {
   scan = state.scans.row(shown.id) else return false
@@ -41,7 +48,7 @@ spec fn shows_offer(state: State, now: Moment, shown: ScanView) -> Bool {
 fn view(state: State, forecast: Forecast, now: Moment, id: Str, scan: Scan) -> ScanView {
   proved require state.scans.row(id) == scan
   proved require every time: Int { used(forecast.holds, time) == state.used_at(time) }
-  claim result.id == id and shows_offer(state, now, result)
+  claim result.id == id and shows_offer(state, now, result) and shows_expiry(state, result)
 
   var shown = ScanView {
     id,
@@ -66,7 +73,9 @@ fn view(state: State, forecast: Forecast, now: Moment, id: Str, scan: Scan) -> S
 
 pub fn own_scan(state: State, user_id: Str, now: Moment, id: Str) -> ScanView {
   claim succeeds == (state.scans.row(id)?.owner == user_id)
-  claim if succeeds { result.id == id and shows_offer(state, now, result) }
+  claim if succeeds {
+    result.id == id and shows_offer(state, now, result) and shows_expiry(state, result)
+  }
 
   view(state, state.forecast(), now, id, access.own_scan(state, user_id, id))
 }
@@ -75,7 +84,15 @@ pub data ScanList is Json { scans: List<ScanView> }
 
 pub fn own_scans(state: State, user_id: Str, now: Moment) -> ScanList {
   claim every shown in result.scans {
-    state.scans.row(shown.id)?.owner == user_id and shows_offer(state, now, shown)
+    state.scans.row(shown.id)?.owner == user_id
+      and shows_offer(state, now, shown)
+      and shows_expiry(state, shown)
+  }
+
+  claim every id: Text {
+    if state.scans.row(id)?.owner == user_id {
+      any shown in result.scans { shown.id == id }
+    }
   }
 
   forecast = state.forecast()
