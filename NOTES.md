@@ -1,17 +1,32 @@
 # Notes
 
 ## Open questions
+- **Should a file's overhead count against the capacity?** Only its contents do. Each file, even an
+  empty one, also takes about 4 KB of disk and 400 bytes of memory, and one scientist may have ten
+  million. So on a machine without that much to spare, their files can get another's promised upload
+  refused with 507. Scans could declare how many files they'll have, and be charged for them. A quota
+  for each scientist would be simpler, but could stop their own scan halfway.
+- **Should operators see the unfinished scans that are in the way?** The delay report names one only
+  once it has run its time. A scan that's planned for 2072 by mistake holds its space from now on, and
+  may fill it with early uploads, and the report names nobody. It could list those scans separately.
+- **May a scientist who's been made a guest upload more than they were promised?** They may, so one
+  small admitted scan lets them take all the free space. A guest could be held to the declared size.
 - **May an operator take back an abandoned scan's space?** SPEC.md says that promised space is never
   given to another, so no: only its owner can finish, cancel or collect a scan. A scan whose owner
   has gone for good holds its space until they return, and an operator can only raise the capacity.
 - **Does a scan need all of its space at its start?** I took the declared rate at its word: space is
   promised second by second. So a scan can start before an expiry that it needs later on, and a
   detector that runs ahead of its declared rate is only served from space that nobody was promised.
+  A file counts in full from its first byte, so the same goes for one long upload at the declared
+  rate, which gets 409 `no_room`. Promising all the space at the start would offer later starts.
 - **What counts as confirming a complete download?** The owner sends the SHA-256 of every file. That
   catches a missing or damaged copy, but not an owner who sends checksums without keeping the files.
+  Each upload's receipt has its checksum, so a script can confirm without downloading anything. The
+  server could leave it out of the receipt, or insist on having sent every byte.
 - **If several groups of datasets would do, should the delay report name them all?** It names every
   dataset that would help by itself, but only one group, so that operators chase few people. Of
-  three equal datasets, where it takes two to make room, the one declared last isn't named.
+  three equal datasets, where it takes two to make room, the one declared last isn't named until
+  one of the others has been collected.
 
 ## Rules that must always hold
 1. Space that was promised to my scan is never given to another.
@@ -49,6 +64,8 @@
   it's in the group that together gives the best start. That group is what's left of them all after
   each that isn't needed is left out, smallest first, and of equals the one declared last.
   `delayed_by` names the 20 largest at most, and `datasets` has them all.
+- `bytes_to_collect` is how far short the storage is for the best start. Collecting that many bytes
+  may not be enough, if the start also needs an overdue scan's unused promise.
 - Only waiting scans count as delayed. One that has accepted a later start doesn't.
 - Operators can't read others' files. They can only change the role of someone below them, and the
   first operator is above the rest. A scientist who's made a guest keeps the scans that they have,

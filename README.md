@@ -12,7 +12,7 @@ see which uncollected datasets are delaying others.
 
 | Setting | Meaning |
 |-|-|
-| `CAPACITY` | The bytes to hand out, such as `20TB`. Leave some of the disk over, for the service's own records and for expired files that are still being deleted |
+| `CAPACITY` | The bytes to hand out, such as `20TB`. Leave some of the disk over, for the service's own records, about 4 KB for each file, and expired files that are still being deleted. Each file also takes about 400 bytes of memory |
 | `RETENTION_SECONDS` | How long a dataset stays after its download is confirmed. The default is a day |
 | `ADMIN_NAME`, `ADMIN_PASSWORD` | The first operator |
 | `DATA`, `HOST`, `PORT` | The defaults are `data`, `127.0.0.1` and `8080` |
@@ -114,7 +114,10 @@ request and the time, and sends the answer as JSON, is only tested.
   Timing isn't covered, and a scan's size is no secret, since it shows in the storage's totals.
 
 **Only tested:** roles, that a file comes back intact after crashes, power loss and a full disk, that
-only an upload that has ended is given up, and that expired files leave the disk. The forecast and
-the delay report are also compared with models that step through every second. test/run.py runs the
-built server at its limits on files and scans, and slow/many_expiries.py, which takes minutes, with
-many large datasets expiring together.
+only an upload that has ended is given up, and that expired files leave the disk, even in the middle
+of a download. The forecast and the delay report are also compared with models that step through
+every second. Three scripts run the built server:
+- test/run.py, at its limits on files and scans.
+- test/crowding.py, with one account holding hundreds of transfers open.
+- slow/many_expiries.py, with many large datasets expiring together. It takes minutes, so
+  `stet test --scripts` leaves it out.

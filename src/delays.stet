@@ -10,8 +10,8 @@ import ./units { Second, last_second }
 
 pub data Dataset { id: Text, scan: Scan, frees: Room, ended: Second }
 
-// A scan that can't start when it wants to. Collecting `bytes_to_collect` of the datasets that are
-// named now would move its `earliest` start to `if_collected`.
+// A scan that can't start when it wants to. Collecting the datasets that are named would move its
+// `earliest` start to `if_collected`, for which the storage is `bytes_to_collect` short.
 pub data Delay {
   id: Text,
   scan: Scan,
