@@ -4,11 +4,12 @@
 - **Should a file's overhead count against the capacity?** Only its contents do. Each file, even an
   empty one, also takes about 4 KB of disk and 400 bytes of memory, and one scientist may have ten
   million. So on a machine without that much to spare, their files can get another's promised upload
-  refused with 507. Scans could declare how many files they'll have, and be charged for them. A quota
-  for each scientist would be simpler, but could stop their own scan halfway.
+  refused with 507. Scans could declare how many files they'll have, and be charged for them. A
+  quota for each scientist would be simpler, but could stop their own scan halfway.
 - **Should operators see the unfinished scans that are in the way?** The delay report names one only
-  once it has run its time. A scan that's planned for 2072 by mistake holds its space from now on, and
-  may fill it with early uploads, and the report names nobody. It could list those scans separately.
+  once it has run its time. A scan that's planned for 2072 by mistake holds its space from now on,
+  and may fill it with early uploads, and the report names nobody. It could list those scans
+  separately.
 - **May a scientist who's been made a guest upload more than they were promised?** They may, so one
   small admitted scan lets them take all the free space. A guest could be held to the declared size.
 - **May an operator take back an abandoned scan's space?** SPEC.md says that promised space is never
@@ -25,8 +26,8 @@
   server could leave it out of the receipt, or insist on having sent every byte.
 - **If several groups of datasets would do, should the delay report name them all?** It names every
   dataset that would help by itself, but only one group, so that operators chase few people. Of
-  three equal datasets, where it takes two to make room, the one declared last isn't named until
-  one of the others has been collected.
+  three equal datasets, where it takes two to make room, the one declared last isn't named until one
+  of the others has been collected.
 
 ## Rules that must always hold
 1. Space that was promised to my scan is never given to another.
