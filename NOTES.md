@@ -12,22 +12,6 @@
   separately.
 - **May a scientist who's been made a guest upload more than they were promised?** They may, so one
   small admitted scan lets them take all the free space. A guest could be held to the declared size.
-- **May an operator take back an abandoned scan's space?** SPEC.md says that promised space is never
-  given to another, so no: only its owner can finish, cancel or collect a scan. A scan whose owner
-  has gone for good holds its space until they return, and an operator can only raise the capacity.
-- **Does a scan need all of its space at its start?** I took the declared rate at its word: space is
-  promised second by second. So a scan can start before an expiry that it needs later on, and a
-  detector that runs ahead of its declared rate is only served from space that nobody was promised.
-  A file counts in full from its first byte, so the same goes for one long upload at the declared
-  rate, which gets 409 `no_room`. Promising all the space at the start would offer later starts.
-- **What counts as confirming a complete download?** The owner sends the SHA-256 of every file. That
-  catches a missing or damaged copy, but not an owner who sends checksums without keeping the files.
-  Each upload's receipt has its checksum, so a script can confirm without downloading anything. The
-  server could leave it out of the receipt, or insist on having sent every byte.
-- **If several groups of datasets would do, should the delay report name them all?** It names every
-  dataset that would help by itself, but only one group, so that operators chase few people. Of
-  three equal datasets, where it takes two to make room, the one declared last isn't named until one
-  of the others has been collected.
 
 ## Rules that must always hold
 1. Space that was promised to my scan is never given to another.
@@ -43,6 +27,10 @@
 ## Other rules
 - A start that's left out or in the past means now. Times are rounded down to a whole second.
 - An admitted scan holds its whole size until its owner finishes it, however late that is.
+- No operator takes back a promise. Only its owner can finish, cancel or collect a scan, even if
+  they've gone for good.
+- Space is promised second by second, at the declared rate, so a scan can start before an expiry
+  that it needs later on. A file counts in full from its first byte.
 - An upload that's early, ahead of the declared rate or beyond the declared size is accepted if
   nobody was promised the space. Otherwise it gets 409 `no_room`, and may be tried again later.
 - An upload that finds no room while expired data is still being removed waits until that's done.
@@ -55,6 +43,8 @@
 - A file's name has up to 200 letters, digits and `._-+`, and doesn't begin with a dot or a hyphen.
 - A file can't be replaced. Sending the same bytes again gets 200, and other bytes 409 `name_taken`.
   While an earlier try is still under way, it gets 409 `upload_in_progress`, and so does finishing.
+- A confirmation is the SHA-256 of every file. Receipts keep their checksums, so it catches a missing
+  or damaged copy, but not an owner who confirms without downloading.
 - Checksums are in lower-case hex. Those of files that the scan doesn't have are ignored. Confirming
   again doesn't move the expiry, and nor does a new `RETENTION_SECONDS`.
 - A download that's still running when its dataset expires is cut off, within about a second.
@@ -65,6 +55,8 @@
   it's in the group that together gives the best start. That group is what's left of them all after
   each that isn't needed is left out, smallest first, and of equals the one declared last.
   `delayed_by` names the 20 largest at most, and `datasets` has them all.
+- The report names one group, even if others would do. Of three equal datasets, where it takes two
+  to make room, the one declared last isn't named until one of the others has been collected.
 - `bytes_to_collect` is how far short the storage is for the best start. Collecting that many bytes
   may not be enough, if the start also needs an overdue scan's unused promise.
 - Only waiting scans count as delayed. One that has accepted a later start doesn't.

@@ -65,6 +65,10 @@ A scan is `waiting`, `admitted`, `finished` and then `collected`, and is deleted
 still to upload, and `reserved` is the room that this needs beyond what's `stored` today. They
 differ when a scan will use space that an expiry frees.
 
+**If you program a detector, send a file only once the declared rate has produced all of it.** Space
+is promised second by second, and a file counts in full from its first byte. One that's sent sooner,
+even slowly, can get 409 `no_room`.
+
 ## What's proved, and what's tested
 
 The proofs take the store, the file library and sign-in on trust. They say nothing of a request that
