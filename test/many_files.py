@@ -1,0 +1,25 @@
+#!/usr/bin/env python3
+"""Checks that one scientist's files can't use up the memory that another's promise needs."""
+import json, os
+from harness import call, declare, each, scientist, send, start
+
+
+def fill(token):
+    """Declares scans until one is refused, and gives each all the files that it may have."""
+    plan = {"label": "x", "bytes_per_second": 1, "seconds": 1}
+    while (reply := send(token, "POST", "/scans", plan)).status == 201:
+        scan = "/scans/" + json.load(reply)["id"]
+        names = [os.urandom(100).hex() for _ in range(10_000)]  # Similar names take less memory.
+        each(names, lambda name: call(201, token, "PUT", f"{scan}/files/{name}", b""))
+    assert (reply.status, json.load(reply)["error"]) == (409, "no_room_for_files"), reply.status
+
+
+server = start(1000, retention=3600, STET_MEMORY="48M")
+try:
+    ann, bob = scientist("ann"), scientist("bob")
+    his = declare(201, bob, 900)
+    fill(ann)
+    each(range(900), lambda n: call(201, bob, "PUT", f"{his}/files/{n}", b"x"))
+finally:
+    server.kill()
+    server.wait()
