@@ -37,8 +37,11 @@
 - A waiting scan has no place in a queue, so a later one can take the start that it was offered. It's
   never admitted by itself, and is removed a week after its start.
 - A scan that's larger than the whole capacity gets 422, and doesn't wait.
-- A scan's rate is at most 1 TB a second, and its duration 30 days. It may have 10,000 files, and one
-  upload may take 24 hours. A scientist may have 1,000 scans at once, and the service 5,000.
+- A scan's rate is at most 1 TB a second, and its duration 30 days. One upload may take 24 hours. A
+  scientist may have 1,000 scans at once, and the service 5,000.
+- A scan's `max_files` is from 1 to 10,000. It's 10,000 if it's left out or null, and for a scan that
+  was saved without one. An upload past it, counting those that are arriving, gets 409
+  `too_many_files`.
 - An account may have 100 requests open at once, counting uploads and downloads. Any more get 429.
 - A file's name has up to 200 letters, digits and `._-+`, and doesn't begin with a dot or a hyphen.
 - A file can't be replaced. Sending the same bytes again gets 200, and other bytes 409 `name_taken`.

@@ -50,7 +50,7 @@ A scan is `waiting`, `admitted`, `finished` and then `collected`, and is deleted
 | `POST /join`, `/login`, `/logout` | Anyone | Accounts. A new member is a guest |
 | `PUT /members/:name/role` | Operator | Sets `role` to `guest`, `scientist` or `operator` |
 | `GET /forecast?bytes_per_second=&seconds=&start=` | Scientist | Gives `fits` and `earliest_start`, and reserves nothing |
-| `POST /scans` | Scientist | Takes `label`, `bytes_per_second`, `seconds` and an optional `start`. **201 means admitted. 202 means waiting, with no space promised,** and has the `earliest_start`, or null if nothing that's scheduled makes room |
+| `POST /scans` | Scientist | Takes `label`, `bytes_per_second`, `seconds` and optionally `start` and `max_files`. **201 means admitted. 202 means waiting, with no space promised,** and has the `earliest_start`, or null if nothing that's scheduled makes room |
 | `POST /scans/:id/admit` | Owner | Tries a waiting scan at a new `start`. 200 means admitted, and 202 still waiting |
 | `GET /scans`, `/scans/:id` | Owner | Shows scans, with a fresh `earliest_start` for those that wait |
 | `DELETE /scans/:id` | Owner | Cancels a scan that has no files |
@@ -92,7 +92,7 @@ request and the time, and sends the answer as JSON, is only tested.
   on, or from its own start if that's later. It's null only if none fits. A forecast's start is
   likewise the earliest from the one that it's given.
 - *Uploads.* An admitted scan's owner is never refused an upload that's within what its declared
-  rate has produced so far, if the name is new and the scan is under 10,000 files. It begins at
+  rate has produced so far, if the name is new and the scan is under its `max_files`. It begins at
   once, unless the job that removes expired scans is late. That it then waits for the job and goes
   on is only tested. An upload that has begun isn't refused for room later.
 - *Collection.* An owner can finish a scan that has no upload under way, and can then confirm it

@@ -3,7 +3,7 @@ import error
 import server/saved_state { Tx }
 import ./access
 import ./forecast { Plan, held, produced }
-import ./scan { Label, Scan, Stage }
+import ./scan { FileLimit, Label, Scan, Stage }
 import ./state { State, no_rows_no_bytes, others_are_kept }
 import ./units
 
@@ -12,14 +12,14 @@ pub const max_scans = 5_000
 pub const max_scans_each = 1_000
 
 // Saves a new scan, which is admitted if it fits and otherwise waits.
-pub fn declare(edit state: State, tx: Tx, id: Str, label: Label, plan: Plan) {
+pub fn declare(edit state: State, tx: Tx, id: Str, label: Label, plan: Plan, max_files: FileLimit) {
   claim if (old state).never_overflows() { state.never_overflows() }
 
   claim succeeds == is_within_limits(old state, tx.user_id, plan.rate * plan.duration)
 
   // What's saved is the caller's scan as they planned it, and no other scan changes.
   claim if succeeds {
-    saves_decision(old state, state, id, Scan { owner: tx.user_id, label, plan })
+    saves_decision(old state, state, id, Scan { owner: tx.user_id, label, plan, max_files })
   }
 
   check_size(state, plan)
@@ -31,7 +31,7 @@ pub fn declare(edit state: State, tx: Tx, id: Str, label: Label, plan: Plan) {
     fail error.conflict("The service holds {max_scans} scans at once.", code: "too_many_scans")
   }
 
-  scan = decide(state, Scan { owner: tx.user_id, label, plan })
+  scan = decide(state, Scan { owner: tx.user_id, label, plan, max_files })
   spec before = state
   spec hold = scan.hold()
   spec is_admitted = scan.stage is :admitted

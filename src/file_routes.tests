@@ -65,6 +65,19 @@ test "uploads that are under way count against the space" {
   })
 }
 
+test "a scan may have the files that it declared, counting those that are arriving" {
+  with_server(() => {
+    ann = scientist("ann")
+    expect declare(ann, 1, 1).int_at("max_files") == 10_000
+    scan = path_of(scenes.declare_files(ann, 10, max_files: 2))
+    expect ann.get(scan).int_at("max_files") == 2
+
+    statuses = tasks.map_index(3, i => upload(ann.with_slow_body(10s), scan, "f{i}", 2).status())
+    expect statuses.sorted() == [201, 201, 409]
+    expect upload(ann, scan, "extra", 0).text_at("error") == "too_many_files"
+  })
+}
+
 test "an account may have 100 requests open at once, whatever the others have" {
   with_server(() => {
     kill()

@@ -9,9 +9,6 @@ import ./forecast { held, produced }
 import ./state { FileKey, State, StoredFile, Upload, others_are_kept }
 import ./units { Bytes }
 
-// A dataset is released in one change, so this bounds how long that takes.
-pub const max_files_each = 10_000
-
 // There may be room once the job has released the scans that are due.
 pub data NotReleasedYet {}
 
@@ -45,8 +42,8 @@ pub fn begin(edit state: State, tx: Tx, key: FileKey, ticket: Str, bytes: Bytes)
     fail error.conflict("Another upload has this name. Try again.", code: "upload_in_progress")
   }
 
-  if state.files.count_under(id) + state.uploads.count_under(id) >= max_files_each {
-    fail error.conflict("A scan may have {max_files_each} files.", code: "too_many_files")
+  if state.files.count_under(id) + state.uploads.count_under(id) >= scan.max_files {
+    fail error.conflict("This scan may have {scan.max_files} files.", code: "too_many_files")
   }
 
   if not set_aside(edit state, tx.now, id, bytes) {
@@ -61,14 +58,14 @@ pub fn begin(edit state: State, tx: Tx, key: FileKey, ticket: Str, bytes: Bytes)
   state.uploads.insert(key, Upload { scan: id, ticket, bytes })
 }
 
-// It's their own admitted scan, the name is new, and the scan is within the limit in NOTES.md.
+// It's their own admitted scan, the name is new, and the scan has fewer files than it declared.
 spec fn may_add_file(state: State, user_id: Str, key: FileKey) -> Bool {
   state.scans.row(key.0) is some(scan)
     and scan.owner == user_id
     and scan.stage is :admitted
     and state.files.row(key) is none
     and state.uploads.row(key) is none
-    and state.files.count_in(:under(key.0)) + state.uploads.count_in(:under(key.0)) < 10_000
+    and state.files.count_in(:under(key.0)) + state.uploads.count_in(:under(key.0)) < scan.max_files
 }
 
 // An upload doesn't end its scan's promise, or touch another scan.

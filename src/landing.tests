@@ -31,7 +31,7 @@ fn take_step(edit state: State, tx: Tx, step: Step) {
   match step {
     :declare(rate, seconds, delay) => {
       plan = Plan { rate: rate + 1, duration: seconds + 1, start: now + delay }
-      admission.declare(edit state, tx, new_name(), "sample", plan)
+      admission.declare(edit state, tx, new_name(), "sample", plan, max_files: 10_000)
     }
     :take_offer(n) => take_offer(edit state, tx, pick(scan_ids, n))
     :begin_promised(n) => begin_promised(edit state, tx, pick(scan_ids, n))

@@ -44,6 +44,8 @@ test "a declaration that's out of range is refused" with scenarios {
       `{"label":"a","bytes_per_second":1,"seconds":2592001}`,
       `{"label":"a","bytes_per_second":1,"seconds":1,"start":"soon"}`,
       `{"label":"a","bytes_per_second":1,"seconds":1,"start":"9999-12-31T23:59:59-01:00"}`,
+      `{"label":"a","bytes_per_second":1,"seconds":1,"max_files":0}`,
+      `{"label":"a","bytes_per_second":1,"seconds":1,"max_files":10001}`,
     ] {
       expect ann.post("/scans", body).status() == 400
     }

@@ -18,6 +18,7 @@ pub data ScanView {
   bytes: Int,
   stored: Int,
   files: Int,
+  max_files: Int,
   start: Timestamp,
   earliest_start: Timestamp?? = none,  // only while it waits, and null if no start fits yet
   expires_at: Timestamp? = none,
@@ -59,6 +60,7 @@ fn view(state: State, forecast: Forecast, now: Moment, id: Str, scan: Scan) -> S
     bytes: scan.plan.bytes(),
     stored: scan.stored,
     files: state.files.count_under(id),
+    max_files: scan.max_files,
     start: units.timestamp(scan.plan.start),
   }
 

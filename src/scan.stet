@@ -13,6 +13,10 @@ fn is_plain_name(name: Str) -> Bool {
     and name.bytes.all(byte => byte.is_letter() or byte.is_digit() or byte is '.' | '_' | '-' | '+')
 }
 
+// A dataset is released in one change, so this bounds how long that takes.
+pub const max_files_each = 10_000
+pub type FileLimit = Int where 1 <= it <= max_files_each
+
 pub type Stage =
   | waiting                     // It didn't fit, and holds no space.
   | admitted                    // Its space is promised, and it may upload.
@@ -33,6 +37,7 @@ pub data Scan {
   stage: Stage = :waiting,
   stored: Bytes = 0,    // in its files
   incoming: Bytes = 0,  // set aside for uploads that are under way
+  max_files: FileLimit = max_files_each,
 } where stored + incoming <= max_bytes and (stage is not :waiting or stored + incoming == 0)
 
 // What forecasts allow for this scan.

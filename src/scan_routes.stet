@@ -10,7 +10,7 @@ import ./admission
 import ./collection
 import ./forecast { Plan }
 import ./replies
-import ./scan { Label, Scan }
+import ./scan { FileLimit, Label, Scan, max_files_each }
 import ./state { State, database }
 import ./units { Rate, Seconds }
 
@@ -42,7 +42,13 @@ fn decision(state: State, tx: Tx, id: Str, if_admitted: u16) -> Response {
   http.json_of(if shown.earliest_start is none { if_admitted } else { 202 }, shown)
 }
 
-data NewScan is Json { label: Label, bytes_per_second: Rate, seconds: Seconds, start: Timestamp? }
+data NewScan is Json {
+  label: Label,
+  bytes_per_second: Rate,
+  seconds: Seconds,
+  start: Timestamp?,
+  max_files: FileLimit?,
+}
 
 fn declare(scientist: Scientist, request: Request, new: NewScan) -> Response {
   database.write(request, scientist.caller, (state, tx) => {
@@ -61,12 +67,13 @@ fn save_new_scan(edit state: State, tx: Tx, id: Str, new: NewScan) -> Response {
       and scan.plan.rate == new.bytes_per_second
       and scan.plan.duration == new.seconds
       and scan.plan.start == units.start_from(new.start, tx.now)
+      and scan.max_files == (new.max_files else 10_000)
       and is_decided(old state, scan, result, if_admitted: 201)
   }
 
   start = units.start_from(new.start, tx.now)
   plan = Plan { rate: new.bytes_per_second, duration: new.seconds, start }
-  admission.declare(edit state, tx, id, new.label, plan)
+  admission.declare(edit state, tx, id, new.label, plan, new.max_files else max_files_each)
   decision(state, tx, id, if_admitted: 201)
 }
 

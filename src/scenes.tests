@@ -40,6 +40,12 @@ pub fn declare(client: TestClient, rate: Int, seconds: Int, start: Str? = none) 
   client.post("/scans", body.put("seconds", seconds).finish())
 }
 
+// Declares a scan that starts now and lasts a second.
+pub fn declare_files(client: TestClient, bytes: Int, max_files: Int) -> Reply {
+  body = json.object().put("label", "bone").put("bytes_per_second", bytes).put("seconds", 1)
+  client.post("/scans", body.put("max_files", max_files).finish())
+}
+
 // Returns the path of a scan that's admitted now, and may upload all of its bytes at once.
 pub fn admitted(client: TestClient, bytes: Int) -> Text {
   reply = declare(client, bytes, 1)
