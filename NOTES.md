@@ -42,6 +42,9 @@
 - A scan's `max_files` is from 1 to 10,000. It's 10,000 if it's left out or null, and for a scan that
   was saved without one. An upload past it, counting those that are arriving, gets 409
   `too_many_files`.
+- A waiting or admitted scan counts as its `max_files` in `files_counted`. A finished or collected
+  one counts as the files that it has, until it's removed. So other scientists can work out how many
+  files a finished scan has, as they can its size.
 - An account may have 100 requests open at once, counting uploads and downloads. Any more get 429.
 - A file's name has up to 200 letters, digits and `._-+`, and doesn't begin with a dot or a hyphen.
 - A file can't be replaced. Sending the same bytes again gets 200, and other bytes 409 `name_taken`.

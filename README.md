@@ -58,7 +58,7 @@ A scan is `waiting`, `admitted`, `finished` and then `collected`, and is deleted
 | `POST /scans/:id/finish` | Owner | Ends the uploads, and gives up the rest of the promise |
 | `GET /scans/:id/files`, `/scans/:id/files/:name` | Owner | Lists and downloads files |
 | `POST /scans/:id/confirm` | Owner | Takes the `sha256` of each downloaded file, by name, and schedules the expiry |
-| `GET /storage` | Scientist | Gives `capacity`, `stored`, `reserved`, `free` and `promised` |
+| `GET /storage` | Scientist | Gives `capacity`, `stored`, `reserved`, `free` and `promised` in bytes, and `max_files` and `files_counted` |
 | `GET /delays` | Operator | Lists the `datasets` that are in the way, and the `scans` that can't start on time, with what collecting would gain each |
 
 `free` is what nobody has or was promised at any time. `promised` is all that admitted scans have
@@ -115,7 +115,8 @@ request and the time, and sends the answer as JSON, is only tested.
   the file that it found. A list of files has that scan's files and no others. The compiler checks
   that no other route calls the library to send a file. That the remaining replies give away nothing
   of a file's name or contents is only tested, by comparing two servers that hold different files.
-  Timing isn't covered, and a scan's size is no secret, since it shows in the storage's totals.
+  Timing isn't covered, and a scan's size and number of files are no secret, since they show in the
+  storage's totals.
 
 **Only tested:** roles, that a file comes back intact after crashes, power loss and a full disk, that
 only an upload that has ended is given up, and that expired files leave the disk, even in the middle

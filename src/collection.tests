@@ -2,7 +2,8 @@ import tasks
 import time
 import server/scenarios { TestClient, count_files_containing, day, kill, move_clock, start, wait }
 import ./scenes {
-  admitted, collect, contents, declare, finished, ledger, path_of, scientist, upload, with_server,
+  admitted, collect, contents, declare, files_counted, finished, ledger, path_of, scientist, upload,
+  with_server,
 }
 
 with scenarios
@@ -28,6 +29,24 @@ test "finishing gives up the rest of the promise, and ends the uploads" {
 
     expect ledger(ann) == (25, 0, 75)
     expect upload(ann, scan, "b", 1).text_at("error") == "not_admitted"
+  })
+}
+
+test "a scan counts as its max_files until it finishes, and then as its files until it's removed" {
+  with_server(() => {
+    ann = scientist("ann")
+    scan = path_of(scenes.declare_files(ann, 100, max_files: 4))
+    expect scenes.declare_files(ann, 1, max_files: 6).status() == 202
+    for name in ["a", "b"] { expect upload(ann, scan, name, 1).status() == 201 }
+    expect files_counted(ann) == 10 and ann.get("/storage").int_at("max_files") == 5_000_000
+
+    expect ann.post("{scan}/finish", "").status() == 200 and files_counted(ann) == 8
+    expect collect(ann, scan).status() == 200 and files_counted(ann) == 8
+    wait(61m)
+    expect files_counted(ann) == 6
+    move_clock(day * 7)
+    wait(5s)
+    expect files_counted(ann) == 0
   })
 }
 

@@ -1,5 +1,5 @@
 // Each scene is played twice, with different files of Ann's, and nobody else may see a difference.
-// Both have the same total size, since everyone shares the storage and sees its totals.
+// Both have the same total size and number, since everyone shares the storage and sees its totals.
 import server/scenarios { Reply, TestClient, anonymous }
 import server/two_worlds
 import ./scenes { admin, admitted, declare, scientist, with_server }
@@ -14,16 +14,22 @@ fn land(owner: TestClient, scan: Str, files: [(Text, Text)]) -> Reply {
   owner.post("{scan}/finish", "")
 }
 
-test "nobody else can tell what a scan's files hold, what they're called or how many there are" {
+test "nobody else can tell what a scan's files hold, what they're called or which scan has them" {
   set_time_limit(5m)
   two_worlds.run(with_server, worlds => {
     (ann, bo, operator) = (scientist("ann"), scientist("bo"), admin())
-    (hers, his) = (admitted(ann, 6), admitted(bo, 12))
+    (hers, spare, his) = (admitted(ann, 6), admitted(ann, 1), admitted(bo, 12))
     _ = worlds.secretly_either(
       owner: ann,
       outsiders: [bo, operator, anonymous()],
-      () => land(ann, hers, [("fossil.h5", "secret")]),
-      () => land(ann, hers, [("dark.h5", "abc"), ("flat.h5", "def")]),
+      () => {
+        _ = land(ann, spare, [("empty.h5", "")])
+        land(ann, hers, [("fossil.h5", "secret")])
+      },
+      () => {
+        _ = land(ann, spare, [])
+        land(ann, hers, [("dark.h5", "abc"), ("flat.h5", "def")])
+      },
     )
 
     // Bo's guess is right in the first world. He tries it on her scan, and then on his own, where

@@ -61,6 +61,8 @@ pub fn ledger(client: TestClient) -> (Int, Int, Int) {
   (storage.int_at("stored"), storage.int_at("reserved"), storage.int_at("free"))
 }
 
+pub fn files_counted(client: TestClient) -> Int { client.get("/storage").int_at("files_counted") }
+
 pub fn contents(bytes: Int) -> Text { "x".repeat(bytes) }
 
 pub fn upload(client: TestClient, scan: Str, name: Str, bytes: Int) -> Reply {

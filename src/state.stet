@@ -23,10 +23,11 @@ pub data StoredFile { scan: Text, file: attachments.File }
 // The ticket tells one attempt at a file from the next.
 pub data Upload { scan: Text, ticket: Text, bytes: Bytes }
 
-// The capacity and the retention are settings. They're saved so that the rules can see them.
+// The first three fields are settings. They're saved so that the rules can see them.
 pub type State {
   pub capacity: Bytes = 0,
   pub retention: Retention = 86_400,
+  pub max_files: Size = 5_000_000,
   pub scans: store.Table<Text, Scan, store.InMemory, ScanIndexes> = store.Table(),
   pub uploads: store.Table<FileKey, Upload> = store.Table(),
   pub files: store.Table<FileKey, StoredFile> = store.Table(),
@@ -93,6 +94,24 @@ pub fn State.fits(self) -> Bool {
   @forecast().peak() <= @capacity
 }
 
+// A scan counts as its `max_files` until it finishes, and then as the files that it has.
+pub spec fn State.files_counted(self) -> Int {
+  @scans.entries().sum(entry => match entry.1.stage {
+    :waiting | :admitted => entry.1.max_files
+    :finished(_) | :collected(_) => @files.count_in(:under(entry.0))
+  })
+}
+
+pub fn State.count_files(self) -> Int {
+  claim result == @files_counted()
+
+  @scans.all().to_list().sum(((id, scan)) => @counts_as(id, scan))
+}
+
+fn State.counts_as(self, id: Str, scan: Scan) -> Int {
+  if scan.stage is :waiting | :admitted { scan.max_files } else { @files.count_under(id) }
+}
+
 // Each scan's stored bytes are the sum of its files' sizes, and no file's bytes go uncounted.
 pub spec fn State.counts_its_files(self) -> Bool {
   every id: Text { @file_bytes(id) == (@scans.row(id)?.stored else 0) }
@@ -137,10 +156,12 @@ pub State is saved_state.Stored {
   keeps_files = true
 
   fn rules(before: State, after: State, edit tx: Tx) {
-    State { capacity, retention, scans, uploads, files } = after
+    State { capacity, retention, max_files, scans, uploads, files } = after
 
     // The other rules take these as given, so a request could get round them by changing one.
-    same_settings = capacity == before.capacity and retention == before.retention
+    same_settings = capacity == before.capacity
+      and retention == before.retention
+      and max_files == before.max_files
     kept_settings =
       tx.keeps_rule("only the server changes settings", same_settings or is_server(tx))
     proved require kept_settings

@@ -52,6 +52,7 @@ test "only the server changes settings" {
   expect broken_rule(:admitted, "", state => state.capacity = 101) == ""
   expect broken_rule(:admitted, "ann", state => state.capacity = 101).contains("settings")
   expect broken_rule(:admitted, "ann", state => state.retention = 1).contains("settings")
+  expect broken_rule(:admitted, "ann", state => state.max_files = 1).contains("settings")
 }
 
 test "only the server tidies up after someone else" {

@@ -1,18 +1,20 @@
-// The capacity and the retention, which are read at each start.
+// The capacity, the retention and the limit on files, which are read at each start.
 import settings
+import system
 import unix { FileInfo }
 import server/rules
 import ./ledger
 import ./state { database }
 import ./units { Bytes, Retention }
 
-pub data Storage { capacity: Bytes, retention: Retention }
+pub data Storage { capacity: Bytes, retention: Retention, max_files: Size }
 
 pub fn read() -> Storage {
   capacity = settings.size("CAPACITY", kilo: :decimal, min: 1, max: units.max_bytes, unit: 1)
     else fail settings.invalid("CAPACITY", "is required, as in CAPACITY=20TB")
   retention = settings.int("RETENTION_SECONDS", min: 1, max: units.max_retention) else 86_400
-  Storage { capacity, retention }
+  max_files = settings.int("MAX_FILES", min: 1, max: system.no_limit) else 5_000_000
+  Storage { capacity, retention, max_files }
 }
 
 pub fn apply(storage: Storage) {
@@ -26,6 +28,7 @@ pub fn apply(storage: Storage) {
 
     state.capacity = storage.capacity
     state.retention = storage.retention
+    state.max_files = storage.max_files
   })
 }
 
