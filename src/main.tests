@@ -205,3 +205,25 @@ test "with a full disk, the server takes new settings, and each way to free spac
     expect ledger(ann) == (0, 0, capacity)
   })
 }
+
+// After some crashes, the store takes no write until it has room to copy its journal. That depends
+// on where the journal ends, so this tries many lengths.
+test "after any crash on a full disk, the server starts and data can be downloaded" with scenarios {
+  with_server(() => {
+    (ann, since) = (scientist("ann"), checkpoint())
+    for _ in 0..60 {
+      scan = scenes.finished(ann, 1)
+      kill()
+      free = scenes.free_on_disk()
+      fill_disk()
+      start([])
+      expect ann.get("{scan}/files/frames.h5").body == "x"
+
+      kill()
+      scenarios.main_host().edit_disk(disk => { disk.free_bytes = free })
+      start([])
+    }
+
+    expect since.was_logged("nothing can be written until the copy is made")
+  })
+}
