@@ -71,3 +71,5 @@
   but can't get another admitted. Accounts can't be deleted.
 - The server won't start with a `CAPACITY` below what's stored and promised, or with one that has
   been raised beyond the disk. If the disk has filled since, it starts and logs a warning.
+- After a crash on a full disk, the store may take no write until the room that its log asks for has
+  been freed. The server then starts only with the same settings, and serves downloads.

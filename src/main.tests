@@ -191,7 +191,8 @@ test "with a full disk, the server takes new settings, and each way to free spac
     ann = scientist("ann")
     (scan, unused) = (admitted(ann, 60), admitted(ann, 10))
     expect scenes.upload(ann, scan, "a", 50).status() == 201
-    kill()
+    scenarios.send_sigterm()
+    scenarios.wait_for(1m, () => not scenarios.program_is_running())
     fill_disk()
     (setting, capacity) =
       each(("CAPACITY=100", 100), ("CAPACITY=70", 70), ("RETENTION_SECONDS=1", 100))

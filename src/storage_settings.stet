@@ -4,7 +4,7 @@ import system
 import unix { FileInfo }
 import server/rules
 import ./ledger
-import ./state { database }
+import ./state { State, database }
 import ./units { Bytes, Retention }
 
 pub data Storage { capacity: Bytes, retention: Retention, max_files: Size }
@@ -19,6 +19,9 @@ pub fn read() -> Storage {
 
 pub fn apply(storage: Storage) {
   check_disk(storage.capacity)
+
+  // After a crash on a full disk, the store may refuse even a change that edits nothing.
+  if storage == saved_in(database.state()) { return }
   database.change(rules.no_caller(), (state, tx) => {
     tx.allow_when_full()
     needed = state.forecast().peak()
@@ -30,6 +33,10 @@ pub fn apply(storage: Storage) {
     state.retention = storage.retention
     state.max_files = storage.max_files
   })
+}
+
+fn saved_in(state: State) -> Storage {
+  Storage { capacity: state.capacity, retention: state.retention, max_files: state.max_files }
 }
 
 // A promise is worth nothing if the disk is smaller than the capacity. If the disk has filled since
