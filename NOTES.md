@@ -23,6 +23,9 @@
 6. Nobody else can read my files, or change my scan.
 7. Operators are told of my uncollected dataset if collecting it would let a waiting scan start
    sooner, and never if it would help neither alone nor with the others that are named.
+8. No declaration takes the files counted above `MAX_FILES`, and nothing else raises that count.
+9. My admitted scan can upload its declared bytes, in up to its `max_files` files, whatever files
+   others send.
 
 ## Other rules
 - A start that's left out or in the past means now. Times are rounded down to a whole second.

@@ -142,6 +142,8 @@ pub fn complete(edit state: State, tx: Tx, key: FileKey, ticket: Str, file: atta
   }
 
   claim is_promise_kept(old state, state, key.0)
+  claim state.files_counted() == (old state).files_counted()
+  claim if (old state).counts_its_uploads() { state.counts_its_uploads() }
 
   (id, _) = key
   var scan = access.own_scan(state, tx.user_id, id)
@@ -156,7 +158,13 @@ pub fn complete(edit state: State, tx: Tx, key: FileKey, ticket: Str, file: atta
   scan.stored += upload.bytes
   state.scans.put(id, scan)
   state.uploads.remove(key)
+  spec before = state
   state.files.insert(key, StoredFile { scan: id, file })
+  prove every other: Text {
+    other == id or state.files.count_in(:under(other)) == before.files.count_in(:under(other))
+  }
+
+  prove state.files_counted() == before.files_counted()
 }
 
 // Gives an unfinished upload's bytes back to its scan.

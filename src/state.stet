@@ -112,6 +112,25 @@ fn State.counts_as(self, id: Str, scan: Scan) -> Int {
   if scan.stage is :waiting | :admitted { scan.max_files } else { @files.count_under(id) }
 }
 
+// No scan has more files than it counts as, saved or arriving.
+pub spec fn State.keeps_to_max_files(self) -> Bool {
+  every id: Text { @file_count(id) <= allowed_files(@scans.row(id)) }
+}
+
+pub spec fn State.file_count(self, id: Str) -> Int {
+  @files.count_in(:under(id)) + @uploads.count_in(:under(id))
+}
+
+spec fn allowed_files(row: Scan?) -> Int {
+  if row is some(scan) and scan.stage is not :waiting { scan.max_files } else { 0 }
+}
+
+// Only a new scan raises the files counted, and not above the limit.
+spec fn is_count_allowed(before: State, after: State) -> Bool {
+  after.files_counted() <= before.files_counted()
+    or (after.scans.size() > before.scans.size() and after.files_counted() <= after.max_files)
+}
+
 // Each scan's stored bytes are the sum of its files' sizes, and no file's bytes go uncounted.
 pub spec fn State.counts_its_files(self) -> Bool {
   every id: Text { @file_bytes(id) == (@scans.row(id)?.stored else 0) }
@@ -148,6 +167,8 @@ pub proof fn no_rows_no_bytes(state: State, id: Str) {
 pub proof fn new_state_counts_its_bytes() {
   claim State {}.counts_its_files() and State {}.counts_its_uploads()
 }
+
+pub proof fn new_state_keeps_to_max_files() { claim State {}.keeps_to_max_files() }
 
 pub proof fn new_state_never_overflows() { claim State {}.never_overflows() }
 
@@ -207,6 +228,25 @@ pub State is saved_state.Stored {
     if not tx.skips_proof {
       proved require if before.counts_its_files() { after.counts_its_files() }
       proved require if before.counts_its_uploads() { after.counts_its_uploads() }
+    }
+
+    // Even an empty file takes memory and disk, so a promise needs room for its files too.
+    files_have_room = scans.all_changes(before.scans, (id, was, now) => match (was, now) {
+      (none, some(_)) => after.count_files() <= max_files
+      (some(earlier), some(later)) => after.counts_as(id, later) <= before.counts_as(id, earlier)
+      (_, none) => true
+    })
+
+    tx.guard_rule(
+      "only a new scan raises the files counted, and not above MAX_FILES",
+      files_have_room,
+    )
+    if not tx.skips_proof {
+      proved require if before.keeps_to_max_files() and before.counts_its_uploads() {
+        after.keeps_to_max_files()
+      }
+
+      proved require if before.keeps_to_max_files() { is_count_allowed(before, after) }
     }
 
     only_while_admitted = files.all_changes(before.files, ((id, _), _, now) => {

@@ -96,6 +96,16 @@ test "a scan's totals follow its files and uploads" {
     .contains("sum of its uploads")
 }
 
+test "only a new scan raises the files counted, and not above the limit" {
+  var before = State { capacity: 100, max_files: each(10, 9, 3) }
+  before.scans.put("scan", Scan { owner: "bo", label: "bone", plan, max_files: 4 })
+  (id, max_files, fits) = each(("new", 6, before.max_files == 10), ("scan", 5, false))
+  var after = copy before, tx = saved_state.fake_tx("bo", Moment.from_seconds(1_000))
+  after.scans.put(id, Scan { owner: "bo", label: "bone", plan, max_files })
+  saved_state.run_rules(before, after, edit tx)
+  expect (tx.broken_rule is none) == fits
+}
+
 test "only an admitted scan gains files" {
   file = StoredFile { scan: "scan", file: attachments.fake_file() }
   expect broken_rule(:admitted, "ann", state => state.files.put(("scan", "b"), file)) == ""
