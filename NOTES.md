@@ -48,6 +48,9 @@
 - A waiting or admitted scan counts as its `max_files` in `files_counted`. A finished or collected
   one counts as the files that it has, until it's removed. So other scientists can work out how many
   files a finished scan has, as they can its size.
+- A declaration that would take that total above `MAX_FILES` gets 409 `no_room_for_files`, after any
+  other refusal, and saves nothing. Forecasts, offers, admitting a waiting scan and uploads take no
+  notice of the total, and the server starts even if it's above `MAX_FILES`.
 - An account may have 100 requests open at once, counting uploads and downloads. Any more get 429.
 - A file's name has up to 200 letters, digits and `._-+`, and doesn't begin with a dot or a hyphen.
 - A file can't be replaced. Sending the same bytes again gets 200, and other bytes 409 `name_taken`.

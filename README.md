@@ -50,7 +50,7 @@ A scan is `waiting`, `admitted`, `finished` and then `collected`, and is deleted
 | `POST /join`, `/login`, `/logout` | Anyone | Accounts. A new member is a guest |
 | `PUT /members/:name/role` | Operator | Sets `role` to `guest`, `scientist` or `operator` |
 | `GET /forecast?bytes_per_second=&seconds=&start=` | Scientist | Gives `fits` and `earliest_start`, and reserves nothing |
-| `POST /scans` | Scientist | Takes `label`, `bytes_per_second`, `seconds` and optionally `start` and `max_files`. **201 means admitted. 202 means waiting, with no space promised,** and has the `earliest_start`, or null if nothing that's scheduled makes room |
+| `POST /scans` | Scientist | Takes `label`, `bytes_per_second`, `seconds` and optionally `start` and `max_files`. **201 means admitted. 202 means waiting, with no space promised,** and has the `earliest_start`, or null if nothing that's scheduled makes room. 409 `no_room_for_files` means that `max_files` would take the total above `MAX_FILES` |
 | `POST /scans/:id/admit` | Owner | Tries a waiting scan at a new `start`. 200 means admitted, and 202 still waiting |
 | `GET /scans`, `/scans/:id` | Owner | Shows scans, with a fresh `earliest_start` for those that wait |
 | `DELETE /scans/:id` | Owner | Cancels a scan that has no files |

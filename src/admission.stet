@@ -15,7 +15,7 @@ pub const max_scans_each = 1_000
 pub fn declare(edit state: State, tx: Tx, id: Str, label: Label, plan: Plan, max_files: FileLimit) {
   claim if (old state).never_overflows() { state.never_overflows() }
 
-  claim succeeds == is_within_limits(old state, tx.user_id, plan.rate * plan.duration)
+  claim succeeds == is_within_limits(old state, tx.user_id, plan.rate * plan.duration, max_files)
 
   // What's saved is the caller's scan as they planned it, and no other scan changes.
   claim if succeeds {
@@ -29,6 +29,10 @@ pub fn declare(edit state: State, tx: Tx, id: Str, label: Label, plan: Plan, max
 
   if state.scans.size() >= max_scans {
     fail error.conflict("The service holds {max_scans} scans at once.", code: "too_many_scans")
+  }
+
+  if state.count_files() + max_files > state.max_files {
+    fail error.conflict("There's no room for {max_files} more files.", code: "no_room_for_files")
   }
 
   scan = decide(state, Scan { owner: tx.user_id, label, plan, max_files })
@@ -47,10 +51,11 @@ pub fn declare(edit state: State, tx: Tx, id: Str, label: Label, plan: Plan, max
 }
 
 // These are the only reasons to refuse a declaration. The numbers are those in NOTES.md.
-pub spec fn is_within_limits(state: State, user_id: Str, bytes: Int) -> Bool {
+pub spec fn is_within_limits(state: State, user_id: Str, bytes: Int, files: Int) -> Bool {
   bytes <= state.capacity
     and state.scans.rows_with(it => it.owner, user_id).size() < 1_000
     and state.scans.size() < 5_000
+    and state.files_counted() + files <= state.max_files
 }
 
 // This scan is saved under `id`, as admitted if there was room for it and as waiting if not.

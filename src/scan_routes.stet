@@ -58,8 +58,12 @@ fn declare(scientist: Scientist, request: Request, new: NewScan) -> Response {
 }
 
 fn save_new_scan(edit state: State, tx: Tx, id: Str, new: NewScan) -> Response {
-  claim succeeds
-    == admission.is_within_limits(old state, tx.user_id, new.bytes_per_second * new.seconds)
+  claim succeeds == admission.is_within_limits(
+    old state,
+    tx.user_id,
+    new.bytes_per_second * new.seconds,
+    new.max_files else 10_000,
+  )
 
   // The plan is the one in the request, and the status says truly whether it was admitted.
   claim if succeeds {

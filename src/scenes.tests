@@ -16,6 +16,11 @@ pub fn with_server(scene: fn()) {
   scenarios.run(main.main, settings: settings, scene)
 }
 
+pub fn restart(settings: [Text]) {
+  scenarios.kill()
+  scenarios.start(settings)
+}
+
 fn enter(path: Str, name: Str) -> TestClient {
   as_user(name).with_login(anonymous().post(path, "name={name}&password={name}+password", :form))
 }

@@ -46,8 +46,8 @@ def scientist(name):
     return token
 
 
-def declare(status, token, size, start=None):
-    plan = {"label": "x" * 200, "bytes_per_second": size, "seconds": 1, "start": start}
+def declare(status, token, size, start=None, **more):
+    plan = {"label": "x" * 200, "bytes_per_second": size, "seconds": 1, "start": start, **more}
     return "/scans/" + call(status, token, "POST", "/scans", plan)["id"]
 
 

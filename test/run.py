@@ -56,16 +56,16 @@ def many_scans():
 
     def land(n):
         token = owners[n % 3]
-        scan = declare(201, token, 1)
+        scan = declare(201, token, 1, max_files=1)
         receipt = call(201, token, "PUT", scan + "/files/a", b"x")
         call(200, token, "POST", scan + "/finish")
         if n < 2000:
             call(200, token, "POST", scan + "/confirm", {"sha256": {"a": receipt["sha256"]}})
 
     each(range(3000), land)
-    running = each(range(1000), lambda _: declare(201, owners[3], 1))
+    running = each(range(1000), lambda _: declare(201, owners[3], 1, max_files=1))
     assert call(409, owners[3], "POST", "/scans", small_plan)["error"] == "too_many_scans"
-    each(range(1000), lambda _: declare(202, owners[4], CAPACITY))
+    each(range(1000), lambda _: declare(202, owners[4], CAPACITY, max_files=1))
     assert call(409, ann, "POST", "/scans", small_plan)["error"] == "too_many_scans"
 
     timed("upload", lambda: call(201, owners[3], "PUT", running[0] + "/files/a", b"x"))

@@ -1,0 +1,70 @@
+// The limit on all scans' files together.
+import tasks
+import server/scenarios { wait }
+import ./scenes {
+  collect, declare_files, files_counted, path_of, restart, scientist, upload, with_server,
+}
+
+with scenarios
+
+test "a declaration is refused if its files would take the total above MAX_FILES" {
+  with_server(() => {
+    restart(["CAPACITY=1000", "MAX_FILES=10"])
+    (ann, bob) = (scientist("ann"), scientist("bob"))
+    hers = declare_files(ann, 100, max_files: 6)
+    expect hers.status() == 201
+    for refused in [declare_files(bob, 100, max_files: 5), scenes.declare(bob, 100, 1)] {
+      expect refused.status() == 409 and refused.text_at("error") == "no_room_for_files"
+    }
+
+    expect bob.get("/scans").int_at("scans.size") == 0
+    too_large = scenes.declare(bob, 1_001, 1)
+    expect too_large.status() == 422 and too_large.text_at("error") == "too_large"
+    his = declare_files(bob, 100, max_files: 4)
+    storage = bob.get("/storage")
+    expect his.status() == 201 and storage.int_at("reserved") == 200
+    expect storage.int_at("max_files") == 10 and storage.int_at("files_counted") == 10
+    expect bob.get("/forecast?bytes_per_second=800&seconds=1").json_at("fits") == "true"
+
+    for n in 0..6 { expect upload(ann, path_of(hers), "f{n}", 1).status() == 201 }
+    seventh = upload(ann, path_of(hers), "f6", 1)
+    expect seventh.status() == 409 and seventh.text_at("error") == "too_many_files"
+    expect upload(ann, path_of(hers), "f0", 1).status() == 200
+
+    for n in 0..2 { expect upload(bob, path_of(his), "f{n}", 1).status() == 201 }
+    expect bob.post("{path_of(his)}/finish", "").status() == 200 and files_counted(bob) == 8
+    expect collect(bob, path_of(his)).status() == 200 and files_counted(bob) == 8
+    wait(61m)
+    expect files_counted(bob) == 6
+  })
+}
+
+test "lowering MAX_FILES below the total only stops new declarations" {
+  with_server(() => {
+    restart(["CAPACITY=1000", "MAX_FILES=10"])
+    (ann, bob) = (scientist("ann"), scientist("bob"))
+    (hers, his) = (declare_files(ann, 1_000, max_files: 4), declare_files(bob, 100, max_files: 6))
+    expect hers.status() == 201 and his.status() == 202 and files_counted(ann) == 10
+
+    restart(["CAPACITY=1000", "MAX_FILES=3"])
+    expect ann.get("/storage").int_at("max_files") == 3 and files_counted(ann) == 10
+    expect ann.delete(path_of(hers)).status() == 204 and files_counted(ann) == 6
+    expect declare_files(ann, 1, max_files: 1).text_at("error") == "no_room_for_files"
+
+    expect bob.get(path_of(his)).text_at("earliest_start").starts_with("2027-03-01T09:00")
+    expect bob.post("{path_of(his)}/admit", `{}`).status() == 200
+    for n in 0..6 { expect upload(bob, path_of(his), "f{n}", 1).status() == 201 }
+  })
+}
+
+test "scans that are declared together don't get the same room for files" {
+  with_server(() => {
+    restart(["MAX_FILES=10"])
+    clients = [scientist("ann"), scientist("bo"), scientist("cy")]
+    statuses = simulate(only: [], () => {
+      tasks.map(clients, client => declare_files(client, 1, max_files: 4).status())
+    })
+
+    expect statuses.sorted() == [201, 201, 409] and files_counted(clients[0]) == 8
+  })
+}
