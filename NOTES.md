@@ -1,11 +1,6 @@
 # Notes
 
 ## Open questions
-- **Should a file's overhead count against the capacity?** Only its contents do. Each file, even an
-  empty one, also takes about 4 KB of disk and 400 bytes of memory, and one scientist may have ten
-  million. So on a machine without that much to spare, their files can get another's promised upload
-  refused with 507. Scans could declare how many files they'll have, and be charged for them. A
-  quota for each scientist would be simpler, but could stop their own scan halfway.
 - **Should operators see the unfinished scans that are in the way?** The delay report names one only
   once it has run its time. A scan that's planned for 2072 by mistake holds its space from now on,
   and may fill it with early uploads, and the report names nobody. It could list those scans

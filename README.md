@@ -12,10 +12,21 @@ see which uncollected datasets are delaying others.
 
 | Setting | Meaning |
 |-|-|
-| `CAPACITY` | The bytes to hand out, such as `20TB`. Leave some of the disk over, for the service's own records, about 4 KB for each file, and expired files that are still being deleted. Each file also takes about 400 bytes of memory |
+| `CAPACITY` | The bytes to hand out, such as `20TB`. Leave some of the disk over, for `MAX_FILES` and for expired files that are still being deleted |
+| `MAX_FILES` | The files to hand out. The default is 5,000,000, or fewer if the memory limit can't hold that many |
 | `RETENTION_SECONDS` | How long a dataset stays after its download is confirmed. The default is a day |
 | `ADMIN_NAME`, `ADMIN_PASSWORD` | The first operator |
 | `DATA`, `HOST`, `PORT` | The defaults are `data`, `127.0.0.1` and `8080` |
+
+**To size `MAX_FILES`,** add up the `max_files` of the scans that will be waiting or admitted at one
+time, and the files of the datasets that will be on the disk. A scan that gives no `max_files` counts
+as 10,000. For each file, even an empty one, allow:
+- 2 KB of the memory limit, on top of 8 MiB. A file with the longest name takes nearly 1 KB, and the
+  other half is for requests. The limit is `STET_MEMORY`, or else the container's or the machine's.
+- 9 KB of the disk beyond `CAPACITY`, and an inode.
+
+So 5,000,000 files need 10 GB of memory and 45 GB of disk, and `STET_MEMORY=1G` holds 532,000. The
+server logs a warning as it starts if either falls short, since a promised upload could then get 507.
 
 In another shell, this takes one scan from its declaration to its collection:
 

@@ -169,6 +169,17 @@ test "the capacity can't be raised beyond the disk" with scenarios {
   })
 }
 
+test "the server warns if the disk beyond its capacity can't hold MAX_FILES files" with scenarios {
+  with_server(() => {
+    (capacity, max_files, warns) =
+      each(("100MB", 90_000, false), ("100MB", 110_000, true), ("900MB", 90_000, true))
+    since = checkpoint()
+    scenes.restart(["CAPACITY={capacity}", "MAX_FILES={max_files}"])  // The disk has 1 GB.
+    expect since.was_logged("less than MAX_FILES") == warns
+    expect admin().get("/storage").int_at("max_files") == max_files
+  })
+}
+
 test "when no write succeeds, the server still starts and data can be downloaded" with scenarios {
   with_server(() => {
     ann = scientist("ann")

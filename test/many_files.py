@@ -1,7 +1,7 @@
 #!/usr/bin/env python3
 """Checks that one scientist's files can't use up the memory that another's promise needs."""
 import json, os
-from harness import call, declare, each, scientist, send, start
+from harness import admin, call, declare, each, scientist, send, start
 
 
 def fill(token):
@@ -14,12 +14,24 @@ def fill(token):
     assert (reply.status, json.load(reply)["error"]) == (409, "no_room_for_files"), reply.status
 
 
-server = start(1000, retention=3600, STET_MEMORY="48M")
-try:
+def promise_is_kept():
     ann, bob = scientist("ann"), scientist("bob")
-    his = declare(201, bob, 900)
+    his = declare(201, bob, 900, max_files=900)
     fill(ann)
+    assert call(200, bob, "GET", "/storage")["files_counted"] == 20_900
     each(range(900), lambda n: call(201, bob, "PUT", f"{his}/files/{n}", b"x"))
-finally:
-    server.kill()
-    server.wait()
+    assert "the memory only has room" not in open("server.log").read()
+
+
+def setting_is_obeyed():
+    assert call(200, admin(), "GET", "/storage")["max_files"] == 50_000
+    assert "WARNING: the memory only has room for" in open("server.log").read()
+
+
+for check, settings in [(promise_is_kept, {}), (setting_is_obeyed, {"MAX_FILES": "50000"})]:
+    server = start(1000, retention=3600, STET_MEMORY="48M", **settings)
+    try:
+        check()
+    finally:
+        server.kill()
+        server.wait()
