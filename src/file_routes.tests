@@ -36,6 +36,22 @@ test "a file can be sent again, but not replaced" {
   })
 }
 
+// MAX_FILES is sized by what a file's own rows take.
+test "an upload saves no more rows with an idempotency key than without" {
+  with_server(() => {
+    ann = scientist("ann")
+    (scan, keyed) = (admitted(ann, 100), ann.with_header("idempotency-key", "one"))
+    var rows = List<Int>()
+    for n, client in [ann, ann, keyed] {
+      expect upload(client, scan, "f{n}", n).status() == 201
+      rows.push(scenarios.stored_rows().size)
+    }
+
+    expect rows[2] - rows[1] == rows[1] - rows[0]
+    expect upload(keyed, scan, "f2", 2).status() == 200
+  })
+}
+
 test "a scan that overruns gets only space that nobody was promised" {
   with_server(() => {
     (ann, bo) = (scientist("ann"), scientist("bo"))

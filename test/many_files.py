@@ -4,13 +4,17 @@ import json, os
 from harness import admin, call, declare, each, scientist, send, start
 
 
+def upload_costliest(token, scan):
+    name, key = os.urandom(100).hex(), os.urandom(127).hex()  # Similar ones take less memory.
+    call(201, token, "PUT", f"{scan}/files/{name}", b"", {"idempotency-key": key})
+
+
 def fill(token):
     """Declares scans until one is refused, and gives each all the files that it may have."""
     plan = {"label": "x", "bytes_per_second": 1, "seconds": 1}
     while (reply := send(token, "POST", "/scans", plan)).status == 201:
         scan = "/scans/" + json.load(reply)["id"]
-        names = [os.urandom(100).hex() for _ in range(10_000)]  # Similar names take less memory.
-        each(names, lambda name: call(201, token, "PUT", f"{scan}/files/{name}", b""))
+        each(range(10_000), lambda _: upload_costliest(token, scan))
     assert (reply.status, json.load(reply)["error"]) == (409, "no_room_for_files"), reply.status
 
 
