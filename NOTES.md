@@ -50,6 +50,7 @@
 - A file's name has up to 200 letters, digits and `._-+`, and doesn't begin with a dot or a hyphen.
 - A file can't be replaced. Sending the same bytes again gets 200, and other bytes 409 `name_taken`.
   While an earlier try is still under way, it gets 409 `upload_in_progress`, and so does finishing.
+  So an upload needs no `idempotency-key`, and ignores one.
 - A confirmation is the SHA-256 of every file. Receipts keep their checksums, so it catches a missing
   or damaged copy, but not an owner who confirms without downloading.
 - Checksums are in lower-case hex. Those of files that the scan doesn't have are ignored. Confirming

@@ -6,6 +6,7 @@ import sha256 { Sha256 }
 import tasks
 import server/attachments { File }
 import server/http { Request, Response, SignedIn }
+import server/rules
 import server/saved_state
 import server/verbs { Verbs }
 import ./access
@@ -51,7 +52,7 @@ fn put_file(caller: SignedIn<Text>, edit out: http.Stream, id: Str, name: Str, r
     begin_upload(caller, key, ticket, bytes)
     attachments.receive(
       request,
-      caller,
+      rules.caller(caller).ignore_idempotency_key(),  // Its stored reply would outlast the file.
       database.upload_folder(),
       bytes,
       edit out,
