@@ -62,6 +62,55 @@ test "a scan that overruns gets only space that nobody was promised" {
   })
 }
 
+fn make_ann(role: Str) { expect scenes.set_role(scenes.admin(), "ann", role) == 204 }
+
+test "a guest can upload their scan's declared size, and no more" {
+  with_server(() => {
+    scenes.restart(["CAPACITY=1000"])
+    ann = scientist("ann")
+    scan = admitted(ann, 100)
+    make_ann("guest")
+    expect upload(ann, scan, "a", 60).status() == 201
+    refused = upload(ann, scan, "b", each(41, 1_001))
+    expect refused.status() == 403 and refused.text_at("error") == "over_declared_size"
+    expect upload(ann, scan, "c", 40).status() == 201
+    expect upload(ann, scan, "a", 60).status() == 200
+
+    make_ann("scientist")
+    expect upload(ann, scan, "b", 41).status() == 201
+    make_ann("guest")
+    expect upload(ann, scan, "b", 41).status() == 200
+  })
+}
+
+test "a guest's uploads can't exceed the declared size together" {
+  with_server(() => {
+    ann = scientist("ann")
+    scan = admitted(ann, 10)
+    make_ann("guest")
+    statuses = tasks.map_index(3, i => upload(ann.with_slow_body(10s), scan, "f{i}", 4).status())
+    expect statuses.sorted() == [201, 201, 403]
+  })
+}
+
+test "an upload whose sender is made a guest halfway has to be sent again" {
+  with_server(() => {
+    ann = scientist("ann")
+    scan = admitted(ann, 10)
+    _ = tasks.all(
+      () => {
+        expect upload(ann.with_slow_body(10s), scan, "a", 10).text_at("error") == "right_ended"
+      },
+      () => {
+        wait(5s)
+        make_ann("guest")
+      },
+    )
+
+    expect upload(ann, scan, "a", 10).status() == 201
+  })
+}
+
 test "uploads that are under way count against the space" {
   with_server(() => {
     ann = scientist("ann")
