@@ -4,6 +4,7 @@ import error
 import json { Json }
 import server/attachments
 import server/http
+import server/saved_state { Tx }
 import server/verbs
 import ./scan { Scan }
 import ./state { FileKey, State }
@@ -22,6 +23,9 @@ pub Role is Json
 
 pub type Scientist = verbs.HasRole<Text, scientist_rank>
 pub type Operator = http.Staff<Text>
+
+// A guest keeps the promises that they have, but gets nothing beyond them.
+pub fn may_overrun(tx: Tx) -> Bool { tx.role >= scientist_rank }
 
 // Someone else's scan gets 404, as if it didn't exist.
 pub fn own_scan(state: State, user_id: Str, id: Str) -> Scan {

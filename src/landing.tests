@@ -23,6 +23,10 @@ type Step =
 
 const capacity = 24
 
+fn scientist_at(now: Int) -> Tx {
+  saved_state.fake_tx("ann", Moment.from_seconds(now), access.scientist_rank)
+}
+
 // Takes one step, or fails if it's refused.
 fn take_step(edit state: State, tx: Tx, step: Step) {
   now = tx.now.seconds()
@@ -135,7 +139,7 @@ test "whatever happens, promises are kept and the ledger is true" (steps: List<S
   var state = State { capacity, retention: 6 }, now = 1_000
   for step in opening + steps {
     if step is :wait(seconds) { now += seconds }
-    var after = copy state, tx = saved_state.fake_tx("ann", Moment.from_seconds(now))
+    var after = copy state, tx = scientist_at(now)
     take_step(edit after, tx, step) catch e {
       match e {
         error.Error(refusal) => { expect 400 <= refusal.status < 500 }
@@ -154,7 +158,7 @@ test "whatever happens, promises are kept and the ledger is true" (steps: List<S
 }
 
 fn run(edit state: State, now: Int, steps: [Step]) {
-  tx = saved_state.fake_tx("ann", Moment.from_seconds(now))
+  tx = scientist_at(now)
   for step in steps { take_step(edit state, tx, step) }
 }
 

@@ -2,6 +2,7 @@
 import server/attachments
 import server/saved_state { Tx }
 import server/store
+import ./access
 import ./forecast { Forecast, Plan, held, produced, used }
 import ./scan { Scan }
 import ./units { Bytes, Retention, Second }
@@ -201,6 +202,11 @@ pub State is saved_state.Stored {
       tx.keeps_rule("a promise lasts until its scan finishes, and an expiry never moves", in_order)
     proved require kept_in_order
 
+    within_size = access.may_overrun(tx)
+      or scans.all_changes(before.scans, (_, was, now) => not is_overrun(was, now))
+    kept_within_size = tx.keeps_rule("a guest can't exceed a scan's declared size", within_size)
+    proved require kept_within_size
+
     // Every other writer waits for a change, and a dataset may have 10,000 files to remove.
     one_at_a_time = scans.size() >= before.scans.size() - 1
     kept_one_at_a_time = tx.keeps_rule("a change removes one scan at most", one_at_a_time)
@@ -284,6 +290,12 @@ fn may_change(tx: Tx, before: Scan?, after: Scan?) -> Bool {
     (none, some(now)) => now.owner == tx.user_id
     (none, none) => true
   }
+}
+
+// Whether the scan has gained bytes, and is now beyond its declared size.
+fn is_overrun(before: Scan?, after: Scan?) -> Bool {
+  now = after else return false
+  now.hold().taken > max(now.plan.bytes(), before?.hold().taken else 0)
 }
 
 // Whether a scan may be removed is up to the other rules.

@@ -75,6 +75,18 @@ test "only the server tidies up after someone else" {
   expect broken_rule(:collected(1_000), "bo", state => state.remove_dataset()).contains("owner")
 }
 
+test "a guest can't exceed a scan's declared size" {
+  (role, bytes) = (each(access.Role.all), each(58, 59))
+  scan = Scan { owner: "ann", label: "bone", plan, stage: :admitted, stored: 2 }
+  var before = State { capacity: 100 }
+  before.scans.put("scan", scan)
+  var after = copy before, tx = saved_state.fake_tx("ann", Moment.from_seconds(1_000), role.rank)
+  after.change(it => it.incoming = bytes)
+  after.uploads.put(file_key, Upload { scan: "scan", ticket: "", bytes })
+  saved_state.run_rules(before, after, edit tx)
+  expect (tx.broken_rule is none) == (role is not :guest or bytes == 58)
+}
+
 fn may_move(from: Stage, to: Stage) -> Bool {
   broken_rule(from, "ann", state => state.change(scan => scan.stage = to)) == ""
 }
