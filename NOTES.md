@@ -5,8 +5,6 @@
   once it has run its time. A scan that's planned for 2072 by mistake holds its space from now on,
   and may fill it with early uploads, and the report names nobody. It could list those scans
   separately.
-- **May a scientist who's been made a guest upload more than they were promised?** They may, so one
-  small admitted scan lets them take all the free space. A guest could be held to the declared size.
 
 ## Rules that must always hold
 1. Space that was promised to my scan is never given to another.
@@ -29,8 +27,14 @@
   they've gone for good.
 - Space is promised second by second, at the declared rate, so a scan can start before an expiry
   that it needs later on. A file counts in full from its first byte.
-- An upload that's early, ahead of the declared rate or beyond the declared size is accepted if
-  nobody was promised the space. Otherwise it gets 409 `no_room`, and may be tried again later.
+- An upload that's early, ahead of the declared rate or, unless it's a guest's, beyond the declared
+  size is accepted if nobody was promised the space. Otherwise it gets 409 `no_room`, and may be
+  tried again later.
+- A guest's upload gets 403 `over_declared_size` if the scan would then be beyond its declared size,
+  counting files stored and arriving. That's after the 409s for its name and its number, and before
+  `no_room`. A file can still be sent again.
+- An upload that's under way when its sender's role is lowered gets 403 `right_ended`, and has to be
+  sent again.
 - An upload that finds no room while expired data is still being removed waits until that's done.
 - A waiting scan has no place in a queue, so a later one can take the start that it was offered. It's
   never admitted by itself, and is removed a week after its start.

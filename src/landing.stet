@@ -46,6 +46,10 @@ pub fn begin(edit state: State, tx: Tx, key: FileKey, ticket: Str, bytes: Bytes)
     fail error.conflict("This scan may have {scan.max_files} files.", code: "too_many_files")
   }
 
+  if scan.stored + scan.incoming + bytes > scan.plan.bytes() and not access.may_overrun(tx) {
+    fail error.new(403, "A guest may only upload the declared size.", code: "over_declared_size")
+  }
+
   if not set_aside(edit state, tx.now, id, bytes) {
     // The space may be promised from this very second, and the job that frees it can be late.
     if collection.has_due(state, tx.now) { fail NotReleasedYet {} }
