@@ -1,10 +1,7 @@
 # Notes
 
 ## Open questions
-- **Should operators see the unfinished scans that are in the way?** The delay report names one only
-  once it has run its time. A scan that's planned for 2072 by mistake holds its space from now on,
-  and may fill it with early uploads, and the report names nobody. It could list those scans
-  separately.
+None.
 
 ## Rules that must always hold
 1. Space that was promised to my scan is never given to another.
@@ -71,6 +68,9 @@
   to make room, the one declared last isn't named until one of the others has been collected.
 - `bytes_to_collect` is how far short the storage is for the best start. Collecting that many bytes
   may not be enough, if the start also needs an overdue scan's unused promise.
+- The report's `bookings` is empty if its `scans` is. Otherwise it has every admitted scan that hasn't
+  yet run its time. Its `bytes` is the declared size, or what's stored and arriving if that's more.
+  The largest comes first, and of equals the one declared first.
 - Only waiting scans count as delayed. One that has accepted a later start doesn't.
 - Operators can't read others' files. They can only change the role of someone below them, and the
   first operator is above the rest. A scientist who's made a guest keeps the scans that they have,

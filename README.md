@@ -70,7 +70,7 @@ A scan is `waiting`, `admitted`, `finished` and then `collected`, and is deleted
 | `GET /scans/:id/files`, `/scans/:id/files/:name` | Owner | Lists and downloads files |
 | `POST /scans/:id/confirm` | Owner | Takes the `sha256` of each downloaded file, by name, and schedules the expiry |
 | `GET /storage` | Scientist | Gives `capacity`, `stored`, `reserved`, `free` and `promised` in bytes, and `max_files` and `files_counted` |
-| `GET /delays` | Operator | Lists the `datasets` that are in the way, and the `scans` that can't start on time, with what collecting would gain each |
+| `GET /delays` | Operator | Lists the `datasets` that are in the way, and the `scans` that can't start on time, with what collecting would gain each. If there are any, `bookings` lists the admitted scans that haven't yet run their time |
 
 `free` is what nobody has or was promised at any time. `promised` is all that admitted scans have
 still to upload, and `reserved` is the room that this needs beyond what's `stored` today. They

@@ -48,6 +48,29 @@ pub proof fn collecting_frees_its_room(dataset: Dataset, now: Second, expiry: Se
     == held(dataset.scan.hold(), time) - Total.of(dataset.frees).at(time, expiry)
 }
 
+// ## The bookings
+
+spec fn is_booked(scan: Scan, now: Int) -> Bool {
+  scan.stage is :admitted and now < scan.plan.start + scan.plan.duration
+}
+
+// The list has every booked scan and no others, with the largest first.
+spec fn lists_bookings(state: State, now: Int, bookings: [Booking]) -> Bool {
+  (every id: Text {
+    if state.scans.row(id) is some(scan) and is_booked(scan, now) {
+      any booking in bookings { booking.id == id }
+    }
+  })
+    and (every booking in bookings {
+      state.scans.row(booking.id) == booking.scan
+        and is_booked(booking.scan, now)
+        and booking.bytes == size_of(booking.scan)
+    })
+    and every j in 0..bookings.size {
+      every i in 0..j { bookings[i].bytes >= bookings[j].bytes }
+    }
+}
+
 // ## The delays
 
 spec fn first_start(scan: Scan, now: Int) -> Int { max(scan.plan.start, now) }

@@ -21,13 +21,21 @@ pub data Delay {
   reasons: List<Reason>,  // one for each of the report's datasets
 }
 
-// The largest dataset is first.
-pub data Report { uncollected: List<Dataset>, delays: List<Delay> }
+// An admitted scan that hasn't run its time. There's nothing to collect yet, but it holds space.
+pub data Booking { id: Text, scan: Scan, bytes: Int }
+
+// The largest dataset and the largest booking are first.
+pub data Report { uncollected: List<Dataset>, delays: List<Delay>, bookings: List<Booking> }
 
 pub fn report(state: State, now: Moment) -> Report {
   claim lists_uncollected(state, now.seconds(), result.uncollected)
   claim is_largest_first(result.uncollected)
   claim lists_delayed(state, now.seconds(), result.delays)
+  claim if result.delays.is_empty() {
+    result.bookings.is_empty()
+  } else {
+    lists_bookings(state, now.seconds(), result.bookings)
+  }
 
   // What it says of each delay is true. `State.rules` proves that the storage never overflows.
   claim if state.never_overflows() {
@@ -41,7 +49,8 @@ pub fn report(state: State, now: Moment) -> Report {
   uncollected = largest_uncollected(state, second)
   outlook = Outlook(state, now, uncollected.map(dataset => dataset.frees))
   delays = rows.filter_map(((id, scan)) => outlook.delay(state, id, scan))
-  Report { uncollected, delays }
+  bookings = if delays.is_empty() { List<Booking>() } else { largest_bookings(state, second) }
+  Report { uncollected, delays, bookings }
 }
 
 // Whether the dataset at this position in the report delays the scan.
@@ -64,6 +73,19 @@ pub fn Delay.blockers(self, limit: Size) -> List<Int> {
   }
 
   ranks
+}
+
+fn largest_bookings(state: State, now: Second) -> List<Booking> {
+  claim lists_bookings(state, now, result)
+
+  var bookings = state.scans.all().to_list().filter_map(((id, scan)) => as_booking(id, scan, now))
+  bookings.sort_by(booking => -booking.bytes)
+  bookings
+}
+
+fn as_booking(id: Str, scan: Scan, now: Second) -> Booking? {
+  if scan.stage is not :admitted or awaits_collection_since(scan, now) is not none { return none }
+  Booking { id, scan, bytes: scan.hold().most() }
 }
 
 fn largest_uncollected(state: State, now: Second) -> List<Dataset> {

@@ -5,7 +5,7 @@ test "an operator sees whose dataset is in the way, until it's collected" with s
   with_server(() => {
     (ann, bo, operator) = (scientist("ann"), scientist("bo"), admin())
     (large, _) = (finished(ann, 60), finished(bo, 5))
-    expect operator.get("/delays").body == `{"datasets":[],"scans":[]}`
+    expect operator.get("/delays").body == `{"datasets":[],"scans":[],"bookings":[]}`
 
     scan = path_of(declare(bo, 50, 1))
     seen = operator.get("/delays")
@@ -111,6 +111,46 @@ test "a scan names its 20 largest blockers, and the report lists them all" with 
   })
 }
 
+test "a booking for the far future is shown once a scan has to wait" with scenarios {
+  with_server(() => {
+    scenes.restart(["CAPACITY=1000"])
+    mistake = declare(scientist("ann"), 100, 10, "2072-01-08T00:00:00Z")
+    expect mistake.status() == 201
+    expect admin().get("/delays").body == `{"datasets":[],"scans":[],"bookings":[]}`
+
+    expect declare(scientist("bob"), 1, 1).status() == 202
+    seen = admin().get("/delays")
+    expect seen.int_at("datasets.size") == 0 and seen.int_at("bookings.size") == 1
+    expect seen.json_at("bookings.0")
+      == `{"id":`
+        + mistake.json_at("id")
+        + `,"owner":"ann","label":"ann's sample",`
+        + `"start":"2072-01-08T00:00:00Z","bytes":1000}`
+  })
+}
+
+test "bookings are largest first, then oldest, and leave out a scan that has run its time"
+    with scenarios {
+  with_server(() => {
+    scenes.restart(["CAPACITY=1000"])
+    (ann, in_an_hour) = (scientist("ann"), "2027-03-01T10:01:00Z")
+    scans = [200, 300, 200].map(bytes => path_of(declare(ann, bytes, 1, in_an_hour)))
+    _ = admitted(ann, 100)
+    wait(1m)
+    (early, order, sizes) =
+      each((350, [2, 1, 0], [350, 300, 200]), (150, [1, 0, 2], [300, 200, 200]))
+    expect scenes.upload(ann, scans[2], "a", early).status() == 201
+    expect declare(scientist("bob"), 550 - early, 1).status() == 202
+
+    seen = admin().get("/delays")
+    expect seen.int_at("bookings.size") == 3
+    for i, n in order {
+      expect "/scans/{seen.text_at("bookings.{i}.id")}" == scans[n]
+      expect seen.int_at("bookings.{i}.bytes") == sizes[i]
+    }
+  })
+}
+
 // ## A model that collects datasets, and then tries every start at every second
 
 type Few = Int where 0 <= it <= 5
@@ -179,6 +219,14 @@ fn World.largest_uncollected(self) -> List<Int> {
   ended.filter(n => @size_of(n) > 0).sorted_by(n => -@size_of(n))
 }
 
+fn World.largest_booked(self) -> List<Int> {
+  booked = @numbers_where(scan => {
+    scan.stage is :admitted and present < scan.plan.start + scan.plan.duration
+  })
+
+  booked.sorted_by(n => (-@size_of(n), n))
+}
+
 fn World.blockers(self, plan: Plan) -> List<Int> {
   all = @largest_uncollected()
   (earliest, best) = (@start_after([], plan), @start_after(all, plan))
@@ -205,6 +253,10 @@ fn check_report(drawn: [Drawn], spare: Int, retention: Int) {
   expect found.delays.map(delay => number(delay.id)) == world.numbers_where(scan => {
     scan.stage is :waiting and world.start_after([], scan.plan) != max(scan.plan.start, present)
   })
+
+  booked = if found.delays.is_empty() { List<Int>() } else { world.largest_booked() }
+  expect found.bookings.map(booking => (number(booking.id), booking.bytes))
+    == booked.map(n => (n, world.size_of(n)))
 
   for delay in found.delays {
     plan = scans[number(delay.id)].plan

@@ -5,7 +5,7 @@ import server/http { Request }
 import server/members
 import server/verbs { Verbs }
 import ./access { Operator, Scientist }
-import ./delays { Dataset, Delay, Report }
+import ./delays { Booking, Dataset, Delay, Report }
 import ./forecast { Plan }
 import ./scan { Scan, status }
 import ./state { database }
@@ -55,7 +55,13 @@ data DelayView {
 
 DelayView is Json { writes_null = true }
 
-data DelaysView is Json { datasets: List<DatasetView>, scans: List<DelayView> }
+data BookingView { id: Text, owner: Text, label: Text, start: Timestamp, bytes: Int }
+
+data DelaysView is Json {
+  datasets: List<DatasetView>,
+  scans: List<DelayView>,
+  bookings: List<BookingView>,
+}
 
 // Thousands of scans could each be delayed by thousands of datasets.
 const max_named_blockers = 20
@@ -67,6 +73,7 @@ fn show_delays(_: Operator, request: Request) -> DelaysView {
     DelaysView {
       datasets: datasets_in_the_way(report, everyone),
       scans: report.delays.map(delay => delay_view(report.uncollected, delay, everyone)),
+      bookings: report.bookings.map(booking => booking_view(booking, everyone)),
     }
   })
 }
@@ -114,6 +121,16 @@ fn delay_view(uncollected: [Dataset], delay: Delay, everyone: members.Members) -
     earliest_start_if_collected: delay.if_collected.map(units.timestamp),
     bytes_to_collect: delay.bytes_to_collect,
     delayed_by: delay.blockers(max_named_blockers).map(rank => uncollected[rank].id),
+  }
+}
+
+fn booking_view(booking: Booking, everyone: members.Members) -> BookingView {
+  BookingView {
+    id: booking.id,
+    owner: owner_name(everyone, booking.scan),
+    label: booking.scan.label,
+    start: units.timestamp(booking.scan.plan.start),
+    bytes: booking.bytes,
   }
 }
 
