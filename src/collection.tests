@@ -1,6 +1,8 @@
 import tasks
 import time
-import server/scenarios { TestClient, count_files_containing, day, kill, move_clock, start, wait }
+import server/scenarios {
+  DiskFault, TestClient, count_files_containing, day, kill, move_clock, start, wait,
+}
 import ./scenes {
   admitted, collect, contents, declare, files_counted, finished, ledger, path_of, scientist, upload,
   with_server,
@@ -214,6 +216,39 @@ test "an upload waits while a late job frees the space that it was promised" {
 
     statuses = tasks.map_index(3, i => upload(bo, scan, "f{i}", 40).status())
     expect statuses.sorted() == [201, 201, 409] and ledger(bo) == (80, 20, 0)
+  })
+}
+
+// Five datasets fill the storage and expire together. Returns a scan that's promised their space.
+fn promise_expiring_space(bob: TestClient) -> Text {
+  ann = scientist("ann")
+  datasets = List.filled_by(5, _ => finished(ann, 200))
+  expiries = datasets.map(dataset => collect(ann, dataset).text_at("expires_at"))
+  promise = declare(bob, 1_000, 1, expiries[4])
+  expect promise.status() == 201 and expiries[0] == expiries[4]
+  path_of(promise)
+}
+
+test "a promised upload waits out removals that take ten minutes" {
+  with_server(() => {
+    scenes.restart(["CAPACITY=1000"])
+    bob = scientist("bob")
+    scan = promise_expiring_space(bob)
+
+    // Each removal takes two minutes, or else it fails and is tried again.
+    scenarios.set_disk_fault(each(DiskFault.slow(2m), DiskFault.full))
+    move_clock(1h)
+    _ = tasks.all(
+      () => {
+        began = scenarios.now()
+        expect upload(bob.with_timeout(1h), scan, "a", 1_000).status() == 201
+        expect scenarios.now() - began >= 600_000
+      },
+      () => {
+        wait(10m)
+        scenarios.set_disk_fault(:ok)
+      },
+    )
   })
 }
 
