@@ -38,6 +38,17 @@ fn receipt(status: u16, name: Str, file: File) -> Response {
 }
 
 fn put_file(caller: SignedIn<Text>, edit out: http.Stream, id: Str, name: Str, request: Request) {
+  // Nothing here sets a deadline on an upload's wait, or turns it away afterward.
+  claim never uses tasks except [
+    find_own_file,
+    check_same_body,
+    http.Stream.send,
+    attempts.abandon_ended,
+    begin_upload,
+    attachments.receive,
+  ]
+  claim after begin_upload returned _ { attachments.receive called }
+
   _ = error.check_field("name", FileName.of(name), "isn't a plain file name")
   key: FileKey = (id, name)
   earlier = find_own_file(request, caller.id, key)
@@ -66,21 +77,39 @@ fn put_file(caller: SignedIn<Text>, edit out: http.Stream, id: Str, name: Str, r
   })
 }
 
+// `landing.begin` never refuses a promised upload, but may ask it to wait. The claims here say that
+// only the request's own deadline or its cancellation can end that wait in a refusal.
 fn begin_upload(caller: SignedIn<Text>, key: FileKey, ticket: Str, bytes: Bytes) {
-  loop {
-    database.change(
-      caller,
-      (state, tx) => landing.begin(edit state, tx, key, ticket, bytes),
-    ) catch landing.NotReleasedYet {} {
-      wait_for_releases()
-      continue
-    }
+  claim succeeds == (try_to_begin returned true)
+  claim if fails { try_to_begin failed or was_interrupted() }
+  claim never uses tasks except [try_to_begin, wait_for_releases]
+  claim never uses Clock except [try_to_begin, wait_for_releases]
 
-    return
+  while not try_to_begin(caller, key, ticket, bytes) { wait_for_releases() }
+}
+
+// Returns false if the upload has to wait.
+fn try_to_begin(caller: SignedIn<Text>, key: FileKey, ticket: Str, bytes: Bytes) -> Bool {
+  claim (succeeds and result) == (saved_state.Database.change returned _)
+  claim never uses tasks except [saved_state.Database.change]
+  claim never uses Clock except [saved_state.Database.change]
+
+  database.change(caller, (state, tx) => {
+    claim succeeds == (landing.begin returned _)
+    claim (fails landing.NotReleasedYet(_)) == (landing.begin failed landing.NotReleasedYet(_))
+
+    landing.begin(edit state, tx, key, ticket, bytes)
+  }) catch landing.NotReleasedYet {} {
+    return false
   }
+
+  true
 }
 
 fn wait_for_releases() {
+  claim if fails { was_interrupted() }
+  claim never uses tasks except [tasks.sleep, saved_state.Database.state]
+
   loop {
     if tasks.sleep(100ms) is not :woke {
       fail error.new(503, "Expired data is still being removed.", code: "not_released_yet")
@@ -88,6 +117,10 @@ fn wait_for_releases() {
 
     if not collection.has_due(database.state(), Clock.now()) { return }
   }
+}
+
+spec fn was_interrupted() -> Bool {
+  tasks.Tasks.sleep returned :timed_out | :canceled | :malformed
 }
 
 fn find_own_file(request: Request, user_id: Str, key: FileKey) -> File? {
