@@ -32,7 +32,8 @@ None.
   `no_room`. A file can still be sent again.
 - An upload that's under way when its sender's role is lowered gets 403 `right_ended`, and has to be
   sent again.
-- An upload that finds no room while expired data is still being removed waits until that's done.
+- An upload that finds no room while expired data is still being removed waits until that's done,
+  for as much of its 24 hours as that takes.
 - A waiting scan has no place in a queue, so a later one can take the start that it was offered. It's
   never admitted by itself, and is removed a week after its start.
 - A scan that's larger than the whole capacity gets 422, and doesn't wait.

@@ -131,6 +131,12 @@ pub fn has_due(state: State, now: Moment) -> Bool {
   state.scans.all().to_list().any(((_, scan)) => scan.is_due(now))
 }
 
+// This asks the job's own index, so it's cheap enough to repeat. But unlike `has_due`, a proof
+// can't follow it.
+pub fn count_due(state: State, now: Moment) -> Size {
+  state.scans.all_by(it => it.removal.index).through(now).count()
+}
+
 pub spec fn is_any_due(state: State, now: Moment) -> Bool {
   any id: Text { state.scans.row(id) is some(scan) and scan.is_due(now) }
 }

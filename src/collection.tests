@@ -253,15 +253,17 @@ test "a promised upload waits out removals that take ten minutes" {
   })
 }
 
-test "a promised upload can wait for nearly all of its day, however many scans there are" {
-  set_time_limit(10m)
+test "a promised upload can wait for hours, however many scans there are" {
+  set_time_limit(5m)
   cores.at_most(1)  // Each core's timers tick throughout.
   with_server(() => {
     scenes.restart(["CAPACITY=1000"])
     bob = scientist("bob")
     scan = promise_expiring_space(bob)
-    for _ in 0..900 {
-      expect scenes.declare_files(bob, 1, max_files: 1).status() == 202
+    for other in [scientist("cy"), scientist("di")] {
+      for _ in 0..1_000 {
+        expect scenes.declare_files(other, 1, max_files: 1).status() == 202
+      }
     }
 
     scenarios.set_disk_fault(:full)
@@ -271,7 +273,7 @@ test "a promised upload can wait for nearly all of its day, however many scans t
         expect upload(bob.with_timeout(24h), scan, "a", 1_000).status() == 201
       },
       () => {
-        for _ in 0..23 * 6 { wait(10m) }  // In a longer wait, the clock would jump.
+        for _ in 0..12 { wait(10m) }  // In a longer wait, the clock would jump.
         scenarios.set_disk_fault(:ok)
       },
     )

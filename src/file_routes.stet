@@ -110,12 +110,15 @@ fn wait_for_releases() {
   claim if fails { was_interrupted() }
   claim never uses tasks except [tasks.sleep, saved_state.Database.state]
 
+  // It slows down, since a day's worth of checks has to fit in the request's CPU time.
+  var pause = 100ms
   loop {
-    if tasks.sleep(100ms) is not :woke {
+    if tasks.sleep(pause) is not :woke {
       fail error.new(503, "Expired data is still being removed.", code: "not_released_yet")
     }
 
-    if not collection.has_due(database.state(), Clock.now()) { return }
+    if collection.count_due(database.state(), Clock.now()) == 0 { return }
+    pause = min(pause + 1ms, 1s)
   }
 }
 

@@ -152,6 +152,7 @@ test "whatever happens, promises are kept and the ledger is true" (steps: List<S
     saved_state.run_rules(state, after, edit tx)
     expect tx.broken_rule is none
     state = after
+    expect collection.count_due(state, tx.now) == due_ids(state, tx.now).size
     check_ledger(state)
     check_delays(state, tx)
   }
