@@ -303,6 +303,7 @@ fn is_next_step(state: State, tx: Tx, before: Scan?, after: Scan?) -> Bool {
   now = after else return true
   was = before else return now.stage is :waiting | :admitted
   if was.stage is not :waiting and now.plan != was.plan { return false }
+  if now.max_files != was.max_files { return false }
   match (was.stage, now.stage) {
     (:waiting, :admitted) | (:admitted, :finished(_)) => true
     (:finished(_), :collected(expires)) => expires >= tx.now.seconds() + state.retention

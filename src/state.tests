@@ -99,6 +99,8 @@ test "a scan takes its steps in order" {
   expect not may_move(:collected(2_000), :collected(each(1_999, 2_001)))
   expect broken_rule(:admitted, "ann", state => state.change(scan => scan.plan.rate = 9))
     .contains("promise lasts")
+  expect broken_rule(:admitted, "ann", state => state.change(scan => scan.max_files = 9_999))
+    .contains("promise lasts")
 }
 
 test "a scan's totals follow its files and uploads" {
