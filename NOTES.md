@@ -1,7 +1,10 @@
 # Notes
 
 ## Open questions
-None.
+- **Should the other things that take memory be limited too?** `MAX_FILES` covers files alone. The
+  reply to any other write that has an `idempotency-key` is kept for a day, up to 100,000 for each
+  account, and anyone can add accounts. With `STET_MEMORY=48M`, one scientist's 47,000 such requests
+  got another's promised upload refused with 507. Each account could have far fewer keys.
 
 ## Rules that must always hold
 1. Space that was promised to my scan is never given to another.
@@ -48,6 +51,7 @@ None.
 - A declaration that would take that total above `MAX_FILES` gets 409 `no_room_for_files`, after any
   other refusal, and saves nothing. Forecasts, offers, admitting a waiting scan and uploads take no
   notice of the total, and the server starts even if it's above `MAX_FILES`.
+- `MAX_FILES` is at least 1. If it isn't set, it's worked out from the memory limit at each start.
 - An account may have 100 requests open at once, counting uploads and downloads. Any more get 429.
 - A file's name has up to 200 letters, digits and `._-+`, and doesn't begin with a dot or a hyphen.
 - A file can't be replaced. Sending the same bytes again gets 200, and other bytes 409 `name_taken`.

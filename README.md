@@ -87,7 +87,11 @@ panics or is stopped at a limit, or of the real disk.
 
 **Proved for every route and job,** and also checked at every change:
 - The stored and promised bytes never exceed the capacity at any time. No change that's made for a
-  member alters the capacity or the retention time.
+  member alters the capacity, the retention time or `MAX_FILES`.
+- No declaration takes the files counted above `MAX_FILES`, and nothing else raises that count. A
+  scan's `max_files` never changes. It never has more files than that, saved or arriving, which is
+  proved but not checked again.
+- A guest's change never adds bytes to a scan beyond its declared size.
 - Only its owner can change a scan or end its promise. The server itself only gives back an upload's
   bytes, and removes scans that have expired or waited too long.
 - No file's record is changed or removed before its dataset has been collected and has expired.
@@ -96,16 +100,20 @@ panics or is stopped at a limit, or of the real disk.
 
 **Proved of the functions that the handlers call.** That each handler passes on the real caller, the
 request and the time, and sends the answer as JSON, is only tested.
-- *Admission.* A declaration is refused only for its size or the limits on scans. Otherwise the plan
-  that was asked for is saved, and it's admitted, with 201, exactly when it fits at every time. The
-  same goes for a waiting scan's new start, with 200. No other scan changes.
+- *Admission.* A declaration is refused only for its size, the limits on scans or `MAX_FILES`.
+  Otherwise the plan and the `max_files` that were asked for are saved, and it's admitted, with 201,
+  exactly when it fits at every time. The same goes for a waiting scan's new start, with 200,
+  whatever the files counted. No other scan changes.
 - *Offers.* The start that's shown for a waiting scan fits, and is the earliest that does from now
   on, or from its own start if that's later. It's null only if none fits. A forecast's start is
   likewise the earliest from the one that it's given.
 - *Uploads.* An admitted scan's owner is never refused an upload that's within what its declared
-  rate has produced so far, if the name is new and the scan is under its `max_files`. It begins at
-  once, unless the job that removes expired scans is late. That it then waits for the job and goes
-  on is only tested. An upload that has begun isn't refused for room later.
+  rate has produced so far, if the name is new and the scan is under its `max_files`. That holds
+  for a guest too, and whatever files others have. It begins at once, unless the job that removes
+  expired scans is late. It then waits and tries again, and the wait ends in a refusal only if the
+  request is canceled or runs out of time. That the wait notices when the job is done, and lasts for
+  hours without a panic or reaching a limit, is only tested. An upload that has begun isn't refused
+  for room later.
 - *Collection.* An owner can finish a scan that has no upload under way, and can then confirm it
   exactly when they send the right checksum for every file. It expires after just the retention
   time, and forecasts give it no expiry before that confirmation. Its owner is shown that expiry,
@@ -114,13 +122,16 @@ request and the time, and sends the answer as JSON, is only tested.
   that's named, even among the same owner's. An owner can cancel a scan exactly while it has no files
   or uploads, and it's then gone.
 - *The ledger.* Stored, reserved and free bytes add up to the capacity, none is negative, and the
-  free bytes are exactly those that nobody needs at any time.
+  free bytes are exactly those that nobody needs at any time. `files_counted` adds up the
+  `max_files` of the scans that haven't finished, and the files of those that have.
 - *Delays.* The report has just the waiting scans that can't start on time. For each, it names every
   uncollected dataset that would bring the start forward if it alone were collected now. Any other
   that it names is in a group that gives the best start, and wouldn't without it. Collecting
   everything gives no sooner start than that. The operator's `datasets` are just those that are
-  named. That the group favors the largest datasets is only tested, as are `bytes_to_collect`,
-  `scans_delayed`, owners' names and the copying of each delay into the reply.
+  named. If any scan is delayed, `bookings` has just the admitted scans that haven't run their time,
+  with their sizes, largest first. That the group favors the largest datasets is only tested, as are
+  `bytes_to_collect`, `scans_delayed`, owners' names, the order of equal bookings, that none comes
+  twice, and the copying of each delay and booking into the reply.
 - *Privacy.* Anyone but its owner gets the same bare 404 from every request about a scan or its
   files. Nobody else's file makes a difference to what a download finds, and a download sends only
   the file that it found. A list of files has that scan's files and no others. The compiler checks
@@ -129,11 +140,12 @@ request and the time, and sends the answer as JSON, is only tested.
   Timing isn't covered, and a scan's size and number of files are no secret, since they show in the
   storage's totals.
 
-**Only tested:** roles, that a file comes back intact after crashes, power loss and a full disk, that
-only an upload that has ended is given up, and that expired files leave the disk, even in the middle
-of a download. The forecast and the delay report are also compared with models that step through
-every second. Three scripts run the built server:
+**Only tested:** roles, that the memory really holds the default `MAX_FILES`, that a file comes back
+intact after crashes, power loss and a full disk, that only an upload that has ended is given up, and
+that expired files leave the disk, even in the middle of a download. The forecast and the delay report
+are also compared with models that step through every second. Four scripts run the built server:
 - test/run.py, at its limits on files and scans.
+- test/many_files.py, with little memory and as many files as it allows.
 - test/crowding.py, with one account holding hundreds of transfers open.
 - slow/many_expiries.py, with many large datasets expiring together. It takes minutes, so
   `stet test --scripts` leaves it out.
