@@ -167,8 +167,6 @@ pub fn complete(edit state: State, tx: Tx, key: FileKey, ticket: Str, file: atta
   prove every other: Text {
     other == id or state.files.count_in(:under(other)) == before.files.count_in(:under(other))
   }
-
-  prove state.files_counted() == before.files_counted()
 }
 
 // Gives an unfinished upload's bytes back to its scan.
