@@ -37,13 +37,13 @@
   sent again.
 - An upload that finds no room while expired data is still being removed waits until that's done,
   for as much of its 24 hours as that takes.
-- A waiting scan has no place in a queue, so a later one can take the start that it was offered. It's
-  never admitted by itself, and is removed a week after its start.
+- A waiting scan has no place in a queue, so a later one can take the start that it was offered.
+  It's never admitted by itself, and is removed a week after its start.
 - A scan that's larger than the whole capacity gets 422, and doesn't wait.
 - A scan's rate is at most 1 TB a second, and its duration 30 days. One upload may take 24 hours. A
   scientist may have 1,000 scans at once, and the service 5,000.
-- A scan's `max_files` is from 1 to 10,000. It's 10,000 if it's left out or null, and for a scan that
-  was saved without one. An upload past it, counting those that are arriving, gets 409
+- A scan's `max_files` is from 1 to 10,000. It's 10,000 if it's left out or null, and for a scan
+  that was saved without one. An upload past it, counting those that are arriving, gets 409
   `too_many_files`.
 - A waiting or admitted scan counts as its `max_files` in `files_counted`. A finished or collected
   one counts as the files that it has, until it's removed. So other scientists can work out how many
@@ -57,25 +57,25 @@
 - A file can't be replaced. Sending the same bytes again gets 200, and other bytes 409 `name_taken`.
   While an earlier try is still under way, it gets 409 `upload_in_progress`, and so does finishing.
   So an upload needs no `idempotency-key`, and ignores one.
-- A confirmation is the SHA-256 of every file. Receipts keep their checksums, so it catches a missing
-  or damaged copy, but not an owner who confirms without downloading.
+- A confirmation is the SHA-256 of every file. Receipts keep their checksums, so it catches a
+  missing or damaged copy, but not an owner who confirms without downloading.
 - Checksums are in lower-case hex. Those of files that the scan doesn't have are ignored. Confirming
   again doesn't move the expiry, and nor does a new `RETENTION_SECONDS`.
 - A download that's still running when its dataset expires is cut off, within about a second.
 - A dataset is uncollected if its scan has finished, or has run its time without being finished.
   The report supposes that it's collected now, with what it has stored or is uploading. That frees
   the rest of its promise at once, and its files after the retention time.
-- A dataset delays a waiting scan if collecting it alone would bring that scan's start forward, or if
-  it's in the group that together gives the best start. That group is what's left of them all after
-  each that isn't needed is left out, smallest first, and of equals the one declared last.
+- A dataset delays a waiting scan if collecting it alone would bring that scan's start forward, or
+  if it's in the group that together gives the best start. That group is what's left of them all
+  after each that isn't needed is left out, smallest first, and of equals the one declared last.
   `delayed_by` names the 20 largest at most, and `datasets` has them all.
 - The report names one group, even if others would do. Of three equal datasets, where it takes two
   to make room, the one declared last isn't named until one of the others has been collected.
 - `bytes_to_collect` is how far short the storage is for the best start. Collecting that many bytes
   may not be enough, if the start also needs an overdue scan's unused promise.
-- The report's `bookings` is empty if its `scans` is. Otherwise it has every admitted scan that hasn't
-  yet run its time. Its `bytes` is the declared size, or what's stored and arriving if that's more.
-  The largest comes first, and of equals the one declared first.
+- The report's `bookings` is empty if its `scans` is. Otherwise it has every admitted scan that
+  hasn't yet run its time. Its `bytes` is the declared size, or what's stored and arriving if that's
+  more. The largest comes first, and of equals the one declared first.
 - Only waiting scans count as delayed. One that has accepted a later start doesn't.
 - Operators can't read others' files. They can only change the role of someone below them, and the
   first operator is above the rest. A scientist who's made a guest keeps the scans that they have,

@@ -19,14 +19,15 @@ see which uncollected datasets are delaying others.
 | `DATA`, `HOST`, `PORT` | The defaults are `data`, `127.0.0.1` and `8080` |
 
 **To size `MAX_FILES`,** add up the `max_files` of the scans that will be waiting or admitted at one
-time, and the files of the datasets that will be on the disk. A scan that gives no `max_files` counts
-as 10,000. For each file, even an empty one, allow:
+time, and the files of the datasets that will be on the disk. A scan that gives no `max_files`
+counts as 10,000. For each file, even an empty one, allow:
 - 2 KB of the memory limit, on top of 8 MiB. A file with the longest name takes nearly 1 KB, and the
   other half is for requests. The limit is `STET_MEMORY`, or else the container's or the machine's.
 - 9 KB of the disk beyond `CAPACITY`, and an inode.
 
 So 5,000,000 files need 10 GB of memory and 45 GB of disk, and `STET_MEMORY=1G` holds 532,000. The
-server logs a warning as it starts if either falls short, since a promised upload could then get 507.
+server logs a warning as it starts if either falls short, since a promised upload could then get
+507.
 
 In another shell, this takes one scan from its declaration to its collection:
 
@@ -119,8 +120,8 @@ request and the time, and sends the answer as JSON, is only tested.
   time, and forecasts give it no expiry before that confirmation. Its owner is shown that expiry,
   and their list has all of their scans.
 - *One scan at a time.* Uploading, finishing, confirming and canceling change no scan but the one
-  that's named, even among the same owner's. An owner can cancel a scan exactly while it has no files
-  or uploads, and it's then gone.
+  that's named, even among the same owner's. An owner can cancel a scan exactly while it has no
+  files or uploads, and it's then gone.
 - *The ledger.* Stored, reserved and free bytes add up to the capacity, none is negative, and the
   free bytes are exactly those that nobody needs at any time. `files_counted` adds up the
   `max_files` of the scans that haven't finished, and the files of those that have.
@@ -141,9 +142,10 @@ request and the time, and sends the answer as JSON, is only tested.
   storage's totals.
 
 **Only tested:** roles, that the memory really holds the default `MAX_FILES`, that a file comes back
-intact after crashes, power loss and a full disk, that only an upload that has ended is given up, and
-that expired files leave the disk, even in the middle of a download. The forecast and the delay report
-are also compared with models that step through every second. Four scripts run the built server:
+intact after crashes, power loss and a full disk, that only an upload that has ended is given up,
+and that expired files leave the disk, even in the middle of a download. The forecast and the delay
+report are also compared with models that step through every second. Four scripts run the built
+server:
 - test/run.py, at its limits on files and scans.
 - test/many_files.py, with little memory and as many files as it allows.
 - test/crowding.py, with one account holding hundreds of transfers open.
