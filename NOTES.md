@@ -1,10 +1,7 @@
 # Notes
 
 ## Open questions
-- **Should the other things that take memory be limited too?** `MAX_FILES` covers files alone. The
-  reply to any other write that has an `idempotency-key` is kept for a day, up to 100,000 for each
-  account, and anyone can add accounts. With `STET_MEMORY=48M`, one scientist's 47,000 such requests
-  got another's promised upload refused with 507. Each account could have far fewer keys.
+None.
 
 ## Rules that must always hold
 1. Space that was promised to my scan is never given to another.
@@ -13,12 +10,16 @@
 3. Stored, reserved and free bytes add up to the capacity, and none of them is negative.
 4. If my scan fits, it's admitted. If not, the start that I'm offered is the earliest that fits.
 5. A file that was acknowledged is kept, and comes back as I sent it.
-6. Nobody else can read my files, or change my scan.
+6. Nobody else can read my files, or change my scan, except that the queue may admit it.
 7. Operators are told of my uncollected dataset if collecting it would let a waiting scan start
    sooner, and never if it would help neither alone nor with the others that are named.
 8. No declaration takes the files counted above `MAX_FILES`, and nothing else raises that count.
 9. My admitted scan can upload its declared bytes, in up to its `max_files` files, whatever files
    others send.
+10. My queued scan is never left waiting while it fits at a start that I allowed, unless I'm a
+    guest. Room that it fits in never goes to a scan behind it, or to a newcomer, instead.
+11. The queue admits my scan only if I asked, at the earliest start that fits of those I allowed,
+    and never with space promised to another.
 
 ## Other rules
 - A start that's left out or in the past means now. Times are rounded down to a whole second.
@@ -37,8 +38,24 @@
   sent again.
 - An upload that finds no room while expired data is still being removed waits until that's done,
   for as much of its 24 hours as that takes.
-- A waiting scan has no place in a queue, so a later one can take the start that it was offered.
-  It's never admitted by itself, and is removed a week after its start.
+- A waiting scan that isn't queued is never admitted by itself, and a later one can take the start
+  that it was offered.
+- A waiting scan is removed a week after its `latest_start`, or after its `start` if it has none.
+- With a `latest_start`, a scan is admitted at the earliest start that fits, up to and including
+  that one. If none fits, it joins the back of the queue.
+- A `latest_start` in a second before the `start`'s, or before this one, gets 400. That's after the
+  404 for someone else's scan, and before any 409 or 422.
+- `admit` on a queued scan replaces both times, and keeps its place. Without a `latest_start`, it
+  takes the scan out of the queue.
+- Once the second of its `latest_start` is over, a scan has left the queue, but still waits and
+  shows that time. If it's queued again, it goes to the back.
+- Whatever makes room goes through the queue in order, before it's answered: a cancel, a finish, a
+  confirmation, an upload that's given up, or a start with a larger `CAPACITY`. The queue never gets
+  a finish, a confirmation or a cancel refused.
+- A queued scan that doesn't fit keeps its place, holds no space, and stops neither those behind it
+  nor new scans. Forecasts, offers, totals and the delay report treat it as any waiting scan.
+- A guest's queued scan keeps its place and is passed over, until their role is raised.
+- A `queue_position` counts from 1 over everyone's queued scans, including guests', with no gaps.
 - A scan that's larger than the whole capacity gets 422, and doesn't wait.
 - A scan's rate is at most 1 TB a second, and its duration 30 days. One upload may take 24 hours. A
   scientist may have 1,000 scans at once, and the service 5,000.
@@ -53,6 +70,8 @@
   notice of the total, and the server starts even if it's above `MAX_FILES`.
 - `MAX_FILES` is at least 1. If it isn't set, it's worked out from the memory limit at each start.
 - An account may have 100 requests open at once, counting uploads and downloads. Any more get 429.
+- An account may have 5,000 idempotency keys in a day. A new one then gets 429, while repeats and
+  requests without a key still work.
 - A file's name has up to 200 letters, digits and `._-+`, and doesn't begin with a dot or a hyphen.
 - A file can't be replaced. Sending the same bytes again gets 200, and other bytes 409 `name_taken`.
   While an earlier try is still under way, it gets 409 `upload_in_progress`, and so does finishing.
