@@ -29,6 +29,10 @@ So 5,000,000 files need 10 GB of memory and 45 GB of disk, and `STET_MEMORY=1G` 
 server logs a warning as it starts if either falls short, since a promised upload could then get
 507.
 
+**For each busy account,** add 6 MB to the memory limit, or 22 MB if its labels and keys are as long
+as they can be. That covers its 5,000 idempotency keys, each of which keeps a reply for a day. The
+default `MAX_FILES` leaves nothing for these, so set it yourself if there are many such accounts.
+
 In another shell, this takes one scan from its declaration to its collection:
 
 ```sh

@@ -32,8 +32,9 @@ fn sign_in(request: http.SignInRequest) -> auth.SignIn<Text> {
   members.identify_caller(request, database.members())
 }
 
-// The capacity is the only quota on files.
+// The capacity is the only quota on files. An idempotency key keeps its reply in memory for a day.
 const store_options: saved_state.Options = saved_state.Options {
+  max_idempotency_keys_per_caller: 5_000,
   files: attachments.Options { max_bytes_per_owner: system.no_limit },
 }
 

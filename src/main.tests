@@ -132,6 +132,31 @@ test "only an admitted scan reserves space" with scenarios {
   })
 }
 
+test "an account may have 5,000 idempotency keys in a day" with scenarios {
+  set_time_limit(5m)
+  with_server(() => {
+    (ann, bo) = (scientist("ann"), scientist("bo"))
+    first = declare(with_key(ann, 0), 1, 1)
+    finish = "{path_of(first)}/finish"
+    for n in 1..5_000 { expect with_key(ann, n).post(finish, "").status() == 200 }
+    expect with_key(ann, 5_000).post(finish, "").status() == 429
+
+    expect declare(with_key(ann, 0), 1, 1).body == first.body
+    expect scenes.upload(with_key(ann, 5_000), admitted(ann, 1), "a", 1).status() == 201
+    expect declare(with_key(bo, 5_000), 1, 1).status() == 201
+
+    scenarios.move_clock(23h)
+    expect with_key(ann, 5_000).post(finish, "").status() == 429
+    scenarios.move_clock(1h)
+    scenarios.wait(1m)  // The store removes expired keys in the background.
+    expect with_key(ann, 5_000).post(finish, "").status() == 200
+  })
+}
+
+fn with_key(client: scenarios.TestClient, key: Int) -> scenarios.TestClient {
+  client.with_header("idempotency-key", "key-{key}")
+}
+
 // Each customer has a scan at every stage that a request can move on from.
 fn set_up_customer(name: Str) -> Customer {
   (owner, spare, operator) = (scientist(name), scenes.log_in(name), admin())
