@@ -1,6 +1,7 @@
 // Proves that only its owner can reach a scan or its files. Nothing calls this code. It trusts each
 // handler to pass the real caller, and privacy.tests checks the whole server.
 import error
+import time { Timestamp }
 import server/attachments
 import server/saved_state { Tx }
 import ./access
@@ -42,7 +43,7 @@ pub type Asked =
   | show
   | list_files
   | download(name: Text)
-  | admit(start: Second)
+  | admit(start: Second, latest: Timestamp?)
   | cancel
   | begin_upload(name: Text, ticket: Text, bytes: Bytes)
   | complete_upload(name: Text, ticket: Text, file: attachments.File)
@@ -54,7 +55,7 @@ fn carry_out(edit state: State, tx: Tx, id: Str, asked: Asked) {
     :show => _ = replies.own_scan(state, tx.user_id, tx.now, id)
     :list_files => _ = replies.own_files(state, tx.user_id, id)
     :download(name) => _ = access.own_file(state, tx.user_id, (id, name))
-    :admit(start) => admission.admit(edit state, tx, id, start)
+    :admit(start, latest) => admission.admit(edit state, tx, id, start, latest)
     :cancel => admission.cancel(edit state, tx, id)
     :begin_upload(name, ticket, bytes) => landing.begin(edit state, tx, (id, name), ticket, bytes)
     :complete_upload(name, ticket, file) =>

@@ -5,6 +5,7 @@ import time { Timestamp }
 import ./access
 import ./admission
 import ./forecast { Forecast, Plan, used }
+import ./queue
 import ./scan { Scan, status }
 import ./state { State }
 import ./units { Second }
@@ -21,6 +22,8 @@ pub data ScanView {
   max_files: Int,
   start: Timestamp,
   earliest_start: Timestamp?? = none,  // only while it waits, and null if no start fits yet
+  latest_start: Timestamp?? = none,    // likewise, and null if it gave none
+  queue_position: Int?? = none,        // likewise, and null if it isn't queued
   expires_at: Timestamp? = none,
 }
 
@@ -46,7 +49,14 @@ spec fn shows_offer(state: State, now: Moment, shown: ScanView) -> Bool {
   scan.stage is :waiting and is_offer(state, scan.plan, now, offer)
 }
 
-fn view(state: State, forecast: Forecast, now: Moment, id: Str, scan: Scan) -> ScanView {
+fn view(
+  state: State,
+  forecast: Forecast,
+  positions: Map<Text, Int>,
+  now: Moment,
+  id: Str,
+  scan: Scan,
+) -> ScanView {
   proved require state.scans.row(id) == scan
   proved require every time: Int { used(forecast.holds, time) == state.used_at(time) }
   claim result.id == id and shows_offer(state, now, result) and shows_expiry(state, result)
@@ -67,6 +77,8 @@ fn view(state: State, forecast: Forecast, now: Moment, id: Str, scan: Scan) -> S
   if scan.stage is :waiting {
     earliest = forecast.earliest_start(state.capacity, scan.wanted_plan(units.second_of(now)))
     shown.earliest_start = some(earliest.map(units.timestamp))
+    shown.latest_start = some(scan.entry.map(entry => units.timestamp(entry.latest_start)))
+    shown.queue_position = some(positions.get(id))
   }
 
   if scan.stage is :collected(expires) { shown.expires_at = units.timestamp(expires) }
@@ -79,7 +91,8 @@ pub fn own_scan(state: State, user_id: Str, now: Moment, id: Str) -> ScanView {
     result.id == id and shows_offer(state, now, result) and shows_expiry(state, result)
   }
 
-  view(state, state.forecast(), now, id, access.own_scan(state, user_id, id))
+  scan = access.own_scan(state, user_id, id)
+  view(state, state.forecast(), queue.positions(state, now), now, id, scan)
 }
 
 pub data ScanList is Json { scans: List<ScanView> }
@@ -97,9 +110,9 @@ pub fn own_scans(state: State, user_id: Str, now: Moment) -> ScanList {
     }
   }
 
-  forecast = state.forecast()
+  (forecast, positions) = (state.forecast(), queue.positions(state, now))
   rows = state.scans.all_with_key(it => it.owner, user_id).to_list()
-  ScanList { scans: rows.map(((id, scan)) => view(state, forecast, now, id, scan)) }
+  ScanList { scans: rows.map(((id, scan)) => view(state, forecast, positions, now, id, scan)) }
 }
 
 // This leaves out the checksums, so that a confirmation isn't made from the list by mistake.

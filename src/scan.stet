@@ -30,6 +30,9 @@ pub table status(stage: Stage) -> Str {
   :collected(_) => "collected"
 }
 
+// A waiting scan's request to be admitted when there's room. Lower places go first.
+pub data QueueEntry { latest_start: Second, place: Int }
+
 pub data Scan {
   owner: Text,
   label: Label,
@@ -38,7 +41,10 @@ pub data Scan {
   stored: Bytes = 0,    // in its files
   incoming: Bytes = 0,  // set aside for uploads that are under way
   max_files: FileLimit = max_files_each,
-} where stored + incoming <= max_bytes and (stage is not :waiting or stored + incoming == 0)
+  entry: QueueEntry? = none,  // It's kept after its `latest_start`, so ask `is_queued`.
+}
+  where stored + incoming <= max_bytes
+    and if stage is :waiting { stored + incoming == 0 } else { entry is none }
 
 // What forecasts allow for this scan.
 pub fn Scan.hold(self) -> Hold {
@@ -55,9 +61,17 @@ pub fn Scan.hold(self) -> Hold {
   }
 }
 
+pub fn Scan.admitted_at(self, start: Second) -> Scan {
+  Scan { ..self, plan: Plan { ..@plan, start }, stage: :admitted, entry: none }
+}
+
 // A scan that's still waiting at its start can begin now at the earliest.
 pub fn Scan.wanted_plan(self, now: Second) -> Plan {
   Plan { ..@plan, start: max(@plan.start, now) }
+}
+
+pub fn Scan.is_queued(self, now: Moment) -> Bool {
+  @entry is some(entry) and now.seconds() <= entry.latest_start
 }
 
 const max_wait = 7 * 24h
@@ -65,7 +79,7 @@ const max_wait = 7 * 24h
 // When the server removes this scan by itself, if it ever does.
 pub fn Scan.removal_time(self) -> Moment? {
   match @stage {
-    :waiting => Moment.from_seconds(@plan.start) + max_wait
+    :waiting => Moment.from_seconds(@entry?.latest_start else @plan.start) + max_wait
     :admitted | :finished(_) => none
     :collected(expires) => Moment.from_seconds(expires)
   }

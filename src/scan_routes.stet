@@ -47,6 +47,7 @@ data NewScan is Json {
   bytes_per_second: Rate,
   seconds: Seconds,
   start: Timestamp?,
+  latest_start: Timestamp?,
   max_files: FileLimit?,
 }
 
@@ -58,52 +59,70 @@ fn declare(scientist: Scientist, request: Request, new: NewScan) -> Response {
 }
 
 fn save_new_scan(edit state: State, tx: Tx, id: Str, new: NewScan) -> Response {
-  claim succeeds == admission.is_within_limits(
-    old state,
-    tx.user_id,
-    new.bytes_per_second * new.seconds,
-    new.max_files else 10_000,
-  )
+  claim succeeds
+    == (admission.is_in_order(units.start_from(new.start, tx.now), new.latest_start)
+      and admission.is_within_limits(
+        old state,
+        tx.user_id,
+        new.bytes_per_second * new.seconds,
+        new.max_files else 10_000,
+      ))
 
-  // The plan is the one in the request, and the status says truly whether it was admitted.
+  // The scan is the one in the request, and the status says truly whether it was admitted.
+  spec asked = Scan {
+    owner: tx.user_id,
+    label: new.label,
+    plan: Plan {
+      rate: new.bytes_per_second,
+      duration: new.seconds,
+      start: units.start_from(new.start, tx.now),
+    },
+    max_files: new.max_files else 10_000,
+  }
+
   claim if succeeds {
     state.scans.row(id) is some(scan)
-      and scan.plan.rate == new.bytes_per_second
-      and scan.plan.duration == new.seconds
-      and scan.plan.start == units.start_from(new.start, tx.now)
-      and scan.max_files == (new.max_files else 10_000)
-      and is_decided(old state, scan, result, if_admitted: 201)
+      and admission.is_decision(
+        old state,
+        tx.now,
+        asked,
+        new.latest_start?.moment().seconds(),
+        scan,
+      )
+      and result.status == if scan.stage is :admitted { 201 } else { 202 }
   }
 
   start = units.start_from(new.start, tx.now)
   plan = Plan { rate: new.bytes_per_second, duration: new.seconds, start }
-  admission.declare(edit state, tx, id, new.label, plan, new.max_files else max_files_each)
+  max_files = new.max_files else max_files_each
+  admission.declare(edit state, tx, id, new.label, plan, max_files, new.latest_start)
   decision(state, tx, id, if_admitted: 201)
 }
 
-spec fn is_decided(before: State, saved: Scan, reply: Response, if_admitted: Int) -> Bool {
-  if before.has_room(saved.plan, saved.plan.start) {
-    saved.stage is :admitted and reply.status == if_admitted
-  } else {
-    saved.stage is :waiting and reply.status == 202
-  }
-}
-
-data NewStart is Json { start: Timestamp? }
+data NewStart is Json { start: Timestamp?, latest_start: Timestamp? }
 
 fn admit(scientist: Scientist, request: Request, id: Str, new: NewStart) -> Response {
   database.write(request, scientist.caller, (state, tx) => save_new_start(edit state, tx, id, new))
 }
 
 fn save_new_start(edit state: State, tx: Tx, id: Str, new: NewStart) -> Response {
-  claim succeeds == admission.is_own_waiting_scan(old state, tx.user_id, id)
+  spec start = units.start_from(new.start, tx.now)
+  claim succeeds
+    == (admission.is_own_waiting_scan(old state, tx.user_id, id)
+      and admission.is_in_order(start, new.latest_start))
   claim if succeeds and (old state).scans.row(id) is some(was) {
     state.scans.row(id) is some(scan)
-      and scan.plan == Plan { ..was.plan, start: units.start_from(new.start, tx.now) }
-      and is_decided(old state, scan, result, if_admitted: 200)
+      and admission.is_decision(
+        old state,
+        tx.now,
+        Scan { ..was, plan: Plan { ..was.plan, start } },
+        new.latest_start?.moment().seconds(),
+        scan,
+      )
+      and result.status == if scan.stage is :admitted { 200 } else { 202 }
   }
 
-  admission.admit(edit state, tx, id, units.start_from(new.start, tx.now))
+  admission.admit(edit state, tx, id, units.start_from(new.start, tx.now), new.latest_start)
   decision(state, tx, id, if_admitted: 200)
 }
 

@@ -7,12 +7,13 @@ import ./forecast { Forecast, Plan, held, produced, used }
 import ./scan { Scan }
 import ./units { Bytes, Retention, Second }
 
-pub data ScanIndexes { owner: store.Index<Text>, removal: store.Due }
+pub data ScanIndexes { owner: store.Index<Text>, removal: store.Due, place: store.Index<Int> }
 
 pub ScanIndexes is store.Indexes<Text, Scan> {
   fn add_keys(edit self, _id: Text, scan: Scan) {
     @owner.add(scan.owner)
     @removal.add(scan.removal_time())
+    if scan.entry is some(entry) { @place.add(entry.place) }
   }
 }
 

@@ -11,6 +11,7 @@ import ./scan { Scan, status }
 import ./state { database }
 import ./units { Rate, Seconds }
 import ./ledger
+import ./queue
 import ./replies
 
 pub fn add_routes(edit router: http.Router<Text>) {
@@ -47,6 +48,8 @@ data DelayView {
   label: Text,
   bytes: Int,
   start: Timestamp,
+  latest_start: Timestamp?,
+  queue_position: Int?,
   earliest_start: Timestamp?,
   earliest_start_if_collected: Timestamp?,
   bytes_to_collect: Int,
@@ -69,10 +72,10 @@ const max_named_blockers = 20
 fn show_delays(_: Operator, request: Request) -> DelaysView {
   (now, everyone) = (Clock.now(), database.members())
   database.read(request, state => {
-    report = delays.report(state, now)
+    (report, positions) = (delays.report(state, now), queue.positions(state, now))
     DelaysView {
       datasets: datasets_in_the_way(report, everyone),
-      scans: report.delays.map(delay => delay_view(report.uncollected, delay, everyone)),
+      scans: report.delays.map(delay => delay_view(report.uncollected, delay, positions, everyone)),
       bookings: report.bookings.map(booking => booking_view(booking, everyone)),
     }
   })
@@ -110,13 +113,20 @@ fn datasets_in_the_way(report: Report, everyone: members.Members) -> List<Datase
   datasets
 }
 
-fn delay_view(uncollected: [Dataset], delay: Delay, everyone: members.Members) -> DelayView {
+fn delay_view(
+  uncollected: [Dataset],
+  delay: Delay,
+  positions: Map<Text, Int>,
+  everyone: members.Members,
+) -> DelayView {
   DelayView {
     id: delay.id,
     owner: owner_name(everyone, delay.scan),
     label: delay.scan.label,
     bytes: delay.scan.plan.bytes(),
     start: units.timestamp(delay.scan.plan.start),
+    latest_start: delay.scan.entry.map(entry => units.timestamp(entry.latest_start)),
+    queue_position: positions.get(delay.id),
     earliest_start: delay.earliest.map(units.timestamp),
     earliest_start_if_collected: delay.if_collected.map(units.timestamp),
     bytes_to_collect: delay.bytes_to_collect,
