@@ -4,6 +4,7 @@ import error
 import json { Json }
 import server/attachments
 import server/http
+import server/members
 import server/saved_state { Tx }
 import server/verbs
 import ./scan { Scan }
@@ -26,6 +27,11 @@ pub type Operator = http.Staff<Text>
 
 // A guest keeps the promises that they have, but gets nothing beyond them.
 pub fn may_overrun(tx: Tx) -> Bool { tx.role >= scientist_rank }
+
+// The queue passes over a guest's scan.
+pub fn may_be_admitted(everyone: members.Members, owner: Str) -> Bool {
+  everyone.get(owner) is some(member) and member.role >= scientist_rank
+}
 
 // Someone else's scan gets 404, as if it didn't exist.
 pub fn own_scan(state: State, user_id: Str, id: Str) -> Scan {

@@ -4,6 +4,7 @@ import codec
 import tasks
 import server/rules
 import ./landing
+import ./queue
 import ./state { database }
 
 pub type Tickets { live: Set<Text> = Set() }
@@ -34,6 +35,8 @@ pub fn abandon_ended() {
     for (key, upload) in ended {
       if landing.is_under_way(state, key, upload.ticket) { landing.abandon(edit state, key) }
     }
+
+    queue.serve(edit state, tx)
   })
 }
 

@@ -145,6 +145,17 @@ fn use_at(holds: [Hold], time: Int) -> Int {
   holds.sum(hold => hold.bytes_at(time))
 }
 
+// Adds a scan that has just been admitted, which is much cheaper than making a new forecast.
+pub fn Forecast.promise(edit self, plan: Plan) {
+  claim every time: Int {
+    used(@holds, time)
+      == used(old @holds, time) + produced(plan.rate, plan.duration, plan.start, time)
+  }
+
+  @holds.push(Hold { promised: plan })
+  for edit peak in @peaks { peak.bytes += plan.bytes_by(peak.time) }
+}
+
 // The most that's ever in use.
 pub fn Forecast.peak(self) -> Int {
   claim every time: Int { used(@holds, time) <= result }

@@ -1,6 +1,10 @@
-// The queue of waiting scans that have a `latest_start`.
+// The queue of waiting scans that have a `latest_start`. It's served in the change that makes room,
+// so nothing can get in ahead of it, even after a crash.
+import server/saved_state { Tx }
+import ./access
 import ./scan { Scan }
 import ./state { State }
+import ./units
 
 // The queued scans and their ids, from the front.
 fn in_order(state: State, now: Moment) -> List<(Text, Scan)> {
@@ -33,4 +37,20 @@ pub fn place_for(state: State, now: Moment, scan: Scan) -> Int {
   if scan.entry is some(entry) and scan.is_queued(now) { return entry.place }
   places = state.scans.all().values().filter_map(other => other.entry?.place)
   (places.max() else 0) + 1
+}
+
+// Goes through the queue in order, and admits each scan that fits.
+pub fn serve(edit state: State, tx: Tx) {
+  rows = in_order(state, tx.now)
+  if rows.is_empty() { return }
+  var forecast = state.forecast()
+  for (id, scan) in rows {
+    if not access.may_be_admitted(tx.members, scan.owner) { continue }
+    start = forecast.earliest_start(state.capacity, scan.wanted_plan(units.second_of(tx.now)))
+      else continue
+    if not scan.allows(start, tx.now) { continue }
+    admitted = scan.admitted_at(start)
+    forecast.promise(admitted.plan)
+    state.scans.put(id, admitted)
+  }
 }

@@ -1,7 +1,10 @@
 import json
+import tasks
 import time
 import server/scenarios { Reply, TestClient, checkpoint, day, move_clock, wait }
-import ./scenes { admin, admitted, collect, declare, finished, ledger, path_of, restart, scientist }
+import ./scenes {
+  admin, admitted, collect, declare, finished, ledger, path_of, restart, scientist, upload,
+}
 
 with scenarios
 
@@ -58,6 +61,12 @@ fn standing(client: TestClient, scans: [Text]) -> Text {
     .join(" ")
 }
 
+// The scan's start, or none if it isn't admitted.
+fn admitted_from(client: TestClient, scan: Str) -> Moment? {
+  shown = client.get(scan)
+  if shown.text_at("status") == "admitted" { time_at(shown, "start") } else { none }
+}
+
 fn waits_unqueued(reply: Reply) -> Bool {
   reply.status() == 202
     and reply.json_at("latest_start") == "null"
@@ -110,7 +119,7 @@ test "a latest_start is rounded down to a second, which can't be over" {
 
 test "a scan keeps its place until it leaves the queue, and is removed a week after its latest_start" {
   with_scientists((ann, bob, _) => {
-    _ = admitted(ann, 1_000)
+    hers = admitted(ann, 1_000)
     t = next_second()
     (a, b, c) = (queued(bob, 100), queued(bob, 100), queued(bob, 100))
     extended = admit_until(bob, a, t + day * 10)
@@ -138,6 +147,10 @@ test "a scan keeps its place until it leaves the queue, and is removed a week af
     expect standing(bob, [a, b, c]) == "1 waiting waiting"
     wait(2m)
     expect bob.get(b).status() == 404 and bob.get(c).status() == 404
+
+    move_clock(day)
+    canceled_at = next_second()
+    expect ann.delete(hers).status() == 204 and admitted_from(bob, a) == canceled_at
   })
 }
 
@@ -149,5 +162,121 @@ test "a scan whose latest_start is over goes to the back if it's queued again" {
     wait(1s)
     expect admit_until(bob, lapsed, t + 1h).status() == 202
     expect standing(bob, [lapsed, behind]) == "2 1" and ledger(bob) == (0, 1_000, 0)
+  })
+}
+
+// ## Being admitted
+
+test "a cancel admits the queued scan, and not one that only waits" {
+  with_scientists((ann, bob, cy) => {
+    hers = admitted(ann, 1_000)
+    his = queued(bob, 600)
+    expect standing(bob, [his]) == "1" and bob.get(his).json_at("earliest_start") == "null"
+    unqueued = declare(cy, 300, 1)
+    expect waits_unqueued(unqueued)
+
+    t = next_second()
+    expect ann.delete(hers).status() == 204
+    if each(false, true) {
+      scenarios.kill()
+      move_clock(1m)
+      scenarios.start([])
+    }
+
+    expect admitted_from(bob, his) == t and standing(cy, [path_of(unqueued)]) == "waiting"
+    expect ledger(ann) == (0, 600, 400) and declare(ann, 500, 1).status() == 202
+  })
+}
+
+test "the queue is served in order, and a scan that doesn't fit stops nobody" {
+  with_scientists((ann, bob, cy) => {
+    (first, second) = (admitted(ann, 500), admitted(ann, 500))
+    his = [700, 400, 200, 100].map(bytes => queued(bob, bytes))
+    expect ann.delete(first).status() == 204
+    expect standing(bob, his) == "1 admitted 2 admitted"
+    expect ann.post("{second}/finish", "").status() == 200
+    expect standing(bob, his) == "1 admitted admitted admitted"
+    expect cy.delete(admitted(cy, 300)).status() == 204
+    expect bob.delete(his[1]).status() == 204
+    expect standing(bob, his[..1]) == "admitted" and ledger(bob) == (0, 1_000, 0)
+  })
+}
+
+test "a confirmation admits scans at the starts that its expiry allows, and they can upload" {
+  with_scientists((ann, bob, cy) => {
+    dataset = finished(ann, 900)
+    scans = [(bob, queued(bob, 50, 10), 98s), (cy, queued(cy, 50, 10), 100s)]
+    t = next_second()
+    expect collect(ann, dataset).status() == 200
+    _ = tasks.map(scans, ((owner, scan, delay)) => {
+      expect admitted_from(owner, scan) == t + delay
+      wait(delay - 1s)
+      for n in 0..10 {
+        expect next_second() == t + delay + 1s * n
+        expect upload(owner, scan, "f{n}", 50).status() == 201
+      }
+    })
+  })
+}
+
+test "a guest's scan is passed over until their role is raised, and a latest_start lasts its second" {
+  with_scientists((ann, bob, cy) => {
+    (operator, hers, his) = (admin(), admitted(ann, 1_000), queued(bob, 600))
+    t = next_second()
+    brief = path_of(declare_until(cy, 300, 1, t))
+    expect scenes.set_role(operator, "bob", "guest") == 204
+    (delay, outcome) = each((500ms, "admitted"), (1s, "waiting"))
+    wait(delay)
+    expect ann.delete(hers).status() == 204
+    expect standing(cy, [brief]) == outcome and time_at(cy.get(brief), "start") == t
+    expect standing(bob, [his]) == "1"
+
+    expect scenes.set_role(operator, "bob", each("scientist", "operator")) == 204
+    expect admitted_from(bob, his) == this_second()
+  })
+}
+
+test "an upload that's given up makes room, and so does a larger capacity" {
+  with_scientists((ann, bob, cy) => {
+    hers = admitted(ann, 100)
+    (_, (small, large)) = tasks.all(
+      () => {
+        expect upload(ann.with_slow_body(10s).with_timeout(5s), hers, "a", 900).end is :gave_up
+      },
+      () => {
+        wait(2s)
+        (queued(bob, 500), queued(cy, 1_000))
+      },
+    )
+
+    // Once the server sees that, it gives the upload up within a second, or at the retry.
+    wait(10ms)
+    if each(false, true) {
+      wait(2s)
+      expect standing(bob, [small]) == "admitted"
+    }
+
+    expect upload(ann, hers, "a", 900).text_at("error") == "no_room"
+    expect standing(bob, [small]) == "admitted" and standing(cy, [large]) == "1"
+    restart(["CAPACITY=2000"])
+    expect standing(cy, [large]) == "admitted"
+  })
+}
+
+test "whatever fails, no newcomer gets the room that a cancel makes for the queue" {
+  set_time_limit(5m)
+  with_scientists((ann, bob, cy) => {
+    (hers, running) = (admitted(ann, 999), admitted(cy, 1))
+    (unqueued, his) = (path_of(declare(cy, 600, 1)), queued(bob, 600))
+    replies = simulate(() => tasks.map_index(4, n => match n {
+      0 => ann.delete(hers)
+      1 => declare(cy, 600, 1)
+      2 => cy.post("{unqueued}/admit", `{}`)
+      else => upload(cy, running, "a", 600)
+    }))
+
+    expect replies[1..].all(reply => reply.end is not :status(200 | 201))
+    if replies[0].end is not :status(204) { expect ann.delete(hers).status() is 204 | 404 }
+    expect standing(bob, [his]) == "admitted" and ledger(bob) == (0, 601, 399)
   })
 }

@@ -74,6 +74,11 @@ pub fn Scan.is_queued(self, now: Moment) -> Bool {
   @entry is some(entry) and now.seconds() <= entry.latest_start
 }
 
+// Whether its owner has asked the queue to admit it at this start, among others.
+pub fn Scan.allows(self, start: Second, now: Moment) -> Bool {
+  @entry is some(entry) and max(@plan.start, now.seconds()) <= start <= entry.latest_start
+}
+
 const max_wait = 7 * 24h
 
 // When the server removes this scan by itself, if it ever does.

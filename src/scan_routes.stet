@@ -9,6 +9,7 @@ import ./access { Scientist }
 import ./admission
 import ./collection
 import ./forecast { Plan }
+import ./queue
 import ./replies
 import ./scan { FileLimit, Label, Scan, max_files_each }
 import ./state { State, database }
@@ -129,6 +130,7 @@ fn save_new_start(edit state: State, tx: Tx, id: Str, new: NewStart) -> Response
 fn cancel(caller: SignedIn<Text>, request: Request, id: Str) -> Response {
   database.write(request, caller, (state, tx) => {
     admission.cancel(edit state, tx, id)
+    queue.serve(edit state, tx)
     http.empty(204)
   })
 }
@@ -137,6 +139,7 @@ fn finish(caller: SignedIn<Text>, request: Request, id: Str) -> Response {
   database.write(request, caller, (state, tx) => {
     tx.allow_when_full()  // This and `confirm` are how space gets freed.
     collection.finish(edit state, tx, id)
+    queue.serve(edit state, tx)
     http.json_of(200, replies.own_scan(state, tx.user_id, tx.now, id))
   })
 }
@@ -147,6 +150,7 @@ fn confirm(caller: SignedIn<Text>, request: Request, id: Str, sent: Checksums) -
   database.write(request, caller, (state, tx) => {
     tx.allow_when_full()
     collection.confirm(edit state, tx, id, sent.sha256)
+    queue.serve(edit state, tx)
     http.json_of(200, replies.own_scan(state, tx.user_id, tx.now, id))
   })
 }

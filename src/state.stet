@@ -279,11 +279,12 @@ pub State is saved_state.Stored {
 fn is_server(tx: Tx) -> Bool { tx.user_id == "" }
 
 // The server itself may give back the bytes of an upload that failed, and remove a scan that's
-// due.
+// due. Anyone's change may admit a queued scan.
 fn may_change(tx: Tx, before: Scan?, after: Scan?) -> Bool {
   match (before, after) {
     (some(was), some(now)) => now.owner == was.owner
       and (was.owner == tx.user_id
+        or is_from_queue(tx, was, now)
         or (is_server(tx)
           and now.incoming <= was.incoming
           and now == Scan { ..was, incoming: now.incoming }))
@@ -291,6 +292,13 @@ fn may_change(tx: Tx, before: Scan?, after: Scan?) -> Bool {
     (none, some(now)) => now.owner == tx.user_id
     (none, none) => true
   }
+}
+
+fn is_from_queue(tx: Tx, was: Scan, now: Scan) -> Bool {
+  start = now.plan.start
+  was.allows(start, tx.now)
+    and access.may_be_admitted(tx.members, was.owner)
+    and now == Scan { ..was, plan: Plan { ..was.plan, start }, stage: :admitted, entry: none }
 }
 
 // Whether the scan has gained bytes, and is now beyond its declared size.

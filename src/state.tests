@@ -1,7 +1,8 @@
 // These tests break each rule on purpose. The routes never do, so nothing else would notice if one
 // were weakened.
+import server/members
 import ./forecast { Plan }
-import ./scan { Stage }
+import ./scan { QueueEntry, Stage }
 
 const plan = Plan { rate: 10, duration: 6, start: 0 }
 const file_key: FileKey = ("scan", "a")
@@ -73,6 +74,47 @@ test "only the server tidies up after someone else" {
   saved_state.run_rules(before, after, edit tx)
   expect (tx.broken_rule is none) == (user_id == "")
   expect broken_rule(:collected(1_000), "bo", state => state.remove_dataset()).contains("owner")
+}
+
+// Whether someone else may make this edit to a waiting scan, at second 1,000.
+fn may_edit(role: access.Role, first: Second, latest: Second?, make_edit: fn(edit Scan)) -> Bool {
+  var before = State { capacity: 100 }
+  var tx = saved_state.fake_tx(each("bo", ""), Moment.from_seconds(1_000))
+  owner = members.add_account(edit tx, "ann", members.no_password(), database).to_member().id
+  members.set_role(edit tx, owner, role.rank, members.allowed_by_app(), database)
+  entry = latest.map(latest_start => QueueEntry { latest_start, place: 1 })
+  before.scans.put("scan", Scan {
+    owner,
+    label: "bone",
+    plan: Plan { ..plan, start: first },
+    entry,
+  })
+
+  var after = copy before
+  after.change(make_edit)
+  saved_state.run_rules(before, after, edit tx)
+  tx.broken_rule is none
+}
+
+test "anyone's change may admit a scientist's queued scan, at a start that they allowed" {
+  (role, first, start) = (each(access.Role.all), each(0, 1_001), each(999..=1_003))
+  expect may_edit(role, first, 1_002, scan => scan = scan.admitted_at(start))
+    == (role is not :guest and max(first, 1_000) <= start <= 1_002)
+}
+
+test "nobody else may admit a scan that isn't queued, or change a queued one in any other way" {
+  expect not match each(0..4) {
+    0 => may_edit(:scientist, 1_000, none, scan => scan = scan.admitted_at(1_000))
+    1 => may_edit(:scientist, 1_000, 1_000, scan => scan.entry = none)
+    2 => may_edit(:scientist, 1_000, 1_000, scan => scan.entry = QueueEntry {
+      latest_start: 1_000,
+      place: 2,
+    })
+    else => may_edit(:scientist, 1_000, 1_000, scan => {
+      scan = scan.admitted_at(1_000)
+      scan.plan.rate = 9
+    })
+  }
 }
 
 test "a guest can't exceed a scan's declared size" {

@@ -5,6 +5,7 @@ import system
 import unix { DiskSpace, FileInfo }
 import server/rules
 import ./ledger
+import ./queue
 import ./state { State, database }
 import ./units { Bytes, Retention }
 
@@ -49,6 +50,7 @@ pub fn apply(storage: Storage) {
     state.capacity = storage.capacity
     state.retention = storage.retention
     state.max_files = storage.max_files
+    queue.serve(edit state, tx)
   })
 }
 
