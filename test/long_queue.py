@@ -1,0 +1,27 @@
+#!/usr/bin/env python3
+"""Checks that one cancel admits a queue of 4,000 scans, and is answered within five seconds."""
+import time
+from harness import call, declare, each, scientist, start, timed
+
+
+def queue_is_admitted():
+    ann, owners = scientist("ann"), [scientist(f"owner{n}") for n in range(4)]
+    hers = declare(201, ann, 4000)
+    in_an_hour = time.strftime("%Y-%m-%dT%H:%M:%SZ", time.gmtime(time.time() + 3600))
+    join = lambda owner: declare(202, owner, 1, max_files=1, latest_start=in_an_hour)
+    timed("queue them", lambda: each(owners * 1000, join))
+
+    began = time.monotonic()
+    timed("cancel", lambda: call(204, ann, "DELETE", hers))
+    assert time.monotonic() - began < 5
+    for owner in owners:
+        scans = call(200, owner, "GET", "/scans")["scans"]
+        assert [scan["status"] for scan in scans] == ["admitted"] * 1000
+
+
+server = start(4000, retention=100)
+try:
+    queue_is_admitted()
+finally:
+    server.kill()
+    server.wait()
