@@ -5,7 +5,7 @@ import server/http { Anyone, NoLimit, Request, Response, SignedIn }
 import server/members
 import server/verbs { Verbs }
 import ./access { Operator, Role }
-import ./queue
+import ./room
 import ./state { database }
 
 pub fn add_routes(edit router: http.Router<Text>) {
@@ -34,11 +34,11 @@ fn log_out(caller: SignedIn<Text>, request: Request) -> Response {
 
 data NewRole is Json { role: Role }
 
+// The queue tries a guest's scans as soon as their role is raised.
 fn set_role(operator: Operator, request: Request, name: Str, new: NewRole) -> Response {
-  database.write(request, operator, (state, tx) => {
+  room.write(request, operator, (_, tx) => {
     member = error.found(tx.members.by_name(name))
     members.set_role(edit tx, member.id, new.role.rank, members.as_staff(operator), database)
-    queue.serve(edit state, tx)
     http.empty(204)
   })
 }

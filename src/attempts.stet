@@ -2,9 +2,8 @@
 // That's kept in memory so that it's right after a crash, a panic, or a save that failed.
 import codec
 import tasks
-import server/rules
 import ./landing
-import ./queue
+import ./room
 import ./state { database }
 
 pub type Tickets { live: Set<Text> = Set() }
@@ -30,18 +29,17 @@ pub fn run<E>(receive: fn(Str) fails E) fails E {
 pub fn abandon_ended() {
   ended = database.state().uploads.all().to_list().filter(((_, it)) => not Attempts.has(it.ticket))
   if ended.is_empty() { return }
-  database.change(rules.no_caller(), (state, tx) => {
-    tx.allow_when_full()
+  room.change(state => {
     for (key, upload) in ended {
       if landing.is_under_way(state, key, upload.ticket) { landing.abandon(edit state, key) }
     }
-
-    queue.serve(edit state, tx)
   })
 }
 
+pub fn try_abandoning_ended() {
+  abandon_ended() catch e { Log.line("couldn't give back a failed upload's bytes: {e}") }
+}
+
 pub fn keep_abandoning_ended() {
-  while tasks.sleep(1s) is :woke {
-    abandon_ended() catch e { Log.line("couldn't give back a failed upload's bytes: {e}") }
-  }
+  while tasks.sleep(1s) is :woke { try_abandoning_ended() }
 }

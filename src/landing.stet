@@ -6,6 +6,7 @@ import server/saved_state { Tx }
 import ./access
 import ./collection
 import ./forecast { held, produced }
+import ./queue
 import ./state { FileKey, State, StoredFile, Upload, others_are_kept }
 import ./units { Bytes }
 
@@ -48,6 +49,10 @@ pub fn begin(edit state: State, tx: Tx, key: FileKey, ticket: Str, bytes: Bytes)
 
   if scan.stored + scan.incoming + bytes > scan.plan.bytes() and not access.may_overrun(tx) {
     fail error.new(403, "A guest may only upload the declared size.", code: "over_declared_size")
+  }
+
+  if scan.stored + scan.incoming + bytes > scan.plan.bytes_by(tx.now.seconds()) {
+    queue.check_served(state)
   }
 
   if not set_aside(edit state, tx.now, id, bytes) {

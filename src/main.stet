@@ -15,6 +15,7 @@ import ./accounts
 import ./attempts { Attempts, Tickets }
 import ./file_routes
 import ./privacy
+import ./room
 import ./scan_routes
 import ./state { database }
 import ./storage_routes
@@ -53,7 +54,11 @@ fn main() {
   // Check the settings first, since opening the data may upgrade it, and that can't be undone.
   http_config.validate(host)
   with saved_state.Store = database.open(store_options), Attempts = Tickets() {
+    // In this order, the queue gets a larger capacity and any cut-off uploads' bytes all at once.
     storage_settings.apply(storage)
+    attempts.try_abandoning_ended()
+    room.catch_up()
+
     members.add_admin_from_env("ADMIN_NAME", "ADMIN_PASSWORD", database, role: access.admin_rank)
     cores.each(config.core_count(port), _ => {
       http.serve(

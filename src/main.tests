@@ -4,7 +4,7 @@ import server/access_test { Customer }
 import server/request_search
 import server/scenarios { anonymous, kill, set_disk_fault, start, checkpoint }
 import ./scenes {
-  admin, admitted, declare, ledger, path_of, scientist, set_role, sign_up, with_server,
+  admin, admitted, declare, fill_disk, ledger, path_of, scientist, set_role, sign_up, with_server,
 }
 
 test "only an operator can let someone declare scans" with scenarios {
@@ -214,11 +214,6 @@ test "when no write succeeds, the server still starts and data can be downloaded
     start([])
     expect ann.get("{scan}/files/frames.h5").body == scenes.contents(60)
   })
-}
-
-// Unlike `set_disk_fault`, this leaves the store the room that it has set aside for itself.
-fn fill_disk() {
-  scenarios.main_host().edit_disk(disk => { disk.free_bytes = 0 })
 }
 
 test "with a full disk, the server takes new settings, and each way to free space works"

@@ -1,5 +1,5 @@
-// The queue of waiting scans that have a `latest_start`. It's served in the change that makes room,
-// so nothing can get in ahead of it, even after a crash.
+// The queue of waiting scans that have a `latest_start`.
+import error
 import server/saved_state { Tx }
 import ./access
 import ./scan { Scan }
@@ -41,6 +41,7 @@ pub fn place_for(state: State, now: Moment, scan: Scan) -> Int {
 
 // Goes through the queue in order, and admits each scan that fits.
 pub fn serve(edit state: State, tx: Tx) {
+  state.owes_queue = false
   rows = in_order(state, tx.now)
   if rows.is_empty() { return }
   var forecast = state.forecast()
@@ -52,5 +53,17 @@ pub fn serve(edit state: State, tx: Tx) {
     admitted = scan.admitted_at(start)
     forecast.promise(admitted.plan)
     state.scans.put(id, admitted)
+  }
+}
+
+// Keeps all the free room for the queue, until it's served.
+pub fn put_off(edit state: State, now: Moment) {
+  state.owes_queue = not in_order(state, now).is_empty()
+}
+
+// Call this before taking room that wasn't promised.
+pub fn check_served(state: State) {
+  if state.owes_queue {
+    fail error.new(507, "The queue's admissions aren't saved yet.", code: "full")
   }
 }

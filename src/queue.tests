@@ -280,3 +280,62 @@ test "whatever fails, no newcomer gets the room that a cancel makes for the queu
     expect standing(bob, [his]) == "admitted" and ledger(bob) == (0, 601, 399)
   })
 }
+
+test "a start gives the queue a cut-off upload's bytes and a larger capacity together" {
+  with_scientists((ann, bob, _) => {
+    hers = admitted(ann, 500)
+    (capacity, outcome) = each((1_000, "1 admitted"), (1_500, "admitted 1"))
+    _ = tasks.all(
+      () => upload(ann.with_slow_body(10s), hers, "a", 1_000),
+      () => {
+        wait(2s)
+        his = [queued(bob, 1_000), queued(bob, 500)]
+        restart(["CAPACITY={capacity}"])
+        expect standing(bob, his) == outcome
+      },
+    )
+  })
+}
+
+// These are too much to save again on a full disk. Returns the path of the last.
+fn queue_many(client: TestClient) -> Text {
+  body = json.object()
+    .put("label", "🦴".repeat(200))
+    .put("bytes_per_second", 1)
+    .put("seconds", 1)
+    .put("max_files", 1)
+    .put("latest_start", time.format(this_second() + 1h))
+    .finish()
+  for _ in 1..900 { expect client.post("/scans", body).status() == 202 }
+  path_of(client.post("/scans", body))
+}
+
+test "on a full disk, the queue stops nobody from making room, and still has it first" {
+  set_time_limit(5m)
+  with_scientists((ann, bob, cy) => {
+    (unused, dataset, running) = (admitted(ann, 900), finished(ann, 50), admitted(cy, 10))
+    idle = List.filled_by(40, _ => admitted(ann, 1))
+    (unqueued, last) = (path_of(declare(cy, 1, 1)), queue_many(bob))
+    free = scenes.free_on_disk()
+    scenes.fill_disk()
+    keyed = ann.with_header("idempotency-key", "cancel")
+    for _ in 0..2 { expect keyed.delete(unused).status() == 204 }
+    expect collect(ann, dataset).status() == 200
+    statuses = tasks.map(idle, scan => ann.post("{scan}/finish", "").status())
+    expect statuses == List.filled(40, 200)
+
+    scenarios.main_host().edit_disk(disk => { disk.free_bytes = free })
+    expect standing(bob, [last]) == "900"
+    for newcomer in [
+      declare(cy, 1, 1),
+      cy.post("{unqueued}/admit", `{}`),
+      upload(cy, running, "a", 11),
+    ] {
+      expect newcomer.status() == 507 and newcomer.text_at("error") == "full"
+    }
+
+    if each(false, true) { restart([]) } else { wait(2s) }
+    expect standing(bob, [last]) == "admitted" and ledger(bob) == (50, 910, 40)
+    expect upload(cy, running, "a", 11).status() == 201
+  })
+}

@@ -11,6 +11,7 @@ import ./collection
 import ./forecast { Plan }
 import ./queue
 import ./replies
+import ./room
 import ./scan { FileLimit, Label, Scan, max_files_each }
 import ./state { State, database }
 import ./units { Rate, Seconds }
@@ -28,6 +29,7 @@ pub fn add_routes(edit router: http.Router<Text>) {
     group.write("POST /scans/:id/confirm", confirm)
   })
 
+  router.background(() => room.keep_catching_up())
   router.background(() => {
     jobs.when_due(
       database,
@@ -54,6 +56,7 @@ data NewScan is Json {
 
 fn declare(scientist: Scientist, request: Request, new: NewScan) -> Response {
   database.write(request, scientist.caller, (state, tx) => {
+    queue.check_served(state)
     id = tx.new_id()
     save_new_scan(edit state, tx, id, new)
   })
@@ -103,7 +106,10 @@ fn save_new_scan(edit state: State, tx: Tx, id: Str, new: NewScan) -> Response {
 data NewStart is Json { start: Timestamp?, latest_start: Timestamp? }
 
 fn admit(scientist: Scientist, request: Request, id: Str, new: NewStart) -> Response {
-  database.write(request, scientist.caller, (state, tx) => save_new_start(edit state, tx, id, new))
+  database.write(request, scientist.caller, (state, tx) => {
+    queue.check_served(state)
+    save_new_start(edit state, tx, id, new)
+  })
 }
 
 fn save_new_start(edit state: State, tx: Tx, id: Str, new: NewStart) -> Response {
@@ -128,18 +134,16 @@ fn save_new_start(edit state: State, tx: Tx, id: Str, new: NewStart) -> Response
 }
 
 fn cancel(caller: SignedIn<Text>, request: Request, id: Str) -> Response {
-  database.write(request, caller, (state, tx) => {
+  room.write(request, caller, (state, tx) => {
     admission.cancel(edit state, tx, id)
-    queue.serve(edit state, tx)
     http.empty(204)
   })
 }
 
 fn finish(caller: SignedIn<Text>, request: Request, id: Str) -> Response {
-  database.write(request, caller, (state, tx) => {
+  room.write(request, caller, (state, tx) => {
     tx.allow_when_full()  // This and `confirm` are how space gets freed.
     collection.finish(edit state, tx, id)
-    queue.serve(edit state, tx)
     http.json_of(200, replies.own_scan(state, tx.user_id, tx.now, id))
   })
 }
@@ -147,10 +151,9 @@ fn finish(caller: SignedIn<Text>, request: Request, id: Str) -> Response {
 data Checksums is Json { sha256: Map<Text, Text> }
 
 fn confirm(caller: SignedIn<Text>, request: Request, id: Str, sent: Checksums) -> Response {
-  database.write(request, caller, (state, tx) => {
+  room.write(request, caller, (state, tx) => {
     tx.allow_when_full()
     collection.confirm(edit state, tx, id, sent.sha256)
-    queue.serve(edit state, tx)
     http.json_of(200, replies.own_scan(state, tx.user_id, tx.now, id))
   })
 }

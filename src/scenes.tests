@@ -101,6 +101,11 @@ pub fn admit(client: TestClient, scan: Str, start: Str) -> Reply {
 
 pub fn free_on_disk() -> Int { main_host().edit_disk(disk => disk.free_bytes) }
 
+// Unlike `set_disk_fault`, this leaves the store the room that it has set aside for itself.
+pub fn fill_disk() {
+  main_host().edit_disk(disk => { disk.free_bytes = 0 })
+}
+
 // Asks for a file on the connection "download", and reads none of the reply yet.
 pub fn begin_download(client: TestClient, path: Str) {
   headers = client.headers.map(((name, value)) => "{name}: {value}\r\n").join("")

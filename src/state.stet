@@ -30,6 +30,7 @@ pub type State {
   pub capacity: Bytes = 0,
   pub retention: Retention = 86_400,
   pub max_files: Size = 5_000_000,
+  pub owes_queue: Bool = false,  // Room was made, and the queue hasn't been served since.
   pub scans: store.Table<Text, Scan, store.InMemory, ScanIndexes> = store.Table(),
   pub uploads: store.Table<FileKey, Upload> = store.Table(),
   pub files: store.Table<FileKey, StoredFile> = store.Table(),
@@ -179,7 +180,7 @@ pub State is saved_state.Stored {
   keeps_files = true
 
   fn rules(before: State, after: State, edit tx: Tx) {
-    State { capacity, retention, max_files, scans, uploads, files } = after
+    State { capacity, retention, max_files, owes_queue: _, scans, uploads, files } = after
 
     // The other rules take these as given, so a request could get round them by changing one.
     same_settings = capacity == before.capacity

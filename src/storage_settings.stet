@@ -50,7 +50,7 @@ pub fn apply(storage: Storage) {
     state.capacity = storage.capacity
     state.retention = storage.retention
     state.max_files = storage.max_files
-    queue.serve(edit state, tx)
+    queue.put_off(edit state, tx.now)
   })
 }
 
