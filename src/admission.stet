@@ -6,7 +6,7 @@ import ./access
 import ./forecast { Plan, held, produced }
 import ./queue
 import ./scan { FileLimit, Label, QueueEntry, Scan, Stage }
-import ./state { State, no_rows_no_bytes, others_are_kept }
+import ./state { State, keeps_queue_served, no_rows_no_bytes, others_are_kept, queue_stays_served }
 import ./units { Second }
 
 // A forecast reads every scan that hasn't been released, so these bound its cost.
@@ -24,6 +24,7 @@ pub fn declare(
   latest: Timestamp? = none,
 ) {
   claim if (old state).never_overflows() { state.never_overflows() }
+  claim if succeeds { keeps_queue_served(old state, state, tx.members, tx.now) }
 
   claim succeeds
     == (is_in_order(plan.start, latest)
@@ -69,6 +70,8 @@ pub fn declare(
     held(hold, time)
       == if is_admitted { produced(plan.rate, plan.duration, start, time) } else { 0 }
   }
+
+  proof queue_stays_served(before, state, tx.members, tx.now)
 }
 
 // These are the only reasons to refuse a valid declaration. The numbers are those in NOTES.md.
@@ -164,6 +167,9 @@ pub fn admit(edit state: State, tx: Tx, id: Str, start: Second, latest: Timestam
     )
   }
 
+  claim if succeeds { keeps_queue_served(old state, state, tx.members, tx.now) }
+
+  spec before = state
   var scan = access.own_scan(state, tx.user_id, id)
   latest_start = check_latest_start(start, latest)
   if scan.stage is not :waiting {
@@ -172,6 +178,7 @@ pub fn admit(edit state: State, tx: Tx, id: Str, start: Second, latest: Timestam
 
   scan.plan.start = start
   state.scans.put(id, decide(state, tx.now, scan, latest_start))
+  proof queue_stays_served(before, state, tx.members, tx.now)
 }
 
 pub spec fn is_own_waiting_scan(state: State, user_id: Str, id: Str) -> Bool {
@@ -188,6 +195,7 @@ pub fn cancel(edit state: State, tx: Tx, id: Str) {
 
   claim if (old state).counts_its_files() { state.counts_its_files() }
   claim if (old state).counts_its_uploads() { state.counts_its_uploads() }
+  claim if (old state).never_overflows() { state.never_overflows() }
 
   _ = access.own_scan(state, tx.user_id, id)
   if state.files.count_under(id) + state.uploads.count_under(id) > 0 {

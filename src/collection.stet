@@ -1,8 +1,9 @@
 // What happens to a dataset after its last upload.
 import error
+import server/members
 import server/saved_state { Tx }
 import ./access
-import ./state { State, no_rows_no_bytes, others_are_kept }
+import ./state { State, keeps_queue_served, no_rows_no_bytes, others_are_kept, queue_stays_served }
 import ./units
 import ./scan { Scan }
 
@@ -18,6 +19,9 @@ pub fn finish(edit state: State, tx: Tx, id: Str) {
   }
 
   claim others_are_kept(old state, state, id)
+  claim if (old state).never_overflows() { state.never_overflows() }
+  claim if (old state).counts_its_uploads() { state.counts_its_uploads() }
+  claim if (old state).keeps_to_max_files() { state.files_counted() <= (old state).files_counted() }
 
   var scan = access.own_scan(state, tx.user_id, id)
   match scan.stage {
@@ -50,6 +54,7 @@ pub fn confirm(edit state: State, tx: Tx, id: Str, checksums: Map<Text, Text>) {
   }
 
   claim others_are_kept(old state, state, id)
+  claim if (old state).never_overflows() { state.never_overflows() }
 
   var scan = access.own_scan(state, tx.user_id, id)
   if scan.stage is :waiting | :admitted {
@@ -86,17 +91,37 @@ pub fn release(edit state: State, now: Moment, id: Str) {
   claim every time: Int { state.used_at(time) <= (old state).used_at(time) }
   claim if (old state).counts_its_files() { state.counts_its_files() }
   claim if (old state).counts_its_uploads() { state.counts_its_uploads() }
+  claim if (old state).keeps_to_max_files() and (old state).counts_its_uploads() {
+    state.keeps_to_max_files()
+  }
 
+  // Forecasts already count on the expiry, so this makes no room for the queue.
+  claim every everyone: members.Members { keeps_queue_served(old state, state, everyone, now) }
+
+  spec before = state
   scan = state.scans.get(id) else panic("a scan that's due is there")
   if not scan.is_due(now) { panic("only a scan that's due is released") }
   if scan.stage is :collected(_) { remove_files(edit state, id) }
+  prove if before.keeps_to_max_files() { state.files.count_in(:under(id)) == 0 }
+  prove if before.counts_its_uploads() { state.uploads.count_in(:under(id)) == 0 }
+  prove every other: Text {
+    other == id or state.file_count(other) == before.file_count(other)
+  }
+
   state.scans.remove(id)
+  prove every everyone: members.Members { keeps_queue_served(before, state, everyone, now) } by {
+    queue_stays_served(before, state, everyone, now)
+  }
 }
 
 fn remove_files(edit state: State, id: Str) {
   claim state.file_bytes(id) == 0
   claim every other: Text {
     other == id or state.file_bytes(other) == (old state).file_bytes(other)
+  }
+
+  claim every other: Text {
+    other == id or state.files.count_in(:under(other)) == (old state).files.count_in(:under(other))
   }
 
   claim every other: Text, name: Text {
@@ -112,6 +137,11 @@ fn remove_files(edit state: State, id: Str) {
     invariant every i in 0..done { state.files.row(keys[i]) is none }
     invariant every other: Text {
       other == id or state.file_bytes(other) == (old state).file_bytes(other)
+    }
+
+    invariant every other: Text {
+      other == id
+        or state.files.count_in(:under(other)) == (old state).files.count_in(:under(other))
     }
 
     invariant every other: Text, name: Text {

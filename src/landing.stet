@@ -7,7 +7,10 @@ import ./access
 import ./collection
 import ./forecast { held, produced }
 import ./queue
-import ./state { FileKey, State, StoredFile, Upload, others_are_kept }
+import ./state {
+  FileKey, State, StoredFile, Upload, keeps_queue_served, others_are_kept, queue_stays_served,
+  takes_no_room,
+}
 import ./units { Bytes }
 
 // There may be room once the job has released the scans that are due.
@@ -32,7 +35,10 @@ pub fn begin(edit state: State, tx: Tx, key: FileKey, ticket: Str, bytes: Bytes)
 
   claim if succeeds and (old state).counts_its_uploads() { state.counts_its_uploads() }
   claim is_promise_kept(old state, state, key.0)
+  claim if succeeds { keeps_queue_served(old state, state, tx.members, tx.now) }
+  claim if succeeds and state.owes_queue { takes_no_room(old state, state, tx.now) }
 
+  spec before = state
   (id, _) = key
   scan = access.own_scan(state, tx.user_id, id)
   if scan.stage is not :admitted {
@@ -65,6 +71,7 @@ pub fn begin(edit state: State, tx: Tx, key: FileKey, ticket: Str, bytes: Bytes)
   }
 
   state.uploads.insert(key, Upload { scan: id, ticket, bytes })
+  proof queue_stays_served(before, state, tx.members, tx.now)
 }
 
 // It's their own admitted scan, the name is new, and the scan has fewer files than it declared.

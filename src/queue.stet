@@ -2,19 +2,43 @@
 import error
 import server/saved_state { Tx }
 import ./access
+import ./forecast { Forecast, Plan, held, produced, used }
 import ./scan { Scan }
-import ./state { State }
-import ./units
+import ./state { State, may_start_at, others_are_kept }
+import ./units { Second }
 
 // The queued scans and their ids, from the front.
 fn in_order(state: State, now: Moment) -> List<(Text, Scan)> {
-  var rows = state.scans.all_by(it => it.place).to_list()
-  rows.retain(((_, scan)) => scan.is_queued(now))
+  claim every row in result { state.scans.row(row.0) == row.1 and row.1.is_queued(now) }
+  claim every id: Text {
+    if state.scans.row(id) is some(scan) and scan.is_queued(now) {
+      any row in result { row.0 == id }
+    }
+  }
+
+  claim every j in 0..result.size {
+    every i in 0..j {
+      result[i].0 != result[j].0 and not is_behind(result[i].1, result[j].1)
+    }
+  }
+
+  var rows = state.scans.all().to_list().filter(((_, scan)) => scan.is_queued(now))
+  rows.sort_by(((_, scan)) => scan.entry?.place else panic("a queued scan has an entry"))
   rows
+}
+
+spec fn is_behind(scan: Scan?, other: Scan?) -> Bool {
+  scan?.entry is some(entry) and other?.entry is some(ahead) and entry.place > ahead.place
 }
 
 // Each queued scan's position, counting from 1, by its id.
 pub fn positions(state: State, now: Moment) -> Map<Text, Int> {
+  spec rows = in_order(state, now)
+  claim every i in 0..rows.size { result.get(rows[i].0) == i + 1 }
+  claim every id: Text {
+    result.has(id) == (state.scans.row(id)?.is_queued(now) == true)
+  }
+
   var found = Map<Text, Int>()
   for ahead, (id, _) in in_order(state, now) { found[id] = ahead + 1 }
   found
@@ -41,19 +65,132 @@ pub fn place_for(state: State, now: Moment, scan: Scan) -> Int {
 
 // Goes through the queue in order, and admits each scan that fits.
 pub fn serve(edit state: State, tx: Tx) {
+  claim not state.owes_queue and state.is_queue_served(tx.members, tx.now)
+  claim if (old state).never_overflows() { state.never_overflows() }
+  claim every id: Text {
+    is_kept_or_admitted(tx, (old state).scans.row(id), state.scans.row(id))
+  }
+
+  claim every id: Text { had_its_turn(old state, state, tx, id) }
+  claim state.scans.size() == (old state).scans.size()
+  claim state.files_counted() == (old state).files_counted()
+
+  spec before = state
   state.owes_queue = false
   rows = in_order(state, tx.now)
   if rows.is_empty() { return }
   var forecast = state.forecast()
-  for (id, scan) in rows {
-    if not access.may_be_admitted(tx.members, scan.owner) { continue }
-    start = forecast.earliest_start(state.capacity, scan.wanted_plan(units.second_of(tx.now)))
-      else continue
-    if not scan.allows(start, tx.now) { continue }
-    admitted = scan.admitted_at(start)
-    forecast.promise(admitted.plan)
-    state.scans.put(id, admitted)
+  for done, (id, scan) in rows {
+    invariant every time: Int { used(forecast.holds, time) == state.used_at(time) }
+    invariant if before.never_overflows() { state.never_overflows() }
+    invariant every other: Text {
+      is_kept_or_admitted(tx, before.scans.row(other), state.scans.row(other))
+    }
+
+    invariant every i in done..rows.size { state.scans.row(rows[i].0) == rows[i].1 }
+    invariant every i in 0..done { had_its_turn(before, state, tx, rows[i].0) }
+    invariant state.scans.size() == before.scans.size()
+    invariant state.files_counted() == before.files_counted()
+
+    spec earlier = state
+    prove every time: Int {
+      used_ahead_of(before, state, id, time) == state.used_at(time)
+    } by {
+      only_those_ahead_hold_space(before, state, id, time)
+    }
+
+    try_to_admit(edit state, edit forecast, tx, id, scan)
+    prove every other: Text, time: Int {
+      used_ahead_of(before, state, other, time) >= used_ahead_of(before, earlier, other, time)
+    }
+
+    prove had_its_turn(before, state, tx, id)
   }
+
+  prove every id: Text { had_its_turn(before, state, tx, id) }
+  prove every id: Text, time: Int {
+    used_ahead_of(before, state, id, time) <= state.used_at(time)
+  }
+}
+
+fn try_to_admit(edit state: State, edit forecast: Forecast, tx: Tx, id: Str, scan: Scan) {
+  proved require state.scans.row(id) == scan
+  proved require every time: Int { used(forecast.holds, time) == state.used_at(time) }
+  claim every time: Int { used(forecast.holds, time) == state.used_at(time) }
+  claim if (old state).never_overflows() { state.never_overflows() }
+  claim is_kept_or_admitted(tx, scan, state.scans.row(id)) and others_are_kept(old state, state, id)
+  claim every start: Second {
+    if was_denied(tx, scan, state.scans.row(id), start) {
+      not (old state).has_room(scan.plan, start)
+    }
+  }
+
+  claim every before: State, other: Text, time: Int {
+    used_ahead_of(before, state, other, time) >= used_ahead_of(before, old state, other, time)
+  }
+
+  claim state.scans.size() == (old state).scans.size()
+  claim state.files_counted() == (old state).files_counted()
+
+  if not access.may_be_admitted(tx.members, scan.owner) { return }
+  plan = scan.wanted_plan(units.second_of(tx.now))
+  start = forecast.earliest_start(state.capacity, plan) else return
+  if not scan.allows(start, tx.now) { return }
+  admitted = scan.admitted_at(start)
+  forecast.promise(admitted.plan)
+  state.scans.put(id, admitted)
+}
+
+// If the scan has changed at all, it has only been admitted, at a start that its owner allowed.
+spec fn is_kept_or_admitted(tx: Tx, before: Scan?, after: Scan?) -> Bool {
+  after == before
+    or (before is some(was)
+      and after is some(now)
+      and may_start_at(was, tx.members, tx.now, now.plan.start)
+      and now == Scan {
+        ..was,
+        plan: Plan { ..was.plan, start: now.plan.start },
+        stage: :admitted,
+        entry: none,
+      })
+}
+
+// The scan was denied no start that had room, not counting what went to scans behind it.
+spec fn had_its_turn(before: State, after: State, tx: Tx, id: Str) -> Bool {
+  was = before.scans.row(id) else return true
+  every start: Second {
+    if was_denied(tx, was, after.scans.row(id), start) {
+      any time: Int {
+        used_ahead_of(before, after, id, time)
+            + produced(was.plan.rate, was.plan.duration, start, time)
+          > before.capacity
+      }
+    }
+  }
+}
+
+// Its owner allowed this start, but the scan still waits or got a later one.
+spec fn was_denied(tx: Tx, was: Scan, after: Scan?, start: Int) -> Bool {
+  may_start_at(was, tx.members, tx.now, start)
+    and not (after is some(now) and now.stage is :admitted and now.plan.start <= start)
+}
+
+// The use at this time, without this scan and those that were behind it.
+spec fn used_ahead_of(before: State, after: State, id: Str, time: Int) -> Int {
+  after.scans.entries()
+    .sum(row => if is_at_or_behind(before, row.0, id) { 0 } else { held(row.1.hold(), time) })
+}
+
+spec fn is_at_or_behind(state: State, id: Str, other: Str) -> Bool {
+  id == other or is_behind(state.scans.row(id), state.scans.row(other))
+}
+
+proof fn only_those_ahead_hold_space(before: State, after: State, id: Str, time: Int) {
+  require every other: Text {
+    if is_at_or_behind(before, other, id) { after.scans.row(other)?.stage == :waiting }
+  }
+
+  claim used_ahead_of(before, after, id, time) == after.used_at(time)
 }
 
 // Keeps all the free room for the queue, until it's served.

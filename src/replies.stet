@@ -52,7 +52,7 @@ spec fn shows_offer(state: State, now: Moment, shown: ScanView) -> Bool {
 fn view(
   state: State,
   forecast: Forecast,
-  positions: Map<Text, Int>,
+  position: Int?,
   now: Moment,
   id: Str,
   scan: Scan,
@@ -78,7 +78,7 @@ fn view(
     earliest = forecast.earliest_start(state.capacity, scan.wanted_plan(units.second_of(now)))
     shown.earliest_start = some(earliest.map(units.timestamp))
     shown.latest_start = some(scan.entry.map(entry => units.timestamp(entry.latest_start)))
-    shown.queue_position = some(positions.get(id))
+    shown.queue_position = some(position)
   }
 
   if scan.stage is :collected(expires) { shown.expires_at = units.timestamp(expires) }
@@ -92,7 +92,8 @@ pub fn own_scan(state: State, user_id: Str, now: Moment, id: Str) -> ScanView {
   }
 
   scan = access.own_scan(state, user_id, id)
-  view(state, state.forecast(), queue.positions(state, now), now, id, scan)
+  position = if scan.is_queued(now) { queue.positions(state, now).get(id) } else { none }
+  view(state, state.forecast(), position, now, id, scan)
 }
 
 pub data ScanList is Json { scans: List<ScanView> }
@@ -112,7 +113,9 @@ pub fn own_scans(state: State, user_id: Str, now: Moment) -> ScanList {
 
   (forecast, positions) = (state.forecast(), queue.positions(state, now))
   rows = state.scans.all_with_key(it => it.owner, user_id).to_list()
-  ScanList { scans: rows.map(((id, scan)) => view(state, forecast, positions, now, id, scan)) }
+  ScanList {
+    scans: rows.map(((id, scan)) => view(state, forecast, positions.get(id), now, id, scan)),
+  }
 }
 
 // This leaves out the checksums, so that a confirmation isn't made from the list by mistake.

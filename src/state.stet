@@ -1,5 +1,6 @@
 // The stored data, and the rules that every change to it has to follow.
 import server/attachments
+import server/members
 import server/saved_state { Tx }
 import server/store
 import ./access
@@ -7,13 +8,12 @@ import ./forecast { Forecast, Plan, held, produced, used }
 import ./scan { Scan }
 import ./units { Bytes, Retention, Second }
 
-pub data ScanIndexes { owner: store.Index<Text>, removal: store.Due, place: store.Index<Int> }
+pub data ScanIndexes { owner: store.Index<Text>, removal: store.Due }
 
 pub ScanIndexes is store.Indexes<Text, Scan> {
   fn add_keys(edit self, _id: Text, scan: Scan) {
     @owner.add(scan.owner)
     @removal.add(scan.removal_time())
-    if scan.entry is some(entry) { @place.add(entry.place) }
   }
 }
 
@@ -69,6 +69,68 @@ pub spec fn State.is_earliest(self, plan: Plan, first: Int, offer: Int?) -> Bool
 pub spec fn is_sooner(start: Int, than: Int?) -> Bool {
   other = than else return true
   start < other
+}
+
+// No queued scan has room at a start that it allows, unless it's a guest's.
+pub spec fn State.is_queue_served(self, everyone: members.Members, now: Moment) -> Bool {
+  every id: Text, start: Second {
+    if @scans.row(id) is some(scan) and may_start_at(scan, everyone, now, start) {
+      not @has_room(scan.plan, start)
+    }
+  }
+}
+
+// Its owner asked for this start, among others, and isn't a guest.
+pub spec fn may_start_at(scan: Scan, everyone: members.Members, now: Moment, start: Int) -> Bool {
+  scan.entry is some(entry)
+    and scan.plan.start <= start
+    and now.seconds() <= start
+    and start <= entry.latest_start
+    and access.may_be_admitted(everyone, scan.owner)
+}
+
+pub spec fn keeps_queue_served(
+  before: State,
+  after: State,
+  everyone: members.Members,
+  now: Moment,
+) -> Bool {
+  if before.never_overflows() and before.is_queue_served(everyone, now) {
+    after.is_queue_served(everyone, now)
+  }
+}
+
+// Taking room never makes a queued scan fit.
+pub proof fn queue_stays_served(
+  before: State,
+  after: State,
+  everyone: members.Members,
+  now: Moment,
+) {
+  require after.capacity == before.capacity
+  require every time: Int {
+    if time >= now.seconds() { after.used_at(time) >= before.used_at(time) }
+  }
+
+  require every id: Text, start: Second {
+    if after.scans.row(id) is some(scan) and may_start_at(scan, everyone, now, start) {
+      before.scans.row(id) == scan or not before.has_room(scan.plan, start)
+    }
+  }
+
+  claim keeps_queue_served(before, after, everyone, now)
+
+  prove every plan: Plan, start: Second {
+    if before.never_overflows() and start >= now.seconds() and after.has_room(plan, start) {
+      before.has_room(plan, start)
+    }
+  }
+}
+
+pub spec fn takes_no_room(before: State, after: State, now: Moment) -> Bool {
+  every time: Int {
+    if time >= now.seconds() { after.used_at(time) <= before.used_at(time) }
+  }
 }
 
 // The rules let an owner change any of their scans, so each request has to claim this.
@@ -180,7 +242,7 @@ pub State is saved_state.Stored {
   keeps_files = true
 
   fn rules(before: State, after: State, edit tx: Tx) {
-    State { capacity, retention, max_files, owes_queue: _, scans, uploads, files } = after
+    State { capacity, retention, max_files, owes_queue, scans, uploads, files } = after
 
     // The other rules take these as given, so a request could get round them by changing one.
     same_settings = capacity == before.capacity
@@ -193,6 +255,16 @@ pub State is saved_state.Stored {
     tx.guard_rule("no space is promised twice", after.fits())
     if not tx.skips_proof {
       proved require if before.never_overflows() { after.never_overflows() }
+    }
+
+    // A change that makes room has to go through room.stet.
+    if not tx.skips_proof {
+      proved require if before.never_overflows()
+          and (before.owes_queue or before.is_queue_served(tx.members, tx.now)) {
+        owes_queue or after.is_queue_served(tx.members, tx.now)
+      }
+
+      proved require if before.owes_queue and owes_queue { takes_no_room(before, after, tx.now) }
     }
 
     only_own_scans = scans.all_changes(before.scans, (_, was, now) => may_change(tx, was, now))
