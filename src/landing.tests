@@ -1,15 +1,18 @@
 // Random histories of the whole service, without HTTP. The job that releases expired data only runs
 // when a step says so, which tries it at every degree of lateness.
 import codec
+import server/members
 import ./admission
 import ./delays
 import ./forecast { Plan }
 import ./ledger
+import ./state { database }
 
 type Few = Int where 0 <= it <= 5
 
 type Step =
   | declare(rate: Few, seconds: Few, delay: Few)
+  | queue(rate: Few, seconds: Few, delay: Few, slack: Few)
   | take_offer(Few)
   | begin_promised(Few)
   | begin_extra(Few, bytes: Few)
@@ -23,8 +26,8 @@ type Step =
 
 const capacity = 24
 
-fn scientist_at(now: Int) -> Tx {
-  saved_state.fake_tx("ann", Moment.from_seconds(now), access.scientist_rank)
+fn scientist_at(now: Int, user_id: Str = "ann") -> Tx {
+  saved_state.fake_tx(user_id, Moment.from_seconds(now), access.scientist_rank)
 }
 
 // Takes one step, or fails if it's refused.
@@ -37,6 +40,11 @@ fn take_step(edit state: State, tx: Tx, step: Step) {
       plan = Plan { rate: rate + 1, duration: seconds + 1, start: now + delay }
       admission.declare(edit state, tx, new_name(), "sample", plan, max_files: 10_000)
     }
+    :queue(rate, seconds, delay, slack) => {
+      plan = Plan { rate: rate + 1, duration: seconds + 1, start: now + delay }
+      latest = units.timestamp(plan.start + slack)
+      admission.declare(edit state, tx, new_name(), "sample", plan, 10_000, latest)
+    }
     :take_offer(n) => take_offer(edit state, tx, pick(scan_ids, n))
     :begin_promised(n) => begin_promised(edit state, tx, pick(scan_ids, n))
     :begin_extra(n, bytes) => begin(edit state, tx, (pick(scan_ids, n), new_name()), "", bytes)
@@ -48,6 +56,26 @@ fn take_step(edit state: State, tx: Tx, step: Step) {
     :wait(_) => {}
     :run_job => collection.release(edit state, tx.now, pick(due_ids(state, tx.now), 0))
   }
+}
+
+// The model goes through the queue after every step, and the routes only after some.
+fn serve_and_check_queue(edit state: State, tx: Tx, step: Step) {
+  expected = with_queue_served(copy state, tx.now.seconds())
+  if step is :abandon(_) | :finish(_) | :confirm(_) | :cancel(_) { queue.serve(edit state, tx) }
+  expect state.scans.all().to_list() == expected.scans.all().to_list()
+}
+
+// Tries each queued scan in turn, at one second after another.
+fn with_queue_served(take state: State, now: Int) -> State {
+  for (id, scan) in state.scans.all().to_list().sorted_by(row => row.1.entry?.place else 0) {
+    for start in max(scan.plan.start, now)..=(scan.entry?.latest_start else continue) {
+      state.scans.put(id, scan.admitted_at(start))
+      if state.fits() { break }
+      state.scans.put(id, scan)
+    }
+  }
+
+  state
 }
 
 fn pick<T: Copy + Owned>(items: [T], n: Few) -> T {
@@ -136,10 +164,13 @@ const opening: List<Step> = [
 ]
 
 test "whatever happens, promises are kept and the ledger is true" (steps: List<Step>) {
-  var state = State { capacity, retention: 6 }, now = 1_000
+  var state = State { capacity, retention: 6 }, now = 1_000, sign_up = scientist_at(0)
+  ann = members.add_account(edit sign_up, "ann", members.no_password(), database).to_member().id
+  members.set_role(edit sign_up, ann, access.scientist_rank, members.allowed_by_app(), database)
   for step in opening + steps {
     if step is :wait(seconds) { now += seconds }
-    var after = copy state, tx = scientist_at(now)
+    var after = copy state, tx = scientist_at(now, ann)
+    tx.members = copy sign_up.members
     take_step(edit after, tx, step) catch e {
       match e {
         error.Error(refusal) => { expect 400 <= refusal.status < 500 }
@@ -149,6 +180,7 @@ test "whatever happens, promises are kept and the ledger is true" (steps: List<S
       continue
     }
 
+    serve_and_check_queue(edit after, tx, step)
     saved_state.run_rules(state, after, edit tx)
     expect tx.broken_rule is none
     state = after
