@@ -1,7 +1,11 @@
 # Notes
 
 ## Open questions
-None.
+- **On a full disk, should a cancel, finish or confirmation be answered before its admissions are
+  saved?** It can't be both never refused and always followed by them, since the store then has no
+  room to save hundreds of scans. Such a request is the way to free the disk, so it succeeds, and
+  the room is kept for the queue (below). Until the disk has room, a scan that fits goes on waiting,
+  against rule 10, and may pass its `latest_start`.
 
 ## Rules that must always hold
 1. Space that was promised to my scan is never given to another.
@@ -48,10 +52,15 @@ None.
 - `admit` on a queued scan replaces both times, and keeps its place. Without a `latest_start`, it
   takes the scan out of the queue.
 - Once the second of its `latest_start` is over, a scan has left the queue, but still waits and
-  shows that time. If it's queued again, it goes to the back.
+  shows that time. If it's queued again, it goes to the back. If the clock is set back to that
+  second, it has its old place, and is tried when room is next made.
 - Whatever makes room goes through the queue in order, before it's answered: a cancel, a finish, a
   confirmation, an upload that's given up, or a start with a larger `CAPACITY`. The queue never gets
   a finish, a confirmation or a cancel refused.
+- If the store has no room to save the queue's admissions, they're tried again every second and at
+  each start. Until then, declarations, `admit` and unpromised uploads get 507 `full`.
+- A start gives up the uploads that were cut off before it answers anyone, and the queue gets their
+  bytes and any new `CAPACITY` together.
 - A queued scan that doesn't fit keeps its place, holds no space, and stops neither those behind it
   nor new scans. Forecasts, offers, totals and the delay report treat it as any waiting scan.
 - A guest's queued scan keeps its place and is passed over, until their role is raised.

@@ -2,8 +2,9 @@
 
 An HTTP service that receives experiment files into limited storage. A scientist declares a scan's
 data rate and duration. The service projects storage use from the admitted scans and the scheduled
-expiry of collected data, and then admits the scan or gives the earliest start that fits. Operators
-see which uncollected datasets are delaying others.
+expiry of collected data, and then admits the scan or gives the earliest start that fits. A scan
+can also queue, and is then admitted as soon as there's room. Operators see which uncollected
+datasets are delaying others.
 
 ## Running it
 
@@ -56,6 +57,19 @@ as $ann $url/scans/$id/confirm --json "{\"sha256\": {\"frame1.h5\": \"$sum\"}}"
 as $admin $url/delays
 ```
 
+**To queue a scan,** give it a `latest_start`. It's admitted at the earliest start that fits, up to
+that one. If none does yet, it gets 202 and a `queue_position`, and the server admits it when room
+appears. Its `status` is then `admitted`, and its `start` says when it may begin.
+
+```sh
+id=$(as $ann $url/scans --json '{"label": "shell", "bytes_per_second": 1000000, "seconds": 900,
+  "latest_start": "2030-01-01T06:00:00Z"}' | field id)
+as $ann $url/scans/$id
+
+# While it's queued, this changes its times and keeps its place. Sending {} leaves the queue.
+as $ann $url/scans/$id/admit --json '{"latest_start": "2030-01-02T06:00:00Z"}'
+```
+
 ## Routes
 
 A scan is `waiting`, `admitted`, `finished` and then `collected`, and is deleted at its
@@ -66,16 +80,16 @@ A scan is `waiting`, `admitted`, `finished` and then `collected`, and is deleted
 | `POST /join`, `/login`, `/logout` | Anyone | Accounts. A new member is a guest |
 | `PUT /members/:name/role` | Operator | Sets `role` to `guest`, `scientist` or `operator` |
 | `GET /forecast?bytes_per_second=&seconds=&start=` | Scientist | Gives `fits` and `earliest_start`, and reserves nothing |
-| `POST /scans` | Scientist | Takes `label`, `bytes_per_second`, `seconds` and optionally `start` and `max_files`. **201 means admitted. 202 means waiting, with no space promised,** and has the `earliest_start`, or null if nothing that's scheduled makes room. 409 `no_room_for_files` means that `max_files` would take the total above `MAX_FILES` |
-| `POST /scans/:id/admit` | Owner | Tries a waiting scan at a new `start`. 200 means admitted, and 202 still waiting |
-| `GET /scans`, `/scans/:id` | Owner | Shows scans, with a fresh `earliest_start` for those that wait |
+| `POST /scans` | Scientist | Takes `label`, `bytes_per_second`, `seconds` and optionally `start`, `latest_start` and `max_files`. **201 means admitted. 202 means waiting, with no space promised,** and has the `earliest_start`, or null if nothing that's scheduled makes room. 409 `no_room_for_files` means that `max_files` would take the total above `MAX_FILES` |
+| `POST /scans/:id/admit` | Owner | Tries a waiting scan with a new `start` and `latest_start`. 200 means admitted, and 202 still waiting. Without a `latest_start`, it leaves the queue |
+| `GET /scans`, `/scans/:id` | Owner | Shows scans, with a fresh `earliest_start`, a `latest_start` and a `queue_position` for those that wait. Each is null if there is none |
 | `DELETE /scans/:id` | Owner | Cancels a scan that has no files |
 | `PUT /scans/:id/files/:name` | Owner | Uploads a file, which needs a Content-Length. It's safe to send again |
 | `POST /scans/:id/finish` | Owner | Ends the uploads, and gives up the rest of the promise |
 | `GET /scans/:id/files`, `/scans/:id/files/:name` | Owner | Lists and downloads files |
 | `POST /scans/:id/confirm` | Owner | Takes the `sha256` of each downloaded file, by name, and schedules the expiry |
 | `GET /storage` | Scientist | Gives `capacity`, `stored`, `reserved`, `free` and `promised` in bytes, and `max_files` and `files_counted` |
-| `GET /delays` | Operator | Lists the `datasets` that are in the way, and the `scans` that can't start on time, with what collecting would gain each. If there are any, `bookings` lists the admitted scans that haven't yet run their time |
+| `GET /delays` | Operator | Lists the `datasets` that are in the way, and the `scans` that can't start on time, with their `latest_start`, their `queue_position` and what collecting would gain each. If there are any, `bookings` lists the admitted scans that haven't yet run their time |
 
 `free` is what nobody has or was promised at any time. `promised` is all that admitted scans have
 still to upload, and `reserved` is the room that this needs beyond what's `stored` today. They
@@ -98,17 +112,28 @@ panics or is stopped at a limit, or of the real disk.
   proved but not checked again.
 - A guest's change never adds bytes to a scan beyond its declared size.
 - Only its owner can change a scan or end its promise. The server itself only gives back an upload's
-  bytes, and removes scans that have expired or waited too long.
+  bytes, and removes scans that have expired or waited too long. The queue only admits a scan, at a
+  start that its owner allowed and that isn't past, and never a guest's.
+- If no queued scan fits before a change, other than a guest's, then none does after it, or else the
+  room is marked as kept for the queue. While it is, nobody takes any. That's proved but not checked
+  again, and leaves out a role that's raised and a clock that's set back.
 - No file's record is changed or removed before its dataset has been collected and has expired.
 - A change removes one scan at most, however many have expired together.
 - A scan's byte counts are the sums of its files and of its uploads under way.
 
 **Proved of the functions that the handlers call.** That each handler passes on the real caller, the
 request and the time, and sends the answer as JSON, is only tested.
-- *Admission.* A declaration is refused only for its size, the limits on scans or `MAX_FILES`.
-  Otherwise the plan and the `max_files` that were asked for are saved, and it's admitted, with 201,
-  exactly when it fits at every time. The same goes for a waiting scan's new start, with 200,
-  whatever the files counted. No other scan changes.
+- *Admission.* A declaration is refused only for its `latest_start`, its size, the limits on scans
+  or `MAX_FILES`. Otherwise the scan that was asked for is saved. It's admitted, with 201, exactly
+  when a start that it allows fits at every time, and gets the earliest. If none does and it has a
+  `latest_start`, it goes behind all the others. The same goes for a waiting scan's new times, with
+  200, whatever the files counted, but a queued one keeps its place. No other scan changes. Before
+  any of that, the handlers give 507 while room is kept for the queue.
+- *The queue.* Once it has been gone through, no queued scan fits, unless it's a guest's. Nor would
+  any have fitted, or had a sooner start that it allowed, if those behind it had got nothing. That
+  this happens before the reply, at a start and when a role is raised is only tested. So is that it
+  gets no cancel, finish or confirmation refused. Positions count from 1 in the queue's order, with
+  no gaps, but copying them and `latest_start` into replies is only tested.
 - *Offers.* The start that's shown for a waiting scan fits, and is the earliest that does from now
   on, or from its own start if that's later. It's null only if none fits. A forecast's start is
   likewise the earliest from the one that it's given.
@@ -124,8 +149,8 @@ request and the time, and sends the answer as JSON, is only tested.
   time, and forecasts give it no expiry before that confirmation. Its owner is shown that expiry,
   and their list has all of their scans.
 - *One scan at a time.* Uploading, finishing, confirming and canceling change no scan but the one
-  that's named, even among the same owner's. An owner can cancel a scan exactly while it has no
-  files or uploads, and it's then gone.
+  that's named, even among the same owner's, until the queue is gone through. An owner can cancel a
+  scan exactly while it has no files or uploads, and it's then gone.
 - *The ledger.* Stored, reserved and free bytes add up to the capacity, none is negative, and the
   free bytes are exactly those that nobody needs at any time. `files_counted` adds up the
   `max_files` of the scans that haven't finished, and the files of those that have.
@@ -145,12 +170,14 @@ request and the time, and sends the answer as JSON, is only tested.
   Timing isn't covered, and a scan's size and number of files are no secret, since they show in the
   storage's totals.
 
-**Only tested:** roles, that the memory really holds the default `MAX_FILES`, that a file comes back
-intact after crashes, power loss and a full disk, that only an upload that has ended is given up,
-and that expired files leave the disk, even in the middle of a download. The forecast and the delay
-report are also compared with models that step through every second. Four scripts run the built
+**Only tested:** roles, the limit on idempotency keys, that the memory really holds the default
+`MAX_FILES`, that a file comes back intact after crashes, power loss and a full disk, that only an
+upload that has ended is given up, and that expired files leave the disk, even in the middle of a
+download. The forecast, the queue and the delay report are also compared with models that step
+through every second. The memory for each account was measured by hand. Five scripts run the built
 server:
 - test/run.py, at its limits on files and scans.
+- test/long_queue.py, with one cancel that admits 4,000 scans.
 - test/many_files.py, with little memory and as many files as it allows.
 - test/crowding.py, with one account holding hundreds of transfers open.
 - slow/many_expiries.py, with many large datasets expiring together. It takes minutes, so
