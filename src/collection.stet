@@ -89,6 +89,7 @@ fn check_complete(state: State, id: Str, checksums: Map<Text, Text>) {
 pub fn release(edit state: State, now: Moment, id: Str) {
   claim only_due_removed(old state, state, now) and state.scans.row(id) is none
   claim every time: Int { state.used_at(time) <= (old state).used_at(time) }
+  claim state.files_counted() <= (old state).files_counted()
   claim if (old state).counts_its_files() { state.counts_its_files() }
   claim if (old state).counts_its_uploads() { state.counts_its_uploads() }
   claim if (old state).keeps_to_max_files() and (old state).counts_its_uploads() {
