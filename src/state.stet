@@ -119,12 +119,6 @@ pub proof fn queue_stays_served(
   }
 
   claim keeps_queue_served(before, after, everyone, now)
-
-  prove every plan: Plan, start: Second {
-    if before.never_overflows() and start >= now.seconds() and after.has_room(plan, start) {
-      before.has_room(plan, start)
-    }
-  }
 }
 
 pub spec fn takes_no_room(before: State, after: State, now: Moment) -> Bool {
