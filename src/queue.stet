@@ -7,24 +7,23 @@ import ./scan { Scan }
 import ./state { State, may_start_at, others_are_kept }
 import ./units { Second }
 
-// The queued scans and their ids, from the front.
-fn in_order(state: State, now: Moment) -> List<(Text, Scan)> {
-  claim every row in result { state.scans.row(row.0) == row.1 and row.1.is_queued(now) }
+// The queued scans' ids, from the front. It keeps no copy of their rows, since memory may be short.
+fn in_order(state: State, now: Moment) -> List<Text> {
   claim every id: Text {
-    if state.scans.row(id) is some(scan) and scan.is_queued(now) {
-      any row in result { row.0 == id }
-    }
+    result.has(id) == (state.scans.row(id)?.is_queued(now) == true)
   }
 
   claim every j in 0..result.size {
     every i in 0..j {
-      result[i].0 != result[j].0 and not is_behind(result[i].1, result[j].1)
+      result[i] != result[j]
+        and not is_behind(state.scans.row(result[i]), state.scans.row(result[j]))
     }
   }
 
-  var rows = state.scans.all().to_list().filter(((_, scan)) => scan.is_queued(now))
-  rows.sort_by(((_, scan)) => scan.entry?.place else panic("a queued scan has an entry"))
-  rows
+  var queued =
+    state.scans.all().keys().filter_map(id => (id, try (try state.scans.get(id)).place(now)))
+  queued.sort_by(((_, place)) => place)
+  queued.map(((id, _)) => id)
 }
 
 spec fn is_behind(scan: Scan?, other: Scan?) -> Bool {
@@ -33,14 +32,14 @@ spec fn is_behind(scan: Scan?, other: Scan?) -> Bool {
 
 // Each queued scan's position, counting from 1, by its id.
 pub fn positions(state: State, now: Moment) -> Map<Text, Int> {
-  spec rows = in_order(state, now)
-  claim every i in 0..rows.size { result.get(rows[i].0) == i + 1 }
+  spec ids = in_order(state, now)
+  claim every i in 0..ids.size { result.get(ids[i]) == i + 1 }
   claim every id: Text {
     result.has(id) == (state.scans.row(id)?.is_queued(now) == true)
   }
 
   var found = Map<Text, Int>()
-  for ahead, (id, _) in in_order(state, now) { found[id] = ahead + 1 }
+  for ahead, id in in_order(state, now) { found[id] = ahead + 1 }
   found
 }
 
@@ -58,7 +57,7 @@ pub spec fn is_fair_place(state: State, now: Moment, scan: Scan, place: Int) -> 
 pub fn place_for(state: State, now: Moment, scan: Scan) -> Int {
   claim is_fair_place(state, now, scan, result)
 
-  if scan.entry is some(entry) and scan.is_queued(now) { return entry.place }
+  if scan.place(now) is some(place) { return place }
   places = state.scans.all().values().filter_map(other => other.entry?.place)
   (places.max() else 0) + 1
 }
@@ -77,21 +76,22 @@ pub fn serve(edit state: State, tx: Tx) {
 
   spec before = state
   state.owes_queue = false
-  rows = in_order(state, tx.now)
-  if rows.is_empty() { return }
+  ids = in_order(state, tx.now)
+  if ids.is_empty() { return }
   var forecast = state.forecast()
-  for done, (id, scan) in rows {
+  for done, id in ids {
     invariant every time: Int { used(forecast.holds, time) == state.used_at(time) }
     invariant if before.never_overflows() { state.never_overflows() }
     invariant every other: Text {
       is_kept_or_admitted(tx, before.scans.row(other), state.scans.row(other))
     }
 
-    invariant every i in done..rows.size { state.scans.row(rows[i].0) == rows[i].1 }
-    invariant every i in 0..done { had_its_turn(before, state, tx, rows[i].0) }
+    invariant every i in done..ids.size { state.scans.row(ids[i]) == before.scans.row(ids[i]) }
+    invariant every i in 0..done { had_its_turn(before, state, tx, ids[i]) }
     invariant state.scans.size() == before.scans.size()
     invariant state.files_counted() == before.files_counted()
 
+    scan = state.scans.get(id) else panic("a queued scan is there")
     spec earlier = state
     prove every time: Int {
       used_ahead_of(before, state, id, time) == state.used_at(time)

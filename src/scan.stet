@@ -74,6 +74,10 @@ pub fn Scan.is_queued(self, now: Moment) -> Bool {
   @entry is some(entry) and now.seconds() <= entry.latest_start
 }
 
+pub fn Scan.place(self, now: Moment) -> Int? {
+  if @is_queued(now) { @entry?.place } else { none }
+}
+
 // Whether its owner has asked the queue to admit it at this start, among others.
 pub fn Scan.allows(self, start: Second, now: Moment) -> Bool {
   @entry is some(entry) and max(@plan.start, now.seconds()) <= start <= entry.latest_start
