@@ -57,8 +57,9 @@
 - Whatever makes room goes through the queue in order, before it's answered: a cancel, a finish, a
   confirmation, an upload that's given up, or a start with a larger `CAPACITY`. The queue never gets
   a finish, a confirmation or a cancel refused.
-- If the store has no room to save the queue's admissions, they're tried again every second and at
-  each start. Until then, declarations, `admit` and unpromised uploads get 507 `full`.
+- If memory is short, the queue's admissions are saved 100 at a time, before the reply. If the disk
+  has no room for them, they're tried again every second and at each start. Until they're all saved,
+  declarations, `admit` and unpromised uploads get 507 `full`.
 - A start gives up the uploads that were cut off before it answers anyone, and the queue gets their
   bytes and any new `CAPACITY` together.
 - A queued scan that doesn't fit keeps its place, holds no space, and stops neither those behind it

@@ -115,8 +115,8 @@ panics or is stopped at a limit, or of the real disk.
   bytes, and removes scans that have expired or waited too long. The queue only admits a scan, at a
   start that its owner allowed and that isn't past, and never a guest's.
 - If no queued scan fits before a change, other than a guest's, then none does after it, or else the
-  room is marked as kept for the queue. While it is, nobody takes any. That's proved but not checked
-  again, and leaves out a role that's raised and a clock that's set back.
+  room is marked as kept for the queue. While it is, only queued scans get any. That's proved but
+  not checked again, and leaves out a role that's raised and a clock that's set back.
 - No file's record is changed or removed before its dataset has been collected and has expired.
 - A change removes one scan at most, however many have expired together.
 - A scan's byte counts are the sums of its files and of its uploads under way.
@@ -131,9 +131,10 @@ request and the time, and sends the answer as JSON, is only tested.
   any of that, the handlers give 507 while room is kept for the queue.
 - *The queue.* Once it has been gone through, no queued scan fits, unless it's a guest's. Nor would
   any have fitted, or had a sooner start that it allowed, if those behind it had got nothing. That
-  this happens before the reply, at a start and when a role is raised is only tested. So is that it
-  gets no cancel, finish or confirmation refused. Positions count from 1 in the queue's order, with
-  no gaps, but copying them and `latest_start` into replies is only tested.
+  this happens before the reply, at a start and when a role is raised is only tested. So are going
+  through it in batches when memory is short, and that it gets no cancel, finish or confirmation
+  refused. Positions count from 1 in the queue's order, with no gaps, but copying them and
+  `latest_start` into replies is only tested.
 - *Offers.* The start that's shown for a waiting scan fits, and is the earliest that does from now
   on, or from its own start if that's later. It's null only if none fits. A forecast's start is
   likewise the earliest from the one that it's given.
@@ -177,7 +178,7 @@ download. The forecast, the queue and the delay report are also compared with mo
 through every second. The memory for each account was measured by hand. Five scripts run the built
 server:
 - test/run.py, at its limits on files and scans.
-- test/long_queue.py, with one cancel that admits 4,000 scans.
+- test/long_queue.py, with one cancel that admits 4,000 scans, and again with little memory.
 - test/many_files.py, with little memory and as many files as it allows.
 - test/crowding.py, with one account holding hundreds of transfers open.
 - slow/many_expiries.py, with many large datasets expiring together. It takes minutes, so

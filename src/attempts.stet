@@ -4,7 +4,7 @@ import codec
 import tasks
 import ./landing
 import ./room
-import ./state { database }
+import ./state { database, only_queue_takes_room }
 
 pub type Tickets { live: Set<Text> = Set() }
 
@@ -30,7 +30,11 @@ pub fn abandon_ended() {
   ended = database.state().uploads.all().to_list().filter(((_, it)) => not Attempts.has(it.ticket))
   if ended.is_empty() { return }
   room.change(state => {
+    spec before = state
     for (key, upload) in ended {
+      invariant every id: Text { state.scans.row(id)?.entry == before.scans.row(id)?.entry }
+      invariant every now: Moment { only_queue_takes_room(before, state, now) }
+
       if landing.is_under_way(state, key, upload.ticket) { landing.abandon(edit state, key) }
     }
   })

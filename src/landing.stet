@@ -9,7 +9,7 @@ import ./forecast { held, produced }
 import ./queue
 import ./state {
   FileKey, State, StoredFile, Upload, keeps_queue_served, others_are_kept, queue_stays_served,
-  takes_no_room,
+  only_queue_takes_room,
 }
 import ./units { Bytes }
 
@@ -36,7 +36,7 @@ pub fn begin(edit state: State, tx: Tx, key: FileKey, ticket: Str, bytes: Bytes)
   claim if succeeds and (old state).counts_its_uploads() { state.counts_its_uploads() }
   claim is_promise_kept(old state, state, key.0)
   claim if succeeds { keeps_queue_served(old state, state, tx.members, tx.now) }
-  claim if succeeds and state.owes_queue { takes_no_room(old state, state, tx.now) }
+  claim if succeeds and state.owes_queue { only_queue_takes_room(old state, state, tx.now) }
 
   spec before = state
   (id, _) = key
@@ -159,6 +159,7 @@ pub fn complete(edit state: State, tx: Tx, key: FileKey, ticket: Str, file: atta
 
   claim is_promise_kept(old state, state, key.0)
   claim state.files_counted() == (old state).files_counted()
+  claim if (old state).counts_its_files() { state.counts_its_files() }
   claim if (old state).counts_its_uploads() { state.counts_its_uploads() }
 
   (id, _) = key

@@ -62,15 +62,20 @@ pub fn place_for(state: State, now: Moment, scan: Scan) -> Int {
   (places.max() else 0) + 1
 }
 
-// Goes through the queue in order, and admits each scan that fits.
-pub fn serve(edit state: State, tx: Tx) {
-  claim not state.owes_queue and state.is_queue_served(tx.members, tx.now)
+// Goes through the queue in order, and admits each scan that fits. If it stops short, after `limit`
+// admissions, all the free room is kept for the queue until it's served again.
+pub fn serve(edit state: State, tx: Tx, limit: Size? = none) {
+  claim if limit is none { not state.owes_queue }
+  claim if not state.owes_queue { state.is_queue_served(tx.members, tx.now) }
   claim if (old state).never_overflows() { state.never_overflows() }
   claim every id: Text {
     is_kept_or_admitted(tx, (old state).scans.row(id), state.scans.row(id))
   }
 
-  claim every id: Text { had_its_turn(old state, state, tx, id) }
+  claim if not state.owes_queue {
+    every id: Text { had_its_turn(old state, state, tx, id) }
+  }
+
   claim state.scans.size() == (old state).scans.size()
   claim state.files_counted() == (old state).files_counted()
 
@@ -78,7 +83,7 @@ pub fn serve(edit state: State, tx: Tx) {
   state.owes_queue = false
   ids = in_order(state, tx.now)
   if ids.is_empty() { return }
-  var forecast = state.forecast()
+  var forecast = state.forecast(), admitted = 0
   for done, id in ids {
     invariant every time: Int { used(forecast.holds, time) == state.used_at(time) }
     invariant if before.never_overflows() { state.never_overflows() }
@@ -91,6 +96,11 @@ pub fn serve(edit state: State, tx: Tx) {
     invariant state.scans.size() == before.scans.size()
     invariant state.files_counted() == before.files_counted()
 
+    if limit == admitted {
+      state.owes_queue = true
+      return
+    }
+
     scan = state.scans.get(id) else panic("a queued scan is there")
     spec earlier = state
     prove every time: Int {
@@ -99,7 +109,7 @@ pub fn serve(edit state: State, tx: Tx) {
       only_those_ahead_hold_space(before, state, id, time)
     }
 
-    try_to_admit(edit state, edit forecast, tx, id, scan)
+    if try_to_admit(edit state, edit forecast, tx, id, scan) { admitted += 1 }
     prove every other: Text, time: Int {
       used_ahead_of(before, state, other, time) >= used_ahead_of(before, earlier, other, time)
     }
@@ -113,7 +123,7 @@ pub fn serve(edit state: State, tx: Tx) {
   }
 }
 
-fn try_to_admit(edit state: State, edit forecast: Forecast, tx: Tx, id: Str, scan: Scan) {
+fn try_to_admit(edit state: State, edit forecast: Forecast, tx: Tx, id: Str, scan: Scan) -> Bool {
   proved require state.scans.row(id) == scan
   proved require every time: Int { used(forecast.holds, time) == state.used_at(time) }
   claim every time: Int { used(forecast.holds, time) == state.used_at(time) }
@@ -132,13 +142,14 @@ fn try_to_admit(edit state: State, edit forecast: Forecast, tx: Tx, id: Str, sca
   claim state.scans.size() == (old state).scans.size()
   claim state.files_counted() == (old state).files_counted()
 
-  if not access.may_be_admitted(tx.members, scan.owner) { return }
+  if not access.may_be_admitted(tx.members, scan.owner) { return false }
   plan = scan.wanted_plan(units.second_of(tx.now))
-  start = forecast.earliest_start(state.capacity, plan) else return
-  if not scan.allows(start, tx.now) { return }
+  start = forecast.earliest_start(state.capacity, plan) else return false
+  if not scan.allows(start, tx.now) { return false }
   admitted = scan.admitted_at(start)
   forecast.promise(admitted.plan)
   state.scans.put(id, admitted)
+  true
 }
 
 // If the scan has changed at all, it has only been admitted, at a start that its owner allowed.
@@ -191,11 +202,6 @@ proof fn only_those_ahead_hold_space(before: State, after: State, id: Str, time:
   }
 
   claim used_ahead_of(before, after, id, time) == after.used_at(time)
-}
-
-// Keeps all the free room for the queue, until it's served.
-pub fn put_off(edit state: State, now: Moment) {
-  state.owes_queue = not in_order(state, now).is_empty()
 }
 
 // Call this before taking room that wasn't promised.

@@ -297,7 +297,7 @@ test "a start gives the queue a cut-off upload's bytes and a larger capacity tog
   })
 }
 
-// These are too much to save again on a full disk. Returns the path of the last.
+// Queues nearly a megabyte of scans, and returns the path of the last.
 fn queue_many(client: TestClient) -> Text {
   body = json.object()
     .put("label", "🦴".repeat(200))
@@ -313,8 +313,10 @@ fn queue_many(client: TestClient) -> Text {
 test "on a full disk, the queue stops nobody from making room, and still has it first" {
   set_time_limit(5m)
   with_scientists((ann, bob, cy) => {
-    (unused, dataset, running) = (admitted(ann, 900), finished(ann, 50), admitted(cy, 10))
+    restart(["CAPACITY=1900"])
+    (unused, dataset, running) = (admitted(ann, 1_800), finished(ann, 50), admitted(cy, 10))
     idle = List.filled_by(40, _ => admitted(ann, 1))
+    _ = queue_many(cy)
     (unqueued, last) = (path_of(declare(cy, 1, 1)), queue_many(bob))
     free = scenes.free_on_disk()
     scenes.fill_disk()
@@ -325,7 +327,7 @@ test "on a full disk, the queue stops nobody from making room, and still has it 
     expect statuses == List.filled(40, 200)
 
     scenarios.main_host().edit_disk(disk => { disk.free_bytes = free })
-    expect standing(bob, [last]) == "900"
+    expect standing(bob, [last]) == "1800"
     for newcomer in [
       declare(cy, 1, 1),
       cy.post("{unqueued}/admit", `{}`),
@@ -335,7 +337,7 @@ test "on a full disk, the queue stops nobody from making room, and still has it 
     }
 
     if each(false, true) { restart([]) } else { wait(2s) }
-    expect standing(bob, [last]) == "admitted" and ledger(bob) == (50, 910, 40)
+    expect standing(bob, [last]) == "admitted" and ledger(bob) == (50, 1_810, 40)
     expect upload(cy, running, "a", 11).status() == 201
   })
 }

@@ -1,9 +1,11 @@
 // Makes the changes that free room. Each serves the queue in the same change, so that nothing gets
 // in ahead of it, even after a crash.
 //
-// On a full disk, the store can't save thousands of admissions, but these changes are the way out.
-// They're then saved alone, and the room is kept for the queue until `catch_up` succeeds.
+// These changes are the way out when memory is short or the disk is full, and the store then can't
+// save thousands of admissions at once. So they admit fewer, or none, and the room is kept for the
+// queue until `catch_up` has admitted the rest.
 import error
+import runtime
 import tasks
 import server/http { Request, Response }
 import server/rules
@@ -16,36 +18,57 @@ pub inline fn write(
   by: any saved_state.Author,
   free: fn(edit State, edit Tx) -> Response fails error.Error,
 ) -> Response {
-  unless_full(serves => database.write(request, by, (state, tx) => {
+  response = with_limit(limit => database.write(request, by, (state, tx) => {
     reply = free(edit state, edit tx)
-    if serves { queue.serve(edit state, tx) } else { queue.put_off(edit state, tx.now) }
+    queue.serve(edit state, tx, limit)
     reply
   }))
+
+  catch_up()
+  response
 }
 
 pub inline fn change(free: fn(edit State)) {
-  unless_full(serves => database.change(rules.no_caller(), (state, tx) => {
+  _ = change_and_serve(free)
+  catch_up()
+}
+
+inline fn change_and_serve(free: fn(edit State)) -> Size? {
+  with_limit(limit => database.change(rules.no_caller(), (state, tx) => {
     tx.allow_when_full()
     free(edit state)
-    if serves { queue.serve(edit state, tx) } else { queue.put_off(edit state, tx.now) }
+    queue.serve(edit state, tx, limit)
+    limit
   }))
 }
 
-// Passes `save` true, and then false if the store had no room for that.
-inline fn unless_full<T: Owned>(save: fn(Bool) -> T fails error.Error) -> T {
-  save(true) catch e {
+const batch_size = 100
+
+// Tells `save` how many scans it may admit, or none for all. If the store has no room for those, it
+// tries again with 0.
+inline fn with_limit<T: Owned>(save: fn(Size?) -> T fails error.Error) -> T {
+  // Running out of memory ends the request, so that can't be left to the `catch`. The reservation
+  // isn't held, since the store would count it as in use.
+  is_short = runtime.reserve(memory_to_serve(database.state())) is none
+  save(if is_short { batch_size } else { none }) catch e {
     if e.status != 507 or not e.had_no_effect() { fail e }
-    save(false)
+    save(0)
   }
 }
 
+// The store holds several copies of a row while it saves it.
+fn memory_to_serve(state: State) -> Size {
+  state.scans.all()
+    .map(row => row.read(scan => if scan.entry is none { 0 } else { 8 * (300 + scan.label.size) }))
+    .sum()
+}
+
 pub fn catch_up() {
-  if not database.state().owes_queue { return }
-  database.change(rules.no_caller(), (state, tx) => {
-    tx.allow_when_full()
-    queue.serve(edit state, tx)
-  }) catch e {
-    Log.line("couldn't admit the queued scans: {e}")
+  while database.state().owes_queue {
+    limit = change_and_serve(_ => {}) catch e { return Log.line("couldn't serve the queue: {e}") }
+    if limit == 0 {
+      return Log.line("the store has no room for the queue's admissions")
+    }
   }
 }
 

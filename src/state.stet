@@ -121,10 +121,18 @@ pub proof fn queue_stays_served(
   claim keeps_queue_served(before, after, everyone, now)
 }
 
-pub spec fn takes_no_room(before: State, after: State, now: Moment) -> Bool {
-  every time: Int {
-    if time >= now.seconds() { after.used_at(time) <= before.used_at(time) }
+// From now on, no scan holds more than it did, unless it was queued.
+pub spec fn only_queue_takes_room(before: State, after: State, now: Moment) -> Bool {
+  every id: Text, time: Int {
+    if time >= now.seconds() and before.scans.row(id)?.is_queued(now) != true {
+      held_by(after.scans.row(id), time) <= held_by(before.scans.row(id), time)
+    }
   }
+}
+
+spec fn held_by(row: Scan?, time: Int) -> Int {
+  scan = row else return 0
+  held(scan.hold(), time)
 }
 
 // The rules let an owner change any of their scans, so each request has to claim this.
@@ -258,7 +266,9 @@ pub State is saved_state.Stored {
         owes_queue or after.is_queue_served(tx.members, tx.now)
       }
 
-      proved require if before.owes_queue and owes_queue { takes_no_room(before, after, tx.now) }
+      proved require if before.owes_queue and owes_queue {
+        only_queue_takes_room(before, after, tx.now)
+      }
     }
 
     only_own_scans = scans.all_changes(before.scans, (_, was, now) => may_change(tx, was, now))

@@ -50,7 +50,7 @@ pub fn apply(storage: Storage) {
     state.capacity = storage.capacity
     state.retention = storage.retention
     state.max_files = storage.max_files
-    queue.put_off(edit state, tx.now)
+    queue.serve(edit state, tx, limit: 0)  // `main` has it catch up.
   })
 }
 

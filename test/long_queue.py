@@ -4,24 +4,31 @@ import time
 from harness import call, declare, each, scientist, start, timed
 
 
-def queue_is_admitted():
-    ann, owners = scientist("ann"), [scientist(f"owner{n}") for n in range(4)]
-    hers = declare(201, ann, 4000)
-    in_an_hour = time.strftime("%Y-%m-%dT%H:%M:%SZ", time.gmtime(time.time() + 3600))
-    join = lambda owner: declare(202, owner, 1, max_files=1, latest_start=in_an_hour)
-    timed("queue them", lambda: each(owners * 1000, join))
+def queue_is_admitted(label, folder, **settings):
+    server = start(4000, retention=100, DATA=folder)
+    try:
+        ann, owners = scientist("ann"), [scientist(f"owner{n}") for n in range(4)]
+        hers = declare(201, ann, 4000)
+        in_an_hour = time.strftime("%Y-%m-%dT%H:%M:%SZ", time.gmtime(time.time() + 3600))
+        each(owners * 1000,
+             lambda owner: declare(202, owner, 1, label=label, max_files=1, latest_start=in_an_hour))
+        if settings:
+            server.terminate()
+            assert server.wait() == 0
+            server = start(4000, retention=100, DATA=folder, **settings)
 
-    began = time.monotonic()
-    timed("cancel", lambda: call(204, ann, "DELETE", hers))
-    assert time.monotonic() - began < 5
-    for owner in owners:
-        scans = call(200, owner, "GET", "/scans")["scans"]
-        assert [scan["status"] for scan in scans] == ["admitted"] * 1000
+        began = time.monotonic()
+        timed("cancel", lambda: call(204, ann, "DELETE", hers))
+        assert time.monotonic() - began < 5
+        for owner in owners:
+            scans = call(200, owner, "GET", "/scans")["scans"]
+            assert [scan["status"] for scan in scans] == ["admitted"] * 1000
+    finally:
+        server.kill()
+        server.wait()
 
 
-server = start(4000, retention=100)
-try:
-    queue_is_admitted()
-finally:
-    server.kill()
-    server.wait()
+queue_is_admitted("x", "data")
+
+# This much memory can't hold all the admissions in one change.
+queue_is_admitted("🦴" * 200, "long_labels", STET_MEMORY="32M")
