@@ -1,11 +1,15 @@
 # Notes
 
 ## Open questions
-- **On a full disk, should a cancel, finish or confirmation be answered before its admissions are
-  saved?** It can't be both never refused and always followed by them, since the store then has no
-  room to save hundreds of scans. Such a request is the way to free the disk, so it succeeds, and
-  the room is kept for the queue (below). Until the disk has room, a scan that fits goes on waiting,
-  against rule 10, and may pass its `latest_start`.
+- **Should a confirmation be taken back even if its space has since been promised?** The ticket
+  gives every collected scan 200 until it expires. But a scan may have been admitted on the strength
+  of that expiry, and keeping both would break rules 1, 3 and 9. So just then, `unconfirm` gets 409
+  `space_promised`, and the dataset still expires. The queue can make such a promise in the
+  confirmation itself, so an owner may have no time at all to take it back. Saving their data would
+  mean ending someone's promise, or not counting on an expiry until it has passed.
+- **Should `unconfirm` go ahead of the queue on a full disk?** It takes room, so it gets 507 while
+  the room is kept for the queue (rule 10), even if the queue turns out not to need it. The dataset
+  may expire meanwhile.
 
 ## Rules that must always hold
 1. Space that was promised to my scan is never given to another.
@@ -21,9 +25,14 @@
 9. My admitted scan can upload its declared bytes, in up to its `max_files` files, whatever files
    others send.
 10. My queued scan is never left waiting while it fits at a start that I allowed, unless I'm a
-    guest. Room that it fits in never goes to a scan behind it, or to a newcomer, instead.
+    guest. Room that it fits in never goes to a scan behind it, or to a newcomer, instead. The one
+    exception to the first part is a disk that's too full to save the admissions. The cancel, finish
+    or confirmation then succeeds, the room is kept for the queue, and the admissions follow once
+    they can be saved. My scan may pass its `latest_start` meanwhile.
 11. The queue admits my scan only if I asked, at the earliest start that fits of those I allowed,
     and never with space promised to another.
+12. Once I've been told that my confirmation is taken back, my files stay until I confirm again and
+    the retention time has passed.
 
 ## Other rules
 - A start that's left out or in the past means now. Times are rounded down to a whole second.
@@ -59,7 +68,8 @@
   a finish, a confirmation or a cancel refused.
 - If memory is short, the queue's admissions are saved 100 at a time, before the reply. If the disk
   has no room for them, they're tried again every second and at each start. Until they're all saved,
-  declarations, `admit` and unpromised uploads get 507 `full`.
+  declarations, `admit` and unpromised uploads get 507 `full`. So does taking back the confirmation
+  of a dataset that has any bytes, which is after `expired` and before `space_promised`.
 - A start gives up the uploads that were cut off before it answers anyone, and the queue gets their
   bytes and any new `CAPACITY` together.
 - A queued scan that doesn't fit keeps its place, holds no space, and stops neither those behind it
@@ -90,6 +100,13 @@
   missing or damaged copy, but not an owner who confirms without downloading.
 - Checksums are in lower-case hex. Those of files that the scan doesn't have are ignored. Confirming
   again doesn't move the expiry, and nor does a new `RETENTION_SECONDS`.
+- `unconfirm` gets 409 `space_promised` if keeping the dataset would leave an admitted scan short at
+  any time, even one of the same owner's. It may be tried again until the dataset expires. Offers
+  and queued scans don't stand in its way.
+- A `confirm` or `unconfirm` that repeats an `idempotency-key` gets the first reply and does
+  nothing, even if the other has been done since.
+- A dataset whose confirmation was taken back has its old `ended_at` in the report. If it was
+  confirmed by a version that didn't save that time, it has the time when it was taken back.
 - A download that's still running when its dataset expires is cut off, within about a second.
 - A dataset is uncollected if its scan has finished, or has run its time without being finished.
   The report supposes that it's collected now, with what it has stored or is uploading. That frees
