@@ -3,47 +3,17 @@ import tasks
 import time
 import server/scenarios { Reply, TestClient, checkpoint, day, move_clock, wait }
 import ./scenes {
-  admin, admitted, collect, declare, finished, ledger, path_of, restart, scientist, upload,
+  admin, admitted, admitted_from, collect, declare, declare_until, finished, ledger, next_second,
+  path_of, queued, restart, this_second, time_at, upload, with_scientists,
 }
 
 with scenarios
-
-// The server has room for 1,000 bytes, and keeps collected data for 100 seconds. The scene is given
-// Ann, Bob and Cy.
-fn with_scientists(scene: fn(TestClient, TestClient, TestClient)) {
-  scenes.with_server(() => {
-    restart(["CAPACITY=1000", "RETENTION_SECONDS=100"])
-    scene(scientist("ann"), scientist("bob"), scientist("cy"))
-  })
-}
-
-// Waits until a second has just begun, so that the next few requests all fall in it.
-fn next_second() -> Moment {
-  wait(Duration.from_ms(1_000 - checkpoint().at % 1_000))
-  this_second()
-}
-
-fn this_second() -> Moment { Moment.from_seconds(checkpoint().at / 1_000) }
-
-fn declare_until(client: TestClient, rate: Int, seconds: Int, latest: Moment) -> Reply {
-  body = json.object().put("label", "bone").put("bytes_per_second", rate).put("seconds", seconds)
-  client.post("/scans", body.put("latest_start", time.format(latest)).finish())
-}
-
-// Returns the path of a scan that didn't fit, and may start within an hour.
-fn queued(client: TestClient, rate: Int, seconds: Int = 1) -> Text {
-  reply = declare_until(client, rate, seconds, this_second() + 1h)
-  expect reply.status() == 202 and reply.text_at("status") == "waiting"
-  path_of(reply)
-}
 
 fn admit_until(client: TestClient, scan: Str, latest: Moment, start: Moment? = none) -> Reply {
   var body = json.object().put("latest_start", time.format(latest))
   if start is some(first) { body = body.put("start", time.format(first)) }
   client.post("{scan}/admit", body.finish())
 }
-
-fn time_at(reply: Reply, path: Str) -> Moment? { time.parse(reply.text_at(path)) }
 
 // Each scan's position if it's queued, and otherwise its status.
 fn standing(client: TestClient, scans: [Text]) -> Text {
@@ -59,12 +29,6 @@ fn standing(client: TestClient, scans: [Text]) -> Text {
       shown.text_at("status")
     })
     .join(" ")
-}
-
-// The scan's start, or none if it isn't admitted.
-fn admitted_from(client: TestClient, scan: Str) -> Moment? {
-  shown = client.get(scan)
-  if shown.text_at("status") == "admitted" { time_at(shown, "start") } else { none }
 }
 
 fn waits_unqueued(reply: Reply) -> Bool {

@@ -2,7 +2,8 @@
 import codec
 import json
 import sha256
-import server/scenarios { Reply, TestClient, anonymous, as_user, main_host }
+import time
+import server/scenarios { Reply, TestClient, anonymous, as_user, checkpoint, main_host, wait }
 import ./main
 
 // The server has room for 100 bytes, and keeps collected data for an hour.
@@ -111,4 +112,41 @@ pub fn begin_download(client: TestClient, path: Str) {
   headers = client.headers.map(((name, value)) => "{name}: {value}\r\n").join("")
   request = "GET {path} HTTP/1.1\r\nhost: localhost\r\n{headers}\r\n"
   _ = scenarios.write_bytes_until("download", request, 0s, _ => true)
+}
+
+// The server has room for 1,000 bytes, and keeps collected data for 100 seconds. The scene is given
+// Ann, Bob and Cy.
+pub fn with_scientists(scene: fn(TestClient, TestClient, TestClient)) {
+  with_server(() => {
+    restart(["CAPACITY=1000", "RETENTION_SECONDS=100"])
+    scene(scientist("ann"), scientist("bob"), scientist("cy"))
+  })
+}
+
+// Waits until a second has just begun, so that the next few requests all fall in it.
+pub fn next_second() -> Moment {
+  wait(Duration.from_ms(1_000 - checkpoint().at % 1_000))
+  this_second()
+}
+
+pub fn this_second() -> Moment { Moment.from_seconds(checkpoint().at / 1_000) }
+
+pub fn declare_until(client: TestClient, rate: Int, seconds: Int, latest: Moment) -> Reply {
+  body = json.object().put("label", "bone").put("bytes_per_second", rate).put("seconds", seconds)
+  client.post("/scans", body.put("latest_start", time.format(latest)).finish())
+}
+
+// Returns the path of a scan that didn't fit, and may start within an hour.
+pub fn queued(client: TestClient, rate: Int, seconds: Int = 1) -> Text {
+  reply = declare_until(client, rate, seconds, this_second() + 1h)
+  expect reply.status() == 202 and reply.text_at("status") == "waiting"
+  path_of(reply)
+}
+
+pub fn time_at(reply: Reply, path: Str) -> Moment? { time.parse(reply.text_at(path)) }
+
+// The scan's start, or none if it isn't admitted.
+pub fn admitted_from(client: TestClient, scan: Str) -> Moment? {
+  shown = client.get(scan)
+  if shown.text_at("status") == "admitted" { time_at(shown, "start") } else { none }
 }
