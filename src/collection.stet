@@ -3,6 +3,7 @@ import error
 import server/members
 import server/saved_state { Tx }
 import ./access
+import ./queue
 import ./state { State, keeps_queue_served, no_rows_no_bytes, others_are_kept, queue_stays_served }
 import ./units
 import ./scan { Scan }
@@ -82,6 +83,33 @@ fn check_complete(state: State, id: Str, checksums: Map<Text, Text>) {
       mismatch = error.conflict("its checksum is missing or wrong", code: "incomplete_download")
       fail error.with_field(mismatch, name)
     }
+  }
+}
+
+// Takes back a confirmation, so that the dataset has no expiry. If this fails, the change has to
+// fail too, which undoes its edit.
+pub fn unconfirm(edit state: State, tx: Tx, id: Str) {
+  var scan = access.own_scan(state, tx.user_id, id)
+  match scan.stage {
+    :waiting | :admitted => fail error.conflict("This scan hasn't finished.", code: "not_finished")
+    :finished(_) => return
+    :collected(_) => {}
+  }
+
+  if scan.is_due(tx.now) {
+    fail error.conflict("This dataset has expired.", code: "expired")
+  }
+
+  if scan.hold().taken > 0 { queue.check_served(state) }
+  scan.stage = :finished(units.second_of(tx.now))
+  state.scans.put(id, scan)
+
+  // A scan may have been admitted on the strength of the expiry.
+  if not state.fits() {
+    fail error.conflict(
+      "This dataset's space has been promised to another scan, so it will still expire.",
+      code: "space_promised",
+    )
   }
 }
 

@@ -2,10 +2,11 @@ import cores
 import tasks
 import time
 import server/scenarios {
-  DiskFault, TestClient, count_files_containing, day, kill, move_clock, start, wait,
+  DiskFault, Reply, TestClient, count_files_containing, day, kill, move_clock, start, wait,
 }
 import ./scenes {
-  admitted, collect, contents, declare, files_counted, finished, ledger, path_of, scientist, upload,
+  admin, admitted, admitted_from, collect, contents, declare, declare_until, files_counted,
+  finished, ledger, next_second, path_of, queued, scientist, time_at, upload, with_scientists,
   with_server,
 }
 
@@ -291,5 +292,164 @@ test "a waiting scan lapses a week after its start, and an admitted one doesn't"
     expect ann.get(waiting).status() == 200
     wait(2m)
     expect ann.get(waiting).status() == 404 and ann.get(running).text_at("status") == "admitted"
+  })
+}
+
+// ## Taking back a confirmation
+
+// Ann has just confirmed a dataset of 900 bytes. The scene is given her, Bob, the dataset's path
+// and that second.
+fn with_confirmed(scene: fn(TestClient, TestClient, Text, Moment)) {
+  with_scientists((ann, bob, _) => {
+    dataset = finished(ann, 900)
+    t = next_second()
+    expect time_at(collect(ann, dataset), "expires_at") == t + 100s
+    scene(ann, bob, dataset, t)
+  })
+}
+
+fn wait_until(moment: Moment) { wait(moment - Moment.from_ms(scenarios.checkpoint().at)) }
+fn take_back(client: TestClient, scan: Str) -> Reply { client.post("{scan}/unconfirm", "") }
+fn download(client: TestClient, scan: Str) -> Reply { client.get("{scan}/files/frames.h5") }
+
+fn is_conflict(reply: Reply, code: Str) -> Bool {
+  reply.status() == 409 and reply.text_at("error") == code
+}
+
+test "an unconfirmed dataset outlasts a crash and its old expiry, and takes no uploads" {
+  with_confirmed((ann, _, dataset, t) => {
+    wait_until(t + 10s)
+    reply = take_back(ann, dataset)
+    expect reply.status() == 200 and reply.text_at("status") == "finished"
+    expect not reply.contains("expires_at")
+    if each(false, true) { scenarios.power_loss() } else { kill() }
+    start([])
+
+    wait_until(t + 200s)
+    expect download(ann, dataset).body == contents(900)
+    expect ledger(ann) == (900, 0, 100) and files_counted(ann) == 1
+    expect is_conflict(upload(ann, dataset, "more", 1), "not_admitted")
+  })
+}
+
+test "an unconfirmed dataset needs every checksum again, and gets the whole retention time" {
+  with_confirmed((ann, _, dataset, t) => {
+    wait_until(t + 10s)
+    (first, second) = (take_back(ann, dataset), take_back(ann, dataset))
+    expect first.status() == 200 and second.status() == 200 and first.body == second.body
+
+    wait_until(t + 50s)
+    expect is_conflict(scenes.confirm(ann, dataset, [("frames.h5", "x")]), "incomplete_download")
+    again = collect(ann, dataset)
+    expect again.status() == 200 and time_at(again, "expires_at") == t + 150s
+    wait_until(t + 149s)
+    expect download(ann, dataset).body == contents(900)
+    wait_until(t + 155s)
+    expect download(ann, dataset).status() == 404
+  })
+}
+
+test "offers, forecasts and the report stop counting on an unconfirmed dataset's space" {
+  with_confirmed((ann, bob, dataset, t) => {
+    (his, operator) = (declare(bob, 500, 1), admin())
+    expect his.status() == 202 and time_at(his, "earliest_start") == t + 100s
+    expect operator.get("/delays").int_at("datasets.size") == 0
+
+    wait_until(t + 10s)
+    expect take_back(ann, dataset).status() == 200
+    for path in [path_of(his), "/forecast?bytes_per_second=500&seconds=1"] {
+      expect bob.get(path).json_at("earliest_start") == "null"
+    }
+
+    report = operator.get("/delays")
+    expect "/scans/{report.text_at("datasets.0.id")}" == dataset
+    expect time_at(report, "scans.0.earliest_start_if_collected") == t + 110s
+    expect scenes.admit(bob, path_of(his), his.text_at("earliest_start")).status() == 202
+  })
+}
+
+test "the queue waits for an unconfirmed dataset to be confirmed again" {
+  with_confirmed((ann, bob, dataset, t) => {
+    wait_until(t + 10s)
+    expect take_back(ann, dataset).status() == 200
+    his = declare_until(bob, 500, 1, t + 1h)
+    expect his.status() == 202 and his.int_at("queue_position") == 1
+
+    wait_until(t + 20s)
+    expect collect(ann, dataset).status() == 200 and admitted_from(bob, path_of(his)) == t + 120s
+  })
+}
+
+test "only its owner can unconfirm a scan, whatever their role, and only once it has finished" {
+  with_confirmed((ann, bob, dataset, t) => {
+    for stranger in [bob, admin()] { expect take_back(stranger, dataset).status() == 404 }
+    expect time_at(ann.get(dataset), "expires_at") == t + 100s
+    for (bytes, status) in [(50, 201), (500, 202)] {
+      unfinished = declare(ann, bytes, 1)
+      expect unfinished.status() == status
+      expect is_conflict(take_back(ann, path_of(unfinished)), "not_finished")
+    }
+
+    expect scenes.set_role(admin(), "ann", "guest") == 204
+    expect take_back(ann, dataset).status() == 200
+  })
+}
+
+test "a dataset can be unconfirmed in its last second, even if that's saved after its expiry" {
+  with_confirmed((ann, _, dataset, t) => {
+    wait_until(t + 99.5s)
+    scenarios.set_disk_fault(each(DiskFault.ok, DiskFault.slow(1s)))
+    expect take_back(ann, dataset).status() == 200
+    scenarios.set_disk_fault(:ok)
+    wait_until(t + 105s)
+    expect download(ann, dataset).body == contents(900)
+  })
+}
+
+test "it's too late to unconfirm from the second of the expiry, even if the job is late" {
+  with_confirmed((ann, _, dataset, t) => {
+    if each(false, true) {
+      move_clock(100s)  // The job is still asleep.
+      expect is_conflict(take_back(ann, dataset), "expired")
+    }
+
+    wait_until(t + 105s)
+    expect download(ann, dataset).status() == 404 and take_back(ann, dataset).status() == 404
+  })
+}
+
+test "a dataset can't be unconfirmed while a scan is promised its space, even its owner's" {
+  with_confirmed((ann, bob, dataset, t) => {
+    owner = each(ann, bob)
+    (spare, extra) = (admitted(owner, 100), path_of(declare_until(owner, 1, 1, t + 1h)))
+    expect admitted_from(owner, extra) == t + 100s
+    totals = ann.get("/storage").body
+    expect is_conflict(take_back(ann, dataset), "space_promised")
+    expect time_at(ann.get(dataset), "expires_at") == t + 100s
+    expect ann.get("/storage").body == totals
+
+    // Either promise has room beside the dataset, without the other.
+    expect owner.delete(each(spare, extra)).status() == 204
+    expect take_back(ann, dataset).status() == 200
+  })
+}
+
+test "a scan that a confirmation admitted keeps its promise when the owner tries to unconfirm" {
+  with_scientists((ann, bob, _) => {
+    (dataset, his) = (finished(ann, 900), queued(bob, 500))
+    t = next_second()
+    expect collect(ann, dataset).status() == 200
+    expect is_conflict(take_back(ann, dataset), "space_promised")
+    wait_until(t + 100s)
+    expect upload(bob, his, "a", 500).status() == 201 and ledger(bob) == (500, 0, 500)
+  })
+}
+
+test "a dataset can be unconfirmed on a full disk" {
+  with_confirmed((ann, _, dataset, t) => {
+    scenes.fill_disk()
+    expect take_back(ann, dataset).status() == 200
+    wait_until(t + 105s)
+    expect download(ann, dataset).body == contents(900)
   })
 }

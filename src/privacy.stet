@@ -49,6 +49,7 @@ pub type Asked =
   | complete_upload(name: Text, ticket: Text, file: attachments.File)
   | finish
   | confirm(checksums: Map<Text, Text>)
+  | unconfirm
 
 fn carry_out(edit state: State, tx: Tx, id: Str, asked: Asked) {
   match asked {
@@ -62,6 +63,7 @@ fn carry_out(edit state: State, tx: Tx, id: Str, asked: Asked) {
       landing.complete(edit state, tx, (id, name), ticket, file)
     :finish => collection.finish(edit state, tx, id)
     :confirm(checksums) => collection.confirm(edit state, tx, id, checksums)
+    :unconfirm => collection.unconfirm(edit state, tx, id)
   }
 }
 

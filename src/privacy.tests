@@ -40,6 +40,7 @@ test "nobody else can tell what a scan's files hold, what they're called or whic
       expect bo.get("{scan}/files/fossil.h5").status() == status
       expect bo.post("{scan}/finish", "").status() == status
       expect scenes.confirm(bo, scan, guess).status() == status
+      expect bo.post("{scan}/unconfirm", "").status() == status
     }
 
     // Her dataset is in the operator's report.

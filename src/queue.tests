@@ -289,6 +289,7 @@ test "on a full disk, the queue stops nobody from making room, and still has it 
     expect collect(ann, dataset).status() == 200
     statuses = tasks.map(idle, scan => ann.post("{scan}/finish", "").status())
     expect statuses == List.filled(40, 200)
+    expect collect(ann, idle[0]).status() == 200
 
     scenarios.main_host().edit_disk(disk => { disk.free_bytes = free })
     expect standing(bob, [last]) == "1800"
@@ -296,12 +297,17 @@ test "on a full disk, the queue stops nobody from making room, and still has it 
       declare(cy, 1, 1),
       cy.post("{unqueued}/admit", `{}`),
       upload(cy, running, "a", 11),
+      ann.post("{dataset}/unconfirm", ""),
     ] {
       expect newcomer.status() == 507 and newcomer.text_at("error") == "full"
     }
 
+    // It takes no room to unconfirm an empty dataset, or one that's only finished.
+    for scan in idle[..2] { expect ann.post("{scan}/unconfirm", "").status() == 200 }
+
     if each(false, true) { restart([]) } else { wait(2s) }
     expect standing(bob, [last]) == "admitted" and ledger(bob) == (50, 1_810, 40)
     expect upload(cy, running, "a", 11).status() == 201
+    expect ann.post("{dataset}/unconfirm", "").status() == 200
   })
 }

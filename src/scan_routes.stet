@@ -23,6 +23,7 @@ pub fn add_routes(edit router: http.Router<Text>) {
   router.write("POST /scans/:id/admit", admit)
   router.write("DELETE /scans/:id", cancel)
   router.write("POST /scans/:id/finish", finish)
+  router.write("POST /scans/:id/unconfirm", unconfirm)
 
   // This has room for a checksum of every file.
   router.with(http.Options { max_body: 4_000_000 }, group => {
@@ -154,6 +155,14 @@ fn confirm(caller: SignedIn<Text>, request: Request, id: Str, sent: Checksums) -
   room.write(request, caller, (state, tx) => {
     tx.allow_when_full()
     collection.confirm(edit state, tx, id, sent.sha256)
+    http.json_of(200, replies.own_scan(state, tx.user_id, tx.now, id))
+  })
+}
+
+fn unconfirm(caller: SignedIn<Text>, request: Request, id: Str) -> Response {
+  database.write(request, caller, (state, tx) => {
+    tx.allow_when_full()  // The dataset could expire before the disk has room.
+    collection.unconfirm(edit state, tx, id)
     http.json_of(200, replies.own_scan(state, tx.user_id, tx.now, id))
   })
 }

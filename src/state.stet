@@ -393,6 +393,7 @@ fn is_next_step(state: State, tx: Tx, before: Scan?, after: Scan?) -> Bool {
   match (was.stage, now.stage) {
     (:waiting, :admitted) | (:admitted, :finished(_)) => true
     (:finished(_), :collected(expires)) => expires >= tx.now.seconds() + state.retention
+    (:collected(expires), :finished(_)) => tx.now.seconds() < expires
     (old_stage, new_stage) => old_stage == new_stage
   }
 }

@@ -145,6 +145,15 @@ test "a scan takes its steps in order" {
     .contains("promise lasts")
 }
 
+test "only its owner can take back a confirmation, and only before the expiry" {
+  expect may_move(:collected(1_001), :finished(0)) and not may_move(:collected(1_000), :finished(0))
+  expect not may_move(:collected(1_001), :admitted)
+  user_id = each("bo", "")
+  broken =
+    broken_rule(:collected(1_001), user_id, state => state.change(it => it.stage = :finished(0)))
+  expect broken.contains("owner")
+}
+
 test "a scan's totals follow its files and uploads" {
   expect broken_rule(:admitted, "ann", state => state.change(scan => scan.stored = 1))
     .contains("sum of its files")
