@@ -49,9 +49,12 @@ pub fn confirm(edit state: State, tx: Tx, id: Str, checksums: Map<Text, Text>) {
   claim if succeeds { has_every_checksum(state, id, checksums) }
 
   // The dataset expires after exactly the retention time, which the delay report counts on.
-  claim if succeeds and (old state).scans.row(id) is some(was) and was.stage is :finished(_) {
-    state.scans.row(id)
-      == Scan { ..was, stage: :collected((old state).expiry_if_collected(tx.now)) }
+  claim if succeeds and (old state).scans.row(id) is some(was) and was.stage is :finished(at) {
+    state.scans.row(id) == Scan {
+      ..was,
+      stage: :collected((old state).expiry_if_collected(tx.now)),
+      was_finished_at: at,
+    }
   }
 
   claim others_are_kept(old state, state, id)
@@ -63,7 +66,8 @@ pub fn confirm(edit state: State, tx: Tx, id: Str, checksums: Map<Text, Text>) {
   }
 
   check_complete(state, id, checksums)
-  if scan.stage is :collected(_) { return }  // A repeat doesn't move the expiry.
+  :finished(at) = scan.stage else return  // A repeat doesn't move the expiry.
+  scan.was_finished_at = at
   scan.stage = :collected(state.expiry_if_collected(tx.now))
   state.scans.put(id, scan)
 }
@@ -101,7 +105,8 @@ pub fn unconfirm(edit state: State, tx: Tx, id: Str) {
   }
 
   if scan.hold().taken > 0 { queue.check_served(state) }
-  scan.stage = :finished(units.second_of(tx.now))
+  scan.stage = :finished(scan.was_finished_at else units.second_of(tx.now))
+  scan.was_finished_at = none
   state.scans.put(id, scan)
 
   // A scan may have been admitted on the strength of the expiry.

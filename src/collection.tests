@@ -4,6 +4,7 @@ import time
 import server/scenarios {
   DiskFault, Reply, TestClient, count_files_containing, day, kill, move_clock, start, wait,
 }
+import ./forecast { Plan }
 import ./scenes {
   admin, admitted, admitted_from, collect, contents, declare, declare_until, files_counted,
   finished, ledger, next_second, path_of, queued, scientist, time_at, upload, with_scientists,
@@ -366,6 +367,29 @@ test "offers, forecasts and the report stop counting on an unconfirmed dataset's
     expect time_at(report, "scans.0.earliest_start_if_collected") == t + 110s
     expect scenes.admit(bob, path_of(his), his.text_at("earliest_start")).status() == 202
   })
+}
+
+test "the report shows an unconfirmed dataset as it did before, with the time that it finished" {
+  with_scientists((ann, bob, _) => {
+    dataset = finished(ann, 900)
+    expect declare(bob, 500, 1).status() == 202
+    at_first = admin().get("/delays").json_at("datasets.0")
+    for _ in 0..2 {
+      wait(10s)
+      for _ in 0..2 { expect collect(ann, dataset).status() == 200 }
+      scenes.restart([])
+      expect take_back(ann, dataset).status() == 200
+      expect admin().get("/delays").json_at("datasets.0") == at_first
+    }
+  })
+}
+
+test "a dataset that an older version confirmed counts as finished when it's unconfirmed" {
+  var state = State {}
+  plan = Plan { rate: 1, duration: 1, start: 0 }
+  state.scans.put("scan", Scan { owner: "ann", label: "bone", plan, stage: :collected(2_000) })
+  unconfirm(edit state, saved_state.fake_tx("ann", Moment.from_seconds(1_000)), "scan")
+  expect state.scans.get("scan")?.stage == :finished(1_000)
 }
 
 test "the queue waits for an unconfirmed dataset to be confirmed again" {

@@ -42,6 +42,9 @@ pub data Scan {
   incoming: Bytes = 0,  // set aside for uploads that are under way
   max_files: FileLimit = max_files_each,
   entry: QueueEntry? = none,  // It's kept after its `latest_start`, so ask `is_queued`.
+
+  // When a collected scan had finished, in case it's unconfirmed. Older versions didn't save this.
+  was_finished_at: Second? = none,
 }
   where stored + incoming <= max_bytes
     and if stage is :waiting { stored + incoming == 0 } else { entry is none }
