@@ -469,6 +469,66 @@ test "a scan that a confirmation admitted keeps its promise when the owner tries
   })
 }
 
+test "whatever fails, an unconfirmed dataset and a new scan don't get the same space" {
+  set_time_limit(5m)
+  with_confirmed((ann, bob, dataset, t) => {
+    (hers, his) = simulate(() => {
+      tasks.all(() => take_back(ann, dataset), () => declare_until(bob, 500, 1, t + 1h))
+    })
+
+    move_clock(100s)
+    wait(5s)
+    if hers.end is :status(200) { expect download(ann, dataset).body == contents(900) }
+    if his.end is :status(201) {
+      expect upload(bob, path_of(his), "a", 500).status() == 201 and ledger(bob) == (500, 0, 500)
+    }
+  })
+}
+
+test "whatever fails, files stay if either of two last-moment requests to unconfirm got 200" {
+  set_time_limit(5m)
+  with_confirmed((ann, _, dataset, t) => {
+    wait_until(t + 99.99s)
+    replies = simulate(() => tasks.map_index(2, _ => take_back(ann, dataset)))
+    scenarios.power_loss()
+    start([])
+    wait(5s)
+    if replies.any(reply => reply.end is :status(200)) {
+      expect download(ann, dataset).body == contents(900)
+    }
+  })
+}
+
+test "datasets that are unconfirmed together don't get the same space" {
+  with_scientists((ann, bob, cy) => {
+    datasets = [ann, bob].map(owner => (owner, finished(owner, 400)))
+    for (owner, dataset) in datasets { expect collect(owner, dataset).status() == 200 }
+    expect declare_until(cy, 600, 1, scenes.this_second() + 1h).status() == 201
+    statuses = simulate(only: [], () => {
+      tasks.map(datasets, ((owner, dataset)) => take_back(owner, dataset).status())
+    })
+
+    expect statuses.sorted() == [200, 409] and ledger(cy) == (800, 200, 0)
+  })
+}
+
+test "a repeated idempotency key neither confirms nor unconfirms again" {
+  with_scientists((ann, _, _) => {
+    (dataset, keyed) = (finished(ann, 900), ann.with_header("idempotency-key", "confirm"))
+    files: List<(Text, Text)> = [("frames.h5", contents(900))]
+    first = scenes.confirm(keyed, dataset, files)
+    other_key = ann.with_header("idempotency-key", "unconfirm")
+    second = take_back(other_key, dataset)
+    expect first.status() == 200 and second.status() == 200
+    expect scenes.confirm(keyed, dataset, files).body == first.body
+    expect ann.get(dataset).text_at("status") == "finished"
+
+    expect collect(ann, dataset).status() == 200
+    expect take_back(other_key, dataset).body == second.body
+    expect ann.get(dataset).text_at("status") == "collected"
+  })
+}
+
 test "a dataset can be unconfirmed on a full disk" {
   with_confirmed((ann, _, dataset, t) => {
     scenes.fill_disk()

@@ -20,6 +20,7 @@ type Step =
   | abandon(Few)
   | finish(Few)
   | confirm(Few)
+  | unconfirm(Few)
   | cancel(Few)
   | wait(Few)
   | run_job
@@ -52,6 +53,7 @@ fn take_step(edit state: State, tx: Tx, step: Step) {
     :abandon(n) => abandon(edit state, pick(upload_keys, n))
     :finish(n) => collection.finish(edit state, tx, pick(scan_ids, n))
     :confirm(n) => confirm(edit state, tx, pick(scan_ids, n))
+    :unconfirm(n) => unconfirm(edit state, tx, pick(scan_ids, n))
     :cancel(n) => admission.cancel(edit state, tx, pick(scan_ids, n))
     :wait(_) => {}
     :run_job => collection.release(edit state, tx.now, pick(due_ids(state, tx.now), 0))
@@ -104,6 +106,28 @@ fn collect(edit state: State, tx: Tx, id: Str) {
 fn confirm(edit state: State, tx: Tx, id: Str) {
   files = state.files.all().under(id).to_list()
   collection.confirm(edit state, tx, id, Map.of(files, ((key, row)) => (key.1, row.file.sha256)))
+}
+
+fn unconfirm(edit state: State, tx: Tx, id: Str) {
+  is_allowed = may_unconfirm(state, tx.now.seconds(), id)
+  collection.unconfirm(edit state, tx, id) catch refusal {
+    expect not is_allowed
+    fail refusal
+  }
+
+  expect is_allowed
+}
+
+// It hasn't expired, and has room at each second from its expiry until every scan has ended.
+fn may_unconfirm(state: State, now: Int, id: Str) -> Bool {
+  (scan, scans) = (error.found(state.scans.get(id)), state.scans.all().values())
+  :collected(expires) = scan.stage else return scan.stage is :finished(_)
+  last_end = scans.map(other => other.plan.start + other.plan.duration).max() else 0
+  for time in expires..=max(expires, last_end) {
+    if scan.stored + scans.sum(other => other.hold().bytes_at(time)) > capacity { return false }
+  }
+
+  now < expires
 }
 
 // The start that a waiting scan is offered is admitted, and the second before it isn't.
@@ -164,6 +188,7 @@ const opening: List<Step> = [
 ]
 
 test "whatever happens, promises are kept and the ledger is true" (steps: List<Step>) {
+  set_time_limit(120s)
   var state = State { capacity, retention: 6 }, now = 1_000, sign_up = scientist_at(0)
   ann = members.add_account(edit sign_up, "ann", members.no_password(), database).to_member().id
   members.set_role(edit sign_up, ann, access.scientist_rank, members.allowed_by_app(), database)
