@@ -4,7 +4,10 @@ import server/members
 import server/saved_state { Tx }
 import ./access
 import ./queue
-import ./state { State, keeps_queue_served, no_rows_no_bytes, others_are_kept, queue_stays_served }
+import ./state {
+  State, keeps_queue_served, no_rows_no_bytes, only_queue_takes_room, others_are_kept,
+  queue_stays_served,
+}
 import ./units
 import ./scan { Scan }
 
@@ -93,6 +96,37 @@ fn check_complete(state: State, id: Str, checksums: Map<Text, Text>) {
 // Takes back a confirmation, so that the dataset has no expiry. If this fails, the change has to
 // fail too, which undoes its edit.
 pub fn unconfirm(edit state: State, tx: Tx, id: Str) {
+  claim if (old state).never_overflows() {
+    succeeds
+      == ((old state).scans.row(id) is some(was)
+        and was.owner == tx.user_id
+        and (was.stage is :finished(_) or may_be_kept(old state, tx.now, was)))
+  }
+
+  claim if succeeds and (old state).scans.row(id) is some(was) {
+    state.scans.row(id)
+      == if was.stage is :finished(_) {
+        was
+      } else {
+        Scan {
+          ..was,
+          stage: :finished(was.was_finished_at else units.second_of(tx.now)),
+          was_finished_at: none,
+        }
+      }
+  }
+
+  // Once the owner is told, their files are all there and never fall due, and no promise is broken.
+  claim identical(state.files, (old state).files) and others_are_kept(old state, state, id)
+  claim if succeeds {
+    every later: Moment { state.scans.row(id)?.is_due(later) == false }
+  }
+
+  claim if succeeds and (old state).never_overflows() { state.never_overflows() }
+  claim if succeeds { keeps_queue_served(old state, state, tx.members, tx.now) }
+  claim if succeeds and state.owes_queue { only_queue_takes_room(old state, state, tx.now) }
+
+  spec before = state
   var scan = access.own_scan(state, tx.user_id, id)
   match scan.stage {
     :waiting | :admitted => fail error.conflict("This scan hasn't finished.", code: "not_finished")
@@ -108,14 +142,30 @@ pub fn unconfirm(edit state: State, tx: Tx, id: Str) {
   scan.stage = :finished(scan.was_finished_at else units.second_of(tx.now))
   scan.was_finished_at = none
   state.scans.put(id, scan)
+  prove every time: Int {
+    if before.scans.row(id) is some(was) and was.stage is :collected(expires) {
+      state.used_at(time)
+        == before.used_at(time) + if time >= expires { was.stored + was.incoming } else { 0 }
+    }
+  }
 
   // A scan may have been admitted on the strength of the expiry.
   if not state.fits() {
-    fail error.conflict(
-      "This dataset's space has been promised to another scan, so it will still expire.",
-      code: "space_promised",
-    )
+    fail error.conflict("Its space has been promised to another scan.", code: "space_promised")
   }
+
+  proof queue_stays_served(before, state, tx.members, tx.now)
+}
+
+// The dataset hasn't expired, and its space is neither promised nor kept for the queue.
+spec fn may_be_kept(state: State, now: Moment, scan: Scan) -> Bool {
+  bytes = scan.stored + scan.incoming
+  scan.stage is :collected(expires)
+    and now.seconds() < expires
+    and (bytes == 0 or not state.owes_queue)
+    and every time: Int {
+      if time >= expires { state.used_at(time) + bytes <= state.capacity }
+    }
 }
 
 // Removes a scan that's due, along with its files.

@@ -158,10 +158,12 @@ pub fn complete(edit state: State, tx: Tx, key: FileKey, ticket: Str, file: atta
   }
 
   claim is_promise_kept(old state, state, key.0)
+  claim if succeeds { keeps_queue_served(old state, state, tx.members, tx.now) }
   claim state.files_counted() == (old state).files_counted()
   claim if (old state).counts_its_files() { state.counts_its_files() }
   claim if (old state).counts_its_uploads() { state.counts_its_uploads() }
 
+  spec at_first = state
   (id, _) = key
   var scan = access.own_scan(state, tx.user_id, id)
   if not is_under_way(state, key, ticket) {
@@ -180,6 +182,8 @@ pub fn complete(edit state: State, tx: Tx, key: FileKey, ticket: Str, file: atta
   prove every other: Text {
     other == id or state.files.count_in(:under(other)) == before.files.count_in(:under(other))
   }
+
+  proof queue_stays_served(at_first, state, tx.members, tx.now)
 }
 
 // Gives an unfinished upload's bytes back to its scan.
