@@ -71,6 +71,7 @@ pub fn declare(
       == if is_admitted { produced(plan.rate, plan.duration, start, time) } else { 0 }
   }
 
+  // A new scan frees nothing, and is only queued if it doesn't fit.
   proof queue_stays_served(before, state, tx.members, tx.now)
 }
 

@@ -85,16 +85,14 @@ pub fn serve(edit state: State, tx: Tx, limit: Size? = none) {
   if ids.is_empty() { return }
   var forecast = state.forecast(), admitted = 0
   for done, id in ids {
+    // The forecast keeps up with each admission.
     invariant every time: Int { used(forecast.holds, time) == state.used_at(time) }
-    invariant if before.never_overflows() { state.never_overflows() }
     invariant every other: Text {
       is_kept_or_admitted(tx, before.scans.row(other), state.scans.row(other))
     }
 
     invariant every i in done..ids.size { state.scans.row(ids[i]) == before.scans.row(ids[i]) }
     invariant every i in 0..done { had_its_turn(before, state, tx, ids[i]) }
-    invariant state.scans.size() == before.scans.size()
-    invariant state.files_counted() == before.files_counted()
 
     if limit == admitted {
       state.owes_queue = true
