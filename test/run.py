@@ -15,6 +15,13 @@ def wait_until_empty():
     raise AssertionError("the expired files weren't deleted")
 
 
+def restart(retention):
+    global server
+    server.terminate()
+    assert server.wait() == 0
+    server = start(CAPACITY, retention)
+
+
 def large_file():
     global server
     chunk, count = os.urandom(1 << 20), 128
@@ -42,16 +49,17 @@ def many_files():
     assert len(call(200, ann, "GET", scan + "/files")["files"]) == len(names)
     call(200, ann, "POST", scan + "/finish")
     checksums = {name: hashlib.sha256(name.encode()).hexdigest() for name in names}
+    restart(retention=3600)
+    call(200, ann, "POST", scan + "/confirm", {"sha256": checksums})
+    timed("unconfirm them", lambda: call(200, ann, "POST", scan + "/unconfirm"))
+    restart(retention=1)
     timed("confirm them", lambda: call(200, ann, "POST", scan + "/confirm", {"sha256": checksums}))
     timed("release them", wait_until_empty)
 
 
 def many_scans():
     """There are 2,000 collected datasets, 1,000 uncollected, 1,000 running and 1,000 waiting."""
-    global server
-    server.terminate()
-    assert server.wait() == 0
-    server = start(CAPACITY, retention=3600)
+    restart(retention=3600)
     owners = [scientist(f"owner{n}") for n in range(5)]
 
     def land(n):
@@ -61,8 +69,9 @@ def many_scans():
         call(200, token, "POST", scan + "/finish")
         if n < 2000:
             call(200, token, "POST", scan + "/confirm", {"sha256": {"a": receipt["sha256"]}})
+        return scan
 
-    each(range(3000), land)
+    datasets = each(range(3000), land)
     running = each(range(1000), lambda _: declare(201, owners[3], 1, max_files=1))
     assert call(409, owners[3], "POST", "/scans", small_plan)["error"] == "too_many_scans"
     each(range(1000), lambda _: declare(202, owners[4], CAPACITY, max_files=1))
@@ -76,6 +85,8 @@ def many_scans():
     operator = admin()
     delays = timed("delays", lambda: call(200, operator, "GET", "/delays"))
     assert (len(delays["datasets"]), len(delays["scans"])) == (2000, 1000)
+    kept = timed("unconfirm", lambda: call(200, owners[0], "POST", datasets[0] + "/unconfirm"))
+    assert kept["status"] == "finished"
 
 
 small_plan = {"label": "x", "bytes_per_second": 1, "seconds": 1}
