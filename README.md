@@ -57,6 +57,18 @@ as $ann $url/scans/$id/confirm --json "{\"sha256\": {\"frame1.h5\": \"$sum\"}}"
 as $admin $url/delays
 ```
 
+**If you lose your copy after confirming it,** take the confirmation back before its `expires_at`.
+After a 200, your files stay until you confirm again and the whole retention time has passed. If you
+send an `idempotency-key`, use a new one each time, since an old one only repeats its first reply.
+
+```sh
+as $ann -X POST $url/scans/$id/unconfirm
+```
+
+409 `space_promised` means that a scan has been admitted that needs your dataset's space, which the
+queue can do as soon as you confirm. The dataset will still expire, so download what you can. If
+that scan's owner cancels or finishes it in time, you can try again.
+
 **To queue a scan,** give it a `latest_start`. It's admitted at the earliest start that fits, up to
 that one. If none does yet, it gets 202 and a `queue_position`, and the server admits it when room
 appears. Its `status` is then `admitted`, and its `start` says when it may begin.
@@ -69,6 +81,15 @@ as $ann $url/scans/$id
 # While it's queued, this changes its times and keeps its place. Sending {} leaves the queue.
 as $ann $url/scans/$id/admit --json '{"latest_start": "2030-01-02T06:00:00Z"}'
 ```
+
+**If the disk is full,** a cancel, a finish or a confirmation still succeeds, but there may be no
+room to save the admissions that it allows. The room that it made is then kept for the queue, and
+the log says "the store has no room for the queue's admissions". They're tried again every second
+and at each start, so an operator only has to free some of the disk. Until they're saved:
+- Declarations, `admit` and unpromised uploads get 507 `full`. So does taking back the confirmation
+  of a dataset that has any bytes, and it may expire meanwhile.
+- A queued scan that fits goes on waiting, and may pass its `latest_start`. Its owner then has to
+  queue it again.
 
 ## Routes
 
@@ -88,6 +109,7 @@ A scan is `waiting`, `admitted`, `finished` and then `collected`, and is deleted
 | `POST /scans/:id/finish` | Owner | Ends the uploads, and gives up the rest of the promise |
 | `GET /scans/:id/files`, `/scans/:id/files/:name` | Owner | Lists and downloads files |
 | `POST /scans/:id/confirm` | Owner | Takes the `sha256` of each downloaded file, by name, and schedules the expiry |
+| `POST /scans/:id/unconfirm` | Owner | Takes a collected scan back to `finished`, with no expiry. One that's finished already gets 200 too. It's refused with 409 `not_finished`, `expired` or `space_promised` |
 | `GET /storage` | Scientist | Gives `capacity`, `stored`, `reserved`, `free` and `promised` in bytes, and `max_files` and `files_counted` |
 | `GET /delays` | Operator | Lists the `datasets` that are in the way, and the `scans` that can't start on time, with their `latest_start`, their `queue_position` and what collecting would gain each. If there are any, `bookings` lists the admitted scans that haven't yet run their time |
 
@@ -118,6 +140,8 @@ panics or is stopped at a limit, or of the real disk.
   room is marked as kept for the queue. While it is, only queued scans get any. That's proved but
   not checked again, and leaves out a role that's raised and a clock that's set back.
 - No file's record is changed or removed before its dataset has been collected and has expired.
+- Only its owner gives a dataset an expiry, which is at least the retention time away. It never
+  moves, and only they can take it back, before it has come.
 - A change removes one scan at most, however many have expired together.
 - A scan's byte counts are the sums of its files and of its uploads under way.
 
@@ -149,9 +173,13 @@ request and the time, and sends the answer as JSON, is only tested.
   exactly when they send the right checksum for every file. It expires after just the retention
   time, and forecasts give it no expiry before that confirmation. Its owner is shown that expiry,
   and their list has all of their scans.
-- *One scan at a time.* Uploading, finishing, confirming and canceling change no scan but the one
-  that's named, even among the same owner's, until the queue is gone through. An owner can cancel a
-  scan exactly while it has no files or uploads, and it's then gone.
+- *Unconfirming.* An owner can take back a confirmation exactly when the dataset hasn't expired, and
+  its space is neither promised nor kept for the queue. The scan is then finished, has the same
+  files, and never falls due for removal. One that's finished already doesn't change. That a refusal
+  changes nothing, and that a 200 survives a crash, are left to the store and only tested.
+- *One scan at a time.* Uploading, finishing, confirming, unconfirming and canceling change no scan
+  but the one that's named, even among the same owner's, until the queue is gone through. An owner
+  can cancel a scan exactly while it has no files or uploads, and it's then gone.
 - *The ledger.* Stored, reserved and free bytes add up to the capacity, none is negative, and the
   free bytes are exactly those that nobody needs at any time. `files_counted` adds up the
   `max_files` of the scans that haven't finished, and the files of those that have.
