@@ -123,22 +123,27 @@ even slowly, can get 409 `no_room`.
 
 ## What's proved, and what's tested
 
-The proofs take the store, the file library and sign-in on trust. They say nothing of a request that
-panics or is stopped at a limit, or of the real disk.
+These gaps apply to every rule below:
+- The proofs take the store, the file library and sign-in on trust.
+- They say nothing of the real disk, or of a request or job that panics or is stopped at a limit,
+  such as that on memory. So a request that a rule allows can still fail in those ways.
+- Roles are only tested, including who counts as a guest.
 
-**Proved for every route and job,** and also checked at every change:
-- The stored and promised bytes never exceed the capacity at any time. No change that's made for a
-  member alters the capacity, the retention time or `MAX_FILES`.
-- No declaration takes the files counted above `MAX_FILES`, and nothing else raises that count. A
-  scan's `max_files` never changes. It never has more files than that, saved or arriving, which is
-  proved but not checked again.
-- A guest's change never adds bytes to a scan beyond its declared size.
-- Only its owner can change a scan or end its promise. The server itself only gives back an upload's
-  bytes, and removes scans that have expired or waited too long. The queue only admits a scan, at a
-  start that its owner allowed and that isn't past, and never a guest's.
-- If no queued scan fits before a change, other than a guest's, then none does after it, or else the
-  room is marked as kept for the queue. While it is, only queued scans get any. That's proved but
-  not checked again, and leaves out a role that's raised and a clock that's set back.
+**Proved for every route and job:**
+- At no time do the scans need more than the capacity, counting what each has stored or was promised
+  by then, and leaving out datasets that have expired.
+- No member's request alters the capacity, the retention time or `MAX_FILES`.
+- No declaration takes the files counted above `MAX_FILES`, and nothing else raises that count.
+- A scan's `max_files` never changes, and it never has more files than that, saved or arriving.
+- A guest never adds bytes to a scan beyond its declared size.
+- Only its owner can change a scan or end its promise, apart from the server and the queue. The
+  server only gives back an upload's bytes, and removes expired or waiting scans. That a waiting
+  scan gets its full week first is only tested. The queue only admits a scan, at a start that its
+  owner allowed and that isn't past, and never a guest's.
+- No change makes room for a queued scan and leaves it waiting, unless it's a guest's or room is
+  being kept for the queue. While room is kept, only queued scans get any. That room is kept only
+  for a full disk or short memory, and is handed out afterward, is only tested. This rule doesn't
+  cover a role that's raised or a clock that's set back.
 - No file's record is changed or removed before its dataset has been collected and has expired.
 - Only its owner gives a dataset an expiry, which is at least the retention time away. It never
   moves, and only they can take it back, before it has come.
@@ -146,65 +151,68 @@ panics or is stopped at a limit, or of the real disk.
 - A scan's byte counts are the sums of its files and of its uploads under way.
 
 **Proved of the functions that the handlers call.** That each handler passes on the real caller, the
-request and the time, and sends the answer as JSON, is only tested.
-- *Admission.* A declaration is refused only for its `latest_start`, its size, the limits on scans
-  or `MAX_FILES`. Otherwise the scan that was asked for is saved. It's admitted, with 201, exactly
-  when a start that it allows fits at every time, and gets the earliest. If none does and it has a
-  `latest_start`, it goes behind all the others. The same goes for a waiting scan's new times, with
-  200, whatever the files counted, but a queued one keeps its place. No other scan changes. Before
-  any of that, the handlers give 507 while room is kept for the queue.
-- *The queue.* Once it has been gone through, no queued scan fits, unless it's a guest's. Nor would
-  any have fitted, or had a sooner start that it allowed, if those behind it had got nothing. That
-  this happens before the reply, at a start and when a role is raised is only tested. So are going
-  through it in batches when memory is short, and that it gets no cancel, finish or confirmation
-  refused. Positions count from 1 in the queue's order, with no gaps, but copying them and
-  `latest_start` into replies is only tested.
+request and the time, and sends the answer as JSON, is only tested. A request that repeats an
+`idempotency-key` doesn't reach these functions, and gets its first reply even if that's no longer
+true.
+- *Admission.* A scientist's declaration is refused only for its `latest_start`, its size, the
+  limits on scans or `MAX_FILES`, or with 507 while room is kept for the queue. Otherwise the scan
+  that was asked for is saved, and no other changes. It's admitted, with 201, exactly when a start
+  that it allows fits, and gets the earliest. If none fits and it has a `latest_start`, it joins the
+  back of the queue. `admit` decides a waiting scan in the same way, with 200, but ignores the
+  limits, and a queued scan keeps its place.
+- *The queue.* Once it has been gone through, no queued scan fits, unless it's a guest's. No scan
+  has lost a start that it allowed to one behind it. Positions count from 1 in the queue's order,
+  with no gaps. It's only tested that the queue is gone through before the reply, when the server
+  starts and when a role is raised, and that it never gets a cancel, finish or confirmation refused.
 - *Offers.* The start that's shown for a waiting scan fits, and is the earliest that does from now
   on, or from its own start if that's later. It's null only if none fits. A forecast's start is
   likewise the earliest from the one that it's given.
-- *Uploads.* An admitted scan's owner is never refused an upload that's within what its declared
-  rate has produced so far, if the name is new and the scan is under its `max_files`. That holds
-  for a guest too, and whatever files others have. It begins at once, unless the job that removes
-  expired scans is late. It then waits and tries again, and the wait ends in a refusal only if the
-  request is canceled or runs out of time. That the wait notices when the job is done, and lasts for
-  hours without a panic or reaching a limit, is only tested. An upload that has begun isn't refused
-  for room later.
-- *Collection.* An owner can finish a scan that has no upload under way, and can then confirm it
-  exactly when they send the right checksum for every file. It expires after just the retention
-  time, and forecasts give it no expiry before that confirmation. Its owner is shown that expiry,
-  and their list has all of their scans.
-- *Unconfirming.* An owner can take back a confirmation exactly when the dataset hasn't expired, and
-  its space is neither promised nor kept for the queue. The scan is then finished, has the same
-  files, and never falls due for removal. One that's finished already doesn't change. That a refusal
-  changes nothing, and that a 200 survives a crash, are left to the store and only tested.
+- *Uploads.* An admitted scan's owner, even a guest, is never refused an upload that keeps the scan
+  within what its declared rate has produced so far. The name has to be new, and the scan under its
+  `max_files`. An upload that has begun isn't refused for room later. It may first have to wait for
+  expired datasets to be removed, and is then refused only if the request is canceled or runs out of
+  time. That they do get removed, so that the upload goes ahead, is only tested.
+- *Collection.* An owner can finish an admitted scan that has no upload under way, and can then
+  confirm it exactly when they send the right checksum for every file. It expires after just the
+  retention time, and forecasts give it no expiry before that confirmation. Its owner is shown that
+  expiry, and their list has all of their scans.
+- *Unconfirming.* An owner can take back a confirmation in all but three cases: the dataset has
+  expired, an admitted scan needs its space, or it has any bytes while room is kept for the queue,
+  even if the queue won't need them. The scan is then finished, has the same files, and doesn't
+  expire unless it's confirmed again. One that's finished already doesn't change. That a refusal
+  changes nothing, and that a 200 survives a crash, are only tested.
 - *One scan at a time.* Uploading, finishing, confirming, unconfirming and canceling change no scan
-  but the one that's named, even among the same owner's, until the queue is gone through. An owner
-  can cancel a scan exactly while it has no files or uploads, and it's then gone.
+  but the one that's named, apart from those that the queue then admits. An owner can cancel a scan
+  exactly while it has no files or uploads, and it's then gone.
 - *The ledger.* Stored, reserved and free bytes add up to the capacity, none is negative, and the
   free bytes are exactly those that nobody needs at any time. `files_counted` adds up the
   `max_files` of the scans that haven't finished, and the files of those that have.
-- *Delays.* The report has just the waiting scans that can't start on time. For each, it names every
-  uncollected dataset that would bring the start forward if it alone were collected now. Any other
-  that it names is in a group that gives the best start, and wouldn't without it. Collecting
-  everything gives no sooner start than that. The operator's `datasets` are just those that are
-  named. If any scan is delayed, `bookings` has just the admitted scans that haven't run their time,
-  with their sizes, largest first. That the group favors the largest datasets is only tested, as are
-  `bytes_to_collect`, `scans_delayed`, owners' names, the order of equal bookings, that none comes
-  twice, and the copying of each delay and booking into the reply.
-- *Privacy.* Anyone but its owner gets the same bare 404 from every request about a scan or its
-  files. Nobody else's file makes a difference to what a download finds, and a download sends only
-  the file that it found. A list of files has that scan's files and no others. The compiler checks
-  that no other route calls the library to send a file. That the remaining replies give away nothing
-  of a file's name or contents is only tested, by comparing two servers that hold different files.
-  Timing isn't covered, and a scan's size and number of files are no secret, since they show in the
-  storage's totals.
+- *Delays.* The report has just the waiting scans that can't start on time. Its `datasets` has every
+  uncollected dataset that would bring one's start forward if it alone were collected now. Any other
+  there is needed by a group that gives a scan the best start that collecting could. A scan's own
+  `delayed_by` names only the 20 largest. If any scan is delayed, `bookings` has just the admitted
+  scans that haven't run their time, with their sizes, largest first. That a group favors the
+  largest datasets, and that bookings come once each and equal ones in order, is only tested.
+- *Privacy.* Anyone but its owner gets the same bare 404 from a request about a scan or its files,
+  unless it's refused before the scan is looked up, as for a bad body or the caller's role. Nobody
+  else's file makes a difference to what a download finds, and a download sends only the file that
+  it found. A list of files has that scan's files and no others. The compiler checks that no other
+  route calls the library to send a file. That the remaining replies give away nothing of a file's
+  name or contents is only tested. Timing isn't covered, and a scan's size and number of files are
+  no secret, since they show in the storage's totals.
 
-**Only tested:** roles, the limit on idempotency keys, that the memory really holds the default
-`MAX_FILES`, that a file comes back intact after crashes, power loss and a full disk, that only an
-upload that has ended is given up, and that expired files leave the disk, even in the middle of a
-download. The forecast, the queue and the delay report are also compared with models that step
-through every second. The memory for each account was measured by hand. Five scripts run the built
-server:
+**Only tested:**
+- That a file comes back intact after crashes, power loss and a full disk, and that only an upload
+  that has ended is given up.
+- That expired datasets are removed and their files leave the disk, even during a download.
+- That the memory holds the default `MAX_FILES`. That test only uploads them. With a memory limit
+  under 64M, confirming or removing a dataset of 10,000 files can fail, as REVIEWS.md shows.
+- The limit on idempotency keys. The memory for each account was measured by hand.
+- The other fields of replies, such as `status`, `promised` and `bytes_to_collect`, and the copying
+  of queue positions, delays and bookings into them.
+
+The forecast, the queue and the delay report are also compared with models that step through every
+second. Five scripts run the built server:
 - test/run.py, at its limits on files and scans.
 - test/long_queue.py, with one cancel that admits 4,000 scans, and again with little memory.
 - test/many_files.py, with little memory and as many files as it allows.
