@@ -72,3 +72,75 @@ All of it ran on the built server, except the full disks, which were simulated.
   though the whole server then took only about 27 uploads a second.
 - A stored file cut short, altered, removed or replaced by a link, which gets 503. A second server
   on the same data, which doesn't start.
+
+## 2027-01-08, at 7192f81
+This review looked where the one above didn't, and found two more bugs. The code hasn't changed, so
+the three above still stand.
+
+### Bugs
+**1. Sending a lost or damaged file again gets 200, and the good copy is thrown away.**
+- *Input:* Ann declares 1,000 bytes, and uploads `hello` as `frame1.h5`. Its file in `data/blobs` is
+  then removed, cut short or altered, so her download gets 503. The detector still has the frame,
+  and sends it again to the same scan, which is still admitted.
+- *Right answer:* 200 only if the file then downloads, and otherwise a refusal. Rule 5 says that an
+  acknowledged file comes back as it was sent, and a detector may delete its copy on a receipt.
+- *What it did:* 200, with a receipt for 5 bytes and the right `sha256`. The download still got 503.
+  That was so for all three kinds of damage, and again after a restart.
+
+**2. Strangers who only sign up can stop members from logging in and collecting their data.**
+- *Input:* `STET_MEMORY=64M CAPACITY=1GB`, with the default `MAX_FILES` of 29,360. Bob declares a
+  scan with `max_files` 9,000. Ann declares two, and gives each 10,000 one-byte files, named by their
+  numbers padded to 200 digits. Strangers send `POST /join` with names of 64 characters until one is
+  refused, which took about 37,800. Bob uploads 8,000 files like Ann's. Then he logs in, and Ann
+  finishes, lists and confirms one of her scans.
+- *Right answer:* 200 for each, as in the same run without the strangers. The memory is sized as
+  README.md says, and no operator let any of them in.
+- *What it did:* Every login got 503. Ann's list and every confirmation got 503, "the service is low
+  on memory right now", so her space couldn't be freed. It was the same after a restart, and accounts
+  can't be deleted. Bob's uploads, with the token that he already had, all got 201.
+- *How far it goes:* It took ten minutes, from 64 loopback addresses. One address may join 600 times
+  an hour, so by itself it would need under three days. A second run, in which Bob sent only a few
+  hundred files, also had a login refused, but a restart cured that. Only 64M was tried. Each
+  account took about 700 bytes, so a larger server should take that much longer to fill.
+
+### For the owner to decide
+Each of these was seen. NOTES.md allows the first four.
+- **README.md's way to extend a queued scan also moves its start to now.** Bob queued a scan for
+  1 March, and sent `admit` with only a later `latest_start`. When Ann canceled, it was admitted to
+  start on 8 January. Should a `start` that's left out keep the scan's own?
+- **A scan that's short of files, and not bytes, gets no help.** With `MAX_FILES=10` and an
+  uncollected dataset of 10 files, the forecast says `fits`, but the declaration gets 409
+  `no_room_for_files`. It can't queue, and `GET /delays` is empty, so nobody sees whose data it is.
+- **Waiting scans can shut out new ones on an empty disk.** At `STET_MEMORY=1G`, Ann had a one-byte
+  scan and 52 waiting for 2072, all with the default `max_files`. Bob's one-byte scan, with the
+  default too, got 409 `no_room_for_files`, even after she was made a guest.
+- **A newcomer can start before a scan that the queue has admitted.** A confirmation admitted Bob's
+  queued scan for 100 s later. A cancel then made room at once, and Cy's new scan took it.
+- **One lost file can hold a whole dataset's space for good.** Without that file's checksum, from a
+  receipt or another copy, confirming gets 409 `incomplete_download`, and canceling 409 `has_files`.
+- **README.md's sizing doesn't cover hundreds of uploads at once.** At 128M with 60,000 files, five
+  accounts sent 450 promised files of 8 MiB together. A third got 500 or 503, in both runs. With 300
+  at once, all got 201.
+- **A guest can slow a detector down about 30 times.** One kept sending 100 confirmations of 4 MB,
+  for a scan that doesn't exist. Bob's uploads of 8 MiB took 0.8 s instead of 0.03 s. None failed.
+- **`curl -C -` can't resume a download.** The reply has `accept-ranges: bytes`, but a range is only
+  sent with `If-Range`, which README.md doesn't say.
+- **Two things end a transfer that the documents don't mention.** An upload gets 408 after 60 s of
+  silence, and until then its retry gets 409. Making Ann a guest cut off her download within 30 s.
+
+### What else was tried, and was right
+All of it ran on the built server. A clock that's set back and a full disk weren't tried.
+- 15 clients took 305 scans from declaration to expiry, through 89 kills and stops, with queueing,
+  dropped uploads and unconfirms. All 907 files came back intact, and the disk ended empty.
+- 100,000 scans from declaration to expiry in 32M, which left no files or data behind.
+- A kill 200 MB into an upload, and one while 30,000 files were being deleted. The disk was freed.
+- Upgrading from d66ea5b with a scan at each stage, going back to it, which is refused if it would
+  lose anything, and handing over by `STET_TAKE_OVER`.
+- The store's journal cut short, emptied or removed. The server warns or doesn't start. After a kill,
+  one that's cut in half does lose its later files' records, with only a line in the log.
+- `data/blobs` behind a link, a large file altered in the middle, ranges, and `HEAD`.
+- 2,490 different expiries with 2,500 admitted scans. No request by itself took over 0.2 s, though
+  the whole server then took only about 11 uploads a second. Equal bookings were in order.
+- 4,000 stalled logins, 800 stalled confirmations, 600 stalled downloads and a five-minute upload.
+- Operators changing their own and each other's roles, odd settings, leap seconds and offsets, and
+  file names such as `__proto__` and `a..`.
