@@ -529,6 +529,35 @@ test "a repeated idempotency key neither confirms nor unconfirms again" {
   })
 }
 
+test "an unconfirm that repeats a key acts on the scan as it is now" {
+  with_confirmed((ann, bob, dataset, t) => {
+    keyed = ann.with_header("idempotency-key", "K")
+    wait_until(t + 10s)
+    expect take_back(keyed, dataset).status() == 200
+    wait_until(t + 20s)
+    expect time_at(collect(ann, dataset), "expires_at") == t + 120s
+
+    is_promised = each(false, true)
+    wait_until(t + 25s)
+    if is_promised {
+      his = declare_until(bob, 500, 1, t + 1h)
+      expect his.status() == 201 and time_at(his, "start") == t + 120s
+    }
+
+    wait_until(t + 30s)
+    (reply, shown) = (take_back(keyed, dataset), ann.get(dataset))
+    if is_promised {
+      expect is_conflict(reply, "space_promised") and time_at(shown, "expires_at") == t + 120s
+    } else {
+      expect reply.status() == 200 and shown.text_at("status") == "finished"
+      expect not shown.contains("expires_at")
+      scenes.restart([])
+      wait_until(t + 200s)
+      expect download(ann, dataset).body == contents(900)
+    }
+  })
+}
+
 test "a dataset can be unconfirmed on a full disk" {
   with_confirmed((ann, _, dataset, t) => {
     scenes.fill_disk()
