@@ -558,6 +558,36 @@ test "an unconfirm that repeats a key acts on the scan as it is now" {
   })
 }
 
+type Key = no_key | first | second | too_long
+type Ask = confirm(Key) | unconfirm(Key) | finish(Key) | restart
+
+fn with_key(client: TestClient, key: Key) -> TestClient {
+  if key is :no_key { return client }
+  client.with_header("idempotency-key", key.name.repeat(if key is :too_long { 100 } else { 1 }))
+}
+
+test "whatever keys came before, an unconfirm gets 200 and the files then stay" (
+  earlier: [Ask; 6],
+  key: Key,
+) {
+  set_time_limit(5m)
+  with_confirmed((ann, _, dataset, _) => {
+    for ask in earlier {
+      match ask {
+        :confirm(sent) => _ = collect(with_key(ann, sent), dataset)
+        :unconfirm(sent) => _ = take_back(with_key(ann, sent), dataset)
+        :finish(sent) => _ = with_key(ann, sent).post("{dataset}/finish", "")
+        :restart => scenes.restart([])
+      }
+    }
+
+    expect take_back(with_key(ann, key), dataset).status() == 200
+    move_clock(day)
+    wait(5s)
+    expect download(ann, dataset).body == contents(900)
+  })
+}
+
 test "a dataset can be unconfirmed on a full disk" {
   with_confirmed((ann, _, dataset, t) => {
     scenes.fill_disk()
