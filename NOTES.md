@@ -32,7 +32,7 @@
 11. The queue admits my scan only if I asked, at the earliest start that fits of those I allowed,
     and never with space promised to another.
 12. Once I've been told that my confirmation is taken back, my files stay until I confirm again and
-    the retention time has passed.
+    the retention time has passed, whatever headers I sent.
 
 ## Other rules
 - A start that's left out or in the past means now. Times are rounded down to a whole second.
@@ -103,8 +103,8 @@
 - `unconfirm` gets 409 `space_promised` if keeping the dataset would leave an admitted scan short at
   any time, even one of the same owner's. It may be tried again until the dataset expires. Offers
   and queued scans don't stand in its way.
-- A `confirm` or `unconfirm` that repeats an `idempotency-key` gets the first reply and does
-  nothing, even if the other has been done since.
+- A `confirm` that repeats an `idempotency-key` gets the first reply and does nothing, even if it
+  has been taken back since.
 - A dataset whose confirmation was taken back has its old `ended_at` in the report. If it was
   confirmed by a version that didn't save that time, it has the time when it was taken back.
 - A download that's still running when its dataset expires is cut off, within about a second.

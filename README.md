@@ -58,8 +58,7 @@ as $admin $url/delays
 ```
 
 **If you lose your copy after confirming it,** take the confirmation back before its `expires_at`.
-After a 200, your files stay until you confirm again and the whole retention time has passed. If you
-send an `idempotency-key`, use a new one each time, since an old one only repeats its first reply.
+After a 200, your files stay until you confirm again and the whole retention time has passed.
 
 ```sh
 as $ann -X POST $url/scans/$id/unconfirm
@@ -109,7 +108,7 @@ A scan is `waiting`, `admitted`, `finished` and then `collected`, and is deleted
 | `POST /scans/:id/finish` | Owner | Ends the uploads, and gives up the rest of the promise |
 | `GET /scans/:id/files`, `/scans/:id/files/:name` | Owner | Lists and downloads files |
 | `POST /scans/:id/confirm` | Owner | Takes the `sha256` of each downloaded file, by name, and schedules the expiry |
-| `POST /scans/:id/unconfirm` | Owner | Takes a collected scan back to `finished`, with no expiry. One that's finished already gets 200 too. It's refused with 409 `not_finished`, `expired` or `space_promised` |
+| `POST /scans/:id/unconfirm` | Owner | Takes a collected scan back to `finished`, with no expiry. One that's finished already gets 200 too. It ignores an `idempotency-key`. It's refused with 409 `not_finished`, `expired` or `space_promised` |
 | `GET /storage` | Scientist | Gives `capacity`, `stored`, `reserved`, `free` and `promised` in bytes, and `max_files` and `files_counted` |
 | `GET /delays` | Operator | Lists the `datasets` that are in the way, and the `scans` that can't start on time, with their `latest_start`, their `queue_position` and what collecting would gain each. If there are any, `bookings` lists the admitted scans that haven't yet run their time |
 
@@ -153,7 +152,7 @@ These gaps apply to every rule below:
 **Proved of the functions that the handlers call.** That each handler passes on the real caller, the
 request and the time, and sends the answer as JSON, is only tested. A request that repeats an
 `idempotency-key` doesn't reach these functions, and gets its first reply even if that's no longer
-true.
+true. Uploads and `unconfirm` ignore the key, which is only tested.
 - *Admission.* A scientist's declaration is refused only for its `latest_start`, its size, the
   limits on scans or `MAX_FILES`, or with 507 while room is kept for the queue. Otherwise the scan
   that was asked for is saved, and no other changes. It's admitted, with 201, exactly when a start

@@ -512,20 +512,14 @@ test "datasets that are unconfirmed together don't get the same space" {
   })
 }
 
-test "a repeated idempotency key neither confirms nor unconfirms again" {
+test "a repeated idempotency key doesn't confirm again" {
   with_scientists((ann, _, _) => {
     (dataset, keyed) = (finished(ann, 900), ann.with_header("idempotency-key", "confirm"))
     files: List<(Text, Text)> = [("frames.h5", contents(900))]
     first = scenes.confirm(keyed, dataset, files)
-    other_key = ann.with_header("idempotency-key", "unconfirm")
-    second = take_back(other_key, dataset)
-    expect first.status() == 200 and second.status() == 200
+    expect first.status() == 200 and take_back(ann, dataset).status() == 200
     expect scenes.confirm(keyed, dataset, files).body == first.body
     expect ann.get(dataset).text_at("status") == "finished"
-
-    expect collect(ann, dataset).status() == 200
-    expect take_back(other_key, dataset).body == second.body
-    expect ann.get(dataset).text_at("status") == "collected"
   })
 }
 

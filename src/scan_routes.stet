@@ -3,6 +3,7 @@ import json { Json }
 import time { Timestamp }
 import server/http { Request, Response, SignedIn }
 import server/jobs
+import server/rules
 import server/saved_state { Tx }
 import server/verbs { Verbs }
 import ./access { Scientist }
@@ -160,7 +161,8 @@ fn confirm(caller: SignedIn<Text>, request: Request, id: Str, sent: Checksums) -
 }
 
 fn unconfirm(caller: SignedIn<Text>, request: Request, id: Str) -> Response {
-  database.write(request, caller, (state, tx) => {
+  // A stored reply would say that the files stay, though they may have been confirmed again since.
+  database.write(request, rules.caller(caller).ignore_idempotency_key(), (state, tx) => {
     tx.allow_when_full()  // The dataset could expire before the disk has room.
     collection.unconfirm(edit state, tx, id)
     http.json_of(200, replies.own_scan(state, tx.user_id, tx.now, id))
