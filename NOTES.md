@@ -1,15 +1,7 @@
 # Notes
 
 ## Open questions
-- **Should a confirmation be taken back even if its space has since been promised?** The ticket
-  gives every collected scan 200 until it expires. But a scan may have been admitted on the strength
-  of that expiry, and keeping both would break rules 1, 3 and 9. So just then, `unconfirm` gets 409
-  `space_promised`, and the dataset still expires. The queue can make such a promise in the
-  confirmation itself, so an owner may have no time at all to take it back. Saving their data would
-  mean ending someone's promise, or not counting on an expiry until it has passed.
-- **Should `unconfirm` go ahead of the queue on a full disk?** It takes room, so it gets 507 while
-  the room is kept for the queue (rule 10), even if the queue turns out not to need it. The dataset
-  may expire meanwhile.
+None.
 
 ## Rules that must always hold
 1. Space that was promised to my scan is never given to another.
@@ -102,7 +94,10 @@
   again doesn't move the expiry, and nor does a new `RETENTION_SECONDS`.
 - `unconfirm` gets 409 `space_promised` if keeping the dataset would leave an admitted scan short at
   any time, even one of the same owner's. It may be tried again until the dataset expires. Offers
-  and queued scans don't stand in its way.
+  and queued scans don't stand in its way. The queue can make such a promise in the confirmation
+  itself, so an owner may have no time at all to take it back.
+- While room is kept for the queue, `unconfirm` gets its 507 even if the queue turns out not to need
+  the space. The dataset may expire meanwhile.
 - A `confirm` that repeats an `idempotency-key` gets the first reply and does nothing, even if it
   has been taken back since.
 - A dataset whose confirmation was taken back has its old `ended_at` in the report. If it was
