@@ -57,6 +57,9 @@ as $ann $url/scans/$id/confirm --json "{\"sha256\": {\"frame1.h5\": \"$sum\"}}"
 as $admin $url/delays
 ```
 
+**No name proves who joined, not even an email address,** since anyone can take any that's free.
+Before you give an account a role, ask the person themselves which name they joined with.
+
 **If you lose your copy after confirming it,** take the confirmation back before its `expires_at`.
 After a 200, your files stay until you confirm again and the whole retention time has passed.
 

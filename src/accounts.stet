@@ -37,7 +37,8 @@ data NewRole is Json { role: Role }
 // The queue tries a guest's scans as soon as their role is raised.
 fn set_role(operator: Operator, request: Request, name: Str, new: NewRole) -> Response {
   room.write(request, operator, (_, tx) => {
-    member = error.found(tx.members.by_name(name))
+    // `by_name` skips an email address that wasn't confirmed, and here none ever is.
+    member = error.found(tx.members.any_by_name(name))
     members.set_role(edit tx, member.id, new.role.rank, members.as_staff(operator), database)
     http.empty(204)
   })
