@@ -83,3 +83,47 @@ test "1,000 accounts may have never had a role, and each of those lasts a week" 
     expect can_log_in("stranger0")
   })
 }
+
+type Person = ann | bob
+type Step = join(Person) | log_in(Person) | give(Person, Role) | pass_three_days | restart
+
+// The days since each account joined, or none if it has ever had a role.
+type Ages = Map<Text, Int?>
+
+fn take_step(edit ages: Ages, step: Step) {
+  match step {
+    :join(person) => {
+      reply = anonymous().post("/join", "name={person.name}&password={person.name}+password", :form)
+      expect reply.status() == if ages.has(person.name) { 409 } else { 200 }
+      if not ages.has(person.name) { ages[person.name] = 0 }
+    }
+    :log_in(person) => { expect can_log_in(person.name) == ages.has(person.name) }
+    :give(person, role) => {
+      expect scenes.set_role(admin(), person.name, role.name)
+        == if ages.has(person.name) { 204 } else { 404 }
+      if ages.has(person.name) and role is not :guest { ages[person.name] = none }
+    }
+    :pass_three_days => {
+      move_clock(day * 3)
+      wait(5s)
+      for _, edit age in ages { age = age.map(days => days + 3) }
+      ages.retain((_, age) => (age else 0) < 7)
+    }
+    :restart => scenes.restart([])
+  }
+}
+
+test "whatever happens, just the accounts that never had a role go, and they leave nothing saved" (
+  steps: [Step; 8],
+) {
+  set_time_limit(5m)
+  with_server(() => {
+    var ages = Ages()
+    first_id = join_as("first").text_at("id")
+    for step in steps { take_step(edit ages, step) }
+    for _ in 0..3 { take_step(edit ages, :pass_three_days) }
+    for person in Person.all { take_step(edit ages, :log_in(person)) }
+    expect scenarios.stored_rows("kit_people").size == ages.size + 1  // and the first operator
+    expect not scenarios.stored_rows().any(row => "{row.key} {row.value}".contains(first_id))
+  })
+}
