@@ -25,6 +25,7 @@ None.
     and never with space promised to another.
 12. Once I've been told that my confirmation is taken back, my files stay until I confirm again and
     the retention time has passed, whatever headers I sent.
+13. However many strangers sign up, members can log in and collect their data.
 
 ## Other rules
 - A start that's left out or in the past means now. Times are rounded down to a whole second.
@@ -120,7 +121,11 @@ None.
 - Only waiting scans count as delayed. One that has accepted a later start doesn't.
 - Operators can't read others' files. They can only change the role of someone below them, and the
   first operator is above the rest. A scientist who's made a guest keeps the scans that they have,
-  but can't get another admitted. Accounts can't be deleted.
+  but can't get another admitted. Nobody can delete an account.
+- While 1,000 accounts have never had a role, `/join` gets 429 `too_many` even if its name is taken
+  or its name or password isn't allowed. Setting such an account's role to `guest` changes nothing.
+- Such an account goes within seconds of the end of its week, or of the next start if the server is
+  down then. Until it has gone, it counts, and can still be given a role.
 - The server won't start with a `CAPACITY` below what's stored and promised, or with one that has
   been raised beyond the disk. If the disk has filled since, it starts and logs a warning.
 - After a crash on a full disk, the store may take no write until the room that its log asks for has

@@ -60,6 +60,12 @@ as $admin $url/delays
 **No name proves who joined, not even an email address,** since anyone can take any that's free.
 Before you give an account a role, ask the person themselves which name they joined with.
 
+**Give a newcomer a role within a week.** An account that has never been a scientist or an operator
+is removed a week after it joined, which ends its sessions and frees its name. There can be 1,000 of
+those, and while there are, `/join` gets 429. So strangers can still keep newcomers from joining,
+but can't lock members out. An account that has ever had either role never counts and is never
+removed, even as a guest. The same goes for one that was saved by a version without these limits.
+
 **If you lose your copy after confirming it,** take the confirmation back before its `expires_at`.
 After a 200, your files stay until you confirm again and the whole retention time has passed.
 
@@ -100,7 +106,7 @@ A scan is `waiting`, `admitted`, `finished` and then `collected`, and is deleted
 
 | Route | Who | What it does |
 |-|-|-|
-| `POST /join`, `/login`, `/logout` | Anyone | Accounts. A new member is a guest |
+| `POST /join`, `/login`, `/logout` | Anyone | Accounts. A new member is a guest, and is removed after a week unless they're given a role |
 | `PUT /members/:name/role` | Operator | Sets `role` to `guest`, `scientist` or `operator` |
 | `GET /forecast?bytes_per_second=&seconds=&start=` | Scientist | Gives `fits` and `earliest_start`, and reserves nothing |
 | `POST /scans` | Scientist | Takes `label`, `bytes_per_second`, `seconds` and optionally `start`, `latest_start` and `max_files`. **201 means admitted. 202 means waiting, with no space promised,** and has the `earliest_start`, or null if nothing that's scheduled makes room. 409 `no_room_for_files` means that `max_files` would take the total above `MAX_FILES` |

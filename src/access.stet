@@ -25,6 +25,9 @@ pub Role is Json
 pub type Scientist = verbs.HasRole<Text, scientist_rank>
 pub type Operator = http.Staff<Text>
 
+// An account that has ever had such a role is never removed.
+pub fn is_let_in(rank: Int) -> Bool { rank >= scientist_rank }
+
 // A guest keeps the promises that they have, but gets nothing beyond them.
 pub fn may_overrun(tx: Tx) -> Bool { tx.role >= scientist_rank }
 

@@ -1,4 +1,5 @@
 import json
+import tasks
 import server/scenarios { Reply, TestClient, anonymous, as_user, day, move_clock, wait }
 import ./scenes { admin, sign_up, with_server }
 
@@ -81,6 +82,30 @@ test "1,000 accounts may have never had a role, and each of those lasts a week" 
     expect not can_log_in("stranger1") and join_as("stranger1").status() == 200
     expect ann.get("{dataset}/files/frames.h5").body == scenes.contents(5)
     expect can_log_in("stranger0")
+  })
+}
+
+test "strangers who join together don't pass the limit" {
+  set_time_limit(5m)
+  with_server(() => {
+    _ = strangers_join(998)
+    statuses = tasks.map_index(8, n => join_as("late{n}").status())
+    expect statuses.count(it => it == 200) == 2 and statuses.count(it => it == 429) == 6
+  })
+}
+
+test "a stranger lasts a week, and stays if they're told that they were let in at its very end" {
+  set_time_limit(5m)
+  with_server(() => {
+    (operator, t) = (admin(), scenes.next_second())
+    (ann, bob) = (sign_up("ann"), sign_up("bob"))
+    move_clock(day * 7 - 5s)
+    wait(t + day * 7 - 1ms - Moment.from_ms(scenarios.checkpoint().at))
+    expect bob.get("/scans").status() == 200
+    status = simulate(only: [], () => scenes.set_role(operator, "ann", "scientist"))
+    wait(1s)
+    expect (status, ann.get("/scans").status()) is (204, 200) | (404, 401)
+    expect bob.get("/scans").status() == 401
   })
 }
 

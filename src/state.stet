@@ -25,6 +25,21 @@ pub data StoredFile { scan: Text, file: attachments.File }
 // The ticket tells one attempt at a file from the next.
 pub data Upload { scan: Text, ticket: Text, bytes: Bytes }
 
+// An account that has never been a scientist or an operator. Older versions saved none of these, so
+// their accounts all stay.
+pub data Stranger { joined_at: Moment }
+
+pub const max_strangers = 1_000
+const stranger_lifetime = 7 * 24h
+
+pub data StrangerIndexes { removal: store.Due }
+
+pub StrangerIndexes is store.Indexes<Text, Stranger> {
+  fn add_keys(edit self, _id: Text, stranger: Stranger) {
+    @removal.add(stranger.joined_at + stranger_lifetime)
+  }
+}
+
 // The first three fields are settings. They're saved so that the rules can see them.
 pub type State {
   pub capacity: Bytes = 0,
@@ -34,6 +49,7 @@ pub type State {
   pub scans: store.Table<Text, Scan, store.InMemory, ScanIndexes> = store.Table(),
   pub uploads: store.Table<FileKey, Upload> = store.Table(),
   pub files: store.Table<FileKey, StoredFile> = store.Table(),
+  pub strangers: store.Table<Text, Stranger, store.InMemory, StrangerIndexes> = store.Table(),
 }
 
 pub State is store.Tables
@@ -244,7 +260,7 @@ pub State is saved_state.Stored {
   keeps_files = true
 
   fn rules(before: State, after: State, edit tx: Tx) {
-    State { capacity, retention, max_files, owes_queue, scans, uploads, files } = after
+    State { capacity, retention, max_files, owes_queue, scans, uploads, files, strangers } = after
 
     // The other rules take these as given, so a request could get round them by changing one.
     same_settings = capacity == before.capacity
@@ -350,6 +366,14 @@ pub State is saved_state.Stored {
     kept_files_are_kept =
       tx.keeps_rule("a file is kept until it has been collected and has expired", files_are_kept)
     proved require kept_files_are_kept
+
+    few_strangers = strangers.size() <= max(max_strangers, before.strangers.size())
+    kept_few_strangers = tx.keeps_rule("there are 1,000 strangers at most", few_strangers)
+    proved require kept_few_strangers
+
+    members_stay = tx.members.new_roles()
+      .all(given => not (access.is_let_in(given.role) and strangers.has(given.id)))
+    tx.guard_rule("nobody who is given a role stays a stranger", members_stay)
   }
 }
 

@@ -196,3 +196,24 @@ test "a change removes one scan at most" {
   saved_state.run_rules(before, after, edit tx)
   expect (tx.broken_rule is none) == (ids.size == 1)
 }
+
+test "there are 1,000 strangers at most" {
+  count = each(1_000, 1_001)
+  broken = broken_rule(:admitted, "bo", state => {
+    for n in 0..count {
+      state.strangers.put("{n}", Stranger { joined_at: Moment.epoch() })
+    }
+  })
+
+  expect broken.contains("1,000 strangers") == (count > 1_000)
+}
+
+test "nobody who is given a role stays a stranger" {
+  role = each(access.Role.all)
+  var state = State {}, tx = saved_state.fake_tx("", Moment.from_seconds(1_000))
+  id = members.add_account(edit tx, "ann", members.no_password(), database).to_member().id
+  state.strangers.put(id, Stranger { joined_at: tx.now })
+  members.set_role(edit tx, id, role.rank, members.allowed_by_app(), database)
+  saved_state.run_rules(state, state, edit tx)
+  expect (tx.broken_rule is none) == (role is :guest)
+}
