@@ -1,0 +1,99 @@
+import tasks
+import server/scenarios { Reply, TestClient, main_host, wait }
+import ./scenes { admin, collect, ledger, path_of, with_scientists }
+
+with scenarios
+
+type Damage = removed | cut_short | altered
+
+// The paths of the stored copies, including any that are still arriving.
+fn copies() -> List<Text> {
+  paths = main_host().edit_disk(disk => disk.files.keys())
+  paths.filter(path => path.contains("/blobs/") and not path.ends_with("/-kit"))
+}
+
+fn damage(path: Str, how: Damage) {
+  var bytes = scenarios.read_file_bytes(path) else return
+  middle = bytes.size / 2
+  match how {
+    :removed => return scenarios.remove_file(path)
+    :cut_short => bytes.truncate(middle)
+    :altered => if not bytes.is_empty() { bytes[middle] +%= 1 }
+  }
+
+  scenarios.write_file(path, bytes)
+}
+
+fn damage_all(how: Damage) {
+  for path in copies() { damage(path, how) }
+}
+
+fn send(client: TestClient, scan: Str, body: Str) -> Reply {
+  client.call_with_bytes("PUT", "{scan}/files/frame1.h5", body)
+}
+
+fn download(client: TestClient, scan: Str) -> Reply { client.get("{scan}/files/frame1.h5") }
+
+type Setting = admitted | at_max_files | guest | finished | collected
+
+test "the right bytes mend a lost or damaged file, and change nothing else" {
+  set_time_limit(5m)
+  with_scientists((ann, bob, _) => {
+    (setting, how) = (each(Setting.all), each(Damage.all))
+    scan = path_of(scenes.declare_files(ann, 100, if setting is :at_max_files { 1 } else { 9 }))
+    first = send(ann, scan, "hello")
+    if setting is :guest { expect scenes.set_role(admin(), "ann", "guest") == 204 }
+    if setting is :finished | :collected { expect ann.post("{scan}/finish", "").status() == 200 }
+    if setting is :collected { expect collect(ann, scan).status() == 200 }
+    (shown, totals) = (ann.get(scan), bob.get("/storage"))
+    expect shown.int_at("stored") == 5 and shown.int_at("files") == 1
+
+    wait(10s)
+    damage_all(how)
+    expect send(ann, scan, "world").text_at("error") == "name_taken"
+    again = send(ann, scan, "hello")
+    expect again.status() == 200 and again.body == first.body
+    for _ in 0..2 {
+      expect bob.get("/storage").body == totals.body and ann.get(scan).body == shown.body
+      expect download(ann, scan).body == "hello"
+      scenes.restart([])
+    }
+
+    wait(95s)
+    expect copies().size == if setting is :collected { 0 } else { 1 }
+  })
+}
+
+test "a large file with one byte altered in the middle is mended" {
+  set_time_limit(5m)
+  with_scientists((ann, _, _) => {
+    scenes.restart(["CAPACITY=10000000"])
+    (scan, body) = (scenes.admitted(ann, 3_000_000), scenes.contents(3_000_000))
+    expect send(ann, scan, body).status() == 201
+    damage_all(:altered)
+    expect send(ann, scan, body).status() == 200 and download(ann, scan).body == body
+  })
+}
+
+test "with no space free, an intact file gets 200, and mending takes nobody's promise" {
+  with_scientists((ann, bob, _) => {
+    (hers, body) = (scenes.admitted(ann, 600), scenes.contents(600))
+    expect send(ann, hers, body).status() == 201 and ann.post("{hers}/finish", "").status() == 200
+    his = scenes.admitted(bob, 400)
+    expect ledger(ann) == (600, 400, 0)
+    expect send(ann.with_slow_body(10s).with_timeout(5s), hers, body).end is :gave_up
+    expect download(ann, hers).body == body and send(ann, hers, body).status() == 200
+
+    damage_all(:altered)
+    expect send(ann, hers, "y".repeat(600)).text_at("error") == "name_taken"
+    _ = tasks.all(
+      () => {
+        expect send(ann.with_slow_body(10s), hers, body).text_at("error") == "no_room"
+      },
+      () => {
+        wait(5s)
+        expect scenes.upload(bob, his, "a", 400).status() == 201
+      },
+    )
+  })
+}
