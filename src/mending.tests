@@ -97,3 +97,71 @@ test "with no space free, an intact file gets 200, and mending takes nobody's pr
     )
   })
 }
+
+type Step =
+  | send_right
+  | send_wrong
+  | hang_up
+  | damage(Damage)
+  | damage_while_sending(Damage)
+  | finish
+  | confirm
+  | make_guest
+  | promise_the_rest
+  | lose_power
+
+test "whatever happens, a receipt's file downloads, and a good copy stays good" (steps: [Step; 6]) {
+  set_time_limit(5m)
+  with_scientists((ann, bob, _) => {
+    (scan, body) = (scenes.admitted(ann, 100), scenes.contents(60))
+    (first, slow) = (send(ann, scan, body), ann.with_slow_body(2s))
+    for step in steps {
+      var is_owed = download(ann, scan).body == body
+      match step {
+        :send_right => {
+          has_room = is_owed or copies().is_empty() or bob.get("/scans").int_at("scans.size") == 0
+          reply = send(ann, scan, body)
+          expect if has_room {
+            reply.body == first.body
+          } else {
+            reply.text_at("error") == "no_room"
+          }
+
+          is_owed = has_room
+        }
+        :send_wrong => {
+          expect send(ann, scan, "y".repeat(60)).text_at("error") == "name_taken"
+        }
+        :hang_up => _ = send(slow.with_timeout(1s), scan, body)
+        :damage(how) => {
+          damage_all(how)
+          is_owed = false
+        }
+        :damage_while_sending(how) => {
+          stored = copies()
+          (reply, _) = tasks.all(
+            () => send(slow, scan, body),
+            () => {
+              wait(1s)
+              for path in stored { damage(path, how) }
+            },
+          )
+
+          is_owed = reply.status() == 200
+        }
+        :finish => _ = ann.post("{scan}/finish", "")
+        :confirm => _ = scenes.confirm(ann, scan, [("frame1.h5", body)])
+        :make_guest => _ = scenes.set_role(admin(), "ann", "guest")
+        :promise_the_rest => if ledger(bob).2 > 0 { _ = scenes.admitted(bob, ledger(bob).2) }
+        :lose_power => {
+          scenarios.power_loss()
+          scenarios.start([])
+        }
+      }
+
+      if is_owed { expect download(ann, scan).body == body }
+      wait(2s)
+      expect ledger(bob).0 == 60 and copies().size <= 1
+    }
+  })
+}
