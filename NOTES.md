@@ -1,7 +1,10 @@
 # Notes
 
 ## Open questions
-None.
+- **May mending go beyond `CAPACITY`?** A damaged copy is kept until the new one is known to be
+  right, and rule 3 has both fit in the capacity. So a damaged file of over half the capacity always
+  gets 409 `no_room`, even if nothing is promised to anyone. An operator can raise `CAPACITY` for a
+  while, or delete the damaged copy, since a lost one needs no room.
 
 ## Rules that must always hold
 1. Space that was promised to my scan is never given to another.
@@ -9,7 +12,8 @@ None.
    download and the retention time has passed.
 3. Stored, reserved and free bytes add up to the capacity, and none of them is negative.
 4. If my scan fits, it's admitted. If not, the start that I'm offered is the earliest that fits.
-5. A file that was acknowledged is kept, and comes back as I sent it.
+5. A file that was acknowledged is kept, and comes back as I sent it. Sending it again never harms
+   a good copy.
 6. Nobody else can read my files, or change my scan, except that the queue may admit it.
 7. Operators are told of my uncollected dataset if collecting it would let a waiting scan start
    sooner, and never if it would help neither alone nor with the others that are named.
@@ -86,9 +90,17 @@ None.
 - An account may have 5,000 idempotency keys in a day. A new one then gets 429, while repeats and
   requests without a key still work.
 - A file's name has up to 200 letters, digits and `._-+`, and doesn't begin with a dot or a hyphen.
-- A file can't be replaced. Sending the same bytes again gets 200, and other bytes 409 `name_taken`.
-  While an earlier try is still under way, it gets 409 `upload_in_progress`, and so does finishing.
-  So an upload needs no `idempotency-key`, and ignores one.
+- A file's bytes can't be changed. Sending the same ones again gets 200, and other bytes 409
+  `name_taken`. While an earlier try is still under way, it gets 409 `upload_in_progress`, and so
+  does finishing. So an upload needs no `idempotency-key`, and ignores one.
+- Sending a file again reads its whole stored copy first, and mends it if it can't be read. A good
+  copy is read again once the body has arrived. If it has been damaged meanwhile, the reply is 503,
+  and the file has to be sent once more. If it has expired, the reply is 404.
+- While a damaged copy is being mended, the new one counts in full as bytes that its scan has
+  arriving, in `reserved`, `promised`, forecasts, the delay report and `unconfirm`'s check for room.
+  It may use its own scan's promise, and gets 507 while room is kept for the queue. It doesn't count
+  toward `max_files` or a guest's declared size, and doesn't hold up finishing or confirming.
+- A mend that's still arriving when its dataset expires is cut off with 404, within about a second.
 - A confirmation is the SHA-256 of every file. Receipts keep their checksums, so it catches a
   missing or damaged copy, but not an owner who confirms without downloading.
 - Checksums are in lower-case hex. Those of files that the scan doesn't have are ignored. Confirming
@@ -128,5 +140,6 @@ None.
   down then. Until it has gone, it counts, and can still be given a role.
 - The server won't start with a `CAPACITY` below what's stored and promised, or with one that has
   been raised beyond the disk. If the disk has filled since, it starts and logs a warning.
-- After a crash on a full disk, the store may take no write until the room that its log asks for has
-  been freed. The server then starts only with the same settings, and serves downloads.
+- After a crash on a full disk, or rarely after a clean stop, the store may take no write until the
+  room that its log asks for has been freed. The server then starts only with the same settings, and
+  serves downloads.

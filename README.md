@@ -77,6 +77,12 @@ as $ann -X POST $url/scans/$id/unconfirm
 queue can do as soon as you confirm. The dataset will still expire, so download what you can. If
 that scan's owner cancels or finishes it in time, you can try again.
 
+**If a download gets 503 or stops short,** the file's stored copy may be lost or damaged. Send the
+same bytes again, at any stage before the dataset expires. A 200 means that the file now downloads
+intact, and the receipt, the totals and the expiry are as they were. A damaged copy stays until the
+new one has arrived, so that needs room for both, and gets 409 `no_room` without it. Keep your own
+copy, and try again later. A lost one needs no room.
+
 **To queue a scan,** give it a `latest_start`. It's admitted at the earliest start that fits, up to
 that one. If none does yet, it gets 202 and a `queue_position`, and the server admits it when room
 appears. Its `status` is then `admitted`, and its `start` says when it may begin.
@@ -113,7 +119,7 @@ A scan is `waiting`, `admitted`, `finished` and then `collected`, and is deleted
 | `POST /scans/:id/admit` | Owner | Tries a waiting scan with a new `start` and `latest_start`. 200 means admitted, and 202 still waiting. Without a `latest_start`, it leaves the queue |
 | `GET /scans`, `/scans/:id` | Owner | Shows scans, with a fresh `earliest_start`, a `latest_start` and a `queue_position` for those that wait. Each is null if there is none |
 | `DELETE /scans/:id` | Owner | Cancels a scan that has no files |
-| `PUT /scans/:id/files/:name` | Owner | Uploads a file, which needs a Content-Length. It's safe to send again |
+| `PUT /scans/:id/files/:name` | Owner | Uploads a file, which needs a Content-Length. It's safe to send again, which also mends a lost or damaged copy |
 | `POST /scans/:id/finish` | Owner | Ends the uploads, and gives up the rest of the promise |
 | `GET /scans/:id/files`, `/scans/:id/files/:name` | Owner | Lists and downloads files |
 | `POST /scans/:id/confirm` | Owner | Takes the `sha256` of each downloaded file, by name, and schedules the expiry |

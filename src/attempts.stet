@@ -3,8 +3,9 @@
 import codec
 import tasks
 import ./landing
+import ./mending
 import ./room
-import ./state { database, only_queue_takes_room }
+import ./state { FileKey, Upload, database, only_queue_takes_room }
 
 pub type Tickets { live: Set<Text> = Set() }
 
@@ -27,15 +28,28 @@ pub fn run<E>(receive: fn(Str) fails E) fails E {
 
 // A ticket is live before its upload is saved, and never again once it has ended.
 pub fn abandon_ended() {
-  ended = database.state().uploads.all().to_list().filter(((_, it)) => not Attempts.has(it.ticket))
-  if ended.is_empty() { return }
+  uploads =
+    database.state().uploads.all().to_list().filter(((_, it)) => not Attempts.has(it.ticket))
+  mends = database.state().mends.all().to_list().filter(((_, it)) => not Attempts.has(it.ticket))
+  abandon(uploads, mends)
+}
+
+fn abandon(uploads: [(FileKey, Upload)], mends: [(FileKey, Upload)]) {
+  if uploads.is_empty() and mends.is_empty() { return }
   room.change(state => {
     spec before = state
-    for (key, upload) in ended {
+    for (key, upload) in uploads {
       invariant every id: Text { state.scans.row(id)?.entry == before.scans.row(id)?.entry }
       invariant every now: Moment { only_queue_takes_room(before, state, now) }
 
       if landing.is_under_way(state, key, upload.ticket) { landing.abandon(edit state, key) }
+    }
+
+    for (key, mend) in mends {
+      invariant every id: Text { state.scans.row(id)?.entry == before.scans.row(id)?.entry }
+      invariant every now: Moment { only_queue_takes_room(before, state, now) }
+
+      if mending.is_under_way(state, key, mend.ticket) { mending.end(edit state, key) }
     }
   })
 }

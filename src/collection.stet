@@ -145,7 +145,7 @@ pub fn unconfirm(edit state: State, tx: Tx, id: Str) {
   prove every time: Int {
     if before.scans.row(id) is some(was) and was.stage is :collected(expires) {
       state.used_at(time)
-        == before.used_at(time) + if time >= expires { was.stored + was.incoming } else { 0 }
+        == before.used_at(time) + if time >= expires { was.hold().taken } else { 0 }
     }
   }
 
@@ -159,7 +159,7 @@ pub fn unconfirm(edit state: State, tx: Tx, id: Str) {
 
 // The dataset hasn't expired, and its space is neither promised nor kept for the queue.
 spec fn may_be_kept(state: State, now: Moment, scan: Scan) -> Bool {
-  bytes = scan.stored + scan.incoming
+  bytes = scan.stored + scan.incoming + scan.mending
   scan.stage is :collected(expires)
     and now.seconds() < expires
     and (bytes == 0 or not state.owes_queue)
@@ -192,6 +192,7 @@ pub fn release(edit state: State, now: Moment, id: Str) {
     other == id or state.file_count(other) == before.file_count(other)
   }
 
+  _ = state.mends.remove_range(:under(id))
   state.scans.remove(id)
   prove every everyone: members.Members { keeps_queue_served(before, state, everyone, now) } by {
     queue_stays_served(before, state, everyone, now)

@@ -11,13 +11,13 @@ spec fn is_uncollected(scan: Scan, now: Int) -> Bool {
 
 spec fn size_of(scan: Scan) -> Int {
   promised = if scan.stage is :admitted { scan.plan.rate * scan.plan.duration } else { 0 }
-  max(scan.stored + scan.incoming, promised)
+  max(scan.stored + scan.incoming + scan.mending, promised)
 }
 
 spec fn is_true_dataset(dataset: Dataset, now: Int) -> Bool {
   is_uncollected(dataset.scan, now)
     and dataset.frees.in_all == size_of(dataset.scan)
-    and dataset.frees.at_once == size_of(dataset.scan) - dataset.scan.stored - dataset.scan.incoming
+    and dataset.frees.at_once == size_of(dataset.scan) - dataset.scan.hold().taken
 }
 
 // The list has every uncollected dataset once, and no others.

@@ -5,6 +5,7 @@ import json { Json }
 import sha256 { Sha256 }
 import tasks
 import server/attachments { File }
+import server/blobs
 import server/http { Request, Response, SignedIn }
 import server/rules
 import server/saved_state
@@ -13,6 +14,7 @@ import ./access
 import ./attempts
 import ./collection
 import ./landing
+import ./mending
 import ./replies
 import ./scan { FileName }
 import ./state { FileKey, database }
@@ -21,7 +23,13 @@ import ./units { Bytes }
 pub fn add_routes(edit router: http.Router<Text>) {
   // There's no other way to a stored file. package.stet keeps the other routes off the disk.
   claim never uses attachments.send except [get_file]
-  claim never uses files except [attachments.send, attachments.receive, saved_state.Store]
+  claim never uses files except [
+    attachments.send,
+    attachments.receive,
+    attachments.create,
+    check_copy,
+    saved_state.Store,
+  ]
 
   // The CPU time is for an upload that has a long wait for expired data to be released.
   large = http.Options { max_body: units.max_bytes, stream_body: true, time_limit: 24h, cpu: 10s }
@@ -41,7 +49,7 @@ fn put_file(caller: SignedIn<Text>, edit out: http.Stream, id: Str, name: Str, r
   // Nothing here sets a deadline on an upload's wait, or turns it away afterward.
   claim never uses tasks except [
     find_own_file,
-    check_same_body,
+    receive_again,
     http.Stream.send,
     attempts.abandon_ended,
     begin_upload,
@@ -53,7 +61,7 @@ fn put_file(caller: SignedIn<Text>, edit out: http.Stream, id: Str, name: Str, r
   key: FileKey = (id, name)
   earlier = find_own_file(request, caller.id, key)
   if earlier is some(file) {
-    check_same_body(request, edit out, file)
+    receive_again(caller, edit out, request, key, file)
     return out.send(receipt(200, name, file))
   }
 
@@ -136,13 +144,83 @@ fn body_size(request: Request) -> Bytes {
   error.check_field("content-length", Bytes.of(length), "is out of range")
 }
 
-// A detector that missed a reply sends the file again. That takes no space, and replaces nothing.
+// A detector that missed a reply sends the file again, and so does one whose download failed. If
+// the stored copy is good, that takes no space, and replaces nothing.
+fn receive_again(
+  caller: SignedIn<Text>,
+  edit out: http.Stream,
+  request: Request,
+  key: FileKey,
+  file: File,
+) {
+  if body_size(request) != file.blob.size { fail mending.name_taken() }
+  check_copy(file) catch e {
+    attempts.abandon_ended()  // This may be the retry of one.
+    attempts.run(ticket => mend(caller, edit out, request, key, ticket, file, e.cause is :missing))
+    return attempts.try_abandoning_ended()
+  }
+
+  check_same_body(request, edit out, file)
+
+  // The body may have taken hours, in which the file could be damaged or expire.
+  check_copy(error.found(find_own_file(request, caller.id, key)))
+}
+
+// Fails if a download would, since the library checks each block that it reads.
+fn check_copy(file: File) {
+  blobs.read(database.upload_folder(), file.blob, 0, file.blob.size, _ => {})
+}
+
+fn mend(
+  caller: SignedIn<Text>,
+  edit out: http.Stream,
+  request: Request,
+  key: FileKey,
+  ticket: Str,
+  bad: File,
+  is_lost: Bool,
+) {
+  begin_mend(caller, key, ticket, bad, is_lost) catch refusal {
+    check_same_body(request, edit out, bad)  // Other bytes get `name_taken`, with or without room.
+    fail refusal
+  }
+
+  // The new copy has to stop arriving once its room is gone.
+  out.abort_unless(
+    1s,
+    () => mending.is_under_way(database.state(), key, ticket),
+    stream => attachments.create(
+      caller,
+      key.0,
+      database.upload_folder(),
+      bad.blob.size,
+      () => stream.next_chunk(request),
+      database,
+      (state, tx, file) => mending.complete(edit state, tx, key, ticket, file),
+    ),
+  ) catch e {
+    if e.log_tag() != "lapsed" { fail e }
+    fail if database.state().files.has(key) { mending.no_room() } else { error.not_found() }
+  }
+}
+
+fn begin_mend(caller: SignedIn<Text>, key: FileKey, ticket: Str, bad: File, is_lost: Bool) {
+  loop {
+    database.change(caller, (state, tx) => {
+      mending.begin(edit state, tx, key, ticket, bad, is_lost)
+    }) catch landing.NotReleasedYet {} {
+      wait_for_releases()
+      continue
+    }
+
+    return
+  }
+}
+
 fn check_same_body(request: Request, edit out: http.Stream, file: File) {
-  differs = error.conflict("A different file has this name.", code: "name_taken")
-  if body_size(request) != file.blob.size { fail differs }
   var hash = Sha256()
   out.each_chunk(request, chunk => hash.add(chunk))
-  if codec.hex(hash.digest()) != file.sha256 { fail differs }
+  if codec.hex(hash.digest()) != file.sha256 { fail mending.name_taken() }
 }
 
 fn get_file(caller: SignedIn<Text>, edit out: http.Stream, id: Str, name: Str, request: Request) {

@@ -106,7 +106,7 @@ fn set_aside(edit state: State, now: Moment, id: Str, bytes: Bytes) -> Bool {
     scan.stored + scan.incoming + bytes <= before.used_at(now.seconds())
   }
 
-  if scan.stored + scan.incoming + bytes > state.capacity { return false }
+  if scan.hold().taken + bytes > state.capacity { return false }
   scan.incoming += bytes
   state.scans.put(id, scan)
   prove every time: Int {

@@ -221,7 +221,9 @@ test "with a full disk, the server takes new settings, and each way to free spac
   with_server(() => {
     ann = scientist("ann")
     (scan, unused) = (admitted(ann, 60), admitted(ann, 10))
-    expect scenes.upload(ann, scan, "a", 50).status() == 201
+
+    // If a change makes this scene's journal end where the next test describes, add or drop a file.
+    for name in ["a", "b"] { expect scenes.upload(ann, scan, name, 25).status() == 201 }
     scenarios.send_sigterm()
     scenarios.wait_for(1m, () => not scenarios.program_is_running())
     fill_disk()
@@ -238,7 +240,7 @@ test "with a full disk, the server takes new settings, and each way to free spac
   })
 }
 
-// After some crashes, the store takes no write until it has room to copy its journal. That depends
+// After some stops, the store takes no write until it has room to copy its journal. That depends
 // on where the journal ends, so this tries many lengths.
 test "after any crash on a full disk, the server starts and data can be downloaded" with scenarios {
   with_server(() => {

@@ -8,6 +8,7 @@ import ./access
 import ./admission
 import ./collection
 import ./landing
+import ./mending
 import ./replies
 import ./state { FileKey, State, StoredFile }
 import ./units { Bytes, Second }
@@ -47,6 +48,8 @@ pub type Asked =
   | cancel
   | begin_upload(name: Text, ticket: Text, bytes: Bytes)
   | complete_upload(name: Text, ticket: Text, file: attachments.File)
+  | begin_mend(name: Text, ticket: Text, bad: attachments.File, is_lost: Bool)
+  | complete_mend(name: Text, ticket: Text, file: attachments.File)
   | finish
   | confirm(checksums: Map<Text, Text>)
   | unconfirm
@@ -61,6 +64,9 @@ fn carry_out(edit state: State, tx: Tx, id: Str, asked: Asked) {
     :begin_upload(name, ticket, bytes) => landing.begin(edit state, tx, (id, name), ticket, bytes)
     :complete_upload(name, ticket, file) =>
       landing.complete(edit state, tx, (id, name), ticket, file)
+    :begin_mend(name, ticket, bad, is_lost) =>
+      mending.begin(edit state, tx, (id, name), ticket, bad, is_lost)
+    :complete_mend(name, ticket, file) => mending.complete(edit state, tx, (id, name), ticket, file)
     :finish => collection.finish(edit state, tx, id)
     :confirm(checksums) => collection.confirm(edit state, tx, id, checksums)
     :unconfirm => collection.unconfirm(edit state, tx, id)

@@ -40,27 +40,29 @@ pub data Scan {
   stage: Stage = :waiting,
   stored: Bytes = 0,    // in its files
   incoming: Bytes = 0,  // set aside for uploads that are under way
+  mending: Bytes = 0,   // set aside for new copies of its damaged files
   max_files: FileLimit = max_files_each,
   entry: QueueEntry? = none,  // It's kept after its `latest_start`, so ask `is_queued`.
 
   // When a collected scan had finished, in case it's unconfirmed. Older versions didn't save this.
   was_finished_at: Second? = none,
 }
-  where stored + incoming <= max_bytes
-    and if stage is :waiting { stored + incoming == 0 } else { entry is none }
+  where stored + incoming + mending <= max_bytes
+    and if stage is :waiting { stored + incoming + mending == 0 } else { entry is none }
 
 // What forecasts allow for this scan.
 pub fn Scan.hold(self) -> Hold {
   claim if @stage is :admitted { result.promised == @plan }
   claim if @stage is not :admitted { result.promised is none }
-  claim result.taken == @stored + @incoming
+  claim result.taken == @stored + @incoming + @mending
   claim if @stage is :collected(time) { result.expires == time } else { result.expires is none }
 
+  taken = @stored + @incoming + @mending
   match @stage {
     :waiting => Hold {}
-    :admitted => Hold { taken: @stored + @incoming, promised: @plan }
-    :finished(_) => Hold { taken: @stored + @incoming }
-    :collected(expires) => Hold { taken: @stored + @incoming, expires }
+    :admitted => Hold { taken, promised: @plan }
+    :finished(_) => Hold { taken }
+    :collected(expires) => Hold { taken, expires }
   }
 }
 

@@ -25,6 +25,11 @@ pub data StoredFile { scan: Text, file: attachments.File }
 // The ticket tells one attempt at a file from the next.
 pub data Upload { scan: Text, ticket: Text, bytes: Bytes }
 
+// Whether two stored copies give the same receipt.
+pub fn is_same_file(one: attachments.File, other: attachments.File) -> Bool {
+  one.sha256 == other.sha256 and one.blob.size == other.blob.size
+}
+
 // An account that has never been a scientist or an operator. Older versions saved none of these, so
 // their accounts all stay.
 pub data Stranger { joined_at: Moment }
@@ -49,6 +54,7 @@ pub type State {
   pub scans: store.Table<Text, Scan, store.InMemory, ScanIndexes> = store.Table(),
   pub uploads: store.Table<FileKey, Upload> = store.Table(),
   pub files: store.Table<FileKey, StoredFile> = store.Table(),
+  pub mends: store.Table<FileKey, Upload> = store.Table(),
   pub strangers: store.Table<Text, Stranger, store.InMemory, StrangerIndexes> = store.Table(),
 }
 
@@ -260,7 +266,8 @@ pub State is saved_state.Stored {
   keeps_files = true
 
   fn rules(before: State, after: State, edit tx: Tx) {
-    State { capacity, retention, max_files, owes_queue, scans, uploads, files, strangers } = after
+    State { capacity, retention, max_files, owes_queue, scans, uploads, files, mends, strangers } =
+      after
 
     // The other rules take these as given, so a request could get round them by changing one.
     same_settings = capacity == before.capacity
@@ -325,6 +332,16 @@ pub State is saved_state.Stored {
       total: scan => scan.incoming,
     )
     tx.guard_rule("a scan's incoming bytes are the sum of its uploads", incoming_adds_up)
+
+    mending_adds_up = mends.totals_match(
+      before.mends,
+      key: mend => mend.scan,
+      amount: mend => mend.bytes,
+      totals: scans,
+      totals_before: before.scans,
+      total: scan => scan.mending,
+    )
+    tx.guard_rule("a scan's mending bytes are the sum of its mends", mending_adds_up)
     if not tx.skips_proof {
       proved require if before.counts_its_files() { after.counts_its_files() }
       proved require if before.counts_its_uploads() { after.counts_its_uploads() }
@@ -349,16 +366,18 @@ pub State is saved_state.Stored {
       proved require if before.keeps_to_max_files() { is_count_allowed(before, after) }
     }
 
-    only_while_admitted = files.all_changes(before.files, ((id, _), _, now) => {
-      now is none or (now?.scan == id and before.scans.get(id)?.stage == :admitted)
+    only_while_admitted = files.all_changes(before.files, ((id, _), was, now) => {
+      now is none
+        or (now?.scan == id and (was is not none or before.scans.get(id)?.stage == :admitted))
     })
 
     kept_only_while_admitted =
       tx.keeps_rule("only an admitted scan gains files", only_while_admitted)
     proved require kept_only_while_admitted
 
-    files_are_kept = files.all_changes(before.files, ((id, _), was, _) => {
+    files_are_kept = files.all_changes(before.files, ((id, _), was, now) => {
       was is none
+        or (before.scans.get(id)?.owner == tx.user_id and is_new_copy(was, now))
         or (before.scans.get(id)?.stage is some(:collected(expires))
           and Moment.from_seconds(expires) <= tx.now)
     })
@@ -377,10 +396,14 @@ pub State is saved_state.Stored {
   }
 }
 
+fn is_new_copy(before: StoredFile?, after: StoredFile?) -> Bool {
+  before is some(was) and after is some(now) and is_same_file(was.file, now.file)
+}
+
 fn is_server(tx: Tx) -> Bool { tx.user_id == "" }
 
-// The server itself may give back the bytes of an upload that failed, and remove a scan that's
-// due. Anyone's change may admit a queued scan.
+// The server itself may give back the bytes that were set aside for an upload or a mend, and remove
+// a scan that's due. Anyone's change may admit a queued scan.
 fn may_change(tx: Tx, before: Scan?, after: Scan?) -> Bool {
   match (before, after) {
     (some(was), some(now)) => now.owner == was.owner
@@ -388,7 +411,8 @@ fn may_change(tx: Tx, before: Scan?, after: Scan?) -> Bool {
         or is_from_queue(tx, was, now)
         or (is_server(tx)
           and now.incoming <= was.incoming
-          and now == Scan { ..was, incoming: now.incoming }))
+          and now.mending <= was.mending
+          and now == Scan { ..was, incoming: now.incoming, mending: now.mending }))
     (some(was), none) => was.owner == tx.user_id or (is_server(tx) and was.is_due(tx.now))
     (none, some(now)) => now.owner == tx.user_id
     (none, none) => true
@@ -405,7 +429,8 @@ fn is_from_queue(tx: Tx, was: Scan, now: Scan) -> Bool {
 // Whether the scan has gained bytes, and is now beyond its declared size.
 fn is_overrun(before: Scan?, after: Scan?) -> Bool {
   now = after else return false
-  now.hold().taken > max(now.plan.bytes(), before?.hold().taken else 0)
+  had = before.map(was => was.stored + was.incoming) else 0
+  now.stored + now.incoming > max(now.plan.bytes(), had)
 }
 
 // Whether a scan may be removed is up to the other rules.

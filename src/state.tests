@@ -159,6 +159,8 @@ test "a scan's totals follow its files and uploads" {
     .contains("sum of its files")
   expect broken_rule(:admitted, "ann", state => state.change(scan => scan.incoming = 1))
     .contains("sum of its uploads")
+  expect broken_rule(:admitted, "ann", state => state.change(scan => scan.mending = 1))
+    .contains("sum of its mends")
 }
 
 test "only a new scan raises the files counted, and not above the limit" {
@@ -182,6 +184,12 @@ test "a file is kept until it has been collected and has expired" {
   expect broken_rule(:collected(1_000), "", state => state.remove_dataset()) == ""
   stage = each(Stage.admitted, Stage.finished(0), Stage.collected(1_001))
   expect broken_rule(stage, "ann", state => state.remove_dataset()).contains("is kept")
+}
+
+test "not even its owner can replace a file with other bytes" {
+  stage = each(Stage.admitted, Stage.finished(0), Stage.collected(1_001))
+  file = StoredFile { scan: "scan", file: attachments.fake_file("yy") }
+  expect broken_rule(stage, "ann", state => state.files.put(file_key, file)).contains("is kept")
 }
 
 test "a change removes one scan at most" {
