@@ -100,7 +100,9 @@
   arriving, in `reserved`, `promised`, forecasts, the delay report and `unconfirm`'s check for room.
   It may use its own scan's promise, and gets 507 while room is kept for the queue. It doesn't count
   toward `max_files` or a guest's declared size, and doesn't hold up finishing or confirming.
-- A mend that's still arriving when its dataset expires is cut off with 404, within about a second.
+- A mend gives way to an upload of its own scan's that would otherwise have to wait for room, as one
+  of the promised bytes that it took would. It's then cut off with 409 `no_room`, within about a
+  second. One whose dataset expires is likewise cut off with 404.
 - A confirmation is the SHA-256 of every file. Receipts keep their checksums, so it catches a
   missing or damaged copy, but not an owner who confirms without downloading.
 - Checksums are in lower-case hex. Those of files that the scan doesn't have are ignored. Confirming

@@ -34,6 +34,13 @@ pub fn abandon_ended() {
   abandon(uploads, mends)
 }
 
+// Each of these mends is cut off when it sees that its row has gone.
+pub fn try_abandoning_mends(id: Str) {
+  abandon([], database.state().mends.all().under(id).to_list()) catch e {
+    Log.line("couldn't give back a mend's bytes: {e}")
+  }
+}
+
 fn abandon(uploads: [(FileKey, Upload)], mends: [(FileKey, Upload)]) {
   if uploads.is_empty() and mends.is_empty() { return }
   room.change(state => {

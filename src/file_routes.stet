@@ -90,10 +90,13 @@ fn put_file(caller: SignedIn<Text>, edit out: http.Stream, id: Str, name: Str, r
 fn begin_upload(caller: SignedIn<Text>, key: FileKey, ticket: Str, bytes: Bytes) {
   claim succeeds == (try_to_begin returned true)
   claim if fails { try_to_begin failed or was_interrupted() }
-  claim never uses tasks except [try_to_begin, wait_for_releases]
-  claim never uses Clock except [try_to_begin, wait_for_releases]
+  claim never uses tasks except [try_to_begin, attempts.try_abandoning_mends, wait_for_releases]
+  claim never uses Clock except [try_to_begin, attempts.try_abandoning_mends, wait_for_releases]
 
-  while not try_to_begin(caller, key, ticket, bytes) { wait_for_releases() }
+  while not try_to_begin(caller, key, ticket, bytes) {
+    attempts.try_abandoning_mends(key.0)
+    wait_for_releases()
+  }
 }
 
 // Returns false if the upload has to wait.

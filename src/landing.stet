@@ -13,18 +13,21 @@ import ./state {
 }
 import ./units { Bytes }
 
-// There may be room once the job has released the scans that are due.
+// There may be room once the job has released the scans that are due, or once this scan's mends
+// have given back the part of its promise that they took.
 pub data NotReleasedYet {}
 
 pub fn begin(edit state: State, tx: Tx, key: FileKey, ticket: Str, bytes: Bytes) {
-  // An upload of promised bytes is never turned away. At worst it waits for the job.
+  // An upload of promised bytes is never turned away. At worst it has to wait.
   claim if (old state).never_overflows()
       and may_add_file(old state, tx.user_id, key)
       and is_promised(old state, tx.now, key.0, bytes) {
     succeeds or fails NotReleasedYet(_)
   }
 
-  claim if fails NotReleasedYet(_) { collection.is_any_due(old state, tx.now) }
+  claim if fails NotReleasedYet(_) {
+    collection.is_any_due(old state, tx.now) or is_mending(old state, key.0)
+  }
 
   // One that's accepted is recorded, and `complete` would take it.
   claim if succeeds {
@@ -57,13 +60,16 @@ pub fn begin(edit state: State, tx: Tx, key: FileKey, ticket: Str, bytes: Bytes)
     fail error.new(403, "A guest may only upload the declared size.", code: "over_declared_size")
   }
 
-  if scan.stored + scan.incoming + bytes > scan.plan.bytes_by(tx.now.seconds()) {
-    queue.check_served(state)
-  }
+  is_extra = scan.stored + scan.incoming + bytes > scan.plan.bytes_by(tx.now.seconds())
+  if is_extra { queue.check_served(state) }
+
+  // Together with a mend, even promised bytes could take room that's kept for the queue.
+  if state.owes_queue and scan.mending > 0 { fail NotReleasedYet {} }
 
   if not set_aside(edit state, tx.now, id, bytes) {
     // The space may be promised from this very second, and the job that frees it can be late.
     if collection.has_due(state, tx.now) { fail NotReleasedYet {} }
+    if not is_extra and scan.mending > 0 { fail NotReleasedYet {} }
     fail error.conflict(
       "This is more than the scan was promised by now, and the rest of the space is taken.",
       code: "no_room",
@@ -84,6 +90,10 @@ spec fn may_add_file(state: State, user_id: Str, key: FileKey) -> Bool {
     and state.files.count_in(:under(key.0)) + state.uploads.count_in(:under(key.0)) < scan.max_files
 }
 
+spec fn is_mending(state: State, id: Str) -> Bool {
+  state.scans.row(id) is some(scan) and scan.mending > 0
+}
+
 // An upload doesn't end its scan's promise, or touch another scan.
 spec fn is_promise_kept(before: State, after: State, id: Str) -> Bool {
   after.scans.row(id)?.stage == before.scans.row(id)?.stage and others_are_kept(before, after, id)
@@ -93,7 +103,7 @@ spec fn is_promise_kept(before: State, after: State, id: Str) -> Bool {
 fn set_aside(edit state: State, now: Moment, id: Str, bytes: Bytes) -> Bool {
   // Bytes that the scan was promised by now always fit, once all that has expired is gone.
   claim if (old state).never_overflows() and is_promised(old state, now, id, bytes) {
-    result or collection.is_any_due(state, now)
+    result or collection.is_any_due(state, now) or is_mending(old state, id)
   }
 
   claim collection.is_any_due(state, now) == collection.is_any_due(old state, now)
@@ -102,7 +112,7 @@ fn set_aside(edit state: State, now: Moment, id: Str, bytes: Bytes) -> Bool {
 
   spec before = state
   var scan = state.scans.get(id) else panic("`begin` has found it")
-  prove if is_promised(before, now, id, bytes) {
+  prove if is_promised(before, now, id, bytes) and not is_mending(before, id) {
     scan.stored + scan.incoming + bytes <= before.used_at(now.seconds())
   }
 
@@ -110,7 +120,9 @@ fn set_aside(edit state: State, now: Moment, id: Str, bytes: Bytes) -> Bool {
   scan.incoming += bytes
   state.scans.put(id, scan)
   prove every time: Int {
-    if is_promised(before, now, id, bytes) and time >= now.seconds() {
+    if is_promised(before, now, id, bytes)
+        and not is_mending(before, id)
+        and time >= now.seconds() {
       state.used_at(time) <= before.used_at(time)
     }
   }

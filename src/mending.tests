@@ -98,6 +98,30 @@ test "with no space free, an intact file gets 200, and mending takes nobody's pr
   })
 }
 
+test "a mend can use its own scan's promise, but gives way to an upload that needs it" {
+  with_scientists((ann, bob, _) => {
+    (hers, body) = (scenes.admitted(ann, 100), scenes.contents(50))
+    _ = scenes.admitted(bob, 900)
+    expect send(ann, hers, body).status() == 201
+    damage_all(:altered)
+    expect send(ann, hers, body).status() == 200
+
+    damage_all(:altered)
+    _ = tasks.all(
+      () => {
+        expect send(ann.with_slow_body(10s), hers, body).text_at("error") == "no_room"
+      },
+      () => {
+        wait(2s)
+        expect scenes.upload(ann, hers, "extra", 51).text_at("error") == "no_room"
+        expect scenes.upload(ann.with_timeout(1s), hers, "promised", 50).status() == 201
+        wait(2s)
+        expect copies().size == 2 and ledger(bob) == (100, 900, 0)
+      },
+    )
+  })
+}
+
 type Step =
   | send_right
   | send_wrong
