@@ -6,6 +6,7 @@ import ./admission
 import ./delays
 import ./forecast { Plan }
 import ./ledger
+import ./mending
 import ./state { database }
 
 type Few = Int where 0 <= it <= 5
@@ -18,6 +19,9 @@ type Step =
   | begin_extra(Few, bytes: Few)
   | complete(Few)
   | abandon(Few)
+  | begin_mend(Few, is_lost: Bool)
+  | complete_mend(Few)
+  | end_mend(Few)
   | finish(Few)
   | confirm(Few)
   | unconfirm(Few)
@@ -51,6 +55,15 @@ fn take_step(edit state: State, tx: Tx, step: Step) {
     :begin_extra(n, bytes) => begin(edit state, tx, (pick(scan_ids, n), new_name()), "", bytes)
     :complete(n) => land(edit state, tx, pick(upload_keys, n))
     :abandon(n) => abandon(edit state, pick(upload_keys, n))
+    :begin_mend(n, is_lost) => {
+      (key, row) = pick(state.files.all().to_list(), n)
+      mending.begin(edit state, tx, key, "", row.file, is_lost)
+    }
+    :complete_mend(n) => {
+      key = pick(state.mends.all().keys(), n)
+      mending.complete(edit state, tx, key, "", error.found(state.files.get(key)).file)
+    }
+    :end_mend(n) => mending.end(edit state, pick(state.mends.all().keys(), n))
     :finish(n) => collection.finish(edit state, tx, pick(scan_ids, n))
     :confirm(n) => confirm(edit state, tx, pick(scan_ids, n))
     :unconfirm(n) => unconfirm(edit state, tx, pick(scan_ids, n))
@@ -63,7 +76,10 @@ fn take_step(edit state: State, tx: Tx, step: Step) {
 // The model goes through the queue after every step, and the routes only after some.
 fn serve_and_check_queue(edit state: State, tx: Tx, step: Step) {
   expected = with_queue_served(copy state, tx.now.seconds())
-  if step is :abandon(_) | :finish(_) | :confirm(_) | :cancel(_) { queue.serve(edit state, tx) }
+  if step is :abandon(_) | :end_mend(_) | :finish(_) | :confirm(_) | :cancel(_) {
+    queue.serve(edit state, tx)
+  }
+
   expect state.scans.all().to_list() == expected.scans.all().to_list()
 }
 
@@ -124,7 +140,9 @@ fn may_unconfirm(state: State, now: Int, id: Str) -> Bool {
   :collected(expires) = scan.stage else return scan.stage is :finished(_)
   last_end = scans.map(other => other.plan.start + other.plan.duration).max() else 0
   for time in expires..=max(expires, last_end) {
-    if scan.stored + scans.sum(other => other.hold().bytes_at(time)) > capacity { return false }
+    if scan.stored + scan.mending + scans.sum(other => other.hold().bytes_at(time)) > capacity {
+      return false
+    }
   }
 
   now < expires
@@ -157,7 +175,7 @@ fn begin_promised(edit state: State, tx: Tx, id: Str) {
 fn check_ledger(state: State) {
   totals = ledger.of(state)
   on_disk = state.files.all().values().sum(row => row.file.blob.size)
-  arriving = state.uploads.all().values().sum(upload => upload.bytes)
+  arriving = (state.uploads.all().values() + state.mends.all().values()).sum(it => it.bytes)
   expect totals.stored == on_disk and totals.reserved >= arriving and totals.free >= 0
   expect totals.stored + totals.reserved + totals.free == capacity
   expect totals.promised >= totals.reserved
@@ -199,7 +217,9 @@ test "whatever happens, promises are kept and the ledger is true" (steps: List<S
     take_step(edit after, tx, step) catch e {
       match e {
         error.Error(refusal) => { expect 400 <= refusal.status < 500 }
-        NotReleasedYet(_) => { expect not due_ids(state, tx.now).is_empty() }
+        NotReleasedYet(_) => {
+          expect not due_ids(state, tx.now).is_empty() or state.mends.size() > 0
+        }
       }
 
       continue

@@ -122,6 +122,88 @@ test "a mend can use its own scan's promise, but gives way to an upload that nee
   })
 }
 
+// Ann has a finished dataset of one file of 400 bytes. The scene is given her, Bob and its path.
+fn with_dataset(scene: fn(TestClient, TestClient, Text)) {
+  with_scientists((ann, bob, _) => {
+    dataset = scenes.admitted(ann, 400)
+    expect send(ann, dataset, frame).status() == 201
+    expect ann.post("{dataset}/finish", "").status() == 200
+    scene(ann, bob, dataset)
+  })
+}
+
+const frame = scenes.contents(400)
+
+test "a lost file is mended even with no space free" {
+  with_dataset((ann, bob, dataset) => {
+    _ = scenes.admitted(bob, 600)
+    damage_all(:removed)
+    expect send(ann, dataset, frame).status() == 200 and download(ann, dataset).body == frame
+  })
+}
+
+test "a mend holds its room, and the queue gets that back however the mend ends" {
+  with_dataset((ann, bob, dataset) => {
+    damage_all(:altered)
+    (body, timeout, is_killed) = each(
+      (frame, 20s, false),
+      ("y".repeat(400), 20s, false),
+      (frame, 5s, false),
+      (frame, 20s, true),
+    )
+    (_, his) = tasks.all(
+      () => send(ann.with_slow_body(10s).with_timeout(timeout), dataset, body),
+      () => {
+        wait(2s)
+        expect ledger(bob) == (400, 400, 200)
+        expect send(ann, dataset, frame).text_at("error") == "upload_in_progress"
+        queued = scenes.queued(bob, 600)
+        if is_killed { scenes.restart([]) }
+        queued
+      },
+    )
+
+    wait(2s)
+    expect scenes.admitted_from(bob, his) is not none and copies().size == 1
+  })
+}
+
+test "a file that expires while it's being sent again gets 404, and leaves the disk" {
+  with_dataset((ann, bob, dataset) => {
+    expect collect(ann, dataset).status() == 200
+    his = path_of(scenes.declare_until(bob, 1_000, 1, scenes.this_second() + 1h))
+    if each(false, true) { damage_all(each(Damage.all)) }
+    wait(95s)
+    _ = tasks.all(
+      () => {
+        expect send(ann.with_slow_body(20s), dataset, frame).status() == 404
+      },
+      () => {
+        wait(7s)
+        expect copies().is_empty() and scenes.upload(bob, his, "a", 1_000).status() == 201
+      },
+    )
+  })
+}
+
+// This runs many times, with a crash, a power loss, a full disk or a failed sync at each write.
+test "whatever fails, a file that two detectors send again downloads if either got 200" {
+  set_time_limit(5m)
+  with_dataset((ann, bob, dataset) => {
+    is_good = each(false, true)
+    if not is_good { damage_all(:altered) }
+    replies = simulate(() => tasks.map_index(2, _ => send(ann, dataset, frame)))
+    wait(2s)  // An attempt whose connection was reset may still be writing to a slow disk.
+    scenarios.power_loss()
+    scenarios.start([])
+    if is_good or replies.any(reply => reply.end is :status(200)) {
+      expect download(ann, dataset).body == frame
+    }
+
+    expect ledger(bob) == (400, 0, 600) and send(ann, dataset, frame).status() == 200
+  })
+}
+
 type Step =
   | send_right
   | send_wrong
