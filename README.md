@@ -19,11 +19,14 @@ datasets are delaying others.
 | `ADMIN_NAME`, `ADMIN_PASSWORD` | The first operator |
 | `DATA`, `HOST`, `PORT` | The defaults are `data`, `127.0.0.1` and `8080` |
 
+**The memory limit has to be at least 64M.** It's `STET_MEMORY`, or else the container's or the
+machine's. With less, the server says so and exits, before it opens its data.
+
 **To size `MAX_FILES`,** add up the `max_files` of the scans that will be waiting or admitted at one
 time, and the files of the datasets that will be on the disk. A scan that gives no `max_files`
 counts as 10,000. For each file, even an empty one, allow:
 - 2 KB of the memory limit, on top of 8 MiB. A file with the longest name takes nearly 1 KB, and the
-  other half is for requests. The limit is `STET_MEMORY`, or else the container's or the machine's.
+  other half is for requests.
 - 9 KB of the disk beyond `CAPACITY`, and an inode.
 
 So 5,000,000 files need 10 GB of memory and 45 GB of disk, and `STET_MEMORY=1G` holds 532,000. The

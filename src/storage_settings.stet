@@ -19,7 +19,17 @@ const disk_per_file = 4_000 + 5 * memory_per_file
 // The rest of the server needs this much before it has any files.
 const base_memory = 8 << 20
 
+// With less, the largest dataset or the longest queue could be accepted, and then never be freed.
+const least_memory = 64 << 20
+
 pub fn read() -> Storage {
+  if runtime.read(:memory_limit) is some(limit) and limit < least_memory {
+    fail settings.invalid(
+      "STET_MEMORY",
+      "the memory limit has to be at least {least_memory >> 20}M",
+    )
+  }
+
   capacity = settings.size("CAPACITY", kilo: :decimal, min: 1, max: units.max_bytes, unit: 1)
     else fail settings.invalid("CAPACITY", "is required, as in CAPACITY=20TB")
   retention = settings.int("RETENTION_SECONDS", min: 1, max: units.max_retention) else 86_400

@@ -1,7 +1,7 @@
 #!/usr/bin/env python3
 """Checks that one cancel admits a queue of 4,000 scans, and is answered within five seconds."""
 import time
-from harness import call, declare, each, scientist, start, timed
+from harness import call, declare, each, in_an_hour, scientist, start, timed
 
 
 def queue_is_admitted(label, folder, **settings):
@@ -9,9 +9,8 @@ def queue_is_admitted(label, folder, **settings):
     try:
         ann, owners = scientist("ann"), [scientist(f"owner{n}") for n in range(4)]
         hers = declare(201, ann, 4000)
-        in_an_hour = time.strftime("%Y-%m-%dT%H:%M:%SZ", time.gmtime(time.time() + 3600))
         each(owners * 1000,
-             lambda owner: declare(202, owner, 1, label=label, max_files=1, latest_start=in_an_hour))
+             lambda owner: declare(202, owner, 1, label=label, max_files=1, latest_start=in_an_hour()))
         if settings:
             server.terminate()
             assert server.wait() == 0
@@ -30,5 +29,5 @@ def queue_is_admitted(label, folder, **settings):
 
 queue_is_admitted("x", "data")
 
-# This much memory can't hold all the admissions in one change.
-queue_is_admitted("🦴" * 200, "long_labels", STET_MEMORY="32M")
+# The least memory that the server starts with.
+queue_is_admitted("🦴" * 200, "long_labels", STET_MEMORY="64M")

@@ -20,10 +20,10 @@ def fill(token):
 
 def promise_is_kept():
     ann, bob = scientist("ann"), scientist("bob")
-    his = declare(201, bob, 900, max_files=900)
+    his = declare(201, bob, 9360, max_files=9360)
     fill(ann)
-    assert call(200, bob, "GET", "/storage")["files_counted"] == 20_900
-    each(range(900), lambda n: call(201, bob, "PUT", f"{his}/files/{n}", b"x"))
+    assert call(200, bob, "GET", "/storage")["files_counted"] == 29_360
+    each(range(9360), lambda n: call(201, bob, "PUT", f"{his}/files/{n}", b"x"))
     assert "the memory only has room" not in open("server.log").read()
 
 
@@ -33,7 +33,7 @@ def setting_is_obeyed():
 
 
 for check, settings in [(promise_is_kept, {}), (setting_is_obeyed, {"MAX_FILES": "50000"})]:
-    server = start(1000, retention=3600, STET_MEMORY="48M", **settings)
+    server = start(10_000, retention=3600, STET_MEMORY="64M", **settings)
     try:
         check()
     finally:
