@@ -243,7 +243,7 @@ fn remove_files(edit state: State, id: Str) {
 pub fn has_due(state: State, now: Moment) -> Bool {
   claim result == is_any_due(state, now)
 
-  state.scans.all().to_list().any(((_, scan)) => scan.is_due(now))
+  state.scans.all().any(row => row.value().is_due(now))
 }
 
 // This asks the job's own index, so it's cheap enough to repeat. But unlike `has_due`, a proof

@@ -26,10 +26,10 @@ pub fn of(state: State) -> Ledger {
   claim every time: Int { state.used_at(time) + result.free <= state.capacity }
   claim any time: Int { state.used_at(time) + result.free == state.capacity }
 
-  (scans, capacity) = (state.scans.all().values(), state.capacity)
-  peak = state.forecast().peak()
-  stored = scans.sum(scan => scan.stored)
-  promised = scans.sum(scan => scan.hold().most() - scan.stored)
+  (forecast, capacity) = (state.forecast(), state.capacity)
+  peak = forecast.peak()
+  stored = state.scans.all().map(row => row.value().stored).sum()
+  promised = forecast.holds.sum(hold => hold.most()) - stored
   prove stored <= state.used_at(-1)
   Ledger {
     capacity,

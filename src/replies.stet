@@ -140,8 +140,10 @@ pub fn own_files(state: State, user_id: Str, id: Str) -> Listing {
   }
 
   _ = access.own_scan(state, user_id, id)
-  rows = state.files.all().under(id).to_list()
-  Listing { files: rows.map(((key, row)) => Listed { name: key.1, bytes: row.file.blob.size }) }
+  rows = state.files.all().under(id)
+  Listing {
+    files: rows.map(row => Listed { name: row.key().1, bytes: row.value().file.blob.size }),
+  }
 }
 
 pub data Answer { bytes: Int, fits: Bool, earliest_start: Timestamp? }

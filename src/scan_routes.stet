@@ -152,10 +152,18 @@ fn finish(caller: SignedIn<Text>, request: Request, id: Str) -> Response {
 
 data Checksums is Json { sha256: Map<Text, Text> }
 
-fn confirm(caller: SignedIn<Text>, request: Request, id: Str, sent: Checksums) -> Response {
+fn confirm(
+  caller: SignedIn<Text>,
+  request: Request,
+  id: Str,
+  sent: http.Later<Checksums>,
+) -> Response {
+  // A request needs twice its own memory while it waits for the store, so the checksums aren't kept
+  // for that long. They're read here so that a bad body holds up nobody, and again in the change.
+  _ = sent.read()
   room.write(request, caller, (state, tx) => {
     tx.allow_when_full()
-    collection.confirm(edit state, tx, id, sent.sha256)
+    collection.confirm(edit state, tx, id, sent.read().sha256)
     http.json_of(200, replies.own_scan(state, tx.user_id, tx.now, id))
   })
 }

@@ -167,7 +167,7 @@ pub spec fn others_are_kept(before: State, after: State, id: Str) -> Bool {
 pub fn State.forecast(self) -> Forecast {
   claim every time: Int { used(result.holds, time) == @used_at(time) }
 
-  Forecast(@scans.all().values().map(scan => scan.hold()))
+  Forecast(@scans.all().map(row => row.value().hold()))
 }
 
 pub fn State.expiry_if_collected(self, now: Moment) -> Second {
@@ -194,7 +194,7 @@ pub spec fn State.files_counted(self) -> Int {
 pub fn State.count_files(self) -> Int {
   claim result == @files_counted()
 
-  @scans.all().to_list().sum(((id, scan)) => @counts_as(id, scan))
+  @scans.all().map(row => @counts_as(row.key(), row.value())).sum()
 }
 
 fn State.counts_as(self, id: Str, scan: Scan) -> Int {
