@@ -117,6 +117,8 @@
   has been taken back since.
 - A dataset whose confirmation was taken back has its old `ended_at` in the report. If it was
   confirmed by a version that didn't save that time, it has the time when it was taken back.
+- An expired dataset's files are removed 500 at a time, so it may briefly show fewer. Once that has
+  begun, `unconfirm` gets 409 `expired`, even if the clock is set back.
 - A download that's still running when its dataset expires is cut off, within about a second.
 - A dataset is uncollected if its scan has finished, or has run its time without being finished.
   The report supposes that it's collected now, with what it has stored or is uploading. That frees

@@ -5,8 +5,8 @@ import server/saved_state { Tx }
 import ./access
 import ./queue
 import ./state {
-  State, keeps_queue_served, no_rows_no_bytes, only_queue_takes_room, others_are_kept,
-  queue_stays_served,
+  State, files_per_batch, keeps_queue_served, no_rows_no_bytes, only_queue_takes_room,
+  others_are_kept, queue_stays_served,
 }
 import ./units
 import ./scan { Scan }
@@ -134,7 +134,8 @@ pub fn unconfirm(edit state: State, tx: Tx, id: Str) {
     :collected(_) => {}
   }
 
-  if scan.is_due(tx.now) {
+  // If the clock has been set back, some of its files may have gone before it's due.
+  if scan.is_due(tx.now) or scan.batches_removed > 0 {
     fail error.conflict("This dataset has expired.", code: "expired")
   }
 
@@ -162,15 +163,16 @@ spec fn may_be_kept(state: State, now: Moment, scan: Scan) -> Bool {
   bytes = scan.stored + scan.incoming + scan.mending
   scan.stage is :collected(expires)
     and now.seconds() < expires
+    and scan.batches_removed == 0
     and (bytes == 0 or not state.owes_queue)
     and every time: Int {
       if time >= expires { state.used_at(time) + bytes <= state.capacity }
     }
 }
 
-// Removes a scan that's due, along with its files.
+// Removes a batch of a due scan's files, and the scan itself once it has none left.
 pub fn release(edit state: State, now: Moment, id: Str) {
-  claim only_due_removed(old state, state, now) and state.scans.row(id) is none
+  claim only_due_removed(old state, state, now) and others_are_kept(old state, state, id)
   claim every time: Int { state.used_at(time) <= (old state).used_at(time) }
   claim state.files_counted() <= (old state).files_counted()
   claim if (old state).counts_its_files() { state.counts_its_files() }
@@ -179,64 +181,69 @@ pub fn release(edit state: State, now: Moment, id: Str) {
     state.keeps_to_max_files()
   }
 
+  // Each call gets nearer the end.
+  claim state.scans.row(id) is none or state.files.size() < (old state).files.size()
+
   // Forecasts already count on the expiry, so this makes no room for the queue.
   claim every everyone: members.Members { keeps_queue_served(old state, state, everyone, now) }
 
   spec before = state
-  scan = state.scans.get(id) else panic("a scan that's due is there")
+  var scan = state.scans.get(id) else panic("a scan that's due is there")
   if not scan.is_due(now) { panic("only a scan that's due is released") }
-  if scan.stage is :collected(_) { remove_files(edit state, id) }
-  prove if before.keeps_to_max_files() { state.files.count_in(:under(id)) == 0 }
+  if scan.stage is :collected(_) { scan.stored -= remove_files(edit state, id) }
   prove if before.counts_its_uploads() { state.uploads.count_in(:under(id)) == 0 }
   prove every other: Text {
     other == id or state.file_count(other) == before.file_count(other)
   }
 
-  _ = state.mends.remove_range(:under(id))
-  state.scans.remove(id)
+  if scan.stage is :collected(_) and state.files.count_under(id) > 0 {
+    scan.batches_removed += 1
+    state.scans.put(id, scan)
+  } else {
+    proof no_rows_no_bytes(state, id)
+    _ = state.mends.remove_range(:under(id))
+    state.scans.remove(id)
+  }
+
   prove every everyone: members.Members { keeps_queue_served(before, state, everyone, now) } by {
     queue_stays_served(before, state, everyone, now)
   }
 }
 
-fn remove_files(edit state: State, id: Str) {
-  claim state.file_bytes(id) == 0
-  claim every other: Text {
-    other == id or state.file_bytes(other) == (old state).file_bytes(other)
-  }
+// Removes one batch, and returns its bytes.
+fn remove_files(edit state: State, id: Str) -> Int {
+  claim result >= 0 and state.file_bytes(id) == (old state).file_bytes(id) - result
+  claim only_loses_files(old state, state, id)
+  claim state.files.size() >= (old state).files.size() - files_per_batch
+  claim state.files.count_in(:under(id)) == 0 or state.files.size() < (old state).files.size()
 
-  claim every other: Text {
-    other == id or state.files.count_in(:under(other)) == (old state).files.count_in(:under(other))
-  }
+  var bytes = 0
+  for done, key in state.files.all().under(id).limit(files_per_batch).keys() {
+    invariant bytes >= 0 and state.file_bytes(id) == (old state).file_bytes(id) - bytes
+    invariant only_loses_files(old state, state, id)
+    invariant state.files.size() == (old state).files.size() - done
 
-  claim every other: Text, name: Text {
-    if other == id {
-      state.files.row((other, name)) is none
-    } else {
-      identical(state.files.row((other, name)), (old state).files.row((other, name)))
-    }
-  }
-
-  keys = state.files.keys_in(:under(id))
-  for done, key in keys {
-    invariant every i in 0..done { state.files.row(keys[i]) is none }
-    invariant every other: Text {
-      other == id or state.file_bytes(other) == (old state).file_bytes(other)
-    }
-
-    invariant every other: Text {
-      other == id
-        or state.files.count_in(:under(other)) == (old state).files.count_in(:under(other))
-    }
-
-    invariant every other: Text, name: Text {
-      other == id or identical(state.files.row((other, name)), (old state).files.row((other, name)))
-    }
-
+    stored = state.files.get(key) else panic("a walk gives each key once")
+    bytes += stored.file.blob.size
     state.files.remove(key)
   }
 
-  proof no_rows_no_bytes(state, id)
+  bytes
+}
+
+// This scan may have fewer files, and every other has the same.
+spec fn only_loses_files(before: State, after: State, id: Str) -> Bool {
+  after.files.count_in(:under(id)) <= before.files.count_in(:under(id))
+    and (every other: Text {
+      other == id or after.file_bytes(other) == before.file_bytes(other)
+    })
+    and (every other: Text {
+      other == id or after.files.count_in(:under(other)) == before.files.count_in(:under(other))
+    })
+    and every other: Text, name: Text {
+      identical(after.files.row((other, name)), before.files.row((other, name)))
+        or (other == id and after.files.row((other, name)) is none)
+    }
 }
 
 // Whether the job has a scan to release.
@@ -260,7 +267,9 @@ spec fn only_due_removed(before: State, after: State, now: Moment) -> Bool {
   after.capacity == before.capacity
     and every id: Text {
       after.scans.row(id) == before.scans.row(id)
-        or (after.scans.row(id) is none and before.scans.row(id) is some(scan) and scan.is_due(now))
+        or (before.scans.row(id) is some(scan)
+          and scan.is_due(now)
+          and (after.scans.row(id) is none or after.scans.row(id)?.is_rest_of(scan) == true))
     }
     and every id: Text, name: Text {
       identical(after.files.row((id, name)), before.files.row((id, name)))

@@ -282,6 +282,34 @@ test "a promised upload can wait for hours, however many scans there are" {
   })
 }
 
+test "a large dataset's removal goes on after a crash, and it can't be unconfirmed halfway" {
+  set_time_limit(5m)
+  with_scientists((ann, bob, _) => {
+    dataset = admitted(ann, 1_000)
+    for n in 0..1_001 {
+      expect upload(ann, dataset, "f{n}", min(n, 1)).status() == 201
+    }
+
+    expect ann.post("{dataset}/finish", "").status() == 200
+    expect collect(ann, dataset).status() == 200
+    his = path_of(declare_until(bob, 1_000, 1, scenes.this_second() + 1h))
+
+    scenarios.set_disk_fault(:slow(5s))
+    move_clock(100s)
+    scenarios.wait_for(1m, () => ann.get(dataset).int_at("files") < 1_001)
+    kill()
+    scenarios.set_disk_fault(:ok)
+    move_clock(-1m)
+    start([])
+    expect ann.get(dataset).int_at("files") is 1 | 501
+    expect is_conflict(take_back(ann, dataset), "expired")
+
+    move_clock(1m)
+    expect upload(bob, his, "a", 1_000).status() == 201
+    expect ann.get(dataset).status() == 404 and ledger(bob) == (1_000, 0, 0)
+  })
+}
+
 fn moment(text: Str) -> Moment { time.parse(text) else panic("it's a time") }
 
 test "a waiting scan lapses a week after its start, and an admitted one doesn't" {

@@ -13,7 +13,7 @@ fn is_plain_name(name: Str) -> Bool {
     and name.bytes.all(byte => byte.is_letter() or byte.is_digit() or byte is '.' | '_' | '-' | '+')
 }
 
-// A dataset is released in one change, so this bounds how long that takes.
+// A dataset is listed and confirmed in one request, so this bounds the memory that takes.
 pub const max_files_each = 10_000
 pub type FileLimit = Int where 1 <= it <= max_files_each
 
@@ -46,6 +46,7 @@ pub data Scan {
 
   // When a collected scan had finished, in case it's unconfirmed. Older versions didn't save this.
   was_finished_at: Second? = none,
+  batches_removed: Size = 0,  // of its files, since it expired
 }
   where stored + incoming + mending <= max_bytes
     and if stage is :waiting { stored + incoming + mending == 0 } else { entry is none }
@@ -104,4 +105,12 @@ pub fn Scan.is_due(self, now: Moment) -> Bool {
   claim if @stage is :collected(expires) { result == (expires <= now.seconds()) }
 
   @removal_time() is some(time) and time <= now
+}
+
+// Whether this is what's left of that dataset once another batch of its files has been removed.
+pub fn Scan.is_rest_of(self, was: Scan) -> Bool {
+  was.stage is :collected(_)
+    and @stored <= was.stored
+    and @batches_removed > was.batches_removed
+    and self == Scan { ..was, stored: @stored, batches_removed: @batches_removed }
 }

@@ -13,9 +13,14 @@ pub data ScanIndexes { owner: store.Index<Text>, removal: store.Due }
 pub ScanIndexes is store.Indexes<Text, Scan> {
   fn add_keys(edit self, _id: Text, scan: Scan) {
     @owner.add(scan.owner)
-    @removal.add(scan.removal_time())
+
+    // The job takes another step only if the last one gave the row a new time.
+    @removal.add(scan.removal_time().map(time => time + 1ms * scan.batches_removed))
   }
 }
+
+// The store needs about 2 KB of memory for each file that a change removes.
+pub const files_per_batch = 500
 
 pub type FileKey = (Text, Text)  // a scan's id and a file's name
 
@@ -308,10 +313,14 @@ pub State is saved_state.Stored {
     kept_within_size = tx.keeps_rule("a guest can't exceed a scan's declared size", within_size)
     proved require kept_within_size
 
-    // Every other writer waits for a change, and a dataset may have 10,000 files to remove.
+    // Every other writer waits for a change, and it has to fit in the memory that's left.
     one_at_a_time = scans.size() >= before.scans.size() - 1
     kept_one_at_a_time = tx.keeps_rule("a change removes one scan at most", one_at_a_time)
     proved require kept_one_at_a_time
+
+    in_batches = files.size() >= before.files.size() - files_per_batch
+    kept_in_batches = tx.keeps_rule("a change removes one batch of files at most", in_batches)
+    proved require kept_in_batches
 
     stored_adds_up = files.totals_match(
       before.files,
@@ -409,6 +418,7 @@ fn may_change(tx: Tx, before: Scan?, after: Scan?) -> Bool {
     (some(was), some(now)) => now.owner == was.owner
       and (was.owner == tx.user_id
         or is_from_queue(tx, was, now)
+        or (is_server(tx) and was.is_due(tx.now) and now.is_rest_of(was))
         or (is_server(tx)
           and now.incoming <= was.incoming
           and now.mending <= was.mending
@@ -442,7 +452,7 @@ fn is_next_step(state: State, tx: Tx, before: Scan?, after: Scan?) -> Bool {
   match (was.stage, now.stage) {
     (:waiting, :admitted) | (:admitted, :finished(_)) => true
     (:finished(_), :collected(expires)) => expires >= tx.now.seconds() + state.retention
-    (:collected(expires), :finished(_)) => tx.now.seconds() < expires
+    (:collected(expires), :finished(_)) => tx.now.seconds() < expires and was.batches_removed == 0
     (old_stage, new_stage) => old_stage == new_stage
   }
 }

@@ -205,6 +205,32 @@ test "a change removes one scan at most" {
   expect (tx.broken_rule is none) == (ids.size == 1)
 }
 
+test "a change removes one batch of files at most" {
+  count = each(500, 501)
+  var before = State {}, tx = saved_state.fake_tx("", Moment.from_seconds(1_000))
+  before.scans.put("scan", Scan { owner: "ann", label: "bone", plan, stage: :collected(0) })
+  for n in 0..count {
+    before.files.put(("scan", "{n}"), StoredFile { scan: "scan", file: attachments.fake_file() })
+  }
+
+  saved_state.run_rules(before, State {}, edit tx)
+  expect (tx.broken_rule is none) == (count == 500)
+}
+
+test "the server only removes part of a dataset that's due, which then can't be unconfirmed" {
+  expires = each(1_000, 1_001)
+  broken = broken_rule(:collected(expires), "", state => state.change(it => it.batches_removed = 1))
+  expect broken.contains("owner") == (expires > 1_000)
+
+  var before = State {}, tx = saved_state.fake_tx("ann", Moment.from_seconds(999))
+  scan = Scan { owner: "ann", label: "bone", plan, stage: :collected(expires), batches_removed: 1 }
+  before.scans.put("scan", scan)
+  var after = copy before
+  after.change(it => it.stage = :finished(0))
+  saved_state.run_rules(before, after, edit tx)
+  expect tx.broken_rule is not none
+}
+
 test "there are 1,000 strangers at most" {
   count = each(1_000, 1_001)
   broken = broken_rule(:admitted, "bo", state => {
