@@ -28,35 +28,33 @@ pub fn run<E>(receive: fn(Str) fails E) fails E {
 
 // A ticket is live before its upload is saved, and never again once it has ended.
 pub fn abandon_ended() {
-  uploads =
-    database.state().uploads.all().to_list().filter(((_, it)) => not Attempts.has(it.ticket))
-  mends = database.state().mends.all().to_list().filter(((_, it)) => not Attempts.has(it.ticket))
-  abandon(uploads, mends)
+  begun = database.state().uploads.all().to_list() + database.state().mends.all().to_list()
+  abandon(begun.filter(((_, it)) => not Attempts.has(it.ticket)))
 }
 
 // Each of these mends is cut off when it sees that its row has gone.
 pub fn try_abandoning_mends(id: Str) {
-  abandon([], database.state().mends.all().under(id).to_list()) catch e {
+  abandon(database.state().mends.all().under(id).to_list()) catch e {
     Log.line("couldn't give back a mend's bytes: {e}")
   }
 }
 
-fn abandon(uploads: [(FileKey, Upload)], mends: [(FileKey, Upload)]) {
-  if uploads.is_empty() and mends.is_empty() { return }
+fn abandon(attempts: [(FileKey, Upload)]) {
+  if attempts.is_empty() { return }
   room.change(state => {
     spec before = state
-    for (key, upload) in uploads {
+    for (key, upload) in attempts {
       invariant every id: Text { state.scans.row(id)?.entry == before.scans.row(id)?.entry }
       invariant every now: Moment { only_queue_takes_room(before, state, now) }
+      invariant if before.never_overflows() { state.never_overflows() }
+      invariant if before.counts_its_uploads() { state.counts_its_uploads() }
+      invariant state.files_counted() == before.files_counted()
 
-      if landing.is_under_way(state, key, upload.ticket) { landing.abandon(edit state, key) }
-    }
-
-    for (key, mend) in mends {
-      invariant every id: Text { state.scans.row(id)?.entry == before.scans.row(id)?.entry }
-      invariant every now: Moment { only_queue_takes_room(before, state, now) }
-
-      if mending.is_under_way(state, key, mend.ticket) { mending.end(edit state, key) }
+      if landing.is_under_way(state, key, upload.ticket) {
+        landing.abandon(edit state, key)
+      } else if mending.is_under_way(state, key, upload.ticket) {
+        mending.end(edit state, key)
+      }
     }
   })
 }

@@ -5,7 +5,7 @@ import server/saved_state { Tx }
 import ./access
 import ./queue
 import ./state {
-  State, files_per_batch, keeps_queue_served, no_rows_no_bytes, only_queue_takes_room,
+  State, files_per_batch, held_by, keeps_queue_served, no_rows_no_bytes, only_queue_takes_room,
   others_are_kept, queue_stays_served,
 }
 import ./units
@@ -188,21 +188,20 @@ pub fn release(edit state: State, now: Moment, id: Str) {
   claim every everyone: members.Members { keeps_queue_served(old state, state, everyone, now) }
 
   spec before = state
-  var scan = state.scans.get(id) else panic("a scan that's due is there")
+  scan = state.scans.get(id) else panic("a scan that's due is there")
   if not scan.is_due(now) { panic("only a scan that's due is released") }
-  if scan.stage is :collected(_) { scan.stored -= remove_files(edit state, id) }
+  if scan.stage is :collected(_) { remove_batch(edit state, id, scan) }
   prove if before.counts_its_uploads() { state.uploads.count_in(:under(id)) == 0 }
   prove every other: Text {
     other == id or state.file_count(other) == before.file_count(other)
   }
 
-  if scan.stage is :collected(_) and state.files.count_under(id) > 0 {
-    scan.batches_removed += 1
-    state.scans.put(id, scan)
-  } else {
-    proof no_rows_no_bytes(state, id)
-    _ = state.mends.remove_range(:under(id))
-    state.scans.remove(id)
+  if scan.stage is not :collected(_) or state.files.count_under(id) == 0 {
+    remove_scan(edit state, id)
+  }
+
+  prove every time: Int {
+    if time >= now.seconds() { state.used_at(time) == before.used_at(time) }
   }
 
   prove every everyone: members.Members { keeps_queue_served(before, state, everyone, now) } by {
@@ -210,7 +209,49 @@ pub fn release(edit state: State, now: Moment, id: Str) {
   }
 }
 
-// Removes one batch, and returns its bytes.
+fn remove_batch(edit state: State, id: Str, scan: Scan) {
+  proved require state.scans.row(id) == scan and scan.stage is :collected(_)
+  claim state.scans.row(id)?.is_rest_of(scan) == true and others_are_kept(old state, state, id)
+  claim state.scans.size() == (old state).scans.size()
+  claim every time: Int {
+    if held_by(scan, time) == 0 { state.used_at(time) == (old state).used_at(time) }
+  }
+
+  claim only_loses_files(old state, state, id)
+  claim state.files.size() >= (old state).files.size() - files_per_batch
+  claim state.files.count_in(:under(id)) == 0 or state.files.size() < (old state).files.size()
+  claim every time: Int { state.used_at(time) <= (old state).used_at(time) }
+  claim state.files_counted() <= (old state).files_counted()
+  claim if (old state).counts_its_files() { state.counts_its_files() }
+
+  spec before = state
+  stored = scan.stored - remove_files(edit state, id)
+  prove state.files_counted() <= before.files_counted()
+  state.scans.put(id, Scan { ..scan, stored, batches_removed: scan.batches_removed + 1 })
+}
+
+fn remove_scan(edit state: State, id: Str) {
+  claim state.scans.row(id) is none and others_are_kept(old state, state, id)
+  claim state.scans.size() >= (old state).scans.size() - 1
+  claim every time: Int {
+    state.used_at(time) == (old state).used_at(time) - held_by((old state).scans.row(id), time)
+  }
+
+  claim state.files_counted() <= (old state).files_counted()
+  claim if (old state).counts_its_files() and (old state).files.count_in(:under(id)) == 0 {
+    state.counts_its_files()
+  }
+
+  prove if state.files.count_in(:under(id)) == 0 {
+    every name: Text { state.files.row((id, name)) is none }
+  }
+
+  proof no_rows_no_bytes(state, id)
+  _ = state.mends.remove_range(:under(id))
+  state.scans.remove(id)
+}
+
+// Returns the bytes of the files that it has removed.
 fn remove_files(edit state: State, id: Str) -> Int {
   claim result >= 0 and state.file_bytes(id) == (old state).file_bytes(id) - result
   claim only_loses_files(old state, state, id)
@@ -223,6 +264,7 @@ fn remove_files(edit state: State, id: Str) -> Int {
     invariant only_loses_files(old state, state, id)
     invariant state.files.size() == (old state).files.size() - done
 
+    prove key.0 == id
     stored = state.files.get(key) else panic("a walk gives each key once")
     bytes += stored.file.blob.size
     state.files.remove(key)

@@ -200,6 +200,13 @@ pub fn complete(edit state: State, tx: Tx, key: FileKey, ticket: Str, file: atta
 
 // Gives an unfinished upload's bytes back to its scan.
 pub fn abandon(edit state: State, key: FileKey) {
+  claim if (old state).never_overflows() { state.never_overflows() }
+  claim if (old state).counts_its_uploads() { state.counts_its_uploads() }
+  claim state.files_counted() == (old state).files_counted()
+  claim every id: Text {
+    state.scans.row(id)?.entry == (old state).scans.row(id)?.entry
+  }
+
   upload = state.uploads.get(key) else return
   var scan = state.scans.get(upload.scan) else panic("a scan outlasts its uploads")
   scan.incoming -= upload.bytes

@@ -28,7 +28,7 @@ pub fn of(state: State) -> Ledger {
 
   (forecast, capacity) = (state.forecast(), state.capacity)
   peak = forecast.peak()
-  stored = state.scans.all().map(row => row.value().stored).sum()
+  stored = state.map_scans((_, scan) => scan.stored).sum()
   promised = forecast.holds.sum(hold => hold.most()) - stored
   prove stored <= state.used_at(-1)
   Ledger {

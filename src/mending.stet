@@ -90,6 +90,13 @@ pub fn complete(edit state: State, tx: Tx, key: FileKey, ticket: Str, file: File
 
 // Gives back the room that was set aside, whether or not the file was mended.
 pub fn end(edit state: State, key: FileKey) {
+  claim if (old state).never_overflows() { state.never_overflows() }
+  claim if (old state).counts_its_uploads() { state.counts_its_uploads() }
+  claim state.files_counted() == (old state).files_counted()
+  claim every id: Text {
+    state.scans.row(id)?.entry == (old state).scans.row(id)?.entry
+  }
+
   mend = state.mends.get(key) else return
   var scan = state.scans.get(mend.scan) else panic("a scan outlasts its mends")
   scan.mending -= mend.bytes

@@ -58,7 +58,7 @@ pub fn place_for(state: State, now: Moment, scan: Scan) -> Int {
   claim is_fair_place(state, now, scan, result)
 
   if scan.place(now) is some(place) { return place }
-  places = state.scans.all().filter_map(row => row.value().entry?.place)
+  places = state.map_scans((_, other) => other.entry?.place else 0)
   (places.max() else 0) + 1
 }
 

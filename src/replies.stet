@@ -140,10 +140,22 @@ pub fn own_files(state: State, user_id: Str, id: Str) -> Listing {
   }
 
   _ = access.own_scan(state, user_id, id)
-  rows = state.files.all().under(id)
-  Listing {
-    files: rows.map(row => Listed { name: row.key().1, bytes: row.value().file.blob.size }),
+  var files = List<Listed>()
+  for row in state.files.all().under(id) {
+    invariant every listed in files {
+      state.files.row((id, listed.name))?.file.blob.size == listed.bytes
+    }
+
+    invariant every name: Text {
+      state.files.row((id, name)) is none
+        or _rest.rows_left().get((id, name)) is not none
+        or any listed in files { listed.name == name }
+    }
+
+    files.push(Listed { name: row.key().1, bytes: row.value().file.blob.size })
   }
+
+  Listing { files }
 }
 
 pub data Answer { bytes: Int, fits: Bool, earliest_start: Timestamp? }

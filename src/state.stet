@@ -157,7 +157,7 @@ pub spec fn only_queue_takes_room(before: State, after: State, now: Moment) -> B
   }
 }
 
-spec fn held_by(row: Scan?, time: Int) -> Int {
+pub spec fn held_by(row: Scan?, time: Int) -> Int {
   scan = row else return 0
   held(scan.hold(), time)
 }
@@ -169,10 +169,17 @@ pub spec fn others_are_kept(before: State, after: State, id: Str) -> Bool {
   }
 }
 
+// A list of all the rows would take megabytes, so this holds one at a time.
+pub fn State.map_scans<T: Owned>(self, f: pure fn(Text, Scan) -> T) -> List<T> {
+  claim identical(result, @scans.entries().map(entry => f(entry.0, entry.1)))
+
+  @scans.all().keys().map(id => f(id, @scans.get(id) else panic("it has just been listed")))
+}
+
 pub fn State.forecast(self) -> Forecast {
   claim every time: Int { used(result.holds, time) == @used_at(time) }
 
-  Forecast(@scans.all().map(row => row.value().hold()))
+  Forecast(@map_scans((_, scan) => scan.hold()))
 }
 
 pub fn State.expiry_if_collected(self, now: Moment) -> Second {
@@ -199,7 +206,7 @@ pub spec fn State.files_counted(self) -> Int {
 pub fn State.count_files(self) -> Int {
   claim result == @files_counted()
 
-  @scans.all().map(row => @counts_as(row.key(), row.value())).sum()
+  @map_scans((id, scan) => @counts_as(id, scan)).sum()
 }
 
 fn State.counts_as(self, id: Str, scan: Scan) -> Int {
