@@ -33,6 +33,11 @@ So 5,000,000 files need 10 GB of memory and 45 GB of disk, and `STET_MEMORY=1G` 
 server logs a warning as it starts if either falls short, since a promised upload could then get
 507.
 
+**If strangers may keep logging in,** give it at least 72M. 64M holds its default `MAX_FILES`, 5,000
+scans and 1,000 strangers together, but each of those can also open 20 sessions, and a large
+confirmation may then get 500. With thousands of long labels, `GET /delays` needs a good deal more
+than either, and gets 503 or 507 without it.
+
 **For each busy account,** add 6 MB to the memory limit, or 22 MB if its labels and keys are as long
 as they can be. That covers its 5,000 idempotency keys, each of which keeps a reply for a day. The
 default `MAX_FILES` leaves nothing for these, so set it yourself if there are many such accounts.

@@ -2,13 +2,13 @@
 """Takes a server with the least memory to all of its limits at once, and checks that members can
 still log in, list, cancel and confirm, and that their data is then removed.
 
-Each stranger has one session, or as many as the argument says."""
+slow/many_sessions.py gives it other arguments."""
 import http.client, os, sys, time
 from harness import (call, collect, declare, each, fill, local, log_in, queue_costliest,
                      scientist, start, timed)
 
-CAPACITY, QUEUED = 10_000_000, 4996
-sessions = int(sys.argv[1]) if sys.argv[1:] else 1
+CAPACITY = 10_000_000
+megabytes, queued, sessions = map(int, sys.argv[1:] or [64, 4996, 1])  # The sessions are each stranger's.
 
 
 def stranger(n, status=200):
@@ -23,18 +23,19 @@ def stranger(n, status=200):
 
 def everything_is_freed():
     ann, owners = scientist("ann"), [scientist(f"owner{n}") for n in range(5)]
-    files = call(200, ann, "GET", "/storage")["max_files"] - QUEUED - 1
+    files = call(200, ann, "GET", "/storage")["max_files"] - queued - 1
     hers = declare(201, ann, CAPACITY - files, max_files=1)
     sizes = {declare(201, ann, size, max_files=size): size for size in [10_000, 10_000, files - 20_000]}
     each(range(1000), stranger)
     each(range(1000), lambda n: stranger(n, 429))
     confirmations = {scan: fill(ann, scan, size) for scan, size in sizes.items()}
-    queue_costliest(owners, QUEUED)
+    queue_costliest(owners, queued)
 
     local.__dict__.clear()  # That connection may have been idle for too long.
     ann = log_in("ann")
     timed("cancel", lambda: call(204, ann, "DELETE", hers))
-    assert [scan["status"] for scan in call(200, owners[1], "GET", "/scans")["scans"]] == ["admitted"] * 999
+    scans = [scan for owner in owners for scan in call(200, owner, "GET", "/scans")["scans"]]
+    assert [scan["status"] for scan in scans] == ["admitted"] * queued
     for scan, checksums in confirmations.items():
         timed("collect", lambda: collect(log_in("ann"), scan, checksums))
 
@@ -45,7 +46,7 @@ def everything_is_freed():
     assert "task stopped" not in open("server.log").read()
 
 
-server = start(CAPACITY, retention=5, STET_MEMORY="64M")
+server = start(CAPACITY, retention=5, STET_MEMORY=f"{megabytes}M")
 try:
     everything_is_freed()
 finally:
