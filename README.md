@@ -71,8 +71,9 @@ Before you give an account a role, ask the person themselves which name they joi
 **Give a newcomer a role within a week.** An account that has never been a scientist or an operator
 is removed a week after it joined, which ends its sessions and frees its name. There can be 1,000 of
 those, and while there are, `/join` gets 429. So strangers can still keep newcomers from joining,
-but can't lock members out. An account that has ever had either role never counts and is never
-removed, even as a guest. The same goes for one that was saved by a version without these limits.
+but can't lock members out of a server that's sized as above. An account that has ever had either
+role never counts and is never removed, even as a guest. The same goes for one that was saved by a
+version without these limits.
 
 **If you lose your copy after confirming it,** take the confirmation back before its `expires_at`.
 After a 200, your files stay until you confirm again and the whole retention time has passed.
@@ -157,20 +158,24 @@ These gaps apply to every rule below:
 - No member's request alters the capacity, the retention time or `MAX_FILES`.
 - No declaration takes the files counted above `MAX_FILES`, and nothing else raises that count.
 - A scan's `max_files` never changes, and it never has more files than that, saved or arriving.
-- A guest never adds bytes to a scan beyond its declared size.
+- A guest never adds files to a scan beyond its declared size.
 - Only its owner can change a scan or end its promise, apart from the server and the queue. The
-  server only gives back an upload's bytes, and removes expired or waiting scans. That a waiting
-  scan gets its full week first is only tested. The queue only admits a scan, at a start that its
-  owner allowed and that isn't past, and never a guest's.
+  server only gives back the bytes of an upload or a mend, and removes expired or waiting scans.
+  That a waiting scan gets its full week first is only tested. The queue only admits a scan, at a
+  start that its owner allowed and that isn't past, and never a guest's.
 - No change makes room for a queued scan and leaves it waiting, unless it's a guest's or room is
   being kept for the queue. While room is kept, only queued scans get any. That room is kept only
   for a full disk or short memory, and is handed out afterward, is only tested. This rule doesn't
   cover a role that's raised or a clock that's set back.
-- No file's record is changed or removed before its dataset has been collected and has expired.
+- No file's record is changed or removed before its dataset has been collected and has expired,
+  except that its owner may replace its copy with one of the same size and checksum.
 - Only its owner gives a dataset an expiry, which is at least the retention time away. It never
   moves, and only they can take it back, before it has come.
-- A change removes one scan at most, however many have expired together.
-- A scan's byte counts are the sums of its files and of its uploads under way.
+- A change removes one scan and 500 files at most, however many have expired together.
+- A scan's byte counts are the sums of its files and of its uploads under way. The same for its
+  mends is checked on every change.
+- No change takes the accounts that are listed as strangers above 1,000. That giving one a role
+  takes it off the list is checked on every change. That each join is listed is only tested.
 
 **Proved of the functions that the handlers call.** That each handler passes on the real caller, the
 request and the time, and sends the answer as JSON, is only tested. A request that repeats an
@@ -192,17 +197,23 @@ true. Uploads and `unconfirm` ignore the key, which is only tested.
 - *Uploads.* An admitted scan's owner, even a guest, is never refused an upload that keeps the scan
   within what its declared rate has produced so far. The name has to be new, and the scan under its
   `max_files`. An upload that has begun isn't refused for room later. It may first have to wait for
-  expired datasets to be removed, and is then refused only if the request is canceled or runs out of
-  time. That they do get removed, so that the upload goes ahead, is only tested.
+  expired datasets to be removed or its scan's mends to be cut off, and is then refused only if the
+  request is canceled or runs out of time. That they are, so that the upload goes ahead, is only
+  tested.
+- *Mending.* Beginning a mend only sets room aside, and takes none that another scan has or was
+  promised. Unless it has been cut off, its owner's new copy is saved exactly when it has the
+  receipt's size and checksum, and no scan or other file changes. That damage is noticed, that a
+  mend begins whenever there's room, and that a file downloads after a 200, are only tested.
 - *Collection.* An owner can finish an admitted scan that has no upload under way, and can then
   confirm it exactly when they send the right checksum for every file. It expires after just the
   retention time, and forecasts give it no expiry before that confirmation. Its owner is shown that
   expiry, and their list has all of their scans.
 - *Unconfirming.* An owner can take back a confirmation in all but three cases: the dataset has
-  expired, an admitted scan needs its space, or it has any bytes while room is kept for the queue,
-  even if the queue won't need them. The scan is then finished, has the same files, and doesn't
-  expire unless it's confirmed again. One that's finished already doesn't change. That a refusal
-  changes nothing, and that a 200 survives a crash, are only tested.
+  expired or its removal has begun, an admitted scan needs its space, counting any mend under way,
+  or it has any bytes while room is kept for the queue, even if the queue won't need them. The scan
+  is then finished, has the same files, and doesn't expire unless it's confirmed again. One that's
+  finished already doesn't change. That a refusal changes nothing, and that a 200 survives a crash,
+  are only tested.
 - *One scan at a time.* Uploading, finishing, confirming, unconfirming and canceling change no scan
   but the one that's named, apart from those that the queue then admits. An owner can cancel a scan
   exactly while it has no files or uploads, and it's then gone.
@@ -225,19 +236,25 @@ true. Uploads and `unconfirm` ignore the key, which is only tested.
 
 **Only tested:**
 - That a file comes back intact after crashes, power loss and a full disk, and that only an upload
-  that has ended is given up.
+  that has ended, or a mend that has to give way, is given up.
 - That expired datasets are removed and their files leave the disk, even during a download.
-- That the memory holds the default `MAX_FILES`. That test only uploads them. With a memory limit
-  under 64M, confirming or removing a dataset of 10,000 files can fail, as REVIEWS.md shows.
+- That 64M is enough to log in, list, confirm, cancel and remove, with every limit on files, scans
+  and strangers reached. Those tests make such requests one at a time.
+- That a stranger's account goes after a week and leaves nothing saved, and that no other ever does.
+- That any name that can join can be given a role.
 - The limit on idempotency keys. The memory for each account was measured by hand.
 - The other fields of replies, such as `status`, `promised` and `bytes_to_collect`, and the copying
   of queue positions, delays and bookings into them.
 
 The forecast, the queue and the delay report are also compared with models that step through every
-second. Five scripts run the built server:
+second. Eight scripts run the built server:
 - test/run.py, at its limits on files and scans.
-- test/long_queue.py, with one cancel that admits 4,000 scans, and again with little memory.
-- test/many_files.py, with little memory and as many files as it allows.
+- test/long_queue.py, with one cancel that admits 4,000 scans, and again with the least memory.
+- test/many_files.py, with the least memory and as many files as it allows.
+- test/least_memory.py, with too little memory, and then freeing space with the least.
+- test/every_limit.py, with the least memory and every limit reached at once.
 - test/crowding.py, with one account holding hundreds of transfers open.
-- slow/many_expiries.py, with many large datasets expiring together. It takes minutes, so
-  `stet test --scripts` leaves it out.
+- slow/many_expiries.py, with many large datasets expiring together.
+- slow/many_sessions.py, with strangers who have every session that they may.
+
+The last two take minutes, so `stet test --scripts` leaves them out.
