@@ -22,7 +22,10 @@ spec fn has_all_the_room(state: State, now: Int, rooms: [Room]) -> Bool {
 
 spec fn room_of(scan: Scan, now: Int) -> Total {
   if not is_uncollected(scan, now) { return Total { at_once: 0, in_all: 0 } }
-  Total { at_once: size_of(scan) - scan.hold().taken, in_all: size_of(scan) }
+  Total {
+    at_once: size_of(scan) - scan.stored - scan.incoming - scan.mending,
+    in_all: size_of(scan),
+  }
 }
 
 spec fn is_hoped_use(rows: [(Text, Scan)], now: Int, expiry: Int, time: Int, bytes: Int) -> Bool {

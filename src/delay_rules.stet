@@ -17,7 +17,8 @@ spec fn size_of(scan: Scan) -> Int {
 spec fn is_true_dataset(dataset: Dataset, now: Int) -> Bool {
   is_uncollected(dataset.scan, now)
     and dataset.frees.in_all == size_of(dataset.scan)
-    and dataset.frees.at_once == size_of(dataset.scan) - dataset.scan.hold().taken
+    and dataset.frees.at_once
+      == size_of(dataset.scan) - dataset.scan.stored - dataset.scan.incoming - dataset.scan.mending
 }
 
 // The list has every uncollected dataset once, and no others.
