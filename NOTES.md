@@ -5,9 +5,9 @@
   right, and rule 3 has both fit in the capacity. So a damaged file of over half the capacity always
   gets 409 `no_room`, even if nothing is promised to anyone. An operator can raise `CAPACITY` for a
   while, or delete the damaged copy, since a lost one needs no room.
-- **Should an account with no role have fewer than 20 sessions?** The ticket limits sign-ups, and not
-  logins. If 1,000 strangers each log in 20 times, a server at 64M that's full of files and scans can
-  fail a large confirmation. No limit was added, and README.md asks for 72M for that.
+- **Should an account with no role have fewer than 20 sessions?** The ticket limits sign-ups, not
+  logins. If 1,000 strangers each log in 20 times, a server at 64M that's full of files and scans
+  can fail a large confirmation. No limit was added, and README.md asks for 72M for that.
 
 ## Rules that must always hold
 1. Space that was promised to my scan is never given to another.

@@ -241,6 +241,8 @@ true. Uploads and `unconfirm` ignore the key, which is only tested.
 - That 64M is enough to log in, list, confirm, cancel and remove, with every limit on files, scans
   and strangers reached. Those tests make such requests one at a time.
 - That a stranger's account goes after a week and leaves nothing saved, and that no other ever does.
+- That `blobs.read`, which checks a stored copy, fails just when a download would. That module isn't
+  part of this kit's documented library, as `grade notes` says, and nothing else reads a stored file.
 - That any name that can join can be given a role.
 - The limit on idempotency keys. The memory for each account was measured by hand.
 - The other fields of replies, such as `status`, `promised` and `bytes_to_collect`, and the copying

@@ -169,7 +169,9 @@ fn receive_again(
   check_copy(error.found(find_own_file(request, caller.id, key)))
 }
 
-// Fails if a download would, since the library checks each block that it reads.
+// Fails if a download would, since the library checks each block that it reads. The kit has no docs
+// for server/blobs, but no other way to read a stored file, so mending.tests pins down what it
+// does.
 fn check_copy(file: File) {
   blobs.read(database.upload_folder(), file.blob, 0, file.blob.size, _ => {})
 }
