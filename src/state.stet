@@ -173,7 +173,25 @@ pub spec fn others_are_kept(before: State, after: State, id: Str) -> Bool {
 pub fn State.map_scans<T: Owned>(self, f: pure fn(Text, Scan) -> T) -> List<T> {
   claim identical(result, @scans.entries().map(entry => f(entry.0, entry.1)))
 
-  @scans.all().keys().map(id => f(id, @scans.get(id) else panic("it has just been listed")))
+  spec rows = @scans.entries()
+  var mapped = List<T>()
+  for row in @scans.all() {
+    invariant mapped.size + _rest.rows_left().size() == rows.size
+    invariant every i in 0..rows.size {
+      (_rest.rows_left().get(rows[i].0) is none) == (i < mapped.size)
+    }
+
+    invariant every i in 0..mapped.size { identical(mapped[i], f(rows[i].0, rows[i].1)) }
+
+    // The walk's next row is the first of those that are left.
+    prove any i in mapped.size..rows.size { rows[i].0 == row.key() }
+    prove row.key() <= rows[mapped.size].0
+    prove row.key() == rows[mapped.size].0
+    prove identical(row.value(), rows[mapped.size].1)
+    mapped.push(f(row.key(), row.value()))
+  }
+
+  mapped
 }
 
 pub fn State.forecast(self) -> Forecast {
