@@ -224,11 +224,16 @@ pub spec fn State.files_counted(self) -> Int {
 pub fn State.count_files(self) -> Int {
   claim result == @files_counted()
 
-  @map_scans((id, scan) => @counts_as(id, scan)).sum()
+  @map_scans((id, scan) => (id, files_promised(scan)))
+    .sum(((id, promised)) => promised else @files.count_under(id))
 }
 
 fn State.counts_as(self, id: Str, scan: Scan) -> Int {
-  if scan.stage is :waiting | :admitted { scan.max_files } else { @files.count_under(id) }
+  files_promised(scan) else @files.count_under(id)
+}
+
+fn files_promised(scan: Scan) -> Int? {
+  if scan.stage is :waiting | :admitted { scan.max_files } else { none }
 }
 
 // No scan has more files than it counts as, saved or arriving.
