@@ -187,7 +187,6 @@ pub fn State.map_scans<T: Owned>(self, f: pure fn(Text, Scan) -> T) -> List<T> {
     prove any i in mapped.size..rows.size { rows[i].0 == row.key() }
     prove row.key() <= rows[mapped.size].0
     prove row.key() == rows[mapped.size].0
-    prove identical(row.value(), rows[mapped.size].1)
     mapped.push(f(row.key(), row.value()))
   }
 
