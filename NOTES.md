@@ -1,14 +1,5 @@
 # Notes
 
-## Open questions
-- **May mending go beyond `CAPACITY`?** A damaged copy is kept until the new one is known to be
-  right, and rule 3 has both fit in the capacity. So a damaged file of over half the capacity always
-  gets 409 `no_room`, even if nothing is promised to anyone. An operator can raise `CAPACITY` for a
-  while, or delete the damaged copy, since a lost one needs no room.
-- **Should an account with no role have fewer than 20 sessions?** The ticket limits sign-ups, not
-  logins. If 1,000 strangers each log in 20 times, a server at 64M that's full of files and scans
-  can fail a large confirmation. No limit was added, and README.md asks for 72M for that.
-
 ## Rules that must always hold
 1. Space that was promised to my scan is never given to another.
 2. Nobody counts on my data's space, and it isn't deleted, until I have confirmed a complete
@@ -32,7 +23,8 @@
     and never with space promised to another.
 12. Once I've been told that my confirmation is taken back, my files stay until I confirm again and
     the retention time has passed, whatever headers I sent.
-13. However many strangers sign up, members can log in and collect their data.
+13. On a server that's sized as README.md says, members can log in and collect their data, however
+    many strangers sign up.
 
 ## Other rules
 - A start that's left out or in the past means now. Times are rounded down to a whole second.
@@ -103,6 +95,8 @@
   arriving, in `reserved`, `promised`, forecasts, the delay report and `unconfirm`'s check for room.
   It may use its own scan's promise, and gets 507 while room is kept for the queue. It doesn't count
   toward `max_files` or a guest's declared size, and doesn't hold up finishing or confirming.
+- Mending never goes beyond `CAPACITY`. So a damaged file of over half of it always gets 409
+  `no_room`, until an operator raises `CAPACITY` or deletes the damaged copy.
 - A mend gives way to an upload of its own scan's that would otherwise have to wait for room, as one
   of the promised bytes that it took would. It's then cut off with 409 `no_room`, within about a
   second. One whose dataset expires is likewise cut off with 404.
@@ -141,6 +135,7 @@
 - Operators can't read others' files. They can only change the role of someone below them, and the
   first operator is above the rest. A scientist who's made a guest keeps the scans that they have,
   but can't get another admitted. Nobody can delete an account.
+- Every account may have 20 sessions, even one that has never had a role.
 - While 1,000 accounts have never had a role, `/join` gets 429 `too_many` even if its name is taken
   or its name or password isn't allowed. Setting such an account's role to `guest` changes nothing.
 - Such an account goes within seconds of the end of its week, or of the next start if the server is
