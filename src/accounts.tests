@@ -42,6 +42,20 @@ test "any name that can join can be given a role" {
   })
 }
 
+// ## Sessions
+
+test "an account has 20 sessions at most, and each lasts 30 days" {
+  with_server(() => {
+    first = scenes.scientist("ann")
+    others = List.filled_by(20, _ => scenes.log_in("ann"))
+    expect first.get("/storage").status() == 401
+    for (later, status) in [(0s, 200), (day * 30 - 1m, 200), (2m, 401)] {
+      move_clock(later)
+      for session in others { expect session.get("/storage").status() == status }
+    }
+  })
+}
+
 // ## Strangers
 
 fn strangers_join(count: Size) -> List<TestClient> {

@@ -243,3 +243,61 @@ test "an upload that's cut off and never retried gives its bytes back" {
     expect ann.post("{scan}/finish", "").status() == 200
   })
 }
+
+// Whether the reply on this connection has arrived, and has this status and code.
+fn is_refused_on(connection: Str, status: Int, code: Str = "") -> Bool {
+  reply = scenarios.write_bytes(connection, "", 1s).bytes()
+  reply.starts_with("HTTP/1.1 {status} ") and reply.contains(code)
+}
+
+test "an upload needs a Content-Length, even if the file is being sent again" {
+  scenes.with_scientists((ann, _, _) => {
+    scan = admitted(ann, 20)
+    chunked = "transfer-encoding: chunked\r\n\r\na\r\n{scenes.contents(10)}\r\n0\r\n\r\n"
+    for connection, status in [201, 200] {
+      scenes.begin_request("{connection}", ann, "PUT", "{scan}/files/a", chunked)
+      expect is_refused_on("{connection}", 411, "length_required")
+      expect upload(ann, scan, "a", 10).status() == status
+    }
+  })
+}
+
+test "a silent upload gets 408 after a minute, and blocks its retry until then" {
+  scenes.with_scientists((ann, _, _) => {
+    scan = admitted(ann, 20)
+    scenes.begin_request("silent", ann, "PUT", "{scan}/files/a", "content-length: 10\r\n\r\nx")
+    for pause in [30s, 29s] {
+      wait(pause)
+      retry = upload(ann, scan, "a", 10)
+      expect retry.status() == 409 and retry.text_at("error") == "upload_in_progress"
+    }
+
+    wait(2s)
+    expect is_refused_on("silent", 408) and upload(ann, scan, "a", 10).status() == 201
+  })
+}
+
+test "a download is only resumed with If-Range" {
+  scenes.with_scientists((ann, _, _) => {
+    file = "{admitted(ann, 10)}/files/a"
+    expect ann.call_with_bytes("PUT", file, "0123456789").status() == 201
+    resuming = ann.with_header("range", "bytes=4-")
+    whole = resuming.get(file)
+    expect whole.status() == 200 and whole.body == "0123456789"
+    rest = resuming.with_header("if-range", whole.header("etag")).get(file)
+    expect rest.status() == 206 and rest.body == "456789"
+  })
+}
+
+test "a download is cut off if its owner's role is lowered" {
+  with_server(() => {
+    scenes.restart(["CAPACITY=1MB"])
+    ann = scientist("ann")
+    scenes.begin_download(ann, "{scenes.finished(ann, 1_000_000)}/files/frames.h5")
+    wait(1s)
+    make_ann("guest")
+    wait(35s)
+    reply = scenarios.write_bytes("download", "", 5s)
+    expect reply.is_closed() and not reply.bytes().ends_with(scenes.contents(1_000_000))
+  })
+}

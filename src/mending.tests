@@ -142,6 +142,86 @@ test "a lost file is mended even with no space free" {
   })
 }
 
+test "a damaged file of over half the capacity needs a larger one, or its copy deleted" {
+  with_scientists((ann, _, _) => {
+    (dataset, body) = (scenes.admitted(ann, 600), scenes.contents(600))
+    expect send(ann, dataset, body).status() == 201
+    expect ann.post("{dataset}/finish", "").status() == 200
+    damage_all(:altered)
+    for settings in [List<Text>(), ["CAPACITY=1199"]] {
+      scenes.restart(settings)
+      refused = send(ann, dataset, body)
+      expect refused.status() == 409 and refused.text_at("error") == "no_room"
+    }
+
+    is_deleted = each(false, true)
+    if is_deleted { damage_all(:removed) }
+    scenes.restart([if is_deleted { "CAPACITY=1000" } else { "CAPACITY=1200" }])
+    expect send(ann, dataset, body).status() == 200 and download(ann, dataset).body == body
+  })
+}
+
+test "a mend can have a dataset's space from the second of its expiry, even if the job is late" {
+  with_dataset((ann, bob, dataset) => {
+    damage_all(:altered)
+    his = scenes.finished(bob, 600)
+    t = scenes.next_second()
+    expect scenes.time_at(collect(bob, his), "expires_at") == t + 100s
+    wait(99s)
+    refused = send(ann, dataset, frame)
+    expect refused.status() == 409 and refused.text_at("error") == "no_room"
+
+    is_down = each(false, true)
+    if is_down { scenarios.kill() }
+    scenarios.move_clock(1s)  // The job is still asleep.
+    if is_down { scenarios.start(["RETENTION_SECONDS=1000"]) }
+    expect scenes.this_second() == t + 100s
+    expect send(ann, dataset, frame).status() == 200 and download(ann, dataset).body == frame
+    expect bob.get(his).status() == 404 and ledger(bob) == (400, 0, 600)
+  })
+}
+
+test "a lost file is still listed, and its dataset can only be confirmed with its receipt" {
+  with_scientists((ann, _, _) => {
+    dataset = scenes.admitted(ann, 10)
+    files: List<(Text, Text)> = [("a", "hello"), ("b", "world")]
+    for (name, body) in files {
+      expect ann.call_with_bytes("PUT", "{dataset}/files/{name}", body).status() == 201
+      if name == "a" { damage_all(:removed) }
+    }
+
+    expect ann.post("{dataset}/finish", "").status() == 200
+    expect ann.get("{dataset}/files").int_at("files.size") == 2
+    expect ann.get("{dataset}/files/a").status() == 503
+    partial = scenes.confirm(ann, dataset, files[1..])
+    expect partial.status() == 409 and partial.text_at("error") == "incomplete_download"
+    expect partial.text_at("field") == "a"
+    canceled = ann.delete(dataset)
+    expect canceled.status() == 409 and canceled.text_at("error") == "has_files"
+    expect scenes.confirm(ann, dataset, files).status() == 200
+  })
+}
+
+test "an upload that has to wait for an expiry cuts off its scan's mend, even of a lost file" {
+  with_scientists((ann, bob, _) => {
+    (hers, his) = (scenes.admitted(ann, 400), scenes.admitted(bob, 600))
+    expect send(ann, hers, frame).status() == 201
+    damage_all(:removed)
+    expect scenes.upload(bob, his, "a", 600).status() == 201
+    expect bob.post("{his}/finish", "").status() == 200 and collect(bob, his).status() == 200
+    _ = tasks.all(
+      () => {
+        expect send(ann.with_slow_body(10s), hers, frame).text_at("error") == "no_room"
+      },
+      () => {
+        wait(2s)
+        scenarios.move_clock(100s)  // The job is still asleep.
+        expect scenes.upload(ann, hers, "extra", 1).status() == 201
+      },
+    )
+  })
+}
+
 test "a mend holds its room, and the queue gets that back however the mend ends" {
   with_dataset((ann, bob, dataset) => {
     damage_all(:altered)

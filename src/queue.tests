@@ -129,6 +129,25 @@ test "a scan whose latest_start is over goes to the back if it's queued again" {
   })
 }
 
+test "an admit that leaves out the start moves it to now, and one that repeats it keeps it" {
+  with_scientists((ann, bob, _) => {
+    (hers, t, keeps_start) = (admitted(ann, 900), next_second(), each(false, true))
+    body = json.object().put("label", "bone").put("bytes_per_second", 500).put("seconds", 1)
+    times = body.put("start", time.format(t + day)).put("latest_start", time.format(t + day * 2))
+    declared = bob.post("/scans", times.finish())
+    expect declared.status() == 202
+
+    his = path_of(declared)
+    extended = admit_until(bob, his, t + day * 3, start: if keeps_start { t + day } else { none })
+    expect extended.status() == 202 and extended.int_at("queue_position") == 1
+    expect time_at(extended, "start") == if keeps_start { t + day } else { t }
+
+    canceled_at = next_second()
+    expect ann.delete(hers).status() == 204
+    expect admitted_from(bob, his) == if keeps_start { t + day } else { canceled_at }
+  })
+}
+
 // ## Being admitted
 
 test "a cancel admits the queued scan, and not one that only waits" {

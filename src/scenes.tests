@@ -107,11 +107,16 @@ pub fn fill_disk() {
   main_host().edit_disk(disk => { disk.free_bytes = 0 })
 }
 
-// Asks for a file on the connection "download", and reads none of the reply yet.
-pub fn begin_download(client: TestClient, path: Str) {
+// Writes a request's first lines and then `rest` on this connection, and reads none of the reply.
+pub fn begin_request(connection: Str, client: TestClient, method: Str, path: Str, rest: Str) {
   headers = client.headers.map(((name, value)) => "{name}: {value}\r\n").join("")
-  request = "GET {path} HTTP/1.1\r\nhost: localhost\r\n{headers}\r\n"
-  _ = scenarios.write_bytes_until("download", request, 0s, _ => true)
+  request = "{method} {path} HTTP/1.1\r\nhost: localhost\r\n{headers}{rest}"
+  _ = scenarios.write_bytes_until(connection, request, 0s, _ => true)
+}
+
+// Asks for a file on the connection "download".
+pub fn begin_download(client: TestClient, path: Str) {
+  begin_request("download", client, "GET", path, "\r\n")
 }
 
 // The server has room for 1,000 bytes, and keeps collected data for 100 seconds. The scene is given
