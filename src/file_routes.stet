@@ -11,6 +11,7 @@ import server/rules
 import server/saved_state
 import server/verbs { Verbs }
 import ./access
+import ./arrivals
 import ./attempts
 import ./collection
 import ./landing
@@ -36,7 +37,7 @@ pub fn add_routes(edit router: http.Router<Text>) {
   router.with(large, group => group.write_stream("PUT /scans/:id/files/:name", put_file))
   router.read("GET /scans/:id/files", list_files)
   router.stream("GET /scans/:id/files/:name", get_file)
-  router.background(() => attempts.keep_abandoning_ended())
+  router.background(() => attempts.keep_sweeping())
 }
 
 data Receipt is Json { name: Text, bytes: Int, sha256: Text }
@@ -51,7 +52,7 @@ fn put_file(caller: SignedIn<Text>, edit out: http.Stream, id: Str, name: Str, r
     find_own_file,
     receive_again,
     http.Stream.send,
-    attempts.abandon_ended,
+    attempts.sweep,
     begin_upload,
     attachments.receive,
   ]
@@ -66,7 +67,6 @@ fn put_file(caller: SignedIn<Text>, edit out: http.Stream, id: Str, name: Str, r
   }
 
   bytes = body_size(request)
-  attempts.abandon_ended()  // This may be the retry of one.
   attempts.run(ticket => {
     begin_upload(caller, key, ticket, bytes)
     attachments.receive(
@@ -90,11 +90,11 @@ fn put_file(caller: SignedIn<Text>, edit out: http.Stream, id: Str, name: Str, r
 fn begin_upload(caller: SignedIn<Text>, key: FileKey, ticket: Str, bytes: Bytes) {
   claim succeeds == (try_to_begin returned true)
   claim if fails { try_to_begin failed or was_interrupted() }
-  claim never uses tasks except [try_to_begin, attempts.try_abandoning_mends, wait_for_releases]
-  claim never uses Clock except [try_to_begin, attempts.try_abandoning_mends, wait_for_releases]
+  claim never uses tasks except [try_to_begin, attempts.cut_off_mends, wait_for_releases]
+  claim never uses Clock except [try_to_begin, attempts.cut_off_mends, wait_for_releases]
 
   while not try_to_begin(caller, key, ticket, bytes) {
-    attempts.try_abandoning_mends(key.0)
+    attempts.cut_off_mends(key.0)
     wait_for_releases()
   }
 }
@@ -158,9 +158,8 @@ fn receive_again(
 ) {
   if body_size(request) != file.blob.size { fail mending.name_taken() }
   check_copy(file) catch e {
-    attempts.abandon_ended()  // This may be the retry of one.
     attempts.run(ticket => mend(caller, edit out, request, key, ticket, file, e.cause is :missing))
-    return attempts.try_abandoning_ended()
+    return attempts.sweep_or_log()
   }
 
   check_same_body(request, edit out, file)
@@ -193,7 +192,7 @@ fn mend(
   // The new copy has to stop arriving once its room is gone.
   out.abort_unless(
     1s,
-    () => mending.is_under_way(database.state(), key, ticket),
+    () => arrivals.is_under_way(database.state(), :mend, key, ticket),
     stream => attachments.create(
       caller,
       key.0,

@@ -4,6 +4,7 @@ import error
 import server/attachments
 import server/saved_state { Tx }
 import ./access
+import ./arrivals
 import ./collection
 import ./forecast { held, produced }
 import ./queue
@@ -48,9 +49,7 @@ pub fn begin(edit state: State, tx: Tx, key: FileKey, ticket: Str, bytes: Bytes)
     fail error.conflict("This scan is waiting, or has finished.", code: "not_admitted")
   }
 
-  if state.uploads.has(key) or state.files.has(key) {
-    fail error.conflict("Another upload has this name. Try again.", code: "upload_in_progress")
-  }
+  if state.uploads.has(key) or state.files.has(key) { fail arrivals.name_in_use() }
 
   if state.files.count_under(id) + state.uploads.count_under(id) >= scan.max_files {
     fail error.conflict("This scan may have {scan.max_files} files.", code: "too_many_files")
@@ -152,10 +151,6 @@ proof fn past_is_smaller(state: State, now: Moment, time: Int) {
   }
 }
 
-pub fn is_under_way(state: State, key: FileKey, ticket: Str) -> Bool {
-  state.uploads.get(key) is some(upload) and upload.ticket == ticket
-}
-
 spec fn is_own_upload(state: State, user_id: Str, key: FileKey, ticket: Str) -> Bool {
   state.scans.row(key.0)?.owner == user_id and state.uploads.row(key)?.ticket == ticket
 }
@@ -178,7 +173,7 @@ pub fn complete(edit state: State, tx: Tx, key: FileKey, ticket: Str, file: atta
   spec at_first = state
   (id, _) = key
   var scan = access.own_scan(state, tx.user_id, id)
-  if not is_under_way(state, key, ticket) {
+  if not arrivals.is_under_way(state, :upload, key, ticket) {
     fail error.conflict("This upload was cut off. Try again.", code: "upload_abandoned")
   }
 
@@ -196,20 +191,4 @@ pub fn complete(edit state: State, tx: Tx, key: FileKey, ticket: Str, file: atta
   }
 
   proof queue_stays_served(at_first, state, tx.members, tx.now)
-}
-
-// Gives an unfinished upload's bytes back to its scan.
-pub fn abandon(edit state: State, key: FileKey) {
-  claim if (old state).never_overflows() { state.never_overflows() }
-  claim if (old state).counts_its_uploads() { state.counts_its_uploads() }
-  claim state.files_counted() == (old state).files_counted()
-  claim every id: Text {
-    state.scans.row(id)?.entry == (old state).scans.row(id)?.entry
-  }
-
-  upload = state.uploads.get(key) else return
-  var scan = state.scans.get(upload.scan) else panic("a scan outlasts its uploads")
-  scan.incoming -= upload.bytes
-  state.scans.put(upload.scan, scan)
-  state.uploads.remove(key)
 }

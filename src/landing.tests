@@ -54,7 +54,7 @@ fn take_step(edit state: State, tx: Tx, step: Step) {
     :begin_promised(n) => begin_promised(edit state, tx, pick(scan_ids, n))
     :begin_extra(n, bytes) => begin(edit state, tx, (pick(scan_ids, n), new_name()), "", bytes)
     :complete(n) => land(edit state, tx, pick(upload_keys, n))
-    :abandon(n) => abandon(edit state, pick(upload_keys, n))
+    :abandon(n) => arrivals.end(edit state, :upload, pick(upload_keys, n))
     :begin_mend(n, is_lost) => {
       (key, row) = pick(state.files.all().to_list(), n)
       mending.begin(edit state, tx, key, "", row.file, is_lost)
@@ -63,7 +63,7 @@ fn take_step(edit state: State, tx: Tx, step: Step) {
       key = pick(state.mends.all().keys(), n)
       mending.complete(edit state, tx, key, "", error.found(state.files.get(key)).file)
     }
-    :end_mend(n) => mending.end(edit state, pick(state.mends.all().keys(), n))
+    :end_mend(n) => arrivals.end(edit state, :mend, pick(state.mends.all().keys(), n))
     :finish(n) => collection.finish(edit state, tx, pick(scan_ids, n))
     :confirm(n) => confirm(edit state, tx, pick(scan_ids, n))
     :unconfirm(n) => unconfirm(edit state, tx, pick(scan_ids, n))

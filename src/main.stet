@@ -56,7 +56,7 @@ fn main() {
   with saved_state.Store = database.open(store_options), Attempts = Tickets() {
     // In this order, the queue gets a larger capacity and any cut-off uploads' bytes all at once.
     storage_settings.apply(storage)
-    attempts.try_abandoning_ended()
+    attempts.sweep_or_log()
     room.catch_up()
 
     members.add_admin_from_env("ADMIN_NAME", "ADMIN_PASSWORD", database, role: access.admin_rank)

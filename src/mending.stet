@@ -4,6 +4,7 @@ import error
 import server/attachments { File }
 import server/saved_state { Tx }
 import ./access
+import ./arrivals
 import ./collection
 import ./landing { NotReleasedYet }
 import ./queue
@@ -27,9 +28,7 @@ pub fn begin(edit state: State, tx: Tx, key: FileKey, ticket: Str, bad: File, is
   (id, _) = key
   var scan = access.own_scan(state, tx.user_id, id)
   if scan.is_due(tx.now) { fail error.not_found() }
-  if state.mends.has(key) or state.files.get(key)?.file != bad {
-    fail error.conflict("Another upload has this name. Try again.", code: "upload_in_progress")
-  }
+  if state.mends.has(key) or state.files.get(key)?.file != bad { fail arrivals.name_in_use() }
 
   bytes: Bytes = if is_lost { 0 } else { bad.blob.size }
   if bytes > 0 { queue.check_served(state) }
@@ -60,11 +59,7 @@ pub fn name_taken() -> error.Error {
   error.conflict("A different file has this name.", code: "name_taken")
 }
 
-pub fn is_under_way(state: State, key: FileKey, ticket: Str) -> Bool {
-  state.mends.get(key) is some(mend) and mend.ticket == ticket
-}
-
-// Puts the new copy in place of the old. The room that was set aside stays so until `end`.
+// Puts the new copy in place of the old. The room that was set aside stays so until `arrivals.end`.
 pub fn complete(edit state: State, tx: Tx, key: FileKey, ticket: Str, file: File) {
   // Its owner's copy is taken exactly if it has the bytes of the receipt, and nothing else changes.
   claim succeeds
@@ -82,24 +77,8 @@ pub fn complete(edit state: State, tx: Tx, key: FileKey, ticket: Str, file: File
 
   (id, _) = key
   _ = access.own_scan(state, tx.user_id, id)
-  if not is_under_way(state, key, ticket) { fail no_room() }
+  if not arrivals.is_under_way(state, :mend, key, ticket) { fail no_room() }
   was = error.found(state.files.get(key))
   if not is_same_file(was.file, file) { fail name_taken() }
   state.files.put(key, StoredFile { scan: id, file })
-}
-
-// Gives back the room that was set aside, whether or not the file was mended.
-pub fn end(edit state: State, key: FileKey) {
-  claim if (old state).never_overflows() { state.never_overflows() }
-  claim if (old state).counts_its_uploads() { state.counts_its_uploads() }
-  claim state.files_counted() == (old state).files_counted()
-  claim every id: Text {
-    state.scans.row(id)?.entry == (old state).scans.row(id)?.entry
-  }
-
-  mend = state.mends.get(key) else return
-  var scan = state.scans.get(mend.scan) else panic("a scan outlasts its mends")
-  scan.mending -= mend.bytes
-  state.scans.put(mend.scan, scan)
-  state.mends.remove(key)
 }
