@@ -6,6 +6,11 @@ import ./state { FileKey, State, Upload }
 // An upload brings a new file, and a mend brings a new copy of one that's lost or damaged.
 pub type Kind = upload | mend
 
+// The failure of an upload or a mend that has no room yet, and should be tried again.
+pub type Wait =
+  | for_removals  // The job has yet to remove some scans that are due.
+  | for_mends     // Its scan's mends have to be cut off first, and there may be removals too.
+
 fn row(state: State, kind: Kind, key: FileKey) -> Upload? {
   match kind {
     :upload => state.uploads.get(key)

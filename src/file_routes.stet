@@ -11,9 +11,8 @@ import server/rules
 import server/saved_state
 import server/verbs { Verbs }
 import ./access
-import ./arrivals
+import ./arrivals { Wait }
 import ./attempts
-import ./collection
 import ./landing
 import ./mending
 import ./replies
@@ -47,16 +46,8 @@ fn receipt(status: u16, name: Str, file: File) -> Response {
 }
 
 fn put_file(caller: SignedIn<Text>, edit out: http.Stream, id: Str, name: Str, request: Request) {
-  // Nothing here sets a deadline on an upload's wait, or turns it away afterward.
-  claim never uses tasks except [
-    find_own_file,
-    receive_again,
-    http.Stream.send,
-    attempts.sweep,
-    begin_upload,
-    attachments.receive,
-  ]
-  claim after begin_upload returned _ { attachments.receive called }
+  // Nothing here sets a deadline on an upload's wait.
+  claim never uses tasks except [find_own_file, receive_again, http.Stream.send, receive_new]
 
   _ = error.check_field("name", FileName.of(name), "isn't a plain file name")
   key: FileKey = (id, name)
@@ -66,9 +57,29 @@ fn put_file(caller: SignedIn<Text>, edit out: http.Stream, id: Str, name: Str, r
     return out.send(receipt(200, name, file))
   }
 
-  bytes = body_size(request)
+  receive_new(caller, edit out, request, key, body_size(request))
+}
+
+fn receive_new(
+  caller: SignedIn<Text>,
+  edit out: http.Stream,
+  request: Request,
+  key: FileKey,
+  bytes: Bytes,
+) {
+  // Nothing here sets a deadline on an upload's wait, or turns it away afterward.
+  claim never uses tasks except [attempts.sweep, attempts.begin, attachments.receive]
+  claim after attempts.begin returned _ { attachments.receive called }
+
+  (id, name) = key
   attempts.run(ticket => {
-    begin_upload(caller, key, ticket, bytes)
+    attempts.begin(caller, id, (state, tx) => {
+      claim succeeds == (landing.begin returned _)
+      claim (fails Wait(_)) == (landing.begin failed Wait(_))
+
+      landing.begin(edit state, tx, key, ticket, bytes)
+    })
+
     attachments.receive(
       request,
       rules.caller(caller).ignore_idempotency_key(),  // Its stored reply would outlast the file.
@@ -83,58 +94,6 @@ fn put_file(caller: SignedIn<Text>, edit out: http.Stream, id: Str, name: Str, r
       },
     )
   })
-}
-
-// `landing.begin` never refuses a promised upload, but may ask it to wait. The claims here say that
-// only the request's own deadline or its cancellation can end that wait in a refusal.
-fn begin_upload(caller: SignedIn<Text>, key: FileKey, ticket: Str, bytes: Bytes) {
-  claim succeeds == (try_to_begin returned true)
-  claim if fails { try_to_begin failed or was_interrupted() }
-  claim never uses tasks except [try_to_begin, attempts.cut_off_mends, wait_for_releases]
-  claim never uses Clock except [try_to_begin, attempts.cut_off_mends, wait_for_releases]
-
-  while not try_to_begin(caller, key, ticket, bytes) {
-    attempts.cut_off_mends(key.0)
-    wait_for_releases()
-  }
-}
-
-// Returns false if the upload has to wait.
-fn try_to_begin(caller: SignedIn<Text>, key: FileKey, ticket: Str, bytes: Bytes) -> Bool {
-  claim (succeeds and result) == (saved_state.Database.change returned _)
-  claim never uses tasks except [saved_state.Database.change]
-  claim never uses Clock except [saved_state.Database.change]
-
-  database.change(caller, (state, tx) => {
-    claim succeeds == (landing.begin returned _)
-    claim (fails landing.NotReleasedYet(_)) == (landing.begin failed landing.NotReleasedYet(_))
-
-    landing.begin(edit state, tx, key, ticket, bytes)
-  }) catch landing.NotReleasedYet {} {
-    return false
-  }
-
-  true
-}
-
-fn wait_for_releases() {
-  claim if fails { was_interrupted() }
-  claim never uses tasks except [tasks.sleep, saved_state.Database.state]
-
-  // It slows down, since a day's worth of checks has to fit in the request's CPU time.
-  var pause = 100ms
-  loop {
-    if tasks.sleep(pause) is not :woke {
-      fail error.new(503, "Expired data is still being removed.", code: "not_released_yet")
-    }
-
-    if collection.count_due(database.state(), Clock.now()) == 0 { return }
-    pause = min(pause + 1ms, 1s)
-  }
-}
-
-spec fn was_interrupted() -> Bool {
-  tasks.Tasks.sleep returned :timed_out | :canceled | :malformed
 }
 
 fn find_own_file(request: Request, user_id: Str, key: FileKey) -> File? {
@@ -184,7 +143,9 @@ fn mend(
   bad: File,
   is_lost: Bool,
 ) {
-  begin_mend(caller, key, ticket, bad, is_lost) catch refusal {
+  attempts.begin(caller, key.0, (state, tx) => {
+    mending.begin(edit state, tx, key, ticket, bad, is_lost)
+  }) catch refusal {
     check_same_body(request, edit out, bad)  // Other bytes get `name_taken`, with or without room.
     fail refusal
   }
@@ -205,19 +166,6 @@ fn mend(
   ) catch e {
     if e.log_tag() != "lapsed" { fail e }
     fail if database.state().files.has(key) { mending.no_room() } else { error.not_found() }
-  }
-}
-
-fn begin_mend(caller: SignedIn<Text>, key: FileKey, ticket: Str, bad: File, is_lost: Bool) {
-  loop {
-    database.change(caller, (state, tx) => {
-      mending.begin(edit state, tx, key, ticket, bad, is_lost)
-    }) catch landing.NotReleasedYet {} {
-      wait_for_releases()
-      continue
-    }
-
-    return
   }
 }
 

@@ -4,7 +4,7 @@ import error
 import server/attachments
 import server/saved_state { Tx }
 import ./access
-import ./arrivals
+import ./arrivals { Wait }
 import ./collection
 import ./forecast { held, produced }
 import ./queue
@@ -14,19 +14,15 @@ import ./state {
 }
 import ./units { Bytes }
 
-// There may be room once the job has released the scans that are due, or once this scan's mends
-// have given back the part of its promise that they took.
-pub data NotReleasedYet {}
-
 pub fn begin(edit state: State, tx: Tx, key: FileKey, ticket: Str, bytes: Bytes) {
   // An upload of promised bytes is never turned away. At worst it has to wait.
   claim if (old state).never_overflows()
       and may_add_file(old state, tx.user_id, key)
       and is_promised(old state, tx.now, key.0, bytes) {
-    succeeds or fails NotReleasedYet(_)
+    succeeds or fails Wait(_)
   }
 
-  claim if fails NotReleasedYet(_) {
+  claim if fails Wait(_) {
     collection.is_any_due(old state, tx.now) or is_mending(old state, key.0)
   }
 
@@ -63,12 +59,9 @@ pub fn begin(edit state: State, tx: Tx, key: FileKey, ticket: Str, bytes: Bytes)
   if is_extra { queue.check_served(state) }
 
   // Together with a mend, even promised bytes could take room that's kept for the queue.
-  if state.owes_queue and scan.mending > 0 { fail NotReleasedYet {} }
-
-  if not set_aside(edit state, tx.now, id, bytes) {
-    // The space may be promised from this very second, and the job that frees it can be late.
-    if collection.has_due(state, tx.now) { fail NotReleasedYet {} }
-    if not is_extra and scan.mending > 0 { fail NotReleasedYet {} }
+  if (state.owes_queue and scan.mending > 0) or not set_aside(edit state, tx.now, id, bytes) {
+    mend_took_promise = not is_extra and scan.mending > 0
+    if reason_to_wait(state, tx.now, id, mend_took_promise) is some(wait) { fail wait }
     fail error.conflict(
       "This is more than the scan was promised by now, and the rest of the space is taken.",
       code: "no_room",
@@ -77,6 +70,17 @@ pub fn begin(edit state: State, tx: Tx, key: FileKey, ticket: Str, bytes: Bytes)
 
   state.uploads.insert(key, Upload { scan: id, ticket, bytes })
   proof queue_stays_served(before, state, tx.members, tx.now)
+}
+
+// For an upload that has no room. Returns none if waiting wouldn't help.
+fn reason_to_wait(state: State, now: Moment, id: Str, mend_took_promise: Bool) -> Wait? {
+  if mend_took_promise { return :for_mends }
+
+  // The space may be promised from this very second, and the job that frees it can be late.
+  if not collection.has_due(state, now) { return none }
+
+  // A mend gives way to any upload of its scan's that has to wait.
+  if state.mends.count_under(id) > 0 { :for_mends } else { :for_removals }
 }
 
 // It's their own admitted scan, the name is new, and the scan has fewer files than it declared.

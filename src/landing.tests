@@ -217,7 +217,7 @@ test "whatever happens, promises are kept and the ledger is true" (steps: List<S
     take_step(edit after, tx, step) catch e {
       match e {
         error.Error(refusal) => { expect 400 <= refusal.status < 500 }
-        NotReleasedYet(_) => {
+        Wait(_) => {
           expect not due_ids(state, tx.now).is_empty() or state.mends.size() > 0
         }
       }
@@ -247,7 +247,7 @@ test "a promise on expired space waits for the job to free it, and is then kept"
   run(edit state, 1_004, [:declare(5, 3, 5)])
 
   var too_soon = copy state
-  expect run(edit too_soon, 1_009, [:begin_promised(1)]) fails NotReleasedYet {}
+  expect run(edit too_soon, 1_009, [:begin_promised(1)]) fails Wait.for_removals
   run(edit state, 1_009, [:run_job, :begin_promised(0)])
   expect state.files.size() == 0 and state.uploads.all().values().map(it => it.bytes) == [6]
 }

@@ -4,9 +4,8 @@ import error
 import server/attachments { File }
 import server/saved_state { Tx }
 import ./access
-import ./arrivals
+import ./arrivals { Wait }
 import ./collection
-import ./landing { NotReleasedYet }
 import ./queue
 import ./scan { Scan }
 import ./state {
@@ -36,7 +35,7 @@ pub fn begin(edit state: State, tx: Tx, key: FileKey, ticket: Str, bad: File, is
   scan.mending += bytes
   state.scans.put(id, scan)
   if not state.fits() {
-    if collection.has_due(state, tx.now) { fail NotReleasedYet {} }
+    if collection.has_due(state, tx.now) { fail Wait.for_removals }
     fail no_room()
   }
 
