@@ -7,6 +7,7 @@ limits src/main.stet
   // `including` lets an operator link a subfolder to another disk, which they name in MORE_DATA.
   may edit ($DATA or data) including $MORE_DATA
   nobody may use saved_state.Tx.skip_proof
-  // Stored files come and go through one module, whose claims say who may be sent them.
-  only src/main, src/file_routes, src/storage_settings may use files
+  // Stored files come and go by the routes of one module, whose claims say who may be sent them.
+  only src/main, src/file_routes, src/receiving, src/storage_settings may use files
   only src/file_routes may use attachments.send, attachments.show
+  only src/file_routes may use src/receiving.stet

@@ -1,20 +1,15 @@
 // The routes by which a scan's files come in and go out.
-import codec
 import error
 import json { Json }
-import sha256 { Sha256 }
 import tasks
 import server/attachments { File }
-import server/blobs
 import server/http { Request, Response, SignedIn }
-import server/rules
 import server/saved_state
 import server/verbs { Verbs }
 import ./access
-import ./arrivals { Wait }
 import ./attempts
-import ./landing
-import ./mending
+import ./cutoff
+import ./receiving
 import ./replies
 import ./scan { FileName }
 import ./state { FileKey, database }
@@ -27,7 +22,7 @@ pub fn add_routes(edit router: http.Router<Text>) {
     attachments.send,
     attachments.receive,
     attachments.create,
-    check_copy,
+    receiving.check_copy,
     saved_state.Store,
   ]
 
@@ -47,53 +42,23 @@ fn receipt(status: u16, name: Str, file: File) -> Response {
 
 fn put_file(caller: SignedIn<Text>, edit out: http.Stream, id: Str, name: Str, request: Request) {
   // Nothing here sets a deadline on an upload's wait.
-  claim never uses tasks except [find_own_file, receive_again, http.Stream.send, receive_new]
+  claim never uses tasks except [
+    find_own_file,
+    receiving.new_file,
+    receiving.again,
+    http.Stream.send,
+  ]
 
   _ = error.check_field("name", FileName.of(name), "isn't a plain file name")
   key: FileKey = (id, name)
   earlier = find_own_file(request, caller.id, key)
+  bytes = body_size(request)
   if earlier is some(file) {
-    receive_again(caller, edit out, request, key, file)
+    receiving.again(caller, edit out, request, key, bytes, file)
     return out.send(receipt(200, name, file))
   }
 
-  receive_new(caller, edit out, request, key, body_size(request))
-}
-
-fn receive_new(
-  caller: SignedIn<Text>,
-  edit out: http.Stream,
-  request: Request,
-  key: FileKey,
-  bytes: Bytes,
-) {
-  // Nothing here sets a deadline on an upload's wait, or turns it away afterward.
-  claim never uses tasks except [attempts.sweep, attempts.begin, attachments.receive]
-  claim after attempts.begin returned _ { attachments.receive called }
-
-  (id, name) = key
-  attempts.run(ticket => {
-    attempts.begin(caller, id, (state, tx) => {
-      claim succeeds == (landing.begin returned _)
-      claim (fails Wait(_)) == (landing.begin failed Wait(_))
-
-      landing.begin(edit state, tx, key, ticket, bytes)
-    })
-
-    attachments.receive(
-      request,
-      rules.caller(caller).ignore_idempotency_key(),  // Its stored reply would outlast the file.
-      database.upload_folder(),
-      bytes,
-      edit out,
-      database,
-      (_, _) => id,  // `begin` and `complete` check the caller.
-      (state, tx, file) => {
-        landing.complete(edit state, tx, key, ticket, file)
-        receipt(201, name, file)
-      },
-    )
-  })
+  receiving.new_file(caller, edit out, request, key, bytes, file => receipt(201, name, file))
 }
 
 fn find_own_file(request: Request, user_id: Str, key: FileKey) -> File? {
@@ -104,75 +69,6 @@ fn body_size(request: Request) -> Bytes {
   length = request.header("content-length")?.to_int()
     else fail error.new(411, "Send a Content-Length.", code: "length_required")
   error.check_field("content-length", Bytes.of(length), "is out of range")
-}
-
-// A detector that missed a reply sends the file again, and so does one whose download failed. If
-// the stored copy is good, that takes no space, and replaces nothing.
-fn receive_again(
-  caller: SignedIn<Text>,
-  edit out: http.Stream,
-  request: Request,
-  key: FileKey,
-  file: File,
-) {
-  if body_size(request) != file.blob.size { fail mending.name_taken() }
-  check_copy(file) catch e {
-    attempts.run(ticket => mend(caller, edit out, request, key, ticket, file, e.cause is :missing))
-    return attempts.sweep_or_log()
-  }
-
-  check_same_body(request, edit out, file)
-
-  // The body may have taken hours, in which the file could be damaged or expire.
-  check_copy(error.found(find_own_file(request, caller.id, key)))
-}
-
-// Fails if a download would, since the library checks each block that it reads. The kit has no docs
-// for server/blobs, but no other way to read a stored file, so mending.tests pins down what it
-// does.
-fn check_copy(file: File) {
-  blobs.read(database.upload_folder(), file.blob, 0, file.blob.size, _ => {})
-}
-
-fn mend(
-  caller: SignedIn<Text>,
-  edit out: http.Stream,
-  request: Request,
-  key: FileKey,
-  ticket: Str,
-  bad: File,
-  is_lost: Bool,
-) {
-  attempts.begin(caller, key.0, (state, tx) => {
-    mending.begin(edit state, tx, key, ticket, bad, is_lost)
-  }) catch refusal {
-    check_same_body(request, edit out, bad)  // Other bytes get `name_taken`, with or without room.
-    fail refusal
-  }
-
-  // The new copy has to stop arriving once its room is gone.
-  out.abort_unless(
-    1s,
-    () => arrivals.is_under_way(database.state(), :mend, key, ticket),
-    stream => attachments.create(
-      caller,
-      key.0,
-      database.upload_folder(),
-      bad.blob.size,
-      () => stream.next_chunk(request),
-      database,
-      (state, tx, file) => mending.complete(edit state, tx, key, ticket, file),
-    ),
-  ) catch e {
-    if e.log_tag() != "lapsed" { fail e }
-    fail if database.state().files.has(key) { mending.no_room() } else { error.not_found() }
-  }
-}
-
-fn check_same_body(request: Request, edit out: http.Stream, file: File) {
-  var hash = Sha256()
-  out.each_chunk(request, chunk => hash.add(chunk))
-  if codec.hex(hash.digest()) != file.sha256 { fail mending.name_taken() }
 }
 
 fn get_file(caller: SignedIn<Text>, edit out: http.Stream, id: Str, name: Str, request: Request) {
@@ -188,15 +84,15 @@ fn get_file(caller: SignedIn<Text>, edit out: http.Stream, id: Str, name: Str, r
   folder = database.upload_folder()
 
   // A deleted file keeps its place on the disk while it's open, so a download has to end with it.
-  out.abort_unless(
-    1s,
-    () => database.state().files.has((id, name)),
+  is_sent = cutoff.run_while(
+    edit out,
+    state => state.files.has((id, name)),
     stream => {
       attachments.send(request, folder, file, "application/octet-stream", name, edit stream)
     },
-  ) catch e {
-    fail if e.log_tag() == "lapsed" { error.not_found() } else { e }
-  }
+  )
+
+  if not is_sent { fail error.not_found() }
 }
 
 fn list_files(caller: SignedIn<Text>, request: Request, id: Str) -> replies.Listing {
