@@ -5,8 +5,9 @@ import server/saved_state { Tx }
 import ./access
 import ./forecast { Plan, held, produced }
 import ./queue
+import ./queue_rules { keeps_queue_served, queue_stays_served }
 import ./scan { FileLimit, Label, QueueEntry, Scan, Stage }
-import ./state { State, keeps_queue_served, no_rows_no_bytes, others_are_kept, queue_stays_served }
+import ./state { State, no_rows_no_bytes, others_are_kept }
 import ./units { Second }
 
 // A forecast reads every scan that hasn't been released, so these bound its cost.

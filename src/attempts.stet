@@ -8,8 +8,9 @@ import server/http { SignedIn }
 import server/saved_state { Tx }
 import ./arrivals { Wait }
 import ./collection
+import ./queue_rules { only_queue_takes_room }
 import ./room
-import ./state { FileKey, State, Upload, database, only_queue_takes_room }
+import ./state { FileKey, State, Upload, database }
 
 pub type Tickets { live: Set<Text> = Set() }
 

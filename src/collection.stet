@@ -4,10 +4,8 @@ import server/members
 import server/saved_state { Tx }
 import ./access
 import ./queue
-import ./state {
-  State, files_per_batch, held_by, keeps_queue_served, no_rows_no_bytes, only_queue_takes_room,
-  others_are_kept, queue_stays_served,
-}
+import ./queue_rules { keeps_queue_served, only_queue_takes_room, queue_stays_served }
+import ./state { State, files_per_batch, held_by, no_rows_no_bytes, others_are_kept }
 import ./units
 import ./scan { Scan }
 

@@ -8,10 +8,8 @@ import ./arrivals { Wait }
 import ./collection
 import ./forecast { held, produced }
 import ./queue
-import ./state {
-  FileKey, State, StoredFile, Upload, keeps_queue_served, others_are_kept, queue_stays_served,
-  only_queue_takes_room,
-}
+import ./queue_rules { keeps_queue_served, only_queue_takes_room, queue_stays_served }
+import ./state { FileKey, State, StoredFile, Upload, others_are_kept }
 import ./units { Bytes }
 
 pub fn begin(edit state: State, tx: Tx, key: FileKey, ticket: Str, bytes: Bytes) {

@@ -1,5 +1,5 @@
 // Receives a beamline's files into limited storage, and forecasts whether each planned scan fits.
-// NOTES.md lists what must never happen, and `State.rules` in state.stet enforces it.
+// NOTES.md lists what must never happen, and `State.rules` in state/rules.stet enforces it.
 
 import cores
 import settings

@@ -7,11 +7,9 @@ import ./access
 import ./arrivals { Wait }
 import ./collection
 import ./queue
+import ./queue_rules { keeps_queue_served, only_queue_takes_room, queue_stays_served }
 import ./scan { Scan }
-import ./state {
-  FileKey, State, StoredFile, Upload, is_same_file, keeps_queue_served, only_queue_takes_room,
-  others_are_kept, queue_stays_served,
-}
+import ./state { FileKey, State, StoredFile, Upload, is_same_file, others_are_kept }
 import ./units { Bytes }
 
 // `bad` is the copy that couldn't be read. One that's lost has left its own room for the new one.

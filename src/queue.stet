@@ -3,8 +3,9 @@ import error
 import server/saved_state { Tx }
 import ./access
 import ./forecast { Forecast, Plan, held, produced, used }
+import ./queue_rules { is_queue_served, may_start_at }
 import ./scan { Scan }
-import ./state { State, may_start_at, others_are_kept }
+import ./state { State, others_are_kept }
 import ./units { Second }
 
 // The queued scans' ids, from the front. It keeps no copy of their rows, since memory may be short.
@@ -66,7 +67,7 @@ pub fn place_for(state: State, now: Moment, scan: Scan) -> Int {
 // admissions, all the free room is kept for the queue until it's served again.
 pub fn serve(edit state: State, tx: Tx, limit: Size? = none) {
   claim if limit is none { not state.owes_queue }
-  claim if not state.owes_queue { state.is_queue_served(tx.members, tx.now) }
+  claim if not state.owes_queue { is_queue_served(state, tx.members, tx.now) }
   claim if (old state).never_overflows() { state.never_overflows() }
   claim every id: Text {
     is_kept_or_admitted(tx, (old state).scans.row(id), state.scans.row(id))
