@@ -139,10 +139,13 @@ test "a scan takes its steps in order" {
   expect not may_move(:admitted, :collected(1_050))
   expect not may_move(:finished(0), :admitted)
   expect not may_move(:collected(2_000), :collected(each(1_999, 2_001)))
+}
+
+test "a scan keeps its max_files, and its plan once it's admitted" {
   expect broken_rule(:admitted, "ann", state => state.change(scan => scan.plan.rate = 9))
-    .contains("promise lasts")
+    .contains("its plan")
   expect broken_rule(:admitted, "ann", state => state.change(scan => scan.max_files = 9_999))
-    .contains("promise lasts")
+    .contains("its max_files")
 }
 
 test "only its owner can take back a confirmation, and only before the expiry" {

@@ -14,13 +14,12 @@ pub spec fn State.files_counted(self) -> Int {
 pub fn State.count_files(self) -> Int {
   claim result == @files_counted()
 
+  // A proof can't follow a count that's made inside `map_scans`.
   @map_scans((id, scan) => (id, files_promised(scan)))
-    .sum(((id, promised)) => promised else @files.count_under(id))
+    .sum(((id, promised)) => @counts_as(id, promised))
 }
 
-fn State.counts_as(self, id: Str, scan: Scan) -> Int {
-  files_promised(scan) else @files.count_under(id)
-}
+fn State.counts_as(self, id: Str, promised: Int?) -> Int { promised else @files.count_under(id) }
 
 fn files_promised(scan: Scan) -> Int? {
   if scan.stage is :waiting | :admitted { scan.max_files } else { none }
