@@ -10,7 +10,7 @@ import ./scan { FileLimit, Label, QueueEntry, Scan, Stage }
 import ./state { State, no_rows_no_bytes, others_are_kept }
 import ./units { Second }
 
-// A forecast reads every scan that hasn't been released, so these bound its cost.
+// A forecast reads every scan that hasn't been removed, so these bound its cost.
 pub const max_scans = 5_000
 pub const max_scans_each = 1_000
 

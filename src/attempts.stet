@@ -7,8 +7,8 @@ import tasks
 import server/http { SignedIn }
 import server/saved_state { Tx }
 import ./arrivals { Wait }
-import ./collection
 import ./queue_rules { only_queue_takes_room }
+import ./removal
 import ./room
 import ./state { FileKey, State, Upload, database }
 
@@ -70,7 +70,7 @@ fn wait_for_removals() {
       fail error.new(503, "Expired data is still being removed.", code: "not_released_yet")
     }
 
-    if collection.count_due(database.state(), Clock.now()) == 0 { return }
+    if removal.count_due(database.state(), Clock.now()) == 0 { return }
     pause = min(pause + 1ms, 1s)
   }
 }

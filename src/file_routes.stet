@@ -26,7 +26,7 @@ pub fn add_routes(edit router: http.Router<Text>) {
     saved_state.Store,
   ]
 
-  // The CPU time is for an upload that has a long wait for expired data to be released.
+  // The CPU time is for an upload that has a long wait for expired data to be removed.
   large = http.Options { max_body: units.max_bytes, stream_body: true, time_limit: 24h, cpu: 10s }
   router.with(large, group => group.write_stream("PUT /scans/:id/files/:name", put_file))
   router.read("GET /scans/:id/files", list_files)

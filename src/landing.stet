@@ -5,10 +5,10 @@ import server/attachments
 import server/saved_state { Tx }
 import ./access
 import ./arrivals { Wait }
-import ./collection
 import ./forecast { held, produced }
 import ./queue
 import ./queue_rules { keeps_queue_served, only_queue_takes_room, queue_stays_served }
+import ./removal
 import ./state { FileKey, State, StoredFile, Upload, others_are_kept }
 import ./units { Bytes }
 
@@ -21,7 +21,7 @@ pub fn begin(edit state: State, tx: Tx, key: FileKey, ticket: Str, bytes: Bytes)
   }
 
   claim if fails Wait(_) {
-    collection.is_any_due(old state, tx.now) or is_mending(old state, key.0)
+    removal.is_any_due(old state, tx.now) or is_mending(old state, key.0)
   }
 
   // One that's accepted is recorded, and `complete` would take it.
@@ -75,7 +75,7 @@ fn reason_to_wait(state: State, now: Moment, id: Str, mend_took_promise: Bool) -
   if mend_took_promise { return :for_mends }
 
   // The space may be promised from this very second, and the job that frees it can be late.
-  if not collection.has_due(state, now) { return none }
+  if not removal.has_due(state, now) { return none }
 
   // A mend gives way to any upload of its scan's that has to wait.
   if state.mends.count_under(id) > 0 { :for_mends } else { :for_removals }
@@ -104,10 +104,10 @@ spec fn is_promise_kept(before: State, after: State, id: Str) -> Bool {
 fn set_aside(edit state: State, now: Moment, id: Str, bytes: Bytes) -> Bool {
   // Bytes that the scan was promised by now always fit, once all that has expired is gone.
   claim if (old state).never_overflows() and is_promised(old state, now, id, bytes) {
-    result or collection.is_any_due(state, now) or is_mending(old state, id)
+    result or removal.is_any_due(state, now) or is_mending(old state, id)
   }
 
-  claim collection.is_any_due(state, now) == collection.is_any_due(old state, now)
+  claim removal.is_any_due(state, now) == removal.is_any_due(old state, now)
   claim if result { state.never_overflows() }
   claim if (old state).counts_its_files() { state.counts_its_files() }
 
@@ -129,7 +129,7 @@ fn set_aside(edit state: State, now: Moment, id: Str, bytes: Bytes) -> Bool {
   }
 
   prove every time: Int {
-    if not collection.is_any_due(state, now) {
+    if not removal.is_any_due(state, now) {
       state.used_at(time) <= state.used_at(max(time, now.seconds()))
     }
   } by {
@@ -148,7 +148,7 @@ spec fn is_promised(state: State, now: Moment, id: Str, bytes: Int) -> Bool {
 
 // Once all that has expired is gone, use has only been rising until now.
 proof fn past_is_smaller(state: State, now: Moment, time: Int) {
-  claim if not collection.is_any_due(state, now) {
+  claim if not removal.is_any_due(state, now) {
     state.used_at(time) <= state.used_at(max(time, now.seconds()))
   }
 }

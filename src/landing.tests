@@ -1,8 +1,9 @@
-// Random histories of the whole service, without HTTP. The job that releases expired data only runs
+// Random histories of the whole service, without HTTP. The job that removes expired data only runs
 // when a step says so, which tries it at every degree of lateness.
 import codec
 import server/members
 import ./admission
+import ./collection
 import ./delays
 import ./forecast { Plan }
 import ./ledger
@@ -69,7 +70,7 @@ fn take_step(edit state: State, tx: Tx, step: Step) {
     :unconfirm(n) => unconfirm(edit state, tx, pick(scan_ids, n))
     :cancel(n) => admission.cancel(edit state, tx, pick(scan_ids, n))
     :wait(_) => {}
-    :run_job => collection.release(edit state, tx.now, pick(due_ids(state, tx.now), 0))
+    :run_job => removal.take_step(edit state, tx.now, pick(due_ids(state, tx.now), 0))
   }
 }
 
@@ -229,7 +230,7 @@ test "whatever happens, promises are kept and the ledger is true" (steps: List<S
     saved_state.run_rules(state, after, edit tx)
     expect tx.broken_rule is none
     state = after
-    expect collection.count_due(state, tx.now) == due_ids(state, tx.now).size
+    expect removal.count_due(state, tx.now) == due_ids(state, tx.now).size
     check_ledger(state)
     check_delays(state, tx)
   }

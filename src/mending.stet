@@ -5,9 +5,9 @@ import server/attachments { File }
 import server/saved_state { Tx }
 import ./access
 import ./arrivals { Wait }
-import ./collection
 import ./queue
 import ./queue_rules { keeps_queue_served, only_queue_takes_room, queue_stays_served }
+import ./removal
 import ./scan { Scan }
 import ./state { FileKey, State, StoredFile, Upload, is_same_file, others_are_kept }
 import ./units { Bytes }
@@ -33,7 +33,7 @@ pub fn begin(edit state: State, tx: Tx, key: FileKey, ticket: Str, bad: File, is
   scan.mending += bytes
   state.scans.put(id, scan)
   if not state.fits() {
-    if collection.has_due(state, tx.now) { fail Wait.for_removals }
+    if removal.has_due(state, tx.now) { fail Wait.for_removals }
     fail no_room()
   }
 

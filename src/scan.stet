@@ -1,4 +1,4 @@
-// One scan and its dataset, from its declaration until its space is released.
+// One scan and its dataset, from its declaration until its removal.
 import ./forecast { Hold, Plan }
 import ./units { Bytes, Second, max_bytes }
 
@@ -46,7 +46,7 @@ pub data Scan {
 
   // When a collected scan had finished, in case it's unconfirmed. Older versions didn't save this.
   was_finished_at: Second? = none,
-  batches_removed: Size = 0,  // of its files, since it expired
+  batches_removed: Size = 0,  // See "Removal in batches", below.
 }
   where stored + incoming + mending <= max_bytes
     and if stage is :waiting { stored + incoming + mending == 0 } else { entry is none }
@@ -89,6 +89,8 @@ pub fn Scan.allows(self, start: Second, now: Moment) -> Bool {
   @entry is some(entry) and max(@plan.start, now.seconds()) <= start <= entry.latest_start
 }
 
+// ## Removal
+
 const max_wait = 7 * 24h
 
 // When the server removes this scan by itself, if it ever does.
@@ -107,7 +109,22 @@ pub fn Scan.is_due(self, now: Moment) -> Bool {
   @removal_time() is some(time) and time <= now
 }
 
-// Whether this is what's left of that dataset once another batch of its files has been removed.
+// ## Removal in batches
+// An expired dataset's files go a batch at a time, and `batches_removed` counts those batches. Two
+// things depend on it:
+// - A dataset that has lost any files can't be unconfirmed, even if the clock is set back to before
+//   its expiry.
+// - The job only takes another step if the last one gave the row a new time. So `ScanIndexes` adds
+//   a millisecond to the `removal_time` for each batch.
+
+pub fn Scan.is_partly_removed(self) -> Bool { @batches_removed > 0 }
+
+pub fn Scan.after_batch(self, stored: Bytes) -> Scan {
+  Scan { ..self, stored, batches_removed: @batches_removed + 1 }
+}
+
+// Whether this is what's left of that dataset once another batch of its files has been removed. The
+// rules and claims check `after_batch` by this, so it mustn't call that.
 pub fn Scan.is_rest_of(self, was: Scan) -> Bool {
   was.stage is :collected(_)
     and @stored <= was.stored

@@ -11,6 +11,7 @@ import ./admission
 import ./collection
 import ./forecast { Plan }
 import ./queue
+import ./removal
 import ./replies
 import ./room
 import ./scan { FileLimit, Label, Scan, max_files_each }
@@ -36,7 +37,7 @@ pub fn add_routes(edit router: http.Router<Text>) {
     jobs.when_due(
       database,
       state => state.scans.times(it => it.removal),
-      (state, tx, id) => collection.release(edit state, tx.now, id),
+      (state, tx, id) => removal.take_step(edit state, tx.now, id),
     )
   })
 }

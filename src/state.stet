@@ -17,8 +17,6 @@ pub data ScanIndexes { owner: store.Index<Text>, removal: store.Due }
 pub ScanIndexes is store.Indexes<Text, Scan> {
   fn add_keys(edit self, _id: Text, scan: Scan) {
     @owner.add(scan.owner)
-
-    // The job takes another step only if the last one gave the row a new time.
     @removal.add(scan.removal_time().map(time => time + 1ms * scan.batches_removed))
   }
 }
