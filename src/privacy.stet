@@ -74,7 +74,7 @@ fn carry_out(edit state: State, tx: Tx, id: Str, asked: Asked) {
 }
 
 // Anyone but its owner gets the same bare 404, so they can't test a guess at a name or a checksum.
-pub fn stranger_finds_nothing(edit state: State, tx: Tx, id: Str, asked: Asked) -> ProofOnly<Bool>
+pub fn outsider_finds_nothing(edit state: State, tx: Tx, id: Str, asked: Asked) -> ProofOnly<Bool>
     fails nothing {
   claim result
 

@@ -155,3 +155,16 @@ pub fn admitted_from(client: TestClient, scan: Str) -> Moment? {
   shown = client.get(scan)
   if shown.text_at("status") == "admitted" { time_at(shown, "start") } else { none }
 }
+
+pub fn wait_until(moment: Moment) { wait(moment - Moment.from_ms(checkpoint().at)) }
+pub fn take_back(client: TestClient, scan: Str) -> Reply { client.post("{scan}/unconfirm", "") }
+
+pub fn is_conflict(reply: Reply, code: Str) -> Bool {
+  reply.status() == 409 and reply.text_at("error") == code
+}
+
+// Whether the reply on this connection has arrived, and has this status and code.
+pub fn is_refused_on(connection: Str, status: Int, code: Str = "") -> Bool {
+  reply = scenarios.write_bytes(connection, "", 1s).bytes()
+  reply.starts_with("HTTP/1.1 {status} ") and reply.contains(code)
+}

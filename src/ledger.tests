@@ -1,0 +1,23 @@
+// The totals of bytes and files.
+import server/scenarios { day, move_clock, wait }
+import ./scenes { collect, files_counted, path_of, scientist, upload, with_server }
+
+with scenarios
+
+test "a scan counts as its max_files until it finishes, and then as its files until it's removed" {
+  with_server(() => {
+    ann = scientist("ann")
+    scan = path_of(scenes.declare_files(ann, 100, max_files: 4))
+    expect scenes.declare_files(ann, 1, max_files: 6).status() == 202
+    for name in ["a", "b"] { expect upload(ann, scan, name, 1).status() == 201 }
+    expect files_counted(ann) == 10 and ann.get("/storage").int_at("max_files") == 5_000_000
+
+    expect ann.post("{scan}/finish", "").status() == 200 and files_counted(ann) == 8
+    expect collect(ann, scan).status() == 200 and files_counted(ann) == 8
+    wait(61m)
+    expect files_counted(ann) == 6
+    move_clock(day * 7)
+    wait(5s)
+    expect files_counted(ann) == 0
+  })
+}
