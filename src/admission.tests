@@ -1,11 +1,93 @@
-// The limit on all scans' files together.
 import tasks
-import server/scenarios { wait }
+import server/scenarios { anonymous, wait }
 import ./scenes {
-  collect, declare_files, files_counted, path_of, restart, scientist, upload, with_server,
+  admitted, collect, declare_files, files_counted, path_of, restart, scientist, upload, with_server,
 }
 
 with scenarios
+
+// ## Space
+
+test "a scan's size is its rate times its duration" {
+  with_server(() => {
+    body = `{"label":"bone","bytes_per_second":10,"seconds":6,"start":"2027-03-02T08:00:00Z"}`
+    expect anonymous().post("/scans", body).status() == 401
+    scan = scientist("ann").post("/scans", body)
+    expect scan.int_at("bytes") == 60 and scan.text_at("start") == "2027-03-02T08:00:00Z"
+  })
+}
+
+test "a declaration that's out of range is refused" {
+  with_server(() => {
+    ann = scientist("ann")
+    for body in [
+      `{"label":"","bytes_per_second":1,"seconds":1}`,
+      `{"label":"a","bytes_per_second":0,"seconds":1}`,
+      `{"label":"a","bytes_per_second":1000000000001,"seconds":1}`,
+      `{"label":"a","bytes_per_second":1,"seconds":0}`,
+      `{"label":"a","bytes_per_second":1,"seconds":2592001}`,
+      `{"label":"a","bytes_per_second":1,"seconds":1,"start":"soon"}`,
+      `{"label":"a","bytes_per_second":1,"seconds":1,"start":"9999-12-31T23:59:59-01:00"}`,
+      `{"label":"a","bytes_per_second":1,"seconds":1,"max_files":0}`,
+      `{"label":"a","bytes_per_second":1,"seconds":1,"max_files":10001}`,
+    ] {
+      expect ann.post("/scans", body).status() == 400
+    }
+  })
+}
+
+test "a scan that doesn't fit waits, and is admitted once there's room" {
+  with_server(() => {
+    (ann, bo) = (scientist("ann"), scientist("bo"))
+    first = admitted(ann, 60)
+    waiting = scenes.declare(bo, 1, 41)
+    second = path_of(waiting)
+    expect waiting.status() == 202 and waiting.text_at("status") == "waiting"
+    expect waiting.json_at("earliest_start") == "null"
+    expect bo.post("{second}/admit", `{}`).status() == 202
+
+    // A waiting scan holds nothing.
+    _ = admitted(ann, 40)
+
+    expect bo.delete(first).status() == 404 and bo.get(first).status() == 404
+    expect ann.delete(first).status() == 204
+    expect bo.get(second).text_at("earliest_start").starts_with("2027-03-01T09:")
+    expect bo.post("{second}/admit", `{}`).status() == 200
+    expect bo.post("{second}/admit", `{}`).text_at("error") == "not_waiting"
+    expect bo.get("/scans").int_at("scans.size") == 1
+    expect bo.get("/scans").text_at("scans.0.status") == "admitted"
+  })
+}
+
+test "a scan that's larger than the storage is refused" {
+  with_server(() => {
+    ann = scientist("ann")
+    expect scenes.declare(ann, 101, 1).status() == 422
+    expect scenes.declare(ann, 1_000_000_000_000, 2_592_000).status() == 422
+  })
+}
+
+test "a start in the past means now, and one in the far future is kept" {
+  with_server(() => {
+    ann = scientist("ann")
+    expect scenes.declare(ann, 1, 1, "1901-01-01T00:00:00Z")
+      .text_at("start")
+      .starts_with("2027-03-01T09:")
+    expect scenes.declare(ann, 1, 9, "9999-12-31T23:59:59.9Z").text_at("start")
+      == "9999-12-31T23:59:59Z"
+  })
+}
+
+test "scans that are declared together don't get the same space" {
+  with_server(() => {
+    clients = [scientist("ann"), scientist("bo"), scientist("cy")]
+    statuses =
+      simulate(only: [], () => tasks.map(clients, client => scenes.declare(client, 5, 8).status()))
+    expect statuses.sorted() == [201, 201, 202]
+  })
+}
+
+// ## The limit on all scans' files together
 
 test "a declaration is refused if its files would take the total above MAX_FILES" {
   with_server(() => {

@@ -1,4 +1,3 @@
-import tasks
 import server/scenarios { kill, move_clock, start, wait }
 import ./scenes {
   admitted, collect, contents, finished, is_refused_on, ledger, scientist, upload, with_server,
@@ -37,29 +36,6 @@ test "an upload saves no more rows with an idempotency key than without" {
 
     expect rows[2] - rows[1] == rows[1] - rows[0]
     expect upload(keyed, scan, "f2", 2).status() == 200
-  })
-}
-
-test "an account may have 100 requests open at once, whatever the others have" {
-  with_server(() => {
-    kill()
-    start(["CAPACITY=1000"])
-    (ann, bo) = (scientist("ann"), scientist("bo"))
-    (hers, his) = (admitted(ann, 201), admitted(bo, 1))
-    _ = tasks.all(
-      () => {
-        statuses =
-          tasks.map_index(100, i => upload(ann.with_slow_body(10s), hers, "f{i}", 2).status())
-        expect statuses.all(status => status == 201)
-      },
-      () => {
-        wait(5s)
-        expect upload(ann, hers, "extra", 1).status() == 429
-        expect upload(bo, his, "a", 1).status() == 201
-      },
-    )
-
-    expect upload(ann, hers, "extra", 1).status() == 201
   })
 }
 

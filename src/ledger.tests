@@ -1,8 +1,28 @@
 // The totals of bytes and files.
 import server/scenarios { day, move_clock, wait }
-import ./scenes { collect, files_counted, path_of, scientist, upload, with_server }
+import ./scenes {
+  admitted, collect, declare, files_counted, ledger, path_of, scientist, sign_up, upload,
+  with_server,
+}
 
 with scenarios
+
+test "only an admitted scan reserves space" {
+  with_server(() => {
+    ann = scientist("ann")
+    expect ledger(ann) == (0, 0, 100)
+    first = admitted(ann, 60)
+    expect declare(ann, 41, 1).status() == 202
+    expect ann.get("/forecast?bytes_per_second=4&seconds=10").json_at("fits") == "true"
+    expect ann.get("/forecast?bytes_per_second=41&seconds=1").body
+      == `{"bytes":41,"fits":false,"earliest_start":null}`
+    expect ledger(ann) == (0, 60, 40)
+
+    expect ann.delete(first).status() == 204
+    expect ledger(ann) == (0, 0, 100)
+    expect sign_up("bo").get("/storage").status() == 403
+  })
+}
 
 test "a scan counts as its max_files until it finishes, and then as its files until it's removed" {
   with_server(() => {
