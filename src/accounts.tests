@@ -1,7 +1,9 @@
 import json
 import tasks
 import server/scenarios { Reply, TestClient, anonymous, as_user, day, move_clock, wait }
-import ./scenes { admin, sign_up, with_server }
+import ./scenes {
+  admin, contents, download, finished, next_second, restart, scientist, sign_up, with_server,
+}
 
 with scenarios
 
@@ -16,7 +18,7 @@ test "a member who is named by an email address can be made a scientist" {
     at_sign = each("@", "%40")
     for name in ["ann@lab.org", "Ann.Lee+x@Lab.org", "a@b"] {
       member = as_user(name).with_login(join_as(name))
-      scenes.restart([])
+      restart([])
       expect scenes.set_role(admin(), name.replace("@", at_sign), "scientist") == 204
       expect member.get("/storage").status() == 200
     }
@@ -46,7 +48,7 @@ test "any name that can join can be given a role" {
 
 test "an account has 20 sessions at most, and each lasts 30 days" {
   with_server(() => {
-    first = scenes.scientist("ann")
+    first = scientist("ann")
     others = List.filled_by(20, _ => scenes.log_in("ann"))
     expect first.get("/storage").status() == 401
     for (later, status) in [(0s, 200), (day * 30 - 1m, 200), (2m, 401)] {
@@ -60,7 +62,7 @@ test "an account has 20 sessions at most, and each lasts 30 days" {
 
 fn strangers_join(count: Size) -> List<TestClient> {
   List.filled_by(count, n => {
-    if n == 500 { scenes.restart([]) }  // One address may only join 600 times at once.
+    if n == 500 { restart([]) }  // One address may only join 600 times at once.
     sign_up("stranger{n}")
   })
 }
@@ -72,13 +74,13 @@ fn can_log_in(name: Str) -> Bool {
 test "1,000 accounts may have never had a role, and each of those lasts a week" {
   set_time_limit(5m)
   with_server(() => {
-    (ann, _) = (scenes.scientist("ann"), scenes.scientist("bob"))
-    dataset = scenes.finished(ann, 5)
+    (ann, _) = (scientist("ann"), scientist("bob"))
+    dataset = finished(ann, 5)
     expect scenes.set_role(admin(), "ann", "guest") == 204
     var strangers = strangers_join(1_000)
     rows = scenarios.stored_rows()
     expect join_as("late").status() == 429 and scenarios.stored_rows() == rows
-    scenes.restart([])
+    restart([])
     expect join_as("late").status() == 429 and can_log_in("ann") and can_log_in("bob")
 
     expect scenes.set_role(admin(), "stranger1", "guest") == 204
@@ -94,7 +96,7 @@ test "1,000 accounts may have never had a role, and each of those lasts a week" 
     wait(5s)
     for stranger in strangers { expect stranger.get("/scans").status() == 401 }
     expect not can_log_in("stranger1") and join_as("stranger1").status() == 200
-    expect ann.get("{dataset}/files/frames.h5").body == scenes.contents(5)
+    expect download(ann, dataset).body == contents(5)
     expect can_log_in("stranger0")
   })
 }
@@ -111,7 +113,7 @@ test "strangers who join together don't pass the limit" {
 test "a stranger lasts a week, and stays if they're told that they were let in at its very end" {
   set_time_limit(5m)
   with_server(() => {
-    (operator, t) = (admin(), scenes.next_second())
+    (operator, t) = (admin(), next_second())
     (ann, bob) = (sign_up("ann"), sign_up("bob"))
     move_clock(day * 7 - 5s)
     wait(t + day * 7 - 1ms - Moment.from_ms(scenarios.checkpoint().at))
@@ -148,7 +150,7 @@ fn take_step(edit ages: Ages, step: Step) {
       for _, edit age in ages { age = age.map(days => days + 3) }
       ages.retain((_, age) => (age else 0) < 7)
     }
-    :restart => scenes.restart([])
+    :restart => restart([])
   }
 }
 

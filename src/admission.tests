@@ -1,7 +1,7 @@
 import tasks
 import server/scenarios { anonymous, wait }
 import ./scenes {
-  admitted, collect, declare_files, files_counted, path_of, restart, scientist, upload, with_server,
+  admitted, collect, files_counted, moment, path_of, restart, scientist, upload, with_server,
 }
 
 with scenarios
@@ -38,24 +38,24 @@ test "a declaration that's out of range is refused" {
 
 test "a scan that doesn't fit waits, and is admitted once there's room" {
   with_server(() => {
-    (ann, bo) = (scientist("ann"), scientist("bo"))
+    (ann, bob) = (scientist("ann"), scientist("bob"))
     first = admitted(ann, 60)
-    waiting = scenes.declare(bo, 1, 41)
+    waiting = scenes.declare(bob, 1, 41)
     second = path_of(waiting)
     expect waiting.status() == 202 and waiting.text_at("status") == "waiting"
     expect waiting.json_at("earliest_start") == "null"
-    expect bo.post("{second}/admit", `{}`).status() == 202
+    expect scenes.admit(bob, second).status() == 202
 
     // A waiting scan holds nothing.
     _ = admitted(ann, 40)
 
-    expect bo.delete(first).status() == 404 and bo.get(first).status() == 404
+    expect bob.delete(first).status() == 404 and bob.get(first).status() == 404
     expect ann.delete(first).status() == 204
-    expect bo.get(second).text_at("earliest_start").starts_with("2027-03-01T09:")
-    expect bo.post("{second}/admit", `{}`).status() == 200
-    expect bo.post("{second}/admit", `{}`).text_at("error") == "not_waiting"
-    expect bo.get("/scans").int_at("scans.size") == 1
-    expect bo.get("/scans").text_at("scans.0.status") == "admitted"
+    expect bob.get(second).text_at("earliest_start").starts_with("2027-03-01T09:")
+    expect scenes.admit(bob, second).status() == 200
+    expect scenes.admit(bob, second).text_at("error") == "not_waiting"
+    expect bob.get("/scans").int_at("scans.size") == 1
+    expect bob.get("/scans").text_at("scans.0.status") == "admitted"
   })
 }
 
@@ -70,17 +70,17 @@ test "a scan that's larger than the storage is refused" {
 test "a start in the past means now, and one in the far future is kept" {
   with_server(() => {
     ann = scientist("ann")
-    expect scenes.declare(ann, 1, 1, "1901-01-01T00:00:00Z")
+    expect scenes.declare(ann, 1, 1, moment("1901-01-01T00:00:00Z"))
       .text_at("start")
       .starts_with("2027-03-01T09:")
-    expect scenes.declare(ann, 1, 9, "9999-12-31T23:59:59.9Z").text_at("start")
+    expect scenes.declare(ann, 1, 9, moment("9999-12-31T23:59:59.9Z")).text_at("start")
       == "9999-12-31T23:59:59Z"
   })
 }
 
 test "scans that are declared together don't get the same space" {
   with_server(() => {
-    clients = [scientist("ann"), scientist("bo"), scientist("cy")]
+    clients = [scientist("ann"), scientist("bob"), scientist("cy")]
     statuses =
       simulate(only: [], () => tasks.map(clients, client => scenes.declare(client, 5, 8).status()))
     expect statuses.sorted() == [201, 201, 202]
@@ -93,16 +93,16 @@ test "a declaration is refused if its files would take the total above MAX_FILES
   with_server(() => {
     restart(["CAPACITY=1000", "MAX_FILES=10"])
     (ann, bob) = (scientist("ann"), scientist("bob"))
-    hers = declare_files(ann, 100, max_files: 6)
+    hers = scenes.declare(ann, 100, 1, max_files: 6)
     expect hers.status() == 201
-    for refused in [declare_files(bob, 100, max_files: 5), scenes.declare(bob, 100, 1)] {
+    for refused in [scenes.declare(bob, 100, 1, max_files: 5), scenes.declare(bob, 100, 1)] {
       expect refused.status() == 409 and refused.text_at("error") == "no_room_for_files"
     }
 
     expect bob.get("/scans").int_at("scans.size") == 0
     too_large = scenes.declare(bob, 1_001, 1)
     expect too_large.status() == 422 and too_large.text_at("error") == "too_large"
-    his = declare_files(bob, 100, max_files: 4)
+    his = scenes.declare(bob, 100, 1, max_files: 4)
     storage = bob.get("/storage")
     expect his.status() == 201 and storage.int_at("reserved") == 200
     expect storage.int_at("max_files") == 10 and storage.int_at("files_counted") == 10
@@ -125,16 +125,17 @@ test "lowering MAX_FILES below the total only stops new declarations" {
   with_server(() => {
     restart(["CAPACITY=1000", "MAX_FILES=10"])
     (ann, bob) = (scientist("ann"), scientist("bob"))
-    (hers, his) = (declare_files(ann, 1_000, max_files: 4), declare_files(bob, 100, max_files: 6))
+    (hers, his) =
+      (scenes.declare(ann, 1_000, 1, max_files: 4), scenes.declare(bob, 100, 1, max_files: 6))
     expect hers.status() == 201 and his.status() == 202 and files_counted(ann) == 10
 
     restart(["CAPACITY=1000", "MAX_FILES=3"])
     expect ann.get("/storage").int_at("max_files") == 3 and files_counted(ann) == 10
     expect ann.delete(path_of(hers)).status() == 204 and files_counted(ann) == 6
-    expect declare_files(ann, 1, max_files: 1).text_at("error") == "no_room_for_files"
+    expect scenes.declare(ann, 1, 1, max_files: 1).text_at("error") == "no_room_for_files"
 
     expect bob.get(path_of(his)).text_at("earliest_start").starts_with("2027-03-01T09:00")
-    expect bob.post("{path_of(his)}/admit", `{}`).status() == 200
+    expect scenes.admit(bob, path_of(his)).status() == 200
     for n in 0..6 { expect upload(bob, path_of(his), "f{n}", 1).status() == 201 }
   })
 }
@@ -142,9 +143,9 @@ test "lowering MAX_FILES below the total only stops new declarations" {
 test "scans that are declared together don't get the same room for files" {
   with_server(() => {
     restart(["MAX_FILES=10"])
-    clients = [scientist("ann"), scientist("bo"), scientist("cy")]
+    clients = [scientist("ann"), scientist("bob"), scientist("cy")]
     statuses = simulate(only: [], () => {
-      tasks.map(clients, client => declare_files(client, 1, max_files: 4).status())
+      tasks.map(clients, client => scenes.declare(client, 1, 1, max_files: 4).status())
     })
 
     expect statuses.sorted() == [201, 201, 409] and files_counted(clients[0]) == 8

@@ -1,52 +1,49 @@
 // Uploads that have to wait for their room, and those that end before their file is saved.
 import cores
 import tasks
-import time
 import server/scenarios { DiskFault, TestClient, kill, move_clock, start, wait }
 import ./scenes {
-  admitted, collect, declare, finished, is_refused_on, ledger, path_of, scientist, upload,
-  with_server,
+  admit, admitted, begin_request, collect, contents, declare, download, finished, is_refused_on,
+  ledger, log_in, path_of, restart, scientist, time_at, upload, with_scientists, with_server,
 }
 
 with scenarios
 
 // ## Waiting for room
 
-fn moment(text: Str) -> Moment { time.parse(text) else panic("it's a time") }
-
 test "a scan can start on space that expires while it runs, even if the server is down then" {
   with_server(() => {
-    (ann, bo) = (scientist("ann"), scientist("bo"))
-    expires_at = collect(ann, finished(ann, 60)).text_at("expires_at")
+    (ann, bob) = (scientist("ann"), scientist("bob"))
+    expires_at = time_at(collect(ann, finished(ann, 60)), "expires_at")
 
     // There are 40 bytes to spare, which last this scan 40 seconds.
-    offer = declare(bo, 1, 100)
-    (scan, earliest) = (path_of(offer), offer.text_at("earliest_start"))
-    expect (moment(expires_at) - moment(earliest)) == 40s
-    expect scenes.admit(bo, scan, time.format(moment(earliest) - 1s)).status() == 202
-    expect scenes.admit(bo, scan, earliest).status() == 200
+    offer = declare(bob, 1, 100)
+    (scan, earliest) = (path_of(offer), time_at(offer, "earliest_start"))
+    expect expires_at - earliest == 40s
+    expect admit(bob, scan, earliest - 1s).status() == 202
+    expect admit(bob, scan, earliest).status() == 200
     expect declare(ann, 1, 1).json_at("earliest_start") == "null"
 
-    expect upload(bo, scan, "a", 40).status() == 201
-    expect upload(bo, scan, "b", 1).text_at("error") == "no_room"
+    expect upload(bob, scan, "a", 40).status() == 201
+    expect upload(bob, scan, "b", 1).text_at("error") == "no_room"
     kill()
     move_clock(1h)
     start([])
-    expect upload(bo, scan, "b", 60).status() == 201
-    expect ledger(bo) == (100, 0, 0)
+    expect upload(bob, scan, "b", 60).status() == 201
+    expect ledger(bob) == (100, 0, 0)
   })
 }
 
 test "an upload waits while a late job frees the space that it was promised" {
   with_server(() => {
-    (ann, bo) = (scientist("ann"), scientist("bo"))
-    expiries = List.filled_by(5, _ => collect(ann, finished(ann, 20)).text_at("expires_at"))
-    scan = path_of(declare(bo, 100, 1, expiries[4]))
+    (ann, bob) = (scientist("ann"), scientist("bob"))
+    expiries = List.filled_by(5, _ => time_at(collect(ann, finished(ann, 20)), "expires_at"))
+    scan = path_of(declare(bob, 100, 1, expiries[4]))
     scenarios.set_disk_fault(:slow(1s))
     move_clock(61m)
 
-    statuses = tasks.map_index(3, i => upload(bo, scan, "f{i}", 40).status())
-    expect statuses.sorted() == [201, 201, 409] and ledger(bo) == (80, 20, 0)
+    statuses = tasks.map_index(3, i => upload(bob, scan, "f{i}", 40).status())
+    expect statuses.sorted() == [201, 201, 409] and ledger(bob) == (80, 20, 0)
   })
 }
 
@@ -54,7 +51,7 @@ test "an upload waits while a late job frees the space that it was promised" {
 fn promise_expiring_space(bob: TestClient) -> Text {
   ann = scientist("ann")
   datasets = List.filled_by(5, _ => finished(ann, 200))
-  expiries = datasets.map(dataset => collect(ann, dataset).text_at("expires_at"))
+  expiries = datasets.map(dataset => time_at(collect(ann, dataset), "expires_at"))
   promise = declare(bob, 1_000, 1, expiries[4])
   expect promise.status() == 201 and expiries[0] == expiries[4]
   path_of(promise)
@@ -62,7 +59,7 @@ fn promise_expiring_space(bob: TestClient) -> Text {
 
 test "a promised upload waits out removals that take ten minutes" {
   with_server(() => {
-    scenes.restart(["CAPACITY=1000"])
+    restart(["CAPACITY=1000"])
     bob = scientist("bob")
     scan = promise_expiring_space(bob)
 
@@ -87,13 +84,11 @@ test "a promised upload can wait for hours, however many scans there are" {
   set_time_limit(5m)
   cores.at_most(1)  // Each core's timers tick throughout.
   with_server(() => {
-    scenes.restart(["CAPACITY=1000"])
+    restart(["CAPACITY=1000"])
     bob = scientist("bob")
     scan = promise_expiring_space(bob)
     for other in [scientist("cy"), scientist("di")] {
-      for _ in 0..1_000 {
-        expect scenes.declare_files(other, 1, max_files: 1).status() == 202
-      }
+      for _ in 0..1_000 { expect declare(other, 1, 1, max_files: 1).status() == 202 }
     }
 
     scenarios.set_disk_fault(:full)
@@ -119,7 +114,7 @@ test "an upload that's cut off can be sent again" {
     ending = each(Ending.all)
     ann = scientist("ann")
     scan = admitted(ann, 100)
-    session = scenes.log_in("ann")
+    session = log_in("ann")
     detector = session.with_slow_body(10s).with_timeout(if ending is :hang_up { 5s } else { 20s })
     _ = tasks.all(
       () => {
@@ -155,9 +150,9 @@ test "an upload that's cut off and never retried gives its bytes back" {
 }
 
 test "a silent upload gets 408 after a minute, and blocks its retry until then" {
-  scenes.with_scientists((ann, _, _) => {
+  with_scientists((ann, _, _) => {
     scan = admitted(ann, 20)
-    scenes.begin_request("silent", ann, "PUT", "{scan}/files/a", "content-length: 10\r\n\r\nx")
+    begin_request("silent", ann, "PUT", "{scan}/files/a", "content-length: 10\r\n\r\nx")
     for pause in [30s, 29s] {
       wait(pause)
       retry = upload(ann, scan, "a", 10)
@@ -177,15 +172,13 @@ test "whatever fails, an acknowledged file is kept and the promise still holds" 
     scan = admitted(ann, 100)
     replies = simulate(() => tasks.map_index(2, i => upload(ann, scan, "f{i}", 50)))
     for i, reply in replies {
-      if reply.end is :status(201) {
-        expect ann.get("{scan}/files/f{i}").body == scenes.contents(50)
-      }
+      if reply.end is :status(201) { expect download(ann, scan, "f{i}").body == contents(50) }
     }
 
     // An attempt whose connection was reset may still be writing to a slow disk.
     wait(2s)
     for i in 0..2 {
-      was_saved = ann.get("{scan}/files/f{i}").status() == 200
+      was_saved = download(ann, scan, "f{i}").status() == 200
       expect upload(ann, scan, "f{i}", 50).status() == if was_saved { 200 } else { 201 }
     }
 

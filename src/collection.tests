@@ -2,17 +2,18 @@
 import tasks
 import server/scenarios { wait }
 import ./scenes {
-  admitted, collect, declare, finished, ledger, path_of, scientist, upload, with_server,
+  admit, admitted, collect, declare, download, finished, ledger, moment, path_of, scientist, upload,
+  with_server,
 }
 
 with scenarios
 
 test "finishing gives up the rest of the promise, and ends the uploads" {
   with_server(() => {
-    (ann, bo) = (scientist("ann"), scientist("bo"))
+    (ann, bob) = (scientist("ann"), scientist("bob"))
     scan = admitted(ann, 60)
-    expect bo.post("{scan}/finish", "").status() == 404
-    expect bo.post("{path_of(declare(bo, 41, 1))}/finish", "").text_at("error") == "not_admitted"
+    expect bob.post("{scan}/finish", "").status() == 404
+    expect bob.post("{path_of(declare(bob, 41, 1))}/finish", "").text_at("error") == "not_admitted"
 
     _ = tasks.all(
       () => upload(ann.with_slow_body(10s), scan, "a", 25),
@@ -54,16 +55,16 @@ test "a confirmation needs a finished scan, and a good copy of every file" {
 
 test "a forecast counts on a dataset's space only once its download is confirmed" {
   with_server(() => {
-    (ann, bo) = (scientist("ann"), scientist("bo"))
+    (ann, bob) = (scientist("ann"), scientist("bob"))
     dataset = finished(ann, 60)
-    scan = path_of(declare(bo, 80, 1))
-    expect ann.get("{dataset}/files/frames.h5").status() == 200
-    expect bo.get(scan).json_at("earliest_start") == "null"
+    scan = path_of(declare(bob, 80, 1))
+    expect download(ann, dataset).status() == 200
+    expect bob.get(scan).json_at("earliest_start") == "null"
 
     expires_at = collect(ann, dataset).text_at("expires_at")
-    expect bo.get(scan).text_at("earliest_start") == expires_at
-    expect bo.post("{scan}/admit", `{}`).status() == 202
-    expect scenes.admit(bo, scan, expires_at).status() == 200
-    expect ledger(bo) == (60, 20, 20) and bo.get("/storage").int_at("promised") == 80
+    expect bob.get(scan).text_at("earliest_start") == expires_at
+    expect admit(bob, scan).status() == 202
+    expect admit(bob, scan, moment(expires_at)).status() == 200
+    expect ledger(bob) == (60, 20, 20) and bob.get("/storage").int_at("promised") == 80
   })
 }

@@ -1,23 +1,25 @@
 import server/scenarios { wait }
-import ./scenes { admin, admitted, collect, declare, finished, path_of, scientist, with_server }
+import ./scenes {
+  admin, admit, admitted, collect, declare, finished, moment, path_of, scientist, with_server,
+}
 
 test "an operator sees whose dataset is in the way, until it's collected" with scenarios {
   with_server(() => {
-    (ann, bo, operator) = (scientist("ann"), scientist("bo"), admin())
-    (large, _) = (finished(ann, 60), finished(bo, 5))
+    (ann, bob, operator) = (scientist("ann"), scientist("bob"), admin())
+    (large, _) = (finished(ann, 60), finished(bob, 5))
     expect operator.get("/delays").body == `{"datasets":[],"scans":[],"bookings":[]}`
 
-    scan = path_of(declare(bo, 50, 1))
+    scan = path_of(declare(bob, 50, 1))
     seen = operator.get("/delays")
     expect seen.int_at("datasets.size") == 1 and "/scans/{seen.text_at("datasets.0.id")}" == large
     expect seen.text_at("datasets.0.owner") == "ann" and seen.int_at("datasets.0.bytes") == 60
     expect seen.int_at("datasets.0.scans_delayed") == 1
-    expect "/scans/{seen.text_at("scans.0.id")}" == scan and seen.text_at("scans.0.owner") == "bo"
+    expect "/scans/{seen.text_at("scans.0.id")}" == scan and seen.text_at("scans.0.owner") == "bob"
     expect seen.text_at("scans.0.delayed_by.0") == seen.text_at("datasets.0.id")
     expect seen.json_at("scans.0.earliest_start") == "null"
     expect seen.text_at("scans.0.earliest_start_if_collected").starts_with("2027-03-01T10:00")
     expect seen.int_at("scans.0.bytes_to_collect") == 15
-    expect bo.get("/delays").status() == 403
+    expect bob.get("/delays").status() == 403
 
     // The scan still has to wait for the expiry, but no more collecting would shorten that.
     expires_at = collect(ann, large).text_at("expires_at")
@@ -60,12 +62,12 @@ test "a scan is only blamed once it has run its time" with scenarios {
 
 test "an overdue scan is named if finishing it would beat an expiry" with scenarios {
   with_server(() => {
-    (ann, bo) = (scientist("ann"), scientist("bo"))
-    expires_at = collect(bo, finished(bo, 40)).text_at("expires_at")
+    (ann, bob) = (scientist("ann"), scientist("bob"))
+    expires_at = collect(bob, finished(bob, 40)).text_at("expires_at")
     overdue = admitted(ann, 60)
     expect scenes.upload(ann, overdue, "a", 10).status() == 201
     wait(10m)
-    scan = path_of(declare(bo, 30, 1))
+    scan = path_of(declare(bob, 30, 1))
 
     seen = admin().get("/delays")
     expect seen.text_at("scans.0.earliest_start") == expires_at
@@ -74,18 +76,18 @@ test "an overdue scan is named if finishing it would beat an expiry" with scenar
 
     expect ann.post("{overdue}/finish", "").status() == 200
     expect collect(ann, overdue).status() == 200
-    expect bo.post("{scan}/admit", `{}`).status() == 200
+    expect admit(bob, scan).status() == 200
   })
 }
 
 test "a small overdue scan is named, and a larger dataset that would expire too late isn't"
     with scenarios {
   with_server(() => {
-    (ann, bo) = (scientist("ann"), scientist("bo"))
-    expect collect(bo, finished(bo, 30)).status() == 200
-    (_, overdue) = (finished(bo, 50), admitted(ann, 20))
+    (ann, bob) = (scientist("ann"), scientist("bob"))
+    expect collect(bob, finished(bob, 30)).status() == 200
+    (_, overdue) = (finished(bob, 50), admitted(ann, 20))
     wait(10m)
-    expect declare(bo, 20, 1).status() == 202
+    expect declare(bob, 20, 1).status() == 202
 
     seen = admin().get("/delays")
     expect seen.int_at("datasets.size") == 1 and seen.int_at("scans.0.delayed_by.size") == 1
@@ -114,7 +116,7 @@ test "a scan names its 20 largest blockers, and the report lists them all" with 
 test "a booking for the far future is shown once a scan has to wait" with scenarios {
   with_server(() => {
     scenes.restart(["CAPACITY=1000"])
-    mistake = declare(scientist("ann"), 100, 10, "2072-01-08T00:00:00Z")
+    mistake = declare(scientist("ann"), 100, 10, moment("2072-01-08T00:00:00Z"))
     expect mistake.status() == 201
     expect admin().get("/delays").body == `{"datasets":[],"scans":[],"bookings":[]}`
 
@@ -133,7 +135,7 @@ test "bookings are largest first, then oldest, and leave out a scan that has run
     with scenarios {
   with_server(() => {
     scenes.restart(["CAPACITY=1000"])
-    (ann, in_an_hour) = (scientist("ann"), "2027-03-01T10:01:00Z")
+    (ann, in_an_hour) = (scientist("ann"), moment("2027-03-01T10:01:00Z"))
     scans = [200, 300, 200].map(bytes => path_of(declare(ann, bytes, 1, in_an_hour)))
     _ = admitted(ann, 100)
     wait(1m)

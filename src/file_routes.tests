@@ -1,6 +1,8 @@
 import server/scenarios { kill, move_clock, start, wait }
 import ./scenes {
-  admitted, collect, contents, finished, is_refused_on, ledger, scientist, upload, with_server,
+  admin, admitted, begin_download, begin_request, collect, confirm, contents, download, finished,
+  is_refused_on, ledger, restart, scientist, set_role, upload, with_key, with_scientists,
+  with_server,
 }
 
 with scenarios
@@ -27,7 +29,7 @@ test "a file can be sent again, but not replaced" {
 test "an upload saves no more rows with an idempotency key than without" {
   with_server(() => {
     ann = scientist("ann")
-    (scan, keyed) = (admitted(ann, 100), ann.with_header("idempotency-key", "one"))
+    (scan, keyed) = (admitted(ann, 100), with_key(ann, "one"))
     var rows = List<Int>()
     for n, client in [ann, ann, keyed] {
       expect upload(client, scan, "f{n}", n).status() == 201
@@ -40,11 +42,11 @@ test "an upload saves no more rows with an idempotency key than without" {
 }
 
 test "an upload needs a Content-Length, even if the file is being sent again" {
-  scenes.with_scientists((ann, _, _) => {
+  with_scientists((ann, _, _) => {
     scan = admitted(ann, 20)
-    chunked = "transfer-encoding: chunked\r\n\r\na\r\n{scenes.contents(10)}\r\n0\r\n\r\n"
+    chunked = "transfer-encoding: chunked\r\n\r\na\r\n{contents(10)}\r\n0\r\n\r\n"
     for connection, status in [201, 200] {
-      scenes.begin_request("{connection}", ann, "PUT", "{scan}/files/a", chunked)
+      begin_request("{connection}", ann, "PUT", "{scan}/files/a", chunked)
       expect is_refused_on("{connection}", 411, "length_required")
       expect upload(ann, scan, "a", 10).status() == status
     }
@@ -55,15 +57,15 @@ test "an upload needs a Content-Length, even if the file is being sent again" {
 
 test "only its owner can download a file" {
   with_server(() => {
-    (ann, bo) = (scientist("ann"), scientist("bo"))
+    (ann, bob) = (scientist("ann"), scientist("bob"))
     scan = finished(ann, 30)
     expect ann.get("{scan}/files").body == `{"files":[{"name":"frames.h5","bytes":30}]}`
-    expect ann.get("{scan}/files/frames.h5").body == contents(30)
-    expect ann.get("{scan}/files/other").status() == 404
-    for outsider in [bo, scenes.admin()] {
+    expect download(ann, scan).body == contents(30)
+    expect download(ann, scan, "other").status() == 404
+    for outsider in [bob, admin()] {
       expect outsider.get("{scan}/files").status() == 404
-      expect outsider.get("{scan}/files/frames.h5").status() == 404
-      expect scenes.confirm(outsider, scan, [("frames.h5", contents(30))]).status() == 404
+      expect download(outsider, scan).status() == 404
+      expect confirm(outsider, scan, [("frames.h5", contents(30))]).status() == 404
     }
   })
 }
@@ -75,7 +77,7 @@ test "a slow download is only cut off by its file's expiry" {
     start(["CAPACITY=1MB"])
     ann = scientist("ann")
     scan = finished(ann, 1_000_000)
-    scenes.begin_download(ann, "{scan}/files/frames.h5")
+    begin_download(ann, "{scan}/files/frames.h5")
     expect collect(ann, scan).status() == 200
     move_clock(later)
     wait(5s)
@@ -87,7 +89,7 @@ test "a slow download is only cut off by its file's expiry" {
 }
 
 test "a download is only resumed with If-Range" {
-  scenes.with_scientists((ann, _, _) => {
+  with_scientists((ann, _, _) => {
     file = "{admitted(ann, 10)}/files/a"
     expect ann.call_with_bytes("PUT", file, "0123456789").status() == 201
     resuming = ann.with_header("range", "bytes=4-")
@@ -100,13 +102,13 @@ test "a download is only resumed with If-Range" {
 
 test "a download is cut off if its owner's role is lowered" {
   with_server(() => {
-    scenes.restart(["CAPACITY=1MB"])
+    restart(["CAPACITY=1MB"])
     ann = scientist("ann")
-    scenes.begin_download(ann, "{scenes.finished(ann, 1_000_000)}/files/frames.h5")
+    begin_download(ann, "{finished(ann, 1_000_000)}/files/frames.h5")
     wait(1s)
-    expect scenes.set_role(scenes.admin(), "ann", "guest") == 204
+    expect set_role(admin(), "ann", "guest") == 204
     wait(35s)
     reply = scenarios.write_bytes("download", "", 5s)
-    expect reply.is_closed() and not reply.bytes().ends_with(scenes.contents(1_000_000))
+    expect reply.is_closed() and not reply.bytes().ends_with(contents(1_000_000))
   })
 }

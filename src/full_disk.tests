@@ -1,17 +1,20 @@
 // Starting on a disk that has no room.
 import server/scenarios { checkpoint, kill, set_disk_fault, start }
-import ./scenes { admitted, fill_disk, ledger, scientist, with_server }
+import ./scenes {
+  admitted, collect, contents, download, fill_disk, finished, free_on_disk, ledger, log_in,
+  scientist, upload, with_server,
+}
 
 with scenarios
 
 test "when no write succeeds, the server still starts and data can be downloaded" {
   with_server(() => {
     ann = scientist("ann")
-    scan = scenes.finished(ann, 60)
+    scan = finished(ann, 60)
     kill()
     set_disk_fault(:full)
     start([])
-    expect ann.get("{scan}/files/frames.h5").body == scenes.contents(60)
+    expect download(ann, scan).body == contents(60)
   })
 }
 
@@ -21,7 +24,7 @@ test "with a full disk, the server takes new settings, and each way to free spac
     (scan, unused) = (admitted(ann, 60), admitted(ann, 10))
 
     // If a change makes this scene's journal end where the next test describes, add or drop a file.
-    for name in ["a", "b"] { expect scenes.upload(ann, scan, name, 25).status() == 201 }
+    for name in ["a", "b"] { expect upload(ann, scan, name, 25).status() == 201 }
     scenarios.send_sigterm()
     scenarios.wait_for(1m, () => not scenarios.program_is_running())
     fill_disk()
@@ -29,9 +32,9 @@ test "with a full disk, the server takes new settings, and each way to free spac
       each(("CAPACITY=100", 100), ("CAPACITY=70", 70), ("RETENTION_SECONDS=1", 100))
     start([setting])
 
-    expect scenes.log_in("ann").delete(unused).status() == 204
+    expect log_in("ann").delete(unused).status() == 204
     expect ann.post("{scan}/finish", "").status() == 200
-    expect scenes.collect(ann, scan).status() == 200
+    expect collect(ann, scan).status() == 200
     scenarios.move_clock(1h)
     scenarios.wait(5s)
     expect ledger(ann) == (0, 0, capacity)
@@ -44,12 +47,12 @@ test "after any crash on a full disk, the server starts and data can be download
   with_server(() => {
     (ann, since) = (scientist("ann"), checkpoint())
     for _ in 0..60 {
-      scan = scenes.finished(ann, 1)
+      scan = finished(ann, 1)
       kill()
-      free = scenes.free_on_disk()
+      free = free_on_disk()
       fill_disk()
       start([])
-      expect ann.get("{scan}/files/frames.h5").body == "x"
+      expect download(ann, scan).body == "x"
 
       kill()
       scenarios.main_host().edit_disk(disk => { disk.free_bytes = free })

@@ -1,41 +1,44 @@
 // Which uploads a scan has room for.
 import tasks
 import server/scenarios { wait }
-import ./scenes { admitted, declare, ledger, path_of, scientist, upload, with_server }
+import ./scenes {
+  admin, admitted, declare, download, ledger, path_of, restart, scientist, set_role, upload,
+  with_server,
+}
 
 with scenarios
 
 test "an upload turns reserved bytes into stored ones" {
   with_server(() => {
-    (ann, bo) = (scientist("ann"), scientist("bo"))
+    (ann, bob) = (scientist("ann"), scientist("bob"))
     scan = admitted(ann, 60)
     expect upload(ann, scan, "a.h5", 25).int_at("bytes") == 25
     expect upload(ann, scan, "empty", 0).status() == 201
     expect ledger(ann) == (25, 35, 40) and ann.get(scan).int_at("files") == 2
 
-    expect upload(bo, scan, "b.h5", 1).status() == 404
-    expect upload(bo, scan, "a.h5", 25).status() == 404
+    expect upload(bob, scan, "b.h5", 1).status() == 404
+    expect upload(bob, scan, "a.h5", 25).status() == 404
     expect upload(ann, scan, each(".hidden", "-rf", "a%20b"), 1).status() == 400
-    expect upload(bo, path_of(declare(bo, 41, 1)), "a.h5", 1).text_at("error") == "not_admitted"
+    expect upload(bob, path_of(declare(bob, 41, 1)), "a.h5", 1).text_at("error") == "not_admitted"
     expect ann.delete(scan).text_at("error") == "has_files"
   })
 }
 
 test "a scan that overruns gets only space that nobody was promised" {
   with_server(() => {
-    (ann, bo) = (scientist("ann"), scientist("bo"))
-    (small, large) = (admitted(ann, 10), admitted(bo, 60))
+    (ann, bob) = (scientist("ann"), scientist("bob"))
+    (small, large) = (admitted(ann, 10), admitted(bob, 60))
     expect upload(ann, small, "a", 41).text_at("error") == "no_room"
     expect upload(ann, small, "a", 40).status() == 201
-    expect upload(bo, large, "a", 60).status() == 201
+    expect upload(bob, large, "a", 60).status() == 201
   })
 }
 
-fn make_ann(role: Str) { expect scenes.set_role(scenes.admin(), "ann", role) == 204 }
+fn make_ann(role: Str) { expect set_role(admin(), "ann", role) == 204 }
 
 test "a guest can upload their scan's declared size, and no more" {
   with_server(() => {
-    scenes.restart(["CAPACITY=1000"])
+    restart(["CAPACITY=1000"])
     ann = scientist("ann")
     scan = admitted(ann, 100)
     make_ann("guest")
@@ -103,7 +106,7 @@ test "a scan may have the files that it declared, counting those that are arrivi
   with_server(() => {
     ann = scientist("ann")
     expect declare(ann, 1, 1).int_at("max_files") == 10_000
-    scan = path_of(scenes.declare_files(ann, 10, max_files: 2))
+    scan = path_of(declare(ann, 10, 1, max_files: 2))
     expect ann.get(scan).int_at("max_files") == 2
 
     statuses = tasks.map_index(3, i => upload(ann.with_slow_body(10s), scan, "f{i}", 2).status())
@@ -120,6 +123,6 @@ test "of two uploads with one name, one is saved" {
     statuses = simulate(only: [], () => tasks.map(sizes, n => upload(ann, scan, "a", n).status()))
     expect statuses.sorted() == [201, 409]
     saved = if statuses[0] == 201 { 10 } else { 20 }
-    expect ann.get("{scan}/files/a").body.size == saved and ledger(ann) == (saved, 100 - saved, 0)
+    expect download(ann, scan, "a").body.size == saved and ledger(ann) == (saved, 100 - saved, 0)
   })
 }

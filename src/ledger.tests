@@ -20,15 +20,15 @@ test "only an admitted scan reserves space" {
 
     expect ann.delete(first).status() == 204
     expect ledger(ann) == (0, 0, 100)
-    expect sign_up("bo").get("/storage").status() == 403
+    expect sign_up("bob").get("/storage").status() == 403
   })
 }
 
 test "a scan counts as its max_files until it finishes, and then as its files until it's removed" {
   with_server(() => {
     ann = scientist("ann")
-    scan = path_of(scenes.declare_files(ann, 100, max_files: 4))
-    expect scenes.declare_files(ann, 1, max_files: 6).status() == 202
+    scan = path_of(declare(ann, 100, 1, max_files: 4))
+    expect declare(ann, 1, 1, max_files: 6).status() == 202
     for name in ["a", "b"] { expect upload(ann, scan, name, 1).status() == 201 }
     expect files_counted(ann) == 10 and ann.get("/storage").int_at("max_files") == 5_000_000
 

@@ -1,41 +1,37 @@
 // The limits that main.stet sets for each account.
 import tasks
 import server/scenarios { kill, start, wait }
-import ./scenes { admitted, declare, path_of, scientist, upload, with_server }
+import ./scenes { admitted, declare, path_of, scientist, upload, with_key, with_server }
 
 with scenarios
 
 test "an account may have 5,000 idempotency keys in a day" {
   set_time_limit(5m)
   with_server(() => {
-    (ann, bo) = (scientist("ann"), scientist("bo"))
-    first = declare(with_key(ann, 0), 1, 1)
+    (ann, bob) = (scientist("ann"), scientist("bob"))
+    first = declare(with_key(ann, "0"), 1, 1)
     finish = "{path_of(first)}/finish"
-    for n in 1..5_000 { expect with_key(ann, n).post(finish, "").status() == 200 }
-    expect with_key(ann, 5_000).post(finish, "").status() == 429
+    for n in 1..5_000 { expect with_key(ann, "{n}").post(finish, "").status() == 200 }
+    expect with_key(ann, "5000").post(finish, "").status() == 429
 
-    expect declare(with_key(ann, 0), 1, 1).body == first.body
-    expect scenes.upload(with_key(ann, 5_000), admitted(ann, 1), "a", 1).status() == 201
-    expect declare(with_key(bo, 5_000), 1, 1).status() == 201
+    expect declare(with_key(ann, "0"), 1, 1).body == first.body
+    expect upload(with_key(ann, "5000"), admitted(ann, 1), "a", 1).status() == 201
+    expect declare(with_key(bob, "5000"), 1, 1).status() == 201
 
     scenarios.move_clock(23h)
-    expect with_key(ann, 5_000).post(finish, "").status() == 429
+    expect with_key(ann, "5000").post(finish, "").status() == 429
     scenarios.move_clock(1h)
     scenarios.wait(1m)  // The store removes expired keys in the background.
-    expect with_key(ann, 5_000).post(finish, "").status() == 200
+    expect with_key(ann, "5000").post(finish, "").status() == 200
   })
-}
-
-fn with_key(client: scenarios.TestClient, key: Int) -> scenarios.TestClient {
-  client.with_header("idempotency-key", "key-{key}")
 }
 
 test "an account may have 100 requests open at once, whatever the others have" {
   with_server(() => {
     kill()
     start(["CAPACITY=1000"])
-    (ann, bo) = (scientist("ann"), scientist("bo"))
-    (hers, his) = (admitted(ann, 201), admitted(bo, 1))
+    (ann, bob) = (scientist("ann"), scientist("bob"))
+    (hers, his) = (admitted(ann, 201), admitted(bob, 1))
     _ = tasks.all(
       () => {
         statuses =
@@ -45,7 +41,7 @@ test "an account may have 100 requests open at once, whatever the others have" {
       () => {
         wait(5s)
         expect upload(ann, hers, "extra", 1).status() == 429
-        expect upload(bo, his, "a", 1).status() == 201
+        expect upload(bob, his, "a", 1).status() == 201
       },
     )
 

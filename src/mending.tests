@@ -1,6 +1,9 @@
 import tasks
-import server/scenarios { Reply, TestClient, main_host, wait }
-import ./scenes { admin, collect, ledger, path_of, with_scientists }
+import server/scenarios { TestClient, main_host, wait }
+import ./scenes {
+  admin, admitted, admitted_from, collect, confirm, contents, declare, download, finished, ledger,
+  next_second, path_of, restart, send, set_role, this_second, time_at, upload, with_scientists,
+}
 
 with scenarios
 
@@ -28,21 +31,15 @@ fn damage_all(how: Damage) {
   for path in copies() { damage(path, how) }
 }
 
-fn send(client: TestClient, scan: Str, body: Str) -> Reply {
-  client.call_with_bytes("PUT", "{scan}/files/frame1.h5", body)
-}
-
-fn download(client: TestClient, scan: Str) -> Reply { client.get("{scan}/files/frame1.h5") }
-
 type Setting = admitted | at_max_files | guest | finished | collected
 
 test "the right bytes mend a lost or damaged file, and change nothing else" {
   set_time_limit(5m)
   with_scientists((ann, bob, _) => {
     (setting, how) = (each(Setting.all), each(Damage.all))
-    scan = path_of(scenes.declare_files(ann, 100, if setting is :at_max_files { 1 } else { 9 }))
+    scan = path_of(declare(ann, 100, 1, max_files: if setting is :at_max_files { 1 } else { 9 }))
     first = send(ann, scan, "hello")
-    if setting is :guest { expect scenes.set_role(admin(), "ann", "guest") == 204 }
+    if setting is :guest { expect set_role(admin(), "ann", "guest") == 204 }
     if setting is :finished | :collected { expect ann.post("{scan}/finish", "").status() == 200 }
     if setting is :collected { expect collect(ann, scan).status() == 200 }
     (shown, totals) = (ann.get(scan), bob.get("/storage"))
@@ -56,7 +53,7 @@ test "the right bytes mend a lost or damaged file, and change nothing else" {
     for _ in 0..2 {
       expect bob.get("/storage").body == totals.body and ann.get(scan).body == shown.body
       expect download(ann, scan).body == "hello"
-      scenes.restart([])
+      restart([])
     }
 
     wait(95s)
@@ -67,8 +64,8 @@ test "the right bytes mend a lost or damaged file, and change nothing else" {
 test "a large file with one byte altered in the middle is mended" {
   set_time_limit(5m)
   with_scientists((ann, _, _) => {
-    scenes.restart(["CAPACITY=10000000"])
-    (scan, body) = (scenes.admitted(ann, 3_000_000), scenes.contents(3_000_000))
+    restart(["CAPACITY=10000000"])
+    (scan, body) = (admitted(ann, 3_000_000), contents(3_000_000))
     expect send(ann, scan, body).status() == 201
     damage_all(:altered)
     expect send(ann, scan, body).status() == 200 and download(ann, scan).body == body
@@ -77,9 +74,9 @@ test "a large file with one byte altered in the middle is mended" {
 
 test "with no space free, an intact file gets 200, and mending takes nobody's promise" {
   with_scientists((ann, bob, _) => {
-    (hers, body) = (scenes.admitted(ann, 600), scenes.contents(600))
+    (hers, body) = (admitted(ann, 600), contents(600))
     expect send(ann, hers, body).status() == 201 and ann.post("{hers}/finish", "").status() == 200
-    his = scenes.admitted(bob, 400)
+    his = admitted(bob, 400)
     expect ledger(ann) == (600, 400, 0)
     expect send(ann.with_slow_body(10s).with_timeout(5s), hers, body).end is :gave_up
     expect download(ann, hers).body == body and send(ann, hers, body).status() == 200
@@ -92,7 +89,7 @@ test "with no space free, an intact file gets 200, and mending takes nobody's pr
       },
       () => {
         wait(5s)
-        expect scenes.upload(bob, his, "a", 400).status() == 201
+        expect upload(bob, his, "a", 400).status() == 201
       },
     )
   })
@@ -100,8 +97,8 @@ test "with no space free, an intact file gets 200, and mending takes nobody's pr
 
 test "a mend can use its own scan's promise, but gives way to an upload that needs it" {
   with_scientists((ann, bob, _) => {
-    (hers, body) = (scenes.admitted(ann, 100), scenes.contents(50))
-    _ = scenes.admitted(bob, 900)
+    (hers, body) = (admitted(ann, 100), contents(50))
+    _ = admitted(bob, 900)
     expect send(ann, hers, body).status() == 201
     damage_all(:altered)
     expect send(ann, hers, body).status() == 200
@@ -113,8 +110,8 @@ test "a mend can use its own scan's promise, but gives way to an upload that nee
       },
       () => {
         wait(2s)
-        expect scenes.upload(ann, hers, "extra", 51).text_at("error") == "no_room"
-        expect scenes.upload(ann.with_timeout(1s), hers, "promised", 50).status() == 201
+        expect upload(ann, hers, "extra", 51).text_at("error") == "no_room"
+        expect upload(ann.with_timeout(1s), hers, "promised", 50).status() == 201
         wait(2s)
         expect copies().size == 2 and ledger(bob) == (100, 900, 0)
       },
@@ -125,18 +122,18 @@ test "a mend can use its own scan's promise, but gives way to an upload that nee
 // Ann has a finished dataset of one file of 400 bytes. The scene is given her, Bob and its path.
 fn with_dataset(scene: fn(TestClient, TestClient, Text)) {
   with_scientists((ann, bob, _) => {
-    dataset = scenes.admitted(ann, 400)
+    dataset = admitted(ann, 400)
     expect send(ann, dataset, frame).status() == 201
     expect ann.post("{dataset}/finish", "").status() == 200
     scene(ann, bob, dataset)
   })
 }
 
-const frame = scenes.contents(400)
+const frame = contents(400)
 
 test "a lost file is mended even with no space free" {
   with_dataset((ann, bob, dataset) => {
-    _ = scenes.admitted(bob, 600)
+    _ = admitted(bob, 600)
     damage_all(:removed)
     expect send(ann, dataset, frame).status() == 200 and download(ann, dataset).body == frame
   })
@@ -144,19 +141,19 @@ test "a lost file is mended even with no space free" {
 
 test "a damaged file of over half the capacity needs a larger one, or its copy deleted" {
   with_scientists((ann, _, _) => {
-    (dataset, body) = (scenes.admitted(ann, 600), scenes.contents(600))
+    (dataset, body) = (admitted(ann, 600), contents(600))
     expect send(ann, dataset, body).status() == 201
     expect ann.post("{dataset}/finish", "").status() == 200
     damage_all(:altered)
     for settings in [List<Text>(), ["CAPACITY=1199"]] {
-      scenes.restart(settings)
+      restart(settings)
       refused = send(ann, dataset, body)
       expect refused.status() == 409 and refused.text_at("error") == "no_room"
     }
 
     is_deleted = each(false, true)
     if is_deleted { damage_all(:removed) }
-    scenes.restart([if is_deleted { "CAPACITY=1000" } else { "CAPACITY=1200" }])
+    restart([if is_deleted { "CAPACITY=1000" } else { "CAPACITY=1200" }])
     expect send(ann, dataset, body).status() == 200 and download(ann, dataset).body == body
   })
 }
@@ -164,9 +161,9 @@ test "a damaged file of over half the capacity needs a larger one, or its copy d
 test "a mend can have a dataset's space from the second of its expiry, even if the job is late" {
   with_dataset((ann, bob, dataset) => {
     damage_all(:altered)
-    his = scenes.finished(bob, 600)
-    t = scenes.next_second()
-    expect scenes.time_at(collect(bob, his), "expires_at") == t + 100s
+    his = finished(bob, 600)
+    t = next_second()
+    expect time_at(collect(bob, his), "expires_at") == t + 100s
     wait(99s)
     refused = send(ann, dataset, frame)
     expect refused.status() == 409 and refused.text_at("error") == "no_room"
@@ -175,7 +172,7 @@ test "a mend can have a dataset's space from the second of its expiry, even if t
     if is_down { scenarios.kill() }
     scenarios.move_clock(1s)  // The job is still asleep.
     if is_down { scenarios.start(["RETENTION_SECONDS=1000"]) }
-    expect scenes.this_second() == t + 100s
+    expect this_second() == t + 100s
     expect send(ann, dataset, frame).status() == 200 and download(ann, dataset).body == frame
     expect bob.get(his).status() == 404 and ledger(bob) == (400, 0, 600)
   })
@@ -183,31 +180,31 @@ test "a mend can have a dataset's space from the second of its expiry, even if t
 
 test "a lost file is still listed, and its dataset can only be confirmed with its receipt" {
   with_scientists((ann, _, _) => {
-    dataset = scenes.admitted(ann, 10)
+    dataset = admitted(ann, 10)
     files: List<(Text, Text)> = [("a", "hello"), ("b", "world")]
     for (name, body) in files {
-      expect ann.call_with_bytes("PUT", "{dataset}/files/{name}", body).status() == 201
+      expect send(ann, dataset, body, name).status() == 201
       if name == "a" { damage_all(:removed) }
     }
 
     expect ann.post("{dataset}/finish", "").status() == 200
     expect ann.get("{dataset}/files").int_at("files.size") == 2
-    expect ann.get("{dataset}/files/a").status() == 503
-    partial = scenes.confirm(ann, dataset, files[1..])
+    expect download(ann, dataset, "a").status() == 503
+    partial = confirm(ann, dataset, files[1..])
     expect partial.status() == 409 and partial.text_at("error") == "incomplete_download"
     expect partial.text_at("field") == "a"
     canceled = ann.delete(dataset)
     expect canceled.status() == 409 and canceled.text_at("error") == "has_files"
-    expect scenes.confirm(ann, dataset, files).status() == 200
+    expect confirm(ann, dataset, files).status() == 200
   })
 }
 
 test "an upload that has to wait for an expiry cuts off its scan's mend, even of a lost file" {
   with_scientists((ann, bob, _) => {
-    (hers, his) = (scenes.admitted(ann, 400), scenes.admitted(bob, 600))
+    (hers, his) = (admitted(ann, 400), admitted(bob, 600))
     expect send(ann, hers, frame).status() == 201
     damage_all(:removed)
-    expect scenes.upload(bob, his, "a", 600).status() == 201
+    expect upload(bob, his, "a", 600).status() == 201
     expect bob.post("{his}/finish", "").status() == 200 and collect(bob, his).status() == 200
     _ = tasks.all(
       () => {
@@ -216,7 +213,7 @@ test "an upload that has to wait for an expiry cuts off its scan's mend, even of
       () => {
         wait(2s)
         scenarios.move_clock(100s)  // The job is still asleep.
-        expect scenes.upload(ann, hers, "extra", 1).status() == 201
+        expect upload(ann, hers, "extra", 1).status() == 201
       },
     )
   })
@@ -238,20 +235,20 @@ test "a mend holds its room, and the queue gets that back however the mend ends"
         expect ledger(bob) == (400, 400, 200)
         expect send(ann, dataset, frame).text_at("error") == "upload_in_progress"
         queued = scenes.queued(bob, 600)
-        if is_killed { scenes.restart([]) }
+        if is_killed { restart([]) }
         queued
       },
     )
 
     wait(2s)
-    expect scenes.admitted_from(bob, his) is not none and copies().size == 1
+    expect admitted_from(bob, his) is not none and copies().size == 1
   })
 }
 
 test "a file that expires while it's being sent again gets 404, and leaves the disk" {
   with_dataset((ann, bob, dataset) => {
     expect collect(ann, dataset).status() == 200
-    his = path_of(scenes.declare_until(bob, 1_000, 1, scenes.this_second() + 1h))
+    his = path_of(declare(bob, 1_000, 1, latest: this_second() + 1h))
     if each(false, true) { damage_all(each(Damage.all)) }
     wait(95s)
     _ = tasks.all(
@@ -260,7 +257,7 @@ test "a file that expires while it's being sent again gets 404, and leaves the d
       },
       () => {
         wait(7s)
-        expect copies().is_empty() and scenes.upload(bob, his, "a", 1_000).status() == 201
+        expect copies().is_empty() and upload(bob, his, "a", 1_000).status() == 201
       },
     )
   })
@@ -299,7 +296,7 @@ type Step =
 test "whatever happens, a receipt's file downloads, and a good copy stays good" (steps: [Step; 6]) {
   set_time_limit(5m)
   with_scientists((ann, bob, _) => {
-    (scan, body) = (scenes.admitted(ann, 100), scenes.contents(60))
+    (scan, body) = (admitted(ann, 100), contents(60))
     (first, slow) = (send(ann, scan, body), ann.with_slow_body(2s))
     for step in steps {
       var is_owed = download(ann, scan).body == body
@@ -336,9 +333,9 @@ test "whatever happens, a receipt's file downloads, and a good copy stays good" 
           is_owed = reply.status() == 200
         }
         :finish => _ = ann.post("{scan}/finish", "")
-        :confirm => _ = scenes.confirm(ann, scan, [("frame1.h5", body)])
-        :make_guest => _ = scenes.set_role(admin(), "ann", "guest")
-        :promise_the_rest => if ledger(bob).2 > 0 { _ = scenes.admitted(bob, ledger(bob).2) }
+        :confirm => _ = confirm(ann, scan, [("frames.h5", body)])
+        :make_guest => _ = set_role(admin(), "ann", "guest")
+        :promise_the_rest => if ledger(bob).2 > 0 { _ = admitted(bob, ledger(bob).2) }
         :lose_power => {
           scenarios.power_loss()
           scenarios.start([])

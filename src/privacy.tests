@@ -2,14 +2,14 @@
 // Both have the same total size and number, since everyone shares the storage and sees its totals.
 import server/scenarios { Reply, TestClient, anonymous }
 import server/two_worlds
-import ./scenes { admin, admitted, declare, scientist, with_server }
+import ./scenes {
+  admin, admitted, confirm, declare, download, scientist, send, take_back, with_server,
+}
 
 with scenarios
 
 fn land(owner: TestClient, scan: Str, files: [(Text, Text)]) -> Reply {
-  for (name, body) in files {
-    expect owner.call_with_bytes("PUT", "{scan}/files/{name}", body).status() == 201
-  }
+  for (name, body) in files { expect send(owner, scan, body, name).status() == 201 }
 
   owner.post("{scan}/finish", "")
 }
@@ -17,11 +17,11 @@ fn land(owner: TestClient, scan: Str, files: [(Text, Text)]) -> Reply {
 test "nobody else can tell what a scan's files hold, what they're called or which scan has them" {
   set_time_limit(5m)
   two_worlds.run(with_server, worlds => {
-    (ann, bo, operator) = (scientist("ann"), scientist("bo"), admin())
-    (hers, spare, his) = (admitted(ann, 6), admitted(ann, 1), admitted(bo, 12))
+    (ann, bob, operator) = (scientist("ann"), scientist("bob"), admin())
+    (hers, spare, his) = (admitted(ann, 6), admitted(ann, 1), admitted(bob, 12))
     _ = worlds.secretly_either(
       owner: ann,
-      outsiders: [bo, operator, anonymous()],
+      outsiders: [bob, operator, anonymous()],
       () => {
         _ = land(ann, spare, [("empty.h5", "")])
         land(ann, hers, [("fossil.h5", "secret")])
@@ -32,19 +32,19 @@ test "nobody else can tell what a scan's files hold, what they're called or whic
       },
     )
 
-    // Bo's guess is right in the first world. He tries it on her scan, and then on his own, where
+    // Bob's guess is right in the first world. He tries it on her scan, and then on his own, where
     // the store may notice that it has those bytes already.
     guess: List<(Text, Text)> = [("fossil.h5", "secret")]
     for (scan, status) in [(hers, 404), (his, 200)] {
-      _ = bo.call_with_bytes("PUT", "{scan}/files/fossil.h5", "secret")
-      expect bo.get("{scan}/files/fossil.h5").status() == status
-      expect bo.post("{scan}/finish", "").status() == status
-      expect scenes.confirm(bo, scan, guess).status() == status
-      expect bo.post("{scan}/unconfirm", "").status() == status
+      _ = send(bob, scan, "secret", "fossil.h5")
+      expect download(bob, scan, "fossil.h5").status() == status
+      expect bob.post("{scan}/finish", "").status() == status
+      expect confirm(bob, scan, guess).status() == status
+      expect take_back(bob, scan).status() == status
     }
 
     // Her dataset is in the operator's report.
-    expect declare(bo, 100, 1).status() == 202
+    expect declare(bob, 100, 1).status() == 202
     expect operator.get("/delays").text_at("datasets.0.owner") == "ann"
     worlds.also_get(["/forecast?bytes_per_second=95&seconds=1", "{hers}/files/fossil.h5"])
   })

@@ -1,19 +1,12 @@
-import json
 import tasks
-import time
-import server/scenarios { Reply, TestClient, checkpoint, day, move_clock, wait }
+import server/scenarios { Reply, TestClient, day, move_clock, wait }
 import ./scenes {
-  admin, admitted, admitted_from, collect, declare, declare_until, finished, ledger, next_second,
-  path_of, queued, restart, this_second, time_at, upload, with_scientists,
+  admin, admit, admitted, admitted_from, collect, declare, fill_disk, finished, free_on_disk,
+  ledger, next_second, path_of, queued, restart, set_role, this_second, time_at, upload, with_key,
+  with_scientists,
 }
 
 with scenarios
-
-fn admit_until(client: TestClient, scan: Str, latest: Moment, start: Moment? = none) -> Reply {
-  var body = json.object().put("latest_start", time.format(latest))
-  if start is some(first) { body = body.put("start", time.format(first)) }
-  client.post("{scan}/admit", body.finish())
-}
 
 // Each scan's position if it's queued, and otherwise its status.
 fn standing(client: TestClient, scans: [Text]) -> Text {
@@ -44,18 +37,18 @@ test "a scan takes the earliest start that fits, up to its latest_start" {
     dataset = finished(ann, 900)
     t = next_second()
     expect collect(ann, dataset).status() == 200
-    first = declare_until(bob, 50, 10, t + 97s)
+    first = declare(bob, 50, 10, latest: t + 97s)
     expect first.status() == 202 and first.int_at("queue_position") == 1
     expect time_at(first, "earliest_start") == t + 98s and time_at(first, "latest_start") == t + 97s
 
     scan = path_of(first)
-    expect admit_until(bob, scan, t + 59s, start: t + 60s).status() == 400
-    expect admit_until(bob, scan, t - 60s).status() == 400
+    expect admit(bob, scan, start: t + 60s, latest: t + 59s).status() == 400
+    expect admit(bob, scan, latest: t - 60s).status() == 400
     expect bob.get(scan).body == first.body
 
-    his = admit_until(bob, scan, t + 98s)
+    his = admit(bob, scan, latest: t + 98s)
     expect his.status() == 200 and time_at(his, "start") == t + 98s
-    late = declare_until(cy, 50, 10, t + 500s)
+    late = declare(cy, 50, 10, latest: t + 500s)
     expect late.status() == 201 and time_at(late, "start") == t + 100s
   })
 }
@@ -66,16 +59,16 @@ test "a latest_start is rounded down to a second, which can't be over" {
     t = next_second()
     wait(500ms)
     for past in [t - 1ms, Moment.from_seconds(-1)] {
-      refused = declare_until(bob, 1_001, 1, past)
+      refused = declare(bob, 1_001, 1, latest: past)
       expect refused.status() == 400 and refused.text_at("field") == "latest_start"
-      expect admit_until(bob, hers, past).status() == 404
+      expect admit(bob, hers, latest: past).status() == 404
     }
 
     expect bob.get("/scans").int_at("scans.size") == 0
-    scan = path_of(declare_until(bob, 1, 1, t + 100ms))
+    scan = path_of(declare(bob, 1, 1, latest: t + 100ms))
     expect time_at(bob.get(scan), "latest_start") == t
-    expect admit_until(bob, scan, t - 1s, start: t - 2s).status() == 400
-    expect admit_until(bob, scan, t + 5.1s, start: t + 5.9s).status() == 202
+    expect admit(bob, scan, start: t - 2s, latest: t - 1s).status() == 400
+    expect admit(bob, scan, start: t + 5.9s, latest: t + 5.1s).status() == 202
     far = bob.post("{scan}/admit", `{"latest_start":"9999-12-31T23:59:59.9Z"}`)
     expect far.text_at("latest_start") == "9999-12-31T23:59:59Z"
   })
@@ -86,14 +79,14 @@ test "a scan keeps its place until it leaves the queue, and is removed a week af
     hers = admitted(ann, 1_000)
     t = next_second()
     (a, b, c) = (queued(bob, 100), queued(bob, 100), queued(bob, 100))
-    extended = admit_until(bob, a, t + day * 10)
+    extended = admit(bob, a, latest: t + day * 10)
     expect extended.status() == 202 and extended.int_at("queue_position") == 1
     expect waits_unqueued(bob.post("{a}/admit", each(`{}`, `{"latest_start":null}`)))
     expect standing(bob, [a, b, c]) == "waiting 1 2"
     unqueued = admin().get("/delays")
     expect unqueued.json_at("scans.0.latest_start") == "null"
     expect unqueued.json_at("scans.0.queue_position") == "null"
-    expect admit_until(bob, a, t + day * 10).int_at("queue_position") == 3
+    expect admit(bob, a, latest: t + day * 10).int_at("queue_position") == 3
 
     restart([])
     for listed in [bob.get("/scans"), admin().get("/delays")] {
@@ -122,9 +115,9 @@ test "a scan whose latest_start is over goes to the back if it's queued again" {
   with_scientists((ann, bob, _) => {
     _ = admitted(ann, 1_000)
     t = next_second()
-    (lapsed, behind) = (path_of(declare_until(bob, 1, 1, t)), queued(bob, 1))
+    (lapsed, behind) = (path_of(declare(bob, 1, 1, latest: t)), queued(bob, 1))
     wait(1s)
-    expect admit_until(bob, lapsed, t + 1h).status() == 202
+    expect admit(bob, lapsed, latest: t + 1h).status() == 202
     expect standing(bob, [lapsed, behind]) == "2 1" and ledger(bob) == (0, 1_000, 0)
   })
 }
@@ -132,13 +125,11 @@ test "a scan whose latest_start is over goes to the back if it's queued again" {
 test "an admit that leaves out the start moves it to now, and one that repeats it keeps it" {
   with_scientists((ann, bob, _) => {
     (hers, t, keeps_start) = (admitted(ann, 900), next_second(), each(false, true))
-    body = json.object().put("label", "bone").put("bytes_per_second", 500).put("seconds", 1)
-    times = body.put("start", time.format(t + day)).put("latest_start", time.format(t + day * 2))
-    declared = bob.post("/scans", times.finish())
+    declared = declare(bob, 500, 1, start: t + day, latest: t + day * 2)
     expect declared.status() == 202
 
     his = path_of(declared)
-    extended = admit_until(bob, his, t + day * 3, start: if keeps_start { t + day } else { none })
+    extended = admit(bob, his, start: if keeps_start { t + day } else { none }, latest: t + day * 3)
     expect extended.status() == 202 and extended.int_at("queue_position") == 1
     expect time_at(extended, "start") == if keeps_start { t + day } else { t }
 
@@ -206,15 +197,15 @@ test "a guest's scan is passed over until their role is raised, and a latest_sta
   with_scientists((ann, bob, cy) => {
     (operator, hers, his) = (admin(), admitted(ann, 1_000), queued(bob, 600))
     t = next_second()
-    brief = path_of(declare_until(cy, 300, 1, t))
-    expect scenes.set_role(operator, "bob", "guest") == 204
+    brief = path_of(declare(cy, 300, 1, latest: t))
+    expect set_role(operator, "bob", "guest") == 204
     (delay, outcome) = each((500ms, "admitted"), (1s, "waiting"))
     wait(delay)
     expect ann.delete(hers).status() == 204
     expect standing(cy, [brief]) == outcome and time_at(cy.get(brief), "start") == t
     expect standing(bob, [his]) == "1"
 
-    expect scenes.set_role(operator, "bob", each("scientist", "operator")) == 204
+    expect set_role(operator, "bob", each("scientist", "operator")) == 204
     expect admitted_from(bob, his) == this_second()
   })
 }
@@ -254,7 +245,7 @@ test "whatever fails, no newcomer gets the room that a cancel makes for the queu
     replies = simulate(() => tasks.map_index(4, n => match n {
       0 => ann.delete(hers)
       1 => declare(cy, 600, 1)
-      2 => cy.post("{unqueued}/admit", `{}`)
+      2 => admit(cy, unqueued)
       else => upload(cy, running, "a", 600)
     }))
 
@@ -282,15 +273,11 @@ test "a start gives the queue a cut-off upload's bytes and a larger capacity tog
 
 // Queues nearly a megabyte of scans, and returns the path of the last.
 fn queue_many(client: TestClient) -> Text {
-  body = json.object()
-    .put("label", "🦴".repeat(200))
-    .put("bytes_per_second", 1)
-    .put("seconds", 1)
-    .put("max_files", 1)
-    .put("latest_start", time.format(this_second() + 1h))
-    .finish()
-  for _ in 1..900 { expect client.post("/scans", body).status() == 202 }
-  path_of(client.post("/scans", body))
+  (latest, label) = (this_second() + 1h, "🦴".repeat(200))
+  replies =
+    List.filled_by(900, _ => declare(client, 1, 1, latest: latest, max_files: 1, label: label))
+  expect replies.all(reply => reply.status() == 202)
+  path_of(replies[899])
 }
 
 test "on a full disk, the queue stops nobody from making room, and still has it first" {
@@ -301,9 +288,9 @@ test "on a full disk, the queue stops nobody from making room, and still has it 
     idle = List.filled_by(40, _ => admitted(ann, 1))
     _ = queue_many(cy)
     (unqueued, last) = (path_of(declare(cy, 1, 1)), queue_many(bob))
-    free = scenes.free_on_disk()
-    scenes.fill_disk()
-    keyed = ann.with_header("idempotency-key", "cancel")
+    free = free_on_disk()
+    fill_disk()
+    keyed = with_key(ann, "cancel")
     for _ in 0..2 { expect keyed.delete(unused).status() == 204 }
     expect collect(ann, dataset).status() == 200
     statuses = tasks.map(idle, scan => ann.post("{scan}/finish", "").status())
@@ -314,7 +301,7 @@ test "on a full disk, the queue stops nobody from making room, and still has it 
     expect standing(bob, [last]) == "1800"
     for newcomer in [
       declare(cy, 1, 1),
-      cy.post("{unqueued}/admit", `{}`),
+      admit(cy, unqueued),
       upload(cy, running, "a", 11),
       ann.post("{dataset}/unconfirm", ""),
     ] {

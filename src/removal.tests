@@ -2,8 +2,9 @@
 import tasks
 import server/scenarios { TestClient, count_files_containing, day, kill, move_clock, start, wait }
 import ./scenes {
-  admitted, collect, contents, declare, declare_until, finished, is_conflict, ledger, path_of,
-  scientist, take_back, upload, with_scientists, with_server,
+  admitted, begin_download, collect, contents, declare, download, finished, free_on_disk,
+  is_conflict, ledger, log_in, path_of, scientist, take_back, this_second, upload, with_scientists,
+  with_server,
 }
 
 with scenarios
@@ -15,7 +16,7 @@ test "a collected dataset is deleted at its expiry, and an uncollected one never
     expect collect(ann, collected).status() == 200
 
     wait(59m)
-    expect ann.get("{collected}/files/frames.h5").body == contents(60)
+    expect download(ann, collected).body == contents(60)
     expect count_files_containing(contents(60)) == 1
     wait(2m)
     expect ann.get(collected).status() == 404 and ledger(ann) == (30, 0, 70)
@@ -23,7 +24,7 @@ test "a collected dataset is deleted at its expiry, and an uncollected one never
 
     move_clock(day * 400)
     wait(1m)
-    expect scenes.log_in("ann").get("{uncollected}/files/frames.h5").body == contents(30)
+    expect download(log_in("ann"), uncollected).body == contents(30)
   })
 }
 
@@ -33,7 +34,7 @@ type Transfer = download | resend | upload
 // Leaves a transfer of `frames.h5`, or of another file, under way for half a minute.
 fn hold_open(client: TestClient, scan: Str, transfer: Transfer) {
   match transfer {
-    :download => scenes.begin_download(client, "{scan}/files/frames.h5")
+    :download => begin_download(client, "{scan}/files/frames.h5")
     :resend => _ = upload(client.with_slow_body(30s), scan, "frames.h5", 500_000)
     :upload => _ = upload(client.with_slow_body(30s).with_timeout(3s), scan, "more", 500_000)
   }
@@ -44,7 +45,7 @@ test "bytes that the ledger calls free are free on the disk, whatever is still u
     (transfer, before) = (each(Transfer.all), each(Step.all))
     kill()
     start(["CAPACITY=1MB"])
-    (ann, at_first) = (scientist("ann"), scenes.free_on_disk())
+    (ann, at_first) = (scientist("ann"), free_on_disk())
     scan = admitted(ann, 1_000_000)
     expect upload(ann, scan, "frames.h5", 500_000).status() == 201
 
@@ -62,7 +63,7 @@ test "bytes that the ledger calls free are free on the disk, whatever is still u
           wait(5s)
           stored = if step is :expire { 0 } else { 500_000 }
           expect ledger(ann) == (stored, 0, 1_000_000 - stored)
-          expect at_first - scenes.free_on_disk() < stored + 20_000  // The rest is the store's own.
+          expect at_first - free_on_disk() < stored + 20_000  // The rest is the store's own.
         },
       )
     }
@@ -79,7 +80,7 @@ test "a large dataset's removal goes on after a crash, and it can't be unconfirm
 
     expect ann.post("{dataset}/finish", "").status() == 200
     expect collect(ann, dataset).status() == 200
-    his = path_of(declare_until(bob, 1_000, 1, scenes.this_second() + 1h))
+    his = path_of(declare(bob, 1_000, 1, latest: this_second() + 1h))
 
     scenarios.set_disk_fault(:slow(5s))
     move_clock(100s)

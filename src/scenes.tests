@@ -30,6 +30,10 @@ pub fn sign_up(name: Str) -> TestClient { enter("/join", name) }
 pub fn log_in(name: Str) -> TestClient { enter("/login", name) }
 pub fn admin() -> TestClient { log_in("admin") }
 
+pub fn with_key(client: TestClient, key: Str) -> TestClient {
+  client.with_header("idempotency-key", key)
+}
+
 pub fn set_role(operator: TestClient, name: Str, role: Str) -> Int {
   operator.put("/members/{name}/role", json.object().put("role", role).finish()).status()
 }
@@ -40,16 +44,34 @@ pub fn scientist(name: Str) -> TestClient {
   client
 }
 
-pub fn declare(client: TestClient, rate: Int, seconds: Int, start: Str? = none) -> Reply {
-  var body = json.object().put("label", "{client.name}'s sample").put("bytes_per_second", rate)
-  if start is some(time) { body = body.put("start", time) }
-  client.post("/scans", body.put("seconds", seconds).finish())
+pub fn declare(
+  client: TestClient,
+  rate: Int,
+  seconds: Int,
+  start: Moment? = none,
+  latest: Moment? = none,
+  max_files: Int? = none,
+  label: Str? = none,
+) -> Reply {
+  var body = times(start, latest).put("bytes_per_second", rate).put("seconds", seconds)
+  if max_files is some(count) { body = body.put("max_files", count) }
+  client.post("/scans", body.put("label", label else "{client.name}'s sample").finish())
 }
 
-// Declares a scan that starts now and lasts a second.
-pub fn declare_files(client: TestClient, bytes: Int, max_files: Int) -> Reply {
-  body = json.object().put("label", "bone").put("bytes_per_second", bytes).put("seconds", 1)
-  client.post("/scans", body.put("max_files", max_files).finish())
+pub fn admit(
+  client: TestClient,
+  scan: Str,
+  start: Moment? = none,
+  latest: Moment? = none,
+) -> Reply {
+  client.post("{scan}/admit", times(start, latest).finish())
+}
+
+fn times(start: Moment?, latest: Moment?) -> json.Writer {
+  var body = json.object()
+  if start is some(first) { body = body.put("start", time.format(first)) }
+  if latest is some(last) { body = body.put("latest_start", time.format(last)) }
+  body
 }
 
 // Returns the path of a scan that's admitted now, and may upload all of its bytes at once.
@@ -71,14 +93,25 @@ pub fn files_counted(client: TestClient) -> Int { client.get("/storage").int_at(
 
 pub fn contents(bytes: Int) -> Text { "x".repeat(bytes) }
 
+// The name of a dataset's file, in the scenes where it only has one.
+const frames = "frames.h5"
+
+pub fn send(client: TestClient, scan: Str, body: Str, name: Str = frames) -> Reply {
+  client.call_with_bytes("PUT", "{scan}/files/{name}", body)
+}
+
 pub fn upload(client: TestClient, scan: Str, name: Str, bytes: Int) -> Reply {
-  client.call_with_bytes("PUT", "{scan}/files/{name}", contents(bytes))
+  send(client, scan, contents(bytes), name)
+}
+
+pub fn download(client: TestClient, scan: Str, name: Str = frames) -> Reply {
+  client.get("{scan}/files/{name}")
 }
 
 // Returns the path of a finished scan that has one file, of this size.
 pub fn finished(client: TestClient, bytes: Int) -> Text {
   scan = admitted(client, bytes)
-  expect upload(client, scan, "frames.h5", bytes).status() == 201
+  expect upload(client, scan, frames, bytes).status() == 201
   expect client.post("{scan}/finish", "").status() == 200
   scan
 }
@@ -93,11 +126,7 @@ pub fn confirm(client: TestClient, scan: Str, files: [(Text, Text)]) -> Reply {
 pub fn collect(client: TestClient, scan: Str) -> Reply {
   listing = client.get("{scan}/files")
   names = List.filled_by(listing.int_at("files.size"), i => listing.text_at("files.{i}.name"))
-  confirm(client, scan, names.map(name => (name, client.get("{scan}/files/{name}").body)))
-}
-
-pub fn admit(client: TestClient, scan: Str, start: Str) -> Reply {
-  client.post("{scan}/admit", json.object().put("start", start).finish())
+  confirm(client, scan, names.map(name => (name, download(client, scan, name).body)))
 }
 
 pub fn free_on_disk() -> Int { main_host().edit_disk(disk => disk.free_bytes) }
@@ -136,19 +165,15 @@ pub fn next_second() -> Moment {
 
 pub fn this_second() -> Moment { Moment.from_seconds(checkpoint().at / 1_000) }
 
-pub fn declare_until(client: TestClient, rate: Int, seconds: Int, latest: Moment) -> Reply {
-  body = json.object().put("label", "bone").put("bytes_per_second", rate).put("seconds", seconds)
-  client.post("/scans", body.put("latest_start", time.format(latest)).finish())
-}
-
 // Returns the path of a scan that didn't fit, and may start within an hour.
 pub fn queued(client: TestClient, rate: Int, seconds: Int = 1) -> Text {
-  reply = declare_until(client, rate, seconds, this_second() + 1h)
+  reply = declare(client, rate, seconds, latest: this_second() + 1h)
   expect reply.status() == 202 and reply.text_at("status") == "waiting"
   path_of(reply)
 }
 
-pub fn time_at(reply: Reply, path: Str) -> Moment? { time.parse(reply.text_at(path)) }
+pub fn moment(text: Str) -> Moment { time.parse(text) else panic("it's a time") }
+pub fn time_at(reply: Reply, path: Str) -> Moment { moment(reply.text_at(path)) }
 
 // The scan's start, or none if it isn't admitted.
 pub fn admitted_from(client: TestClient, scan: Str) -> Moment? {

@@ -23,7 +23,7 @@ fn State.change(edit self, f: fn(edit Scan)) { expect @scans.update("scan", f) }
 
 fn State.add_scan(edit self, bytes: Int) {
   other = Plan { rate: bytes, duration: 1, start: 9_999 }
-  @scans.put("other", Scan { owner: "bo", label: "shell", plan: other, stage: :admitted })
+  @scans.put("other", Scan { owner: "bob", label: "shell", plan: other, stage: :admitted })
 }
 
 fn State.remove_dataset(edit self) {
@@ -32,15 +32,15 @@ fn State.remove_dataset(edit self) {
 }
 
 test "no space is promised twice" {
-  expect broken_rule(:admitted, "bo", state => state.add_scan(40)) == ""
-  expect broken_rule(:admitted, "bo", state => state.add_scan(41)).contains("twice")
-  expect broken_rule(:finished(0), "bo", state => state.add_scan(99)).contains("twice")
-  expect broken_rule(:collected(2_000), "bo", state => state.add_scan(100)) == ""
+  expect broken_rule(:admitted, "bob", state => state.add_scan(40)) == ""
+  expect broken_rule(:admitted, "bob", state => state.add_scan(41)).contains("twice")
+  expect broken_rule(:finished(0), "bob", state => state.add_scan(99)).contains("twice")
+  expect broken_rule(:collected(2_000), "bob", state => state.add_scan(100)) == ""
   expect broken_rule(:admitted, "", state => state.capacity = 59).contains("twice")
 }
 
 test "only its owner can change a scan" {
-  user_id = each("bo", "")
+  user_id = each("bob", "")
   expect broken_rule(:admitted, user_id, state => state.change(scan => scan.stage = :finished(0)))
     .contains("owner")
   expect broken_rule(:admitted, user_id, state => state.remove_dataset()).contains("owner")
@@ -67,19 +67,19 @@ test "only the server tidies up after someone else" {
   })
 
   before.uploads.put(file_key, Upload { scan: "scan", ticket: "", bytes: 2 })
-  user_id = each("", "bo")
+  user_id = each("", "bob")
   var after = copy before, tx = saved_state.fake_tx(user_id, Moment.from_seconds(1_000))
   after.change(scan => scan.incoming = 0)
   after.uploads.remove(file_key)
   saved_state.run_rules(before, after, edit tx)
   expect (tx.broken_rule is none) == (user_id == "")
-  expect broken_rule(:collected(1_000), "bo", state => state.remove_dataset()).contains("owner")
+  expect broken_rule(:collected(1_000), "bob", state => state.remove_dataset()).contains("owner")
 }
 
 // Whether someone else may make this edit to a waiting scan, at second 1,000.
 fn may_edit(role: access.Role, first: Second, latest: Second?, make_edit: fn(edit Scan)) -> Bool {
   var before = State { capacity: 100 }
-  var tx = saved_state.fake_tx(each("bo", ""), Moment.from_seconds(1_000))
+  var tx = saved_state.fake_tx(each("bob", ""), Moment.from_seconds(1_000))
   owner = members.add_account(edit tx, "ann", members.no_password(), database).to_member().id
   members.set_role(edit tx, owner, role.rank, members.allowed_by_app(), database)
   entry = latest.map(latest_start => QueueEntry { latest_start, place: 1 })
@@ -151,7 +151,7 @@ test "a scan keeps its max_files, and its plan once it's admitted" {
 test "only its owner can take back a confirmation, and only before the expiry" {
   expect may_move(:collected(1_001), :finished(0)) and not may_move(:collected(1_000), :finished(0))
   expect not may_move(:collected(1_001), :admitted)
-  user_id = each("bo", "")
+  user_id = each("bob", "")
   broken =
     broken_rule(:collected(1_001), user_id, state => state.change(it => it.stage = :finished(0)))
   expect broken.contains("owner")
@@ -168,10 +168,10 @@ test "a scan's totals follow its files and uploads" {
 
 test "only a new scan raises the files counted, and not above the limit" {
   var before = State { capacity: 100, max_files: each(10, 9, 3) }
-  before.scans.put("scan", Scan { owner: "bo", label: "bone", plan, max_files: 4 })
+  before.scans.put("scan", Scan { owner: "bob", label: "bone", plan, max_files: 4 })
   (id, max_files, fits) = each(("new", 6, before.max_files == 10), ("scan", 5, false))
-  var after = copy before, tx = saved_state.fake_tx("bo", Moment.from_seconds(1_000))
-  after.scans.put(id, Scan { owner: "bo", label: "bone", plan, max_files })
+  var after = copy before, tx = saved_state.fake_tx("bob", Moment.from_seconds(1_000))
+  after.scans.put(id, Scan { owner: "bob", label: "bone", plan, max_files })
   saved_state.run_rules(before, after, edit tx)
   expect (tx.broken_rule is none) == fits
 }
@@ -236,7 +236,7 @@ test "the server only removes part of a dataset that's due, which then can't be 
 
 test "there are 1,000 strangers at most" {
   count = each(1_000, 1_001)
-  broken = broken_rule(:admitted, "bo", state => {
+  broken = broken_rule(:admitted, "bob", state => {
     for n in 0..count {
       state.strangers.put("{n}", Stranger { joined_at: Moment.epoch() })
     }

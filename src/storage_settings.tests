@@ -1,5 +1,5 @@
 import server/scenarios { checkpoint, kill, start }
-import ./scenes { admin, admitted, declare, scientist, with_server }
+import ./scenes { admin, admitted, declare, restart, scientist, with_server }
 
 with scenarios
 
@@ -32,7 +32,7 @@ test "the server warns if the disk beyond its capacity can't hold MAX_FILES file
     (capacity, max_files, warns) =
       each(("100MB", 90_000, false), ("100MB", 110_000, true), ("900MB", 90_000, true))
     since = checkpoint()
-    scenes.restart(["CAPACITY={capacity}", "MAX_FILES={max_files}"])  // The disk has 1 GB.
+    restart(["CAPACITY={capacity}", "MAX_FILES={max_files}"])  // The disk has 1 GB.
     expect since.was_logged("less than MAX_FILES") == warns
     expect admin().get("/storage").int_at("max_files") == max_files
   })

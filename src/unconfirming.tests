@@ -1,15 +1,15 @@
 // Taking back a confirmation.
 import tasks
 import server/saved_state
-import server/scenarios { DiskFault, Reply, TestClient, day, kill, move_clock, start, wait }
+import server/scenarios { DiskFault, TestClient, day, kill, move_clock, start, wait }
 import ./collection
 import ./forecast { Plan }
 import ./scan { Scan }
 import ./state { State }
 import ./scenes {
-  admin, admitted, admitted_from, collect, contents, declare, declare_until, files_counted,
-  finished, is_conflict, ledger, next_second, path_of, queued, take_back, time_at, upload,
-  wait_until, with_scientists,
+  admin, admit, admitted, admitted_from, collect, confirm, contents, declare, download,
+  files_counted, fill_disk, finished, is_conflict, ledger, next_second, path_of, queued, restart,
+  set_role, take_back, this_second, time_at, upload, wait_until, with_key, with_scientists,
 }
 
 with scenarios
@@ -24,8 +24,6 @@ fn with_confirmed(scene: fn(TestClient, TestClient, Text, Moment)) {
     scene(ann, bob, dataset, t)
   })
 }
-
-fn download(client: TestClient, scan: Str) -> Reply { client.get("{scan}/files/frames.h5") }
 
 test "an unconfirmed dataset outlasts a crash and its old expiry, and takes no uploads" {
   with_confirmed((ann, _, dataset, t) => {
@@ -50,7 +48,7 @@ test "an unconfirmed dataset needs every checksum again, and gets the whole rete
     expect first.status() == 200 and second.status() == 200 and first.body == second.body
 
     wait_until(t + 50s)
-    expect is_conflict(scenes.confirm(ann, dataset, [("frames.h5", "x")]), "incomplete_download")
+    expect is_conflict(confirm(ann, dataset, [("frames.h5", "x")]), "incomplete_download")
     again = collect(ann, dataset)
     expect again.status() == 200 and time_at(again, "expires_at") == t + 150s
     wait_until(t + 149s)
@@ -75,7 +73,7 @@ test "offers, forecasts and the report stop counting on an unconfirmed dataset's
     report = operator.get("/delays")
     expect "/scans/{report.text_at("datasets.0.id")}" == dataset
     expect time_at(report, "scans.0.earliest_start_if_collected") == t + 110s
-    expect scenes.admit(bob, path_of(his), his.text_at("earliest_start")).status() == 202
+    expect admit(bob, path_of(his), time_at(his, "earliest_start")).status() == 202
   })
 }
 
@@ -87,7 +85,7 @@ test "the report shows an unconfirmed dataset as it did before, with the time th
     for _ in 0..2 {
       wait(10s)
       for _ in 0..2 { expect collect(ann, dataset).status() == 200 }
-      scenes.restart([])
+      restart([])
       expect take_back(ann, dataset).status() == 200
       expect admin().get("/delays").json_at("datasets.0") == at_first
     }
@@ -106,7 +104,7 @@ test "the queue waits for an unconfirmed dataset to be confirmed again" {
   with_confirmed((ann, bob, dataset, t) => {
     wait_until(t + 10s)
     expect take_back(ann, dataset).status() == 200
-    his = declare_until(bob, 500, 1, t + 1h)
+    his = declare(bob, 500, 1, latest: t + 1h)
     expect his.status() == 202 and his.int_at("queue_position") == 1
 
     wait_until(t + 20s)
@@ -124,7 +122,7 @@ test "only its owner can unconfirm a scan, whatever their role, and only once it
       expect is_conflict(take_back(ann, path_of(unfinished)), "not_finished")
     }
 
-    expect scenes.set_role(admin(), "ann", "guest") == 204
+    expect set_role(admin(), "ann", "guest") == 204
     expect take_back(ann, dataset).status() == 200
   })
 }
@@ -155,7 +153,7 @@ test "it's too late to unconfirm from the second of the expiry, even if the job 
 test "a dataset can't be unconfirmed while a scan is promised its space, even its owner's" {
   with_confirmed((ann, bob, dataset, t) => {
     owner = each(ann, bob)
-    (spare, extra) = (admitted(owner, 100), path_of(declare_until(owner, 1, 1, t + 1h)))
+    (spare, extra) = (admitted(owner, 100), path_of(declare(owner, 1, 1, latest: t + 1h)))
     expect admitted_from(owner, extra) == t + 100s
     totals = ann.get("/storage").body
     expect is_conflict(take_back(ann, dataset), "space_promised")
@@ -183,7 +181,7 @@ test "whatever fails, an unconfirmed dataset and a new scan don't get the same s
   set_time_limit(5m)
   with_confirmed((ann, bob, dataset, t) => {
     (hers, his) = simulate(() => {
-      tasks.all(() => take_back(ann, dataset), () => declare_until(bob, 500, 1, t + 1h))
+      tasks.all(() => take_back(ann, dataset), () => declare(bob, 500, 1, latest: t + 1h))
     })
 
     move_clock(100s)
@@ -213,7 +211,7 @@ test "datasets that are unconfirmed together don't get the same space" {
   with_scientists((ann, bob, cy) => {
     datasets = [ann, bob].map(owner => (owner, finished(owner, 400)))
     for (owner, dataset) in datasets { expect collect(owner, dataset).status() == 200 }
-    expect declare_until(cy, 600, 1, scenes.this_second() + 1h).status() == 201
+    expect declare(cy, 600, 1, latest: this_second() + 1h).status() == 201
     statuses = simulate(only: [], () => {
       tasks.map(datasets, ((owner, dataset)) => take_back(owner, dataset).status())
     })
@@ -224,18 +222,18 @@ test "datasets that are unconfirmed together don't get the same space" {
 
 test "a repeated idempotency key doesn't confirm again" {
   with_scientists((ann, _, _) => {
-    (dataset, keyed) = (finished(ann, 900), ann.with_header("idempotency-key", "confirm"))
+    (dataset, keyed) = (finished(ann, 900), with_key(ann, "confirm"))
     files: List<(Text, Text)> = [("frames.h5", contents(900))]
-    first = scenes.confirm(keyed, dataset, files)
+    first = confirm(keyed, dataset, files)
     expect first.status() == 200 and take_back(ann, dataset).status() == 200
-    expect scenes.confirm(keyed, dataset, files).body == first.body
+    expect confirm(keyed, dataset, files).body == first.body
     expect ann.get(dataset).text_at("status") == "finished"
   })
 }
 
 test "an unconfirm that repeats a key acts on the scan as it is now" {
   with_confirmed((ann, bob, dataset, t) => {
-    keyed = ann.with_header("idempotency-key", "K")
+    keyed = with_key(ann, "K")
     wait_until(t + 10s)
     expect take_back(keyed, dataset).status() == 200
     wait_until(t + 20s)
@@ -244,7 +242,7 @@ test "an unconfirm that repeats a key acts on the scan as it is now" {
     is_promised = each(false, true)
     wait_until(t + 25s)
     if is_promised {
-      his = declare_until(bob, 500, 1, t + 1h)
+      his = declare(bob, 500, 1, latest: t + 1h)
       expect his.status() == 201 and time_at(his, "start") == t + 120s
     }
 
@@ -255,7 +253,7 @@ test "an unconfirm that repeats a key acts on the scan as it is now" {
     } else {
       expect reply.status() == 200 and shown.text_at("status") == "finished"
       expect not shown.contains("expires_at")
-      scenes.restart([])
+      restart([])
       wait_until(t + 200s)
       expect download(ann, dataset).body == contents(900)
     }
@@ -265,9 +263,9 @@ test "an unconfirm that repeats a key acts on the scan as it is now" {
 type Key = no_key | first | second | too_long
 type Ask = confirm(Key) | unconfirm(Key) | finish(Key) | restart
 
-fn with_key(client: TestClient, key: Key) -> TestClient {
-  if key is :no_key { return client }
-  client.with_header("idempotency-key", key.name.repeat(if key is :too_long { 100 } else { 1 }))
+fn Key.sent_by(self, client: TestClient) -> TestClient {
+  if self is :no_key { return client }
+  with_key(client, @name.repeat(if self is :too_long { 100 } else { 1 }))
 }
 
 test "whatever keys came before, an unconfirm gets 200 and the files then stay" (
@@ -278,14 +276,14 @@ test "whatever keys came before, an unconfirm gets 200 and the files then stay" 
   with_confirmed((ann, _, dataset, _) => {
     for ask in earlier {
       match ask {
-        :confirm(sent) => _ = collect(with_key(ann, sent), dataset)
-        :unconfirm(sent) => _ = take_back(with_key(ann, sent), dataset)
-        :finish(sent) => _ = with_key(ann, sent).post("{dataset}/finish", "")
-        :restart => scenes.restart([])
+        :confirm(used) => _ = collect(used.sent_by(ann), dataset)
+        :unconfirm(used) => _ = take_back(used.sent_by(ann), dataset)
+        :finish(used) => _ = used.sent_by(ann).post("{dataset}/finish", "")
+        :restart => restart([])
       }
     }
 
-    expect take_back(with_key(ann, key), dataset).status() == 200
+    expect take_back(key.sent_by(ann), dataset).status() == 200
     move_clock(day)
     wait(5s)
     expect download(ann, dataset).body == contents(900)
@@ -294,7 +292,7 @@ test "whatever keys came before, an unconfirm gets 200 and the files then stay" 
 
 test "a dataset can be unconfirmed on a full disk" {
   with_confirmed((ann, _, dataset, t) => {
-    scenes.fill_disk()
+    fill_disk()
     expect take_back(ann, dataset).status() == 200
     wait_until(t + 105s)
     expect download(ann, dataset).body == contents(900)
