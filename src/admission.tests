@@ -90,8 +90,7 @@ test "scans that are declared together don't get the same space" {
 // ## The limit on all scans' files together
 
 test "a declaration is refused if its files would take the total above MAX_FILES" {
-  with_server(() => {
-    restart(["CAPACITY=1000", "MAX_FILES=10"])
+  with_server(capacity: 1_000, max_files: 10, () => {
     (ann, bob) = (scientist("ann"), scientist("bob"))
     hers = scenes.declare(ann, 100, 1, max_files: 6)
     expect hers.status() == 201
@@ -122,8 +121,7 @@ test "a declaration is refused if its files would take the total above MAX_FILES
 }
 
 test "lowering MAX_FILES below the total only stops new declarations" {
-  with_server(() => {
-    restart(["CAPACITY=1000", "MAX_FILES=10"])
+  with_server(capacity: 1_000, max_files: 10, () => {
     (ann, bob) = (scientist("ann"), scientist("bob"))
     (hers, his) =
       (scenes.declare(ann, 1_000, 1, max_files: 4), scenes.declare(bob, 100, 1, max_files: 6))
@@ -141,8 +139,7 @@ test "lowering MAX_FILES below the total only stops new declarations" {
 }
 
 test "scans that are declared together don't get the same room for files" {
-  with_server(() => {
-    restart(["MAX_FILES=10"])
+  with_server(max_files: 10, () => {
     clients = [scientist("ann"), scientist("bob"), scientist("cy")]
     statuses = simulate(only: [], () => {
       tasks.map(clients, client => scenes.declare(client, 1, 1, max_files: 4).status())

@@ -4,7 +4,7 @@ import tasks
 import server/scenarios { DiskFault, TestClient, kill, move_clock, start, wait }
 import ./scenes {
   admit, admitted, begin_request, collect, contents, declare, download, finished, is_refused_on,
-  ledger, log_in, path_of, restart, scientist, time_at, upload, with_scientists, with_server,
+  ledger, log_in, path_of, scientist, time_at, upload, with_scientists, with_server,
 }
 
 with scenarios
@@ -58,8 +58,7 @@ fn promise_expiring_space(bob: TestClient) -> Text {
 }
 
 test "a promised upload waits out removals that take ten minutes" {
-  with_server(() => {
-    restart(["CAPACITY=1000"])
+  with_server(capacity: 1_000, () => {
     bob = scientist("bob")
     scan = promise_expiring_space(bob)
 
@@ -83,8 +82,7 @@ test "a promised upload waits out removals that take ten minutes" {
 test "a promised upload can wait for hours, however many scans there are" {
   set_time_limit(5m)
   cores.at_most(1)  // Each core's timers tick throughout.
-  with_server(() => {
-    restart(["CAPACITY=1000"])
+  with_server(capacity: 1_000, () => {
     bob = scientist("bob")
     scan = promise_expiring_space(bob)
     for other in [scientist("cy"), scientist("di")] {

@@ -114,8 +114,7 @@ test "a scan names its 20 largest blockers, and the report lists them all" with 
 }
 
 test "a booking for the far future is shown once a scan has to wait" with scenarios {
-  with_server(() => {
-    scenes.restart(["CAPACITY=1000"])
+  with_server(capacity: 1_000, () => {
     mistake = declare(scientist("ann"), 100, 10, moment("2072-01-08T00:00:00Z"))
     expect mistake.status() == 201
     expect admin().get("/delays").body == `{"datasets":[],"scans":[],"bookings":[]}`
@@ -133,8 +132,7 @@ test "a booking for the far future is shown once a scan has to wait" with scenar
 
 test "bookings are largest first, then oldest, and leave out a scan that has run its time"
     with scenarios {
-  with_server(() => {
-    scenes.restart(["CAPACITY=1000"])
+  with_server(capacity: 1_000, () => {
     (ann, in_an_hour) = (scientist("ann"), moment("2027-03-01T10:01:00Z"))
     scans = [200, 300, 200].map(bytes => path_of(declare(ann, bytes, 1, in_an_hour)))
     _ = admitted(ann, 100)

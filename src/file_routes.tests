@@ -1,8 +1,7 @@
-import server/scenarios { kill, move_clock, start, wait }
+import server/scenarios { move_clock, wait }
 import ./scenes {
   admin, admitted, begin_download, begin_request, collect, confirm, contents, download, finished,
-  is_refused_on, ledger, restart, scientist, set_role, upload, with_key, with_scientists,
-  with_server,
+  is_refused_on, ledger, scientist, set_role, upload, with_key, with_scientists, with_server,
 }
 
 with scenarios
@@ -71,10 +70,8 @@ test "only its owner can download a file" {
 }
 
 test "a slow download is only cut off by its file's expiry" {
-  with_server(() => {
+  with_server(capacity: 1_000_000, () => {
     (later, has_expired) = each((59m, false), (1h, true))
-    kill()
-    start(["CAPACITY=1MB"])
     ann = scientist("ann")
     scan = finished(ann, 1_000_000)
     begin_download(ann, "{scan}/files/frames.h5")
@@ -101,8 +98,7 @@ test "a download is only resumed with If-Range" {
 }
 
 test "a download is cut off if its owner's role is lowered" {
-  with_server(() => {
-    restart(["CAPACITY=1MB"])
+  with_server(capacity: 1_000_000, () => {
     ann = scientist("ann")
     begin_download(ann, "{finished(ann, 1_000_000)}/files/frames.h5")
     wait(1s)

@@ -2,8 +2,7 @@
 import tasks
 import server/scenarios { wait }
 import ./scenes {
-  admin, admitted, declare, download, ledger, path_of, restart, scientist, set_role, upload,
-  with_server,
+  admin, admitted, declare, download, ledger, path_of, scientist, set_role, upload, with_server,
 }
 
 with scenarios
@@ -37,8 +36,7 @@ test "a scan that overruns gets only space that nobody was promised" {
 fn make_ann(role: Str) { expect set_role(admin(), "ann", role) == 204 }
 
 test "a guest can upload their scan's declared size, and no more" {
-  with_server(() => {
-    restart(["CAPACITY=1000"])
+  with_server(capacity: 1_000, () => {
     ann = scientist("ann")
     scan = admitted(ann, 100)
     make_ann("guest")

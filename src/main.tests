@@ -1,6 +1,6 @@
 // The limits that main.stet sets for each account.
 import tasks
-import server/scenarios { kill, start, wait }
+import server/scenarios { wait }
 import ./scenes { admitted, declare, path_of, scientist, upload, with_key, with_server }
 
 with scenarios
@@ -27,9 +27,7 @@ test "an account may have 5,000 idempotency keys in a day" {
 }
 
 test "an account may have 100 requests open at once, whatever the others have" {
-  with_server(() => {
-    kill()
-    start(["CAPACITY=1000"])
+  with_server(capacity: 1_000, () => {
     (ann, bob) = (scientist("ann"), scientist("bob"))
     (hers, his) = (admitted(ann, 201), admitted(bob, 1))
     _ = tasks.all(

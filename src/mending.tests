@@ -63,8 +63,7 @@ test "the right bytes mend a lost or damaged file, and change nothing else" {
 
 test "a large file with one byte altered in the middle is mended" {
   set_time_limit(5m)
-  with_scientists((ann, _, _) => {
-    restart(["CAPACITY=10000000"])
+  with_scientists(capacity: 10_000_000, (ann, _, _) => {
     (scan, body) = (admitted(ann, 3_000_000), contents(3_000_000))
     expect send(ann, scan, body).status() == 201
     damage_all(:altered)

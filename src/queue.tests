@@ -282,8 +282,7 @@ fn queue_many(client: TestClient) -> Text {
 
 test "on a full disk, the queue stops nobody from making room, and still has it first" {
   set_time_limit(5m)
-  with_scientists((ann, bob, cy) => {
-    restart(["CAPACITY=1900"])
+  with_scientists(capacity: 1_900, (ann, bob, cy) => {
     (unused, dataset, running) = (admitted(ann, 1_800), finished(ann, 50), admitted(cy, 10))
     idle = List.filled_by(40, _ => admitted(ann, 1))
     _ = queue_many(cy)

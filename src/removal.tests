@@ -41,10 +41,8 @@ fn hold_open(client: TestClient, scan: Str, transfer: Transfer) {
 }
 
 test "bytes that the ledger calls free are free on the disk, whatever is still under way" {
-  with_server(() => {
+  with_server(capacity: 1_000_000, () => {
     (transfer, before) = (each(Transfer.all), each(Step.all))
-    kill()
-    start(["CAPACITY=1MB"])
     (ann, at_first) = (scientist("ann"), free_on_disk())
     scan = admitted(ann, 1_000_000)
     expect upload(ann, scan, "frames.h5", 500_000).status() == 201

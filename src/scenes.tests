@@ -6,15 +6,29 @@ import time
 import server/scenarios { Reply, TestClient, anonymous, as_user, checkpoint, main_host, wait }
 import ./main
 
-// The server has room for 100 bytes, and keeps collected data for an hour.
-pub fn with_server(scene: fn()) {
-  settings = [
-    "CAPACITY=100",
-    "RETENTION_SECONDS=3600",
+// Unless the scene says otherwise, the server has room for 100 bytes, and keeps collected data for
+// an hour.
+pub fn with_server(
+  capacity: Int = 100,
+  retention: Int = 3_600,
+  max_files: Int? = none,
+  scene: fn(),
+) {
+  var settings: List<Text> = [
+    "CAPACITY={capacity}",
+    "RETENTION_SECONDS={retention}",
     "ADMIN_NAME=admin",
     "ADMIN_PASSWORD=admin password",
   ]
+  if max_files is some(count) { settings.push("MAX_FILES={count}") }
   scenarios.run(main.main, settings: settings, scene)
+}
+
+// This server keeps collected data for 100 seconds. The scene is given Ann, Bob and Cy.
+pub fn with_scientists(capacity: Int = 1_000, scene: fn(TestClient, TestClient, TestClient)) {
+  with_server(capacity, retention: 100, () => {
+    scene(scientist("ann"), scientist("bob"), scientist("cy"))
+  })
 }
 
 pub fn restart(settings: [Text]) {
@@ -146,15 +160,6 @@ pub fn begin_request(connection: Str, client: TestClient, method: Str, path: Str
 // Asks for a file on the connection "download".
 pub fn begin_download(client: TestClient, path: Str) {
   begin_request("download", client, "GET", path, "\r\n")
-}
-
-// The server has room for 1,000 bytes, and keeps collected data for 100 seconds. The scene is given
-// Ann, Bob and Cy.
-pub fn with_scientists(scene: fn(TestClient, TestClient, TestClient)) {
-  with_server(() => {
-    restart(["CAPACITY=1000", "RETENTION_SECONDS=100"])
-    scene(scientist("ann"), scientist("bob"), scientist("cy"))
-  })
 }
 
 // Waits until a second has just begun, so that the next few requests all fall in it.

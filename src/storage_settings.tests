@@ -1,7 +1,20 @@
 import server/scenarios { checkpoint, kill, start }
-import ./scenes { admin, admitted, declare, restart, scientist, with_server }
+import ./scenes {
+  admin, admitted, collect, declare, finished, ledger, next_second, restart, scientist, time_at,
+  with_server,
+}
 
 with scenarios
+
+test "a start takes a new capacity and retention time" {
+  with_server(() => {
+    restart(["CAPACITY=1MB", "RETENTION_SECONDS=100"])
+    ann = scientist("ann")
+    (dataset, t) = (finished(ann, 1), next_second())
+    expect time_at(collect(ann, dataset), "expires_at") == t + 100s
+    expect ledger(ann) == (1, 0, 999_999)
+  })
+}
 
 test "the capacity can't be lowered below what's promised" {
   with_server(() => {
