@@ -26,6 +26,7 @@ pub fn declare(
 ) {
   claim if (old state).never_overflows() { state.never_overflows() }
   claim if succeeds { keeps_queue_served(old state, state, tx.members, tx.now) }
+  claim if succeeds { state.files_counted() <= state.max_files }
 
   claim succeeds
     == (is_in_order(plan.start, latest)

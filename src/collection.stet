@@ -59,6 +59,7 @@ pub fn confirm(edit state: State, tx: Tx, id: Str, checksums: Map<Text, Text>) {
 
   claim others_are_kept(old state, state, id)
   claim if (old state).never_overflows() { state.never_overflows() }
+  claim state.files_counted() == (old state).files_counted()
 
   var scan = access.own_scan(state, tx.user_id, id)
   if scan.stage is :waiting | :admitted {

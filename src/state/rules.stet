@@ -7,7 +7,12 @@ pub State is saved_state.Stored {
   keeps_files = true
 
   fn rules(before: State, after: State, edit tx: Tx) {
-    only_server_changes_settings(before, after, edit tx)
+    // The other rules take the settings as given, so a request could get round them by changing
+    // one. This rule has to stay here: without a `proved require` of its own, `rules` would be
+    // asked to prove those of the functions below, and wouldn't pass them on to each route and job.
+    holds = has_same_settings(before, after) or is_server(tx)
+    kept = tx.keeps_rule("only the server changes settings", holds)
+    proved require kept
 
     // Space
     no_space_is_promised_twice(before, after, edit tx)
@@ -43,13 +48,10 @@ pub State is saved_state.Stored {
 
 fn is_server(tx: Tx) -> Bool { tx.user_id == "" }
 
-// The other rules take these as given, so a request could get round them by changing one.
-fn only_server_changes_settings(before: State, after: State, edit tx: Tx) {
-  are_same = after.capacity == before.capacity
+fn has_same_settings(before: State, after: State) -> Bool {
+  after.capacity == before.capacity
     and after.retention == before.retention
     and after.max_files == before.max_files
-  kept = tx.keeps_rule("only the server changes settings", are_same or is_server(tx))
-  proved require kept
 }
 
 // ## Space
