@@ -2,7 +2,7 @@
 import server/scenarios { checkpoint, kill, set_disk_fault, start }
 import ./scenes {
   admitted, collect, contents, download, fill_disk, finished, free_on_disk, ledger, log_in,
-  scientist, upload, with_server,
+  scientist, set_free_on_disk, upload, with_server,
 }
 
 with scenarios
@@ -18,19 +18,38 @@ test "when no write succeeds, the server still starts and data can be downloaded
   })
 }
 
+// After some stops, the store logs this, and takes no write until it has room to copy its journal.
+// That depends on where the journal ends.
+const needs_copy = "nothing can be written until the copy is made"
+
+// Stops the server cleanly, fills the disk, and starts it with this setting. If the store needs a
+// copy, this lets it make one and tries again, so that no scene depends on its journal's length.
+fn restart_on_full_disk(setting: Str, old_settings: [Text]) {
+  for _ in 0..3 {
+    scenarios.send_sigterm()
+    scenarios.wait_for(1m, () => not scenarios.program_is_running())
+    (free, since) = (free_on_disk(), checkpoint())
+    fill_disk()
+    start([setting])
+    if not since.was_logged(needs_copy) { return }
+
+    // A new setting can't be saved then, so the server exits.
+    if not old_settings.has(setting) { expect since.exit_codes() == [1] }
+    set_free_on_disk(free)
+    start(old_settings)
+  }
+
+  panic("the store needs a copy after every clean stop")
+}
+
 test "with a full disk, the server takes new settings, and each way to free space works" {
   with_server(() => {
     ann = scientist("ann")
     (scan, unused) = (admitted(ann, 60), admitted(ann, 10))
-
-    // If a change makes this scene's journal end where the next test describes, add or drop a file.
-    for name in ["a", "b"] { expect upload(ann, scan, name, 25).status() == 201 }
-    scenarios.send_sigterm()
-    scenarios.wait_for(1m, () => not scenarios.program_is_running())
-    fill_disk()
+    expect upload(ann, scan, "a", 50).status() == 201
     (setting, capacity) =
       each(("CAPACITY=100", 100), ("CAPACITY=70", 70), ("RETENTION_SECONDS=1", 100))
-    start([setting])
+    restart_on_full_disk(setting, ["CAPACITY=100", "RETENTION_SECONDS=3600"])
 
     expect log_in("ann").delete(unused).status() == 204
     expect ann.post("{scan}/finish", "").status() == 200
@@ -41,8 +60,7 @@ test "with a full disk, the server takes new settings, and each way to free spac
   })
 }
 
-// After some stops, the store takes no write until it has room to copy its journal. That depends
-// on where the journal ends, so this tries many lengths.
+// This tries many lengths of journal, so that some need a copy.
 test "after any crash on a full disk, the server starts and data can be downloaded" {
   with_server(() => {
     (ann, since) = (scientist("ann"), checkpoint())
@@ -55,10 +73,10 @@ test "after any crash on a full disk, the server starts and data can be download
       expect download(ann, scan).body == "x"
 
       kill()
-      scenarios.main_host().edit_disk(disk => { disk.free_bytes = free })
+      set_free_on_disk(free)
       start([])
     }
 
-    expect since.was_logged("nothing can be written until the copy is made")
+    expect since.was_logged(needs_copy)
   })
 }

@@ -2,8 +2,8 @@ import tasks
 import server/scenarios { Reply, TestClient, day, move_clock, wait }
 import ./scenes {
   admin, admit, admitted, admitted_from, collect, declare, fill_disk, finished, free_on_disk,
-  ledger, next_second, path_of, queued, restart, set_role, this_second, time_at, upload, with_key,
-  with_scientists,
+  ledger, next_second, path_of, queued, restart, set_free_on_disk, set_role, this_second, time_at,
+  upload, with_key, with_scientists,
 }
 
 with scenarios
@@ -296,7 +296,7 @@ test "on a full disk, the queue stops nobody from making room, and still has it 
     expect statuses == List.filled(40, 200)
     expect collect(ann, idle[0]).status() == 200
 
-    scenarios.main_host().edit_disk(disk => { disk.free_bytes = free })
+    set_free_on_disk(free)
     expect standing(bob, [last]) == "1800"
     for newcomer in [
       declare(cy, 1, 1),

@@ -145,10 +145,12 @@ pub fn collect(client: TestClient, scan: Str) -> Reply {
 
 pub fn free_on_disk() -> Int { main_host().edit_disk(disk => disk.free_bytes) }
 
-// Unlike `set_disk_fault`, this leaves the store the room that it has set aside for itself.
-pub fn fill_disk() {
-  main_host().edit_disk(disk => { disk.free_bytes = 0 })
+pub fn set_free_on_disk(bytes: Int) {
+  main_host().edit_disk(disk => { disk.free_bytes = bytes })
 }
+
+// Unlike `set_disk_fault`, this leaves the store the room that it has set aside for itself.
+pub fn fill_disk() { set_free_on_disk(0) }
 
 // Writes a request's first lines and then `rest` on this connection, and reads none of the reply.
 pub fn begin_request(connection: Str, client: TestClient, method: Str, path: Str, rest: Str) {
