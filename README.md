@@ -250,7 +250,7 @@ true. Uploads and `unconfirm` ignore the key, which is only tested.
 
 The forecast, the queue and the delay report are also compared with models that step through every
 second. Eight scripts run the built server:
-- test/run.py, at its limits on files and scans.
+- test/largest_inputs.py, at its limits on files and scans.
 - test/long_queue.py, with one cancel that admits 4,000 scans, and again with the least memory.
 - test/many_files.py, with the least memory and as many files as it allows.
 - test/least_memory.py, with too little memory, and then freeing space with the least.

@@ -1,7 +1,7 @@
 #!/usr/bin/env python3
 """Checks that one account can't use up what the built server needs for the others."""
 import os, resource, socket, time
-from harness import call, declare, scientist, start
+from harness import Server, call, declare, scientist
 
 MIB = 1 << 20
 
@@ -17,8 +17,8 @@ def leave_open(token, request_line, rest):
 
 def slow_transfers():
     """Each transfer keeps a file open, and the server may only have so many."""
-    ann, bo = scientist("ann"), scientist("bo")
-    hers, his = declare(201, ann, 17 * MIB), declare(201, bo, 2)
+    ann, bob = scientist("ann"), scientist("bob")
+    hers, his = declare(201, ann, 17 * MIB), declare(201, bob, 2)
     call(201, ann, "PUT", hers + "/files/volume", b"x" * 16 * MIB)
     kinds = {
         "download": lambda n: leave_open(ann, f"GET {hers}/files/volume", "\r\n"),
@@ -27,16 +27,12 @@ def slow_transfers():
     for name, begin in kinds.items():
         connections = [begin(n) for n in range(600)]
         time.sleep(2)
-        call(201, bo, "PUT", f"{his}/files/{name}", b"x")
+        call(201, bob, "PUT", f"{his}/files/{name}", b"x")
         for connection in connections:
             connection.close()
         time.sleep(1)
 
 
 resource.setrlimit(resource.RLIMIT_NOFILE, (2048, 2048))
-server = start(32 * MIB, retention=3600)
-try:
+with Server(CAPACITY=32 * MIB):
     slow_transfers()
-finally:
-    server.kill()
-    server.wait()

@@ -1,17 +1,16 @@
 #!/usr/bin/env python3
 """Checks that the server refuses too little memory, and frees what it accepts with the least."""
 import calendar, os, time
-from harness import (call, collect, declare, fill, in_an_hour, launch, log_in, queue_costliest,
-                     scientist, start)
+from harness import Server, call, collect, declare, fill, in_an_hour, log, log_in, scientist
 
 CAPACITY = 10_000_000
 
 
 def is_refused(memory):
-    server = launch(CAPACITY, retention=5, STET_MEMORY=memory)
-    if server.stdout.readline():
+    server = Server(CAPACITY=CAPACITY, STET_MEMORY=memory)
+    if server.try_to_start():
         server.kill()
-    assert server.wait() == 2 and "at least 64M" in open("server.log").read(), memory
+    assert server.process.wait() == 2 and "at least 64M" in log(), memory
     assert os.listdir() == ["server.log"]
     os.remove("server.log")
 
@@ -33,21 +32,8 @@ def promised_space_is_freed():
         call(404, ann, "GET", f"{scan}/files/{max(checksums['sha256'])}")
 
 
-def long_queue_is_admitted():
-    ann = scientist("ann")
-    hers = declare(201, ann, 1000)
-    queue_costliest([scientist(f"owner{n}") for n in range(5)], 4900)
-    call(204, ann, "DELETE", hers)
-    assert call(200, ann, "GET", "/storage")["reserved"] == 1000
-
-
 for memory in ["28M", "32M", "48M", "56M", "63M"]:
     is_refused(memory)
 
-for check, capacity in [(promised_space_is_freed, CAPACITY), (long_queue_is_admitted, 1000)]:
-    server = start(capacity, retention=5, STET_MEMORY="64M", DATA=check.__name__)
-    try:
-        check()
-    finally:
-        server.kill()
-        server.wait()
+with Server(CAPACITY=CAPACITY, RETENTION_SECONDS=5, STET_MEMORY="64M"):
+    promised_space_is_freed()

@@ -1,33 +1,26 @@
 #!/usr/bin/env python3
-"""Checks that one cancel admits a queue of 4,000 scans, and is answered within five seconds."""
+"""Checks that one cancel admits thousands of queued scans, and is answered within five seconds."""
 import time
-from harness import call, declare, each, in_an_hour, scientist, start, timed
+from harness import LongQueue, Server, call, costliest_label, declare, scientist, timed
+
+LEAST_MEMORY = {"STET_MEMORY": "64M"}
 
 
-def queue_is_admitted(label, folder, **settings):
-    server = start(4000, retention=100, DATA=folder)
-    try:
-        ann, owners = scientist("ann"), [scientist(f"owner{n}") for n in range(4)]
-        hers = declare(201, ann, 4000)
-        each(owners * 1000,
-             lambda owner: declare(202, owner, 1, label=label, max_files=1, latest_start=in_an_hour()))
-        if settings:
-            server.terminate()
-            assert server.wait() == 0
-            server = start(4000, retention=100, DATA=folder, **settings)
+def cancel_admits_queue(name, length, room, label, at_first={}, after_restart={}):
+    with Server(CAPACITY=room, DATA=name, **at_first) as server:
+        ann, queue = scientist("ann"), LongQueue()
+        hers = declare(201, ann, room)
+        queue.add(length, label)
+        if after_restart:
+            server.restart(**after_restart)
 
         began = time.monotonic()
-        timed("cancel", lambda: call(204, ann, "DELETE", hers))
+        timed(name, lambda: call(204, ann, "DELETE", hers))
         assert time.monotonic() - began < 5
-        for owner in owners:
-            scans = call(200, owner, "GET", "/scans")["scans"]
-            assert [scan["status"] for scan in scans] == ["admitted"] * 1000
-    finally:
-        server.kill()
-        server.wait()
+        assert call(200, ann, "GET", "/storage")["reserved"] == room
+        queue.check_admitted(room)
 
 
-queue_is_admitted("x", "data")
-
-# The least memory that the server starts with.
-queue_is_admitted("🦴" * 200, "long_labels", STET_MEMORY="64M")
+cancel_admits_queue("short_labels", 4000, room=4000, label=lambda: "x")
+cancel_admits_queue("memory_lowered", 4000, room=4000, label=costliest_label, after_restart=LEAST_MEMORY)
+cancel_admits_queue("some_fit", 4900, room=1000, label=costliest_label, at_first=LEAST_MEMORY)

@@ -1,7 +1,7 @@
 #!/usr/bin/env python3
 """Checks that one scientist's files can't use up the memory that another's promise needs."""
 import json, os
-from harness import admin, call, declare, each, scientist, send, start
+from harness import Server, admin, call, declare, each, log, scientist, send
 
 
 def upload_costliest(token, scan):
@@ -24,18 +24,16 @@ def promise_is_kept():
     fill(ann)
     assert call(200, bob, "GET", "/storage")["files_counted"] == 29_360
     each(range(9360), lambda n: call(201, bob, "PUT", f"{his}/files/{n}", b"x"))
-    assert "the memory only has room" not in open("server.log").read()
+    assert "the memory only has room" not in log()
 
 
 def setting_is_obeyed():
     assert call(200, admin(), "GET", "/storage")["max_files"] == 50_000
-    assert "WARNING: the memory only has room for" in open("server.log").read()
+    assert "WARNING: the memory only has room for" in log()
 
 
-for check, settings in [(promise_is_kept, {}), (setting_is_obeyed, {"MAX_FILES": "50000"})]:
-    server = start(10_000, retention=3600, STET_MEMORY="64M", **settings)
-    try:
-        check()
-    finally:
-        server.kill()
-        server.wait()
+with Server(CAPACITY=10_000, STET_MEMORY="64M"):
+    promise_is_kept()
+
+with Server(CAPACITY=10_000, STET_MEMORY="64M", MAX_FILES=50_000):
+    setting_is_obeyed()

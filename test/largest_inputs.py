@@ -1,36 +1,27 @@
 #!/usr/bin/env python3
 """Runs the built server at its limits: a large file, 10,000 files in a scan, and 5,000 scans."""
 import hashlib, os, time
-from harness import admin, call, declare, each, scientist, send, start, timed
+from harness import Server, admin, call, declare, each, scientist, send, timed
 
 CAPACITY = 1 << 27
 
 
-def wait_until_empty():
+def wait_until_empty(token):
     for _ in range(600):
         on_disk = sum(len(files) for _, _, files in os.walk("data/blobs"))
-        if call(200, ann, "GET", "/storage")["free"] == CAPACITY and on_disk < 10:
+        if call(200, token, "GET", "/storage")["free"] == CAPACITY and on_disk < 10:
             return
         time.sleep(0.1)
     raise AssertionError("the expired files weren't deleted")
 
 
-def restart(retention):
-    global server
-    server.terminate()
-    assert server.wait() == 0
-    server = start(CAPACITY, retention)
-
-
-def large_file():
-    global server
+def large_file(server, ann):
     chunk, count = os.urandom(1 << 20), 128
     scan = declare(201, ann, count << 20)
     path, length = scan + "/files/volume.h5", {"content-length": str(count << 20)}
     receipt = call(201, ann, "PUT", path, (chunk for _ in range(count)), length)
     server.kill()
-    server.wait()
-    server = start(CAPACITY, retention=1)
+    server.start()
 
     download, checksum = send(ann, "GET", path), hashlib.sha256()
     while part := download.read(1 << 20):
@@ -38,10 +29,10 @@ def large_file():
     assert checksum.hexdigest() == receipt["sha256"]
     call(200, ann, "POST", scan + "/finish")
     call(200, ann, "POST", scan + "/confirm", {"sha256": {"volume.h5": checksum.hexdigest()}})
-    wait_until_empty()
+    wait_until_empty(ann)
 
 
-def many_files():
+def many_files(server, ann):
     names = [f"{n:0200}" for n in range(10_000)]
     scan = declare(201, ann, 200 * len(names))
     each(names, lambda name: call(201, ann, "PUT", f"{scan}/files/{name}", name.encode()))
@@ -49,18 +40,19 @@ def many_files():
     assert len(call(200, ann, "GET", scan + "/files")["files"]) == len(names)
     call(200, ann, "POST", scan + "/finish")
     checksums = {name: hashlib.sha256(name.encode()).hexdigest() for name in names}
-    restart(retention=3600)
+    server.restart(RETENTION_SECONDS=3600)
     call(200, ann, "POST", scan + "/confirm", {"sha256": checksums})
     timed("unconfirm them", lambda: call(200, ann, "POST", scan + "/unconfirm"))
-    restart(retention=1)
+    server.restart(RETENTION_SECONDS=1)
     timed("confirm them", lambda: call(200, ann, "POST", scan + "/confirm", {"sha256": checksums}))
-    timed("release them", wait_until_empty)
+    timed("remove them", lambda: wait_until_empty(ann))
 
 
-def many_scans():
+def many_scans(server, ann):
     """There are 2,000 collected datasets, 1,000 uncollected, 1,000 running and 1,000 waiting."""
-    restart(retention=3600)
+    server.restart(RETENTION_SECONDS=3600)
     owners = [scientist(f"owner{n}") for n in range(5)]
+    small_plan = {"label": "x", "bytes_per_second": 1, "seconds": 1}
 
     def land(n):
         token = owners[n % 3]
@@ -89,13 +81,12 @@ def many_scans():
     assert kept["status"] == "finished"
 
 
-small_plan = {"label": "x", "bytes_per_second": 1, "seconds": 1}
-server = start(CAPACITY, retention=1)
-try:
-    ann = scientist("ann")
-    timed("a file of 128 MiB", large_file)
-    timed("10,000 files", many_files)
-    timed("5,000 scans", many_scans)
-finally:
-    server.kill()
-    server.wait()
+def main():
+    with Server(CAPACITY=CAPACITY, RETENTION_SECONDS=1) as server:
+        ann = scientist("ann")
+        timed("a file of 128 MiB", lambda: large_file(server, ann))
+        timed("10,000 files", lambda: many_files(server, ann))
+        timed("5,000 scans", lambda: many_scans(server, ann))
+
+
+main()
