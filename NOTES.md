@@ -35,7 +35,7 @@ These are the ones that neither SPEC.md nor README.md gives.
   have 1,000 scans at once, and the service 5,000.
 - A scan that's larger than the whole capacity gets 422, and doesn't wait.
 - `no_room_for_files` comes after any other refusal, and saves nothing. Only a declaration takes
-  notice of the files counted, and a collected dataset's count until they're removed.
+  notice of the files counted. A collected dataset's files are counted until they're removed.
 - A scan can start before an expiry that it only needs later on.
 - An admitted scan holds its whole size until its owner finishes it, however late that is. No
   operator can finish, cancel or collect it, even if its owner has gone for good.
@@ -59,16 +59,18 @@ These are the ones that neither SPEC.md nor README.md gives.
 
 ### Uploads
 - A file's name has up to 200 letters, digits and `._-+`, and doesn't begin with a dot or a hyphen.
-- One upload may take 24 hours, which includes any wait for expired data to be removed.
+- An upload that finds no room while expired data is still being removed waits until that's done.
+  One upload may take 24 hours in all.
 - An upload that's early, ahead of the declared rate or beyond the declared size is accepted if
   nobody was promised the space. Otherwise it gets 409 `no_room`, and may be tried again later.
 - Counting what's stored and arriving, an upload past `max_files` gets 409 `too_many_files`, and a
   guest's beyond the declared size gets 403 `over_declared_size`. The 403 comes after the 409s for
-  the file's name and number, and before `no_room`. Neither stops a file from being sent again.
+  the file's name and number, and before `no_room`.
 - An upload that's under way when its sender's role is lowered gets 403 `right_ended`, and has to be
   sent again.
-- Other bytes under a file's name get 409 `name_taken`. While an upload is under way, another try at
-  it gets 409 `upload_in_progress`, and so does finishing.
+- A file can be sent again at any stage, whatever those limits are. The same bytes get 200, and other
+  bytes 409 `name_taken`. While an upload is under way, another try at it gets
+  409 `upload_in_progress`, and so does finishing.
 
 ### Mending
 - Sending a file again reads its whole stored copy first, and mends it if it can't be read. A good
@@ -76,7 +78,8 @@ These are the ones that neither SPEC.md nor README.md gives.
   and the file has to be sent once more. If it has expired, the reply is 404.
 - While a damaged copy is being mended, the new one counts in full as bytes that its scan has
   arriving, in `reserved`, `promised`, forecasts and the delay report. It may use its own scan's
-  promise, and gets 507 while room is kept for the queue. It doesn't hold up finishing or confirming.
+  promise, and gets 507 while room is kept for the queue. It doesn't count toward `max_files` or a
+  guest's declared size, and doesn't hold up finishing or confirming.
 - Mending never goes beyond `CAPACITY`. So a damaged file of over half of it always gets 409
   `no_room`, until an operator raises `CAPACITY` or deletes the damaged copy.
 - A mend gives way to an upload of its own scan's that would otherwise have to wait for room, and is

@@ -330,7 +330,7 @@ are tested, and not proved:
 - **Removal.** Expired datasets are removed and their files leave the disk, even during a download.
   A waiting scan gets its full week before it's removed.
 - **Delays.** A group favors the largest datasets. Bookings come once each, and equal ones in order.
-- **Privacy.** No reply at all tells anyone but its owner a file's name or contents.
+- **Privacy.** No reply tells anyone but its owner a file's name or contents.
 - **Memory.** 64M is enough to log in, list, confirm, cancel and remove, with every limit on files,
   scans and strangers reached, if those requests come one at a time. The figures for accounts,
   `/delays` and uploads were measured by hand.
