@@ -69,8 +69,8 @@ These are the ones that neither SPEC.md nor README.md gives.
 - An upload that's under way when its sender's role is lowered gets 403 `right_ended`, and has to be
   sent again.
 - A file can be sent again at any stage, whatever those limits are. The same bytes get 200, and other
-  bytes 409 `name_taken`. While an upload is under way, another try at it gets
-  409 `upload_in_progress`, and so does finishing.
+  bytes 409 `name_taken`. While an upload is under way, another try at it gets 409
+  `upload_in_progress`, and so does finishing.
 
 ### Mending
 - Sending a file again reads its whole stored copy first, and mends it if it can't be read. A good

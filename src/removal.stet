@@ -16,7 +16,9 @@ pub fn take_step(edit state: State, now: Moment, id: Str) {
     state.keeps_to_max_files()
   }
 
-  // Each call gets nearer the end.
+  // Each call is small, and gets nearer the end.
+  claim state.scans.size() >= (old state).scans.size() - 1
+  claim state.files.size() >= (old state).files.size() - files_per_batch
   claim state.scans.row(id) is none or state.files.size() < (old state).files.size()
 
   // Forecasts already count on the expiry, so this makes no room for the queue.
